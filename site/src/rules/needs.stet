@@ -1,0 +1,39 @@
+// How the librarian narrows the search, and which copy of a book that leads to.
+import ./book { Book, Branch, Holding }
+
+pub data Needs {
+  branch: Branch = :central,
+  least_pages: Int = 0,
+  most_pages: Int? = none,
+  needs_large_print: Bool = false,
+  needs_it_today: Bool = true,
+}
+
+pub fn Needs.allows_length(self, book: Book) -> Bool {
+  book.pages >= @least_pages and book.pages <= (@most_pages else book.pages)
+}
+
+pub fn Needs.is_at_hand(self, holding: Holding) -> Bool {
+  holding.branch == @branch and holding.is_on_shelf
+}
+
+// One copy has to meet both needs. Large print across town and small print on this shelf don't add
+// up to large print on this shelf.
+pub fn Needs.allows_copy(self, holding: Holding) -> Bool {
+  if @needs_large_print and not holding.is_large_print { return false }
+  @is_at_hand(holding) or not @needs_it_today
+}
+
+// The copy to send her to: one that she can have soonest, and in ordinary print if that will do.
+pub fn Needs.best_copy(self, book: Book) -> Holding? {
+  claim (result is none) == not book.holdings.any(holding => @allows_copy(holding))
+  claim if result is some(best) { book.holdings.has(best) and @allows_copy(best) }
+
+  usable = book.holdings.filter(holding => @allows_copy(holding))
+  usable.min_by(holding => (@wait_for(holding), holding.is_large_print))
+}
+
+// Ranks a copy by how long she'd wait for it.
+fn Needs.wait_for(self, holding: Holding) -> Int {
+  if @is_at_hand(holding) { 0 } else if holding.is_on_shelf { 1 } else { 2 }
+}

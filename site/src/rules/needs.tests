@@ -1,0 +1,33 @@
+import ./fixtures { novel, on_central_shelf }
+
+const large_here = Holding { branch: :central, is_large_print: true, is_on_shelf: true }
+const large_at_harbor = Holding { branch: :harbor, is_large_print: true, is_on_shelf: true }
+const on_loan = Holding { branch: :central, is_large_print: false, is_on_shelf: false }
+
+fn held_as(holdings: List<Holding>) -> Book { Book { ..novel(1), holdings } }
+
+test "both ends of a range of lengths are allowed" {
+  expect Needs { least_pages: 300, most_pages: 300 }.allows_length(novel(1))
+  expect not Needs { most_pages: 299 }.allows_length(novel(1))
+  expect not Needs { least_pages: 301 }.allows_length(novel(1))
+}
+
+test "large print on this shelf has to be one and the same copy" {
+  book = held_as([on_central_shelf, large_at_harbor])
+  expect Needs { needs_large_print: true }.best_copy(book) is none
+  expect Needs { needs_large_print: true, branch: :harbor }.best_copy(book) == large_at_harbor
+  expect Needs { needs_large_print: true, needs_it_today: false }.best_copy(book) == large_at_harbor
+}
+
+test "large print is left for those who need it, unless it's the only copy in" {
+  expect Needs {}.best_copy(held_as([large_here, on_central_shelf])) == on_central_shelf
+  expect Needs {}.best_copy(held_as([on_loan, large_here])) == large_here
+}
+
+test "someone who can wait still gets the copy that's soonest to hand" {
+  patient = Needs { needs_it_today: false }
+  expect patient.best_copy(held_as([on_loan, large_at_harbor, large_here])) == large_here
+  expect patient.best_copy(held_as([on_loan, large_at_harbor])) == large_at_harbor
+  expect patient.best_copy(held_as([on_loan])) == on_loan
+  expect patient.best_copy(held_as([])) is none
+}
