@@ -1,0 +1,100 @@
+// The anonymous borrowing histories. They're private to this file, and all that ever leaves it is
+// two totals and the connections that enough borrowers support.
+import ./book { BookId }
+
+// The fewest different borrowers that a connection may rest on.
+pub const privacy_threshold = 10
+
+// That `together` people borrowed both of two books. Only this file can make one.
+pub type Connection {
+  pub readonly from: BookId,
+  pub readonly to: BookId,
+  pub readonly together: Int,
+  pub readonly from_borrowers: Int,
+  pub readonly to_borrowers: Int,
+  pub readonly all_borrowers: Int,
+}
+  claim @together >= privacy_threshold
+
+// A history is the set of books that one person borrowed, so borrowing a book twice counts once.
+pub type Histories { borrowers: List<Set<BookId>>, popularity: Map<BookId, Int> }
+  claim every book: BookId {
+    (@popularity.get(book) else 0) == @borrowers.count(it => it.has(book))
+  }
+
+pub fn Histories.new(take borrowers: List<Set<BookId>>) -> Histories {
+  Histories { popularity: tally(borrowers), borrowers }
+}
+
+pub fn Histories.borrower_count(self) -> Int { @borrowers.size }
+
+pub fn Histories.loan_count(self) -> Int { @borrowers.sum(history => history.size) }
+
+// The book's connections, by the book that each leads to. A pair with too few borrowers is absent,
+// just as if nobody had borrowed both.
+pub fn Histories.connections(self, from: BookId) -> Map<BookId, Connection> {
+  claim every to: BookId { result.has(to) == @are_connected(from, to) }
+
+  claim every to, connection in result {
+    connection.from == from and connection.to == to and @bear_out(connection)
+  }
+
+  readers = @borrowers.filter(history => history.has(from))
+  var found = Map<BookId, Connection>()
+  shared = tally(readers)
+  for to, together in shared {
+    invariant every other: BookId {
+      found.has(other) == (not _rest.has(other) and @are_connected(from, other))
+    }
+
+    invariant every other, connection in found {
+      connection.from == from and connection.to == other and @bear_out(connection)
+    }
+
+    if to == from or together < privacy_threshold { continue }
+    connection = Connection {
+      from,
+      to,
+      together,
+      from_borrowers: readers.size,
+      to_borrowers: @popularity.get(to) else panic("a book that was borrowed has been counted"),
+      all_borrowers: @borrowers.size,
+    }
+
+    prove together == @borrowers_of_both(from, to)
+    prove @bear_out(connection)
+    found[to] = connection
+  }
+
+  found
+}
+
+// How many of the histories have each book.
+fn tally(histories: [Set<BookId>]) -> Map<BookId, Int> {
+  claim every book: BookId {
+    (result.get(book) else 0) == histories.count(it => it.has(book))
+  }
+
+  var counts = Map<BookId, Int>()
+  for history in histories {
+    for book in history { counts.get_or_insert(book, 0) += 1 }
+  }
+
+  counts
+}
+
+pub spec fn Histories.are_connected(self, first: BookId, second: BookId) -> Bool {
+  first != second and @borrowers_of_both(first, second) >= privacy_threshold
+}
+
+pub spec fn Histories.borrowers_of_both(self, first: BookId, second: BookId) -> Int {
+  @borrowers.count(history => history.has(first) and history.has(second))
+}
+
+// Each of the connection's figures is what a count of the histories gives.
+pub spec fn Histories.bear_out(self, connection: Connection) -> Bool {
+  connection.together == @borrowers_of_both(connection.from, connection.to)
+    and connection.from_borrowers == @borrowers.count(history => history.has(connection.from))
+    and connection.to_borrowers == @borrowers.count(history => history.has(connection.to))
+    and connection.all_borrowers == @borrowers.size
+}
