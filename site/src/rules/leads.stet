@@ -1,0 +1,105 @@
+// Follows the connections from a patron's favorites to the books that could be offered to her.
+import ./affinity { beats_popularity, strength }
+import ./book { Book, BookId }
+import ./histories { Connection, Histories, privacy_threshold }
+import ./patron { Patron, is_open_to }
+
+pub data Library { books: List<Book>, histories: Histories }
+
+// The evidence that ties a book that she named to a suggestion. `via` is the suggestion itself, or
+// another volume of its series.
+pub data Link { named: Book, via: Book, connection: Connection }
+
+pub data Lead {
+  book: Book,
+  // The link from the favorite that points here most strongly.
+  reason: Link,
+  score: Int,
+  // The book that she gave up on points here at least as strongly as that favorite does.
+  is_doubtful: Bool,
+}
+
+// A book that she named, and its connections.
+pub type Trail { named: Book, connections: Map<BookId, Connection> }
+
+pub fn Trail.new(histories: Histories, named: Book) -> Trail {
+  Trail { named, connections: histories.connections(named.id) }
+}
+
+// The best of the connections to any of `volumes`.
+pub fn Trail.link_to(self, volumes: [Book]) -> Link? {
+  claim if result is some(link) {
+    link.named == @named
+      and volumes.has(link.via)
+      and @connections.get(link.via.id) == link.connection
+  }
+
+  links = volumes.filter_map(via => {
+    Link { named: @named, via, connection: try @connections.get(via.id) }
+  })
+
+  links.max_by(link => (beats_popularity(link.connection), strength(link.connection)))
+}
+
+fn Trail.strong_link_to(self, volumes: [Book]) -> Link? {
+  link = try @link_to(volumes)
+  if beats_popularity(link.connection) { link } else { none }
+}
+
+// The books whose connections count toward `book`. A series is judged by all that she has left of
+// it, so a connection to its third volume can bring her to its first.
+pub fn Library.volumes_behind(self, book: Book, patron: Patron) -> List<Book> {
+  if book.volume is none { return [book] }
+  @books.filter(other => other.shares_series(book) and not patron.has_named(other))
+}
+
+// Every book that's open to her and that a favorite points to, best first.
+pub fn Library.leads_for(self, patron: Patron) -> List<Lead> {
+  claim every lead in result { is_sound(lead, self, patron) }
+
+  favorites = patron.loved.map(book => Trail(@histories, book))
+  dropped = patron.gave_up.map(book => Trail(@histories, book))
+  var leads = List<Lead>()
+  for book in @books {
+    invariant every lead in leads { is_sound(lead, self, patron) }
+
+    if patron.bar_to(book) is not none { continue }
+    lead = lead_to(book, @volumes_behind(book, patron), favorites, dropped) else continue
+    leads.push(lead)
+  }
+
+  leads.sorted_by(lead => -lead.score)
+}
+
+// Each favorite adds its strength, and the book that she gave up on takes away half of its own.
+fn lead_to(book: Book, volumes: [Book], favorites: [Trail], dropped: Trail?) -> Lead? {
+  reasons = favorites.filter_map(trail => trail.strong_link_to(volumes))
+  reason = try reasons.max_by(link => strength(link.connection))
+  warning = dropped?.strong_link_to(volumes)
+  doubt = warning.map(link => strength(link.connection)) else 0
+  Lead {
+    book,
+    reason,
+    score: reasons.sum(link => strength(link.connection)) - doubt / 2,
+    is_doubtful: doubt >= strength(reason.connection),
+  }
+}
+
+pub spec fn is_sound(lead: Lead, library: Library, patron: Patron) -> Bool {
+  library.books.has(lead.book)
+    and is_open_to(patron, lead.book)
+    and patron.loved.has(lead.reason.named)
+    and (lead.reason.via == lead.book or lead.reason.via.shares_series(lead.book))
+    and is_borne_out(lead.reason, library.histories)
+}
+
+// Enough people really did borrow both books, and more of them than popularity would predict.
+spec fn is_borne_out(link: Link, histories: Histories) -> Bool {
+  connection = link.connection
+  connection.from == link.named.id
+    and connection.to == link.via.id
+    and histories.bear_out(connection)
+    and connection.together >= privacy_threshold
+    and 2 * connection.together * connection.all_borrowers
+      >= 3 * connection.from_borrowers * connection.to_borrowers
+}

@@ -1,0 +1,65 @@
+import ./fixtures { borrowing, in_series, novel }
+
+const books = [
+  novel(1), novel(2), novel(3), novel(4), novel(5), novel(6),
+  in_series(11, "Saga", 1), in_series(12, "Saga", 2), in_series(13, "Saga", 3),
+]
+
+// A thousand more people borrowed none of these books, which keeps the predictions low.
+fn library_of(groups: List<(Int, List<BookId>)>) -> Library {
+  Library { books, histories: borrowing(groups + [(1000, [99])]) }
+}
+
+fn ids(leads: [Lead]) -> List<BookId> { leads.map(lead => lead.book.id) }
+
+test "a small devoted following beats a bestseller that more of her favorite's readers took" {
+  histories = borrowing([(12, [1, 2, 3]), (28, [1, 3]), (860, [3]), (100, [4])])
+  expect ids(Library { books, histories }.leads_for(Patron { loved: [novel(1)] })) == [2]
+}
+
+test "a lead credits the favorite that points to it most strongly" {
+  library = library_of([(10, [1, 3]), (40, [2, 3]), (30, [1, 4])])
+  leads = library.leads_for(Patron { loved: [novel(1), novel(2)] })
+  expect leads.map(lead => (lead.book.id, lead.reason.named.id)) == [(3, 2), (4, 1)]
+}
+
+test "two favorites that agree outrank one that's a little stronger" {
+  library = library_of([(20, [1, 3]), (20, [2, 3]), (25, [1, 4])])
+  expect ids(library.leads_for(Patron { loved: [novel(1), novel(2)] })) == [3, 4]
+  expect ids(library.leads_for(Patron { loved: [novel(1)] })) == [4, 3]
+}
+
+test "the book that she gave up on pushes its companions down, and casts doubt on its closest" {
+  library = library_of([(40, [1, 2]), (12, [6, 2]), (30, [1, 3]), (12, [1, 4]), (40, [6, 4])])
+  expect ids(library.leads_for(Patron { loved: [novel(1)] })) == [2, 3, 4]
+
+  leads = library.leads_for(Patron { loved: [novel(1)], gave_up: novel(6) })
+  expect leads.map(lead => (lead.book.id, lead.is_doubtful)) == [(3, false), (2, false), (4, true)]
+}
+
+test "a connection to the third volume leads to the first that she hasn't read" {
+  library = library_of([(20, [1, 13])])
+  leads = library.leads_for(Patron { loved: [novel(1)] })
+  expect leads.map(lead => (lead.book.id, lead.reason.via.id)) == [(11, 13)]
+  expect ids(library.leads_for(Patron { loved: [novel(1)], also_read: [books[6]] })) == [12]
+}
+
+test "thin connections aren't pooled, across volumes or across favorites" {
+  library = library_of([(9, [1, 11]), (9, [1, 12]), (9, [1, 13]), (9, [1, 3]), (9, [2, 3])])
+  expect library.leads_for(Patron { loved: [novel(1), novel(2)] }) == []
+}
+
+test "a thin connection has no effect at all, for a book or against it" {
+  patron = Patron { loved: [novel(1), novel(2)], gave_up: novel(6) }
+  (named, people) = (each(2, 6), each(1, 9))
+
+  // Every book has as many borrowers in both libraries, and only the thin pairing differs.
+  paired = library_of([(20, [1, 5]), (people, [named, 5]), (people, [])])
+  apart = library_of([(20, [1, 5]), (people, [named]), (people, [5])])
+  expect ids(paired.leads_for(patron)) == [5]
+  expect paired.leads_for(patron) == apart.leads_for(patron)
+}
+
+test "with no favorite there are no leads" {
+  expect library_of([(20, [1, 2])]).leads_for(Patron { gave_up: novel(1) }) == []
+}
