@@ -1,0 +1,48 @@
+import ./fixtures { borrowing, novel, on_central_shelf, written_by }
+import ./leads { Link }
+
+fn candidate(book: Book, score: Int, favorite: BookId = 100) -> Pick {
+  connection = borrowing([(10, [favorite, book.id])]).connections(favorite).get(book.id)
+    else panic("ten people borrowed both")
+  reason = Link { named: novel(favorite), via: book, connection }
+  Pick { lead: Lead { book, reason, score, is_doubtful: false }, holding: on_central_shelf }
+}
+
+// Books 1 to 7, which are all alike, and score more the higher they're numbered.
+fn seven() -> List<Pick> {
+  List.filled_by(7, i => candidate(novel(i + 1), 1000 + 10 * i))
+}
+
+test "the best five go on the slip, in order of shelf mark" {
+  slip = Slip.choose(seven(), [])
+  expect slip.ids() == [3, 4, 5, 6, 7]
+  expect slip.number_of(3) == 1 and slip.number_of(7) == 5 and slip.number_of(1) is none
+}
+
+test "an author gets one place, even if that leaves the slip short" {
+  (alone, joint) = (written_by(1, ["Gaiman"]), written_by(2, ["Pratchett", "Gaiman"]))
+  slip = Slip.choose([candidate(alone, 900), candidate(joint, 800), candidate(novel(3), 5)], [])
+  expect slip.ids() == [1, 3]
+  expect slip.rival_of(joint) == alone
+}
+
+test "another genre gets a place from a fifth of the same, unless it's far weaker" {
+  expect Slip.choose(seven() + [candidate(novel(8, genre: :crime), 700)], []).ids()
+    == [4, 5, 6, 7, 8]
+  expect Slip.choose(seven() + [candidate(novel(8, genre: :crime), 300)], []).ids()
+    == [3, 4, 5, 6, 7]
+}
+
+test "each favorite gets a suggestion, however weak" {
+  expect Slip.choose(seven() + [candidate(novel(8), 1, favorite: 200)], []).ids() == [4, 5, 6, 7, 8]
+}
+
+test "kept books have their places first, and the last of them gives way" {
+  expect Slip.choose(seven(), [1, 2]).ids() == [1, 2, 5, 6, 7]
+  expect Slip.choose(seven(), [1, 7, 6, 5, 3, 4]).ids() == [1, 3, 5, 6, 7]
+}
+
+test "keeping a book that isn't a candidate does nothing" {
+  expect Slip.choose(seven(), [42]).ids() == [3, 4, 5, 6, 7]
+  expect Slip.choose([], [42]).ids() == []
+}
