@@ -1,0 +1,68 @@
+import ./book { Holding }
+import ./fixtures { borrowing, in_series, novel, on_central_shelf, written_by }
+
+const favorite = novel(0)
+const on_loan = Holding { ..on_central_shelf, is_on_shelf: false }
+const large_print = Holding { ..on_central_shelf, is_large_print: true }
+
+// Each book shares readers with the favorite, and the earlier in the list it is, the more.
+fn library_of(books: List<Book>) -> Library {
+  var groups: List<(Int, List<BookId>)> = [(2000, [])]
+  for at, book in books { groups.push((40 - 2 * at, [favorite.id, book.id])) }
+  Library { books: [favorite] + books, histories: borrowing(groups) }
+}
+
+test "a series whose first volume is out isn't offered at its second" {
+  (first, second) =
+    (Book { ..in_series(1, "Saga", 1), holdings: [on_loan] }, in_series(2, "Saga", 2))
+  (library, patron) = (library_of([first, second]), Patron { loved: [favorite] })
+  findings = search(library, patron, Needs {}, [second.id])
+  expect findings.slip.ids() == []
+  expect findings.verdict(first) == :not_on_shelf
+  expect findings.verdict(second) == :barred(:later_volume)
+  expect search(library, patron, Needs { needs_it_today: false }, []).slip.ids() == [1]
+}
+
+test "a book that the filters drop doesn't use up its author's place" {
+  library = library_of([Book { ..written_by(1, ["Tey"]), pages: 900 }, written_by(2, ["Tey"])])
+  patron = Patron { loved: [favorite] }
+  expect search(library, patron, Needs {}, []).slip.ids() == [1]
+  expect search(library, patron, Needs { most_pages: 400 }, []).slip.ids() == [2]
+}
+
+test "every book that's left off the slip has its reason" {
+  books = [
+    novel(1), written_by(2, ["Author 1"]), Book { ..novel(3), pages: 900 }, novel(4), novel(5),
+    novel(6), novel(7), novel(8),
+  ]
+  findings = search(library_of(books), Patron { loved: [favorite] }, Needs { most_pages: 400 }, [])
+  expect books.map(book => findings.verdict(book)) == [
+    Verdict.on_slip(1), :same_author(books[0]), :wrong_length, :on_slip(2), :on_slip(3),
+    :on_slip(4), :on_slip(5), :runner_up,
+  ]
+  expect findings.verdict(favorite) == :barred(:named)
+  expect findings.verdict(novel(50)) == :no_lead
+}
+
+test "large print that's out is told apart from large print that was never bought" {
+  books = [
+    novel(1),
+    Book {
+      ..novel(2),
+      holdings: [on_central_shelf, Holding { ..large_print, is_on_shelf: false }],
+    },
+    Book { ..novel(3), holdings: [on_central_shelf, large_print] },
+  ]
+  needs = Needs { needs_large_print: true }
+  findings = search(library_of(books), Patron { loved: [favorite] }, needs, [])
+  expect books.map(book => findings.verdict(book))
+    == [Verdict.no_large_print, :not_on_shelf, :on_slip(1)]
+  expect findings.slip.picks[0].shelf_mark() == "LP FIC 3"
+}
+
+test "a book that's closer to the one she gave up on stays off, even if it was kept" {
+  books = [novel(0), novel(1), novel(2)]
+  library = Library { books, histories: borrowing([(10, [0, 1]), (40, [2, 1]), (2000, [])]) }
+  findings = search(library, Patron { loved: [books[0]], gave_up: books[2] }, Needs {}, [1])
+  expect findings.slip.ids() == [] and findings.verdict(books[1]) == :doubtful
+}
