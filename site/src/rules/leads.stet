@@ -56,11 +56,22 @@ pub fn Library.volumes_behind(self, book: Book, patron: Patron) -> List<Book> {
 // Every book that's open to her and that a favorite points to, best first.
 pub fn Library.leads_for(self, patron: Patron) -> List<Lead> {
   claim every lead in result { is_sound(lead, self, patron) }
+  claim every book in @books {
+    if deserves_lead(book, self, patron) {
+      any lead in result { lead.book == book }
+    }
+  }
 
   favorites = patron.loved.map(book => Trail(@histories, book))
   dropped = patron.gave_up.map(book => Trail(@histories, book))
   var leads = List<Lead>()
-  for book in @books {
+  for at, book in @books {
+    invariant every seen in @books[..at] {
+      if deserves_lead(seen, self, patron) {
+        any lead in leads { lead.book == seen }
+      }
+    }
+
     invariant every lead in leads { is_sound(lead, self, patron) }
 
     if patron.bar_to(book) is not none { continue }
@@ -91,6 +102,13 @@ pub spec fn is_sound(lead: Lead, library: Library, patron: Patron) -> Bool {
     and patron.loved.has(lead.reason.named)
     and (lead.reason.via == lead.book or lead.reason.via.shares_series(lead.book))
     and is_borne_out(lead.reason, library.histories)
+}
+
+spec fn deserves_lead(book: Book, library: Library, patron: Patron) -> Bool {
+  is_open_to(patron, book) and any favorite in patron.loved {
+    library.histories.connections(favorite.id).get(book.id) is some(connection)
+      and beats_popularity(connection)
+  }
 }
 
 // Enough people really did borrow both books, and more of them than popularity would predict.
