@@ -44,6 +44,9 @@ pub fn Book.shares_series(self, other: Book) -> Bool {
   own.series == theirs.series
 }
 
+// A book that stands alone counts as the first of one.
+pub fn Book.place_in_series(self) -> Int { @volume?.number else 1 }
+
 // Large print has shelves of its own, so the mark depends on which copy is meant.
 pub fn Book.shelf_mark(self, holding: Holding) -> Text {
   if holding.is_large_print { "LP {@call_number}" } else { @call_number }

@@ -26,7 +26,8 @@ pub fn Trail.new(histories: Histories, named: Book) -> Trail {
   Trail { named, connections: histories.connections(named.id) }
 }
 
-// The best of the connections to any of `volumes`.
+// The connection to the earliest of `volumes` that beats popularity, or else to the earliest at
+// all.
 pub fn Trail.link_to(self, volumes: [Book]) -> Link? {
   claim if result is some(link) {
     link.named == @named
@@ -38,7 +39,7 @@ pub fn Trail.link_to(self, volumes: [Book]) -> Link? {
     Link { named: @named, via, connection: try @connections.get(via.id) }
   })
 
-  links.max_by(link => (beats_popularity(link.connection), strength(link.connection)))
+  links.max_by(link => (beats_popularity(link.connection), -link.via.place_in_series()))
 }
 
 fn Trail.strong_link_to(self, volumes: [Book]) -> Link? {

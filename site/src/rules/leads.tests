@@ -44,6 +44,11 @@ test "a connection to the third volume leads to the first that she hasn't read" 
   expect ids(library.leads_for(Patron { loved: [novel(1)], also_read: [books[6]] })) == [12]
 }
 
+test "a volume's own connection is the one that's cited, if it has one" {
+  leads = library_of([(12, [1, 11]), (40, [1, 13])]).leads_for(Patron { loved: [novel(1)] })
+  expect leads.map(lead => (lead.book.id, lead.reason.via.id)) == [(11, 11)]
+}
+
 test "thin connections aren't pooled, across volumes or across favorites" {
   library = library_of([(9, [1, 11]), (9, [1, 12]), (9, [1, 13]), (9, [1, 3]), (9, [2, 3])])
   expect library.leads_for(Patron { loved: [novel(1), novel(2)] }) == []

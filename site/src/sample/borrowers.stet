@@ -2,7 +2,7 @@
 // two, and also takes some of whatever everyone else is reading. That's what gives the search both
 // real affinities to find and bestsellers to see past.
 import random { Rng }
-import ../rules/book { Book, BookId }
+import ../rules/book { BookId }
 import ../rules/histories { Histories }
 import ../rules/leads { Library }
 import ./catalog { books, entries, has_luck }
@@ -60,11 +60,9 @@ fn kindred_lottery(touchstone: BookId, themes: [List<Str>]) -> Lottery {
 
 // For each book, the earlier volumes of its series in order.
 const earlier_volumes: List<List<BookId>> = books.map(book => {
-  earlier = books.filter(other => other.shares_series(book) and place_of(other) < place_of(book))
-  earlier.sorted_by(place_of).map(other => other.id)
+  series = books.filter(other => other.shares_series(book)).sorted_by(it => it.place_in_series())
+  series.first_items(book.place_in_series() - 1).map(other => other.id)
 })
-
-fn place_of(book: Book) -> Int { book.volume?.number else 0 }
 
 fn next_in_series(wanted: BookId, history: Set<BookId>) -> BookId {
   earlier_volumes[wanted].first_where(id => not history.has(id)) else wanted
