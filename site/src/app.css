@@ -1,0 +1,32 @@
+.masthead, main { padding-inline: max(1rem, calc(50% - 43rem), min(2.2vw, 2rem)); }
+
+.masthead {
+  display: flex;
+  flex-wrap: wrap;
+  align-items: center;
+  justify-content: space-between;
+  gap: 0.6rem 2rem;
+  padding-block: 0.8rem;
+  border-bottom: 3px solid var(--brass);
+  background: var(--felt);
+  color: #f7f0de;
+}
+
+h1 { display: flex; align-items: center; gap: 0.5rem; color: inherit; font-size: 1.6rem; }
+h1 :global(svg) { color: var(--brass); }
+.masthead p { margin: 0; color: #c6d8cb; }
+
+main {
+  display: grid;
+  grid-template: "ask printer" auto "evidence printer" 1fr / minmax(0, 1fr) 23rem;
+  gap: 1.25rem 1.75rem;
+  align-items: start;
+  padding-block: 1.25rem 2rem;
+}
+
+.printer { grid-area: printer; }
+
+@media (max-width: 62rem) {
+  main { grid-template: "ask" "printer" "evidence" / minmax(0, 1fr); }
+  .printer { width: min(100%, 28rem); margin-inline: auto; }
+}

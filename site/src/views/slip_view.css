@@ -1,0 +1,42 @@
+/* The slip is paper, so it stays light in dark mode. Its sizes are in em, for large print. */
+.slip {
+  --tooth: 6px;
+  padding: 1.3em 1.5em 1.9em;
+  background: #fffef9;
+  color: #26221b;
+  color-scheme: light;
+  font: 0.78rem/1.4 var(--font-typed);
+  mask: conic-gradient(from -45deg at bottom, #0000, #000 1deg 89deg, #0000 90deg) 50% / calc(2 * var(--tooth)) 100%;
+}
+
+header, footer, .shortfall { text-align: center; }
+header { padding-bottom: 0.9em; border-bottom: 3px double #26221b; }
+.branch { letter-spacing: 0.16em; text-transform: uppercase; }
+h2 { font-size: 2em; line-height: 1.15; }
+footer { padding-top: 1em; color: #6b6354; font-size: 0.92em; }
+
+ol { margin: 0; padding: 0; list-style: none; }
+li, .shortfall { margin: 0; padding: 0.8em 0; border-bottom: 1px dashed #b9af9a; }
+li { animation: feed 0.45s ease-out; break-inside: avoid; }
+p { margin: 0; }
+
+.mark-line { display: flex; align-items: center; gap: 0.6em; }
+.shelf-mark { font-size: 1.12em; letter-spacing: 0.04em; white-space: nowrap; }
+h3 { margin: 0.2em 0 0.05em; font-size: 1.45em; line-height: 1.15; }
+.byline { color: #6b6354; }
+.pitch { margin: 0.2em 0 0.3em; font: italic 1.16em/1.25 var(--font-heading); }
+
+.note { display: flex; gap: 0.5em; }
+.note :global(svg) { flex: none; width: 1em; height: 1.4em; }
+.because :global(svg) { color: #b0362f; fill: currentColor; }
+.series { color: #1f6b54; }
+.where { color: #8a4b08; }
+
+@keyframes feed {
+  from { clip-path: inset(0 0 100% 0); background: #fdf0cd; }
+  to { clip-path: inset(0); }
+}
+
+@media (prefers-reduced-motion: reduce), print {
+  li { animation: none; }
+}

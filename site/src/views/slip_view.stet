@@ -1,0 +1,48 @@
+// The slip that the patron takes away.
+import icons { Icon }
+import ../desk
+import ../rules/slip { Pick, slip_size }
+import ../wording
+
+pub view SlipView() {
+  live picks = desk.findings.slip.picks
+
+  <section class="slip" aria-label="Slip">
+    <header>
+      <p class="branch">"{desk.findings.needs.branch.label} Library"</p>
+      <h2>"Your next reads"</h2>
+    </header>
+    <ol>
+      for at, pick in @picks key pick.lead.book.id { <Suggestion pick={pick} number={at + 1}/> }
+    </ol>
+    if @picks.size < slip_size { <p class="shortfall">{wording.shortfall(@picks.size)}</p> }
+    <footer>"From anonymous borrowing patterns." <br/> "We keep no record of this slip."</footer>
+  </section>
+}
+
+view Suggestion(pick: Pick, number: Int) {
+  book = pick.lead.book
+
+  <li>
+    <div class="mark-line">
+      <span class="pick-number">"{number}"</span>
+      <b class="shelf-mark">{pick.shelf_mark()}</b>
+    </div>
+    <h3>{book.title}</h3>
+    <p class="byline">"{book.byline} · {book.pages.with_commas()} pages"</p>
+    <p class="pitch">{book.pitch}</p>
+    if wording.series_advice(book) is some(advice) {
+      <p class="note series"><Icon name={icons.list_ordered}/>{advice}</p>
+    }
+    if not desk.findings.needs.is_at_hand(pick.holding) {
+      <p class="note where">
+        <Icon name={icons.clock}/>
+        {wording.whereabouts(pick.holding, desk.findings.needs.branch)}
+      </p>
+    }
+    <p class="note because">
+      <Icon name={icons.heart}/>
+      <span>"Because you loved " <b>{pick.lead.reason.named.title}</b></span>
+    </p>
+  </li>
+}

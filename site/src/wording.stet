@@ -1,0 +1,23 @@
+// The sentences that are printed on the slip.
+import ./rules/book { Book, Branch, Holding }
+
+// Where a copy is, for someone who's standing in `here`.
+pub fn whereabouts(holding: Holding, here: Branch) -> Text {
+  if not holding.is_on_shelf { return "On loan from {holding.branch.label}: place a hold" }
+  if holding.branch == here { "On the shelf" } else { "At {holding.branch.label}: ask us to fetch it" }
+}
+
+pub fn series_advice(book: Book) -> Text? {
+  volume = try book.volume
+  opening = if volume.number == 1 { "Start here" } else { "Next for you" }
+  "{opening}: {volume.series}, book {volume.number}"
+}
+
+// What to tell her when the slip isn't full.
+pub fn shortfall(count: Int) -> Text {
+  match count {
+    0 => "Nothing fits this time."
+    1 => "Only one book fits this time."
+    else => "Only {count} books fit this time."
+  }
+}
