@@ -14,17 +14,21 @@
 
 h1 { display: flex; align-items: center; gap: 0.5rem; color: inherit; font-size: 1.6rem; }
 h1 :global(svg) { color: var(--brass); }
-.masthead p { margin: 0; color: #c6d8cb; }
+.masthead p { color: #c6d8cb; }
+.next { border-color: transparent; background: var(--brass); color: #2b2110; font-weight: 600; }
+.next:hover { background: #f3c66d; }
 
 main {
   display: grid;
-  grid-template: "ask printer" auto "evidence printer" 1fr / minmax(0, 1fr) 23rem;
+  grid-template: "ask printer" auto "evidence printer" 1fr / minmax(0, 1fr) 25rem;
   gap: 1.25rem 1.75rem;
   align-items: start;
   padding-block: 1.25rem 2rem;
 }
 
+.ask { grid-area: ask; }
 .printer { grid-area: printer; }
+.evidence { display: grid; grid-area: evidence; gap: 1.25rem; grid-template-columns: minmax(0, 1fr); }
 
 @media (max-width: 62rem) {
   main { grid-template: "ask" "printer" "evidence" / minmax(0, 1fr); }

@@ -1,7 +1,11 @@
 // A circulation desk's finder of read-alikes. The rules are in rules/, the made-up library is in
 // sample/, the state is in desk.stet, and views/ draws it.
 import icons { Icon }
+import ./desk
+import ./rules/visit { Visit }
+import ./views/named_books { NamedBooks, focus_slot }
 import ./views/slip_view { SlipView }
+import ./views/welcome { Welcome }
 
 view Page() {
   <header class="masthead">
@@ -9,8 +13,22 @@ view Page() {
       <h1><Icon name={icons.library_big}/>"Read-Alikes on the Shelf"</h1>
       <p>"Two books they loved, one they gave up on, and five to take home today."</p>
     </hgroup>
+    <div class="row">
+      <button class="next" on.click={next_patron()}>
+        <Icon name={icons.concierge_bell}/>"Next patron"
+      </button>
+    </div>
   </header>
   <main>
+    <section class="sheet ask" aria-label="What the patron says"><NamedBooks/></section>
     <div class="printer"><SlipView/></div>
+    <div class="evidence">
+      if not desk.has_favorite { <Welcome/> }
+    </div>
   </main>
+}
+
+fn next_patron() {
+  desk.begin(Visit())
+  focus_slot(:first)
 }

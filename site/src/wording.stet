@@ -4,7 +4,11 @@ import ./rules/book { Book, Branch, Holding }
 // Where a copy is, for someone who's standing in `here`.
 pub fn whereabouts(holding: Holding, here: Branch) -> Text {
   if not holding.is_on_shelf { return "On loan from {holding.branch.label}: place a hold" }
-  if holding.branch == here { "On the shelf" } else { "At {holding.branch.label}: ask us to fetch it" }
+  if holding.branch == here {
+    "On the shelf"
+  } else {
+    "At {holding.branch.label}: ask us to fetch it"
+  }
 }
 
 pub fn series_advice(book: Book) -> Text? {

@@ -16,9 +16,9 @@ h2 { font-size: 2em; line-height: 1.15; }
 footer { padding-top: 1em; color: #6b6354; font-size: 0.92em; }
 
 ol { margin: 0; padding: 0; list-style: none; }
-li, .shortfall { margin: 0; padding: 0.8em 0; border-bottom: 1px dashed #b9af9a; }
+li, .shortfall { margin: 0; padding: 0.65em 0; border-bottom: 1px dashed #b9af9a; }
 li { animation: feed 0.45s ease-out; break-inside: avoid; }
-p { margin: 0; }
+.blank { padding-block: 7em; color: #6b6354; }
 
 .mark-line { display: flex; align-items: center; gap: 0.6em; }
 .shelf-mark { font-size: 1.12em; letter-spacing: 0.04em; white-space: nowrap; }
@@ -26,7 +26,7 @@ h3 { margin: 0.2em 0 0.05em; font-size: 1.45em; line-height: 1.15; }
 .byline { color: #6b6354; }
 .pitch { margin: 0.2em 0 0.3em; font: italic 1.16em/1.25 var(--font-heading); }
 
-.note { display: flex; gap: 0.5em; }
+.note { display: flex; gap: 0.5em; font-family: var(--font-sans); }
 .note :global(svg) { flex: none; width: 1em; height: 1.4em; }
 .because :global(svg) { color: #b0362f; fill: currentColor; }
 .series { color: #1f6b54; }

@@ -15,7 +15,11 @@ pub view SlipView() {
     <ol>
       for at, pick in @picks key pick.lead.book.id { <Suggestion pick={pick} number={at + 1}/> }
     </ol>
-    if @picks.size < slip_size { <p class="shortfall">{wording.shortfall(@picks.size)}</p> }
+    if not desk.has_favorite {
+      <p class="shortfall blank">"Five suggestions will be printed here."</p>
+    } else if @picks.size < slip_size {
+      <p class="shortfall">{wording.shortfall(@picks.size)}</p>
+    }
     <footer>"From anonymous borrowing patterns." <br/> "We keep no record of this slip."</footer>
   </section>
 }

@@ -1,0 +1,28 @@
+import ../sample/catalog { books }
+
+fn titles(typed: Str) -> List<Text> { look_up(books, typed).map(book => book.title) }
+
+test "words may come in any order, from the title or the author" {
+  expect titles("miller song") == ["The Song of Achilles"]
+  expect titles("  MILLER ") == ["Circe", "The Song of Achilles"]
+}
+
+test "accents and punctuation don't have to be typed" {
+  expect titles("toibin") == ["Brooklyn"]
+  expect titles("handmaid’s tale") == ["The Handmaid's Tale", "The Testaments"]
+  expect titles("moby dick") == ["Moby-Dick"]
+  expect titles("angels and demons") == ["Angels & Demons"]
+}
+
+test "a title that starts that way comes first, and a series is in order" {
+  expect titles("nightingale") == ["The Nightingale", "The Bear and the Nightingale"]
+  expect titles("langdon") == ["Angels & Demons", "The Da Vinci Code"]
+}
+
+test "every book is found by its own title" {
+  for book in books { expect titles(book.title).first_items(3).has(book.title) }
+}
+
+test "nothing is found for nothing" {
+  expect titles("") == [] and titles(" ?") == [] and titles("zzz") == []
+}
