@@ -15,6 +15,7 @@
 h1 { display: flex; align-items: center; gap: 0.5rem; color: inherit; font-size: 1.6rem; }
 h1 :global(svg) { color: var(--brass); }
 .masthead p { color: #c6d8cb; }
+select { width: auto; }
 .next { border-color: transparent; background: var(--brass); color: #2b2110; font-weight: 600; }
 .next:hover { background: #f3c66d; }
 

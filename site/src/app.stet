@@ -2,6 +2,8 @@
 // sample/, the state is in desk.stet, and views/ draws it.
 import icons { Icon }
 import ./desk
+import ./rules/book { Branch }
+import ./views/narrowing { Narrowing }
 import ./rules/visit { Visit }
 import ./views/named_books { NamedBooks, focus_slot }
 import ./views/slip_view { SlipView }
@@ -14,13 +16,21 @@ view Page() {
       <p>"Two books they loved, one they gave up on, and five to take home today."</p>
     </hgroup>
     <div class="row">
+      <select aria-label="This branch" value={desk.needs.branch} on.change={desk.move_to(value)}>
+        for branch in Branch.all {
+          <option value={branch.name}>"{branch.label} Library"</option>
+        }
+      </select>
       <button class="next" on.click={next_patron()}>
         <Icon name={icons.concierge_bell}/>"Next patron"
       </button>
     </div>
   </header>
   <main>
-    <section class="sheet ask" aria-label="What the patron says"><NamedBooks/></section>
+    <section class="sheet ask" aria-label="What the patron says">
+      <NamedBooks/>
+      <Narrowing/>
+    </section>
     <div class="printer"><SlipView/></div>
     <div class="evidence">
       if not desk.has_favorite { <Welcome/> }

@@ -55,8 +55,8 @@ fn as_pick(lead: Lead, needs: Needs) -> Pick? {
 spec fn is_practical(pick: Pick, needs: Needs) -> Bool {
   (book, holding) = (pick.lead.book, pick.holding)
   book.holdings.has(holding)
-    and book.pages >= needs.least_pages
-    and (if needs.most_pages is some(most) { book.pages <= most })
+    and book.pages >= needs.length.least_pages
+    and (if needs.length.most_pages is some(most) { book.pages <= most })
     and (if needs.needs_large_print { holding.is_large_print })
     and (if needs.needs_it_today { holding.is_on_shelf and holding.branch == needs.branch })
 }

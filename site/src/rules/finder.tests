@@ -27,7 +27,7 @@ test "a book that the filters drop doesn't use up its author's place" {
   library = library_of([Book { ..written_by(1, ["Tey"]), pages: 900 }, written_by(2, ["Tey"])])
   patron = Patron { loved: [favorite] }
   expect search(library, patron, Needs {}, []).slip.ids() == [1]
-  expect search(library, patron, Needs { most_pages: 400 }, []).slip.ids() == [2]
+  expect search(library, patron, Needs { length: :medium }, []).slip.ids() == [2]
 }
 
 test "every book that's left off the slip has its reason" {
@@ -35,7 +35,7 @@ test "every book that's left off the slip has its reason" {
     novel(1), written_by(2, ["Author 1"]), Book { ..novel(3), pages: 900 }, novel(4), novel(5),
     novel(6), novel(7), novel(8),
   ]
-  findings = search(library_of(books), Patron { loved: [favorite] }, Needs { most_pages: 400 }, [])
+  findings = search(library_of(books), Patron { loved: [favorite] }, Needs { length: :medium }, [])
   expect books.map(book => findings.verdict(book)) == [
     Verdict.on_slip(1), :same_author(books[0]), :wrong_length, :on_slip(2), :on_slip(3),
     :on_slip(4), :on_slip(5), :runner_up,

@@ -1,16 +1,22 @@
 // How the librarian narrows the search, and which copy of a book that leads to.
 import ./book { Book, Branch, Holding }
 
+pub table Length | label: Str   | least_pages: Int | most_pages: Int? {
+  unlimited      | "Any"        | 0                | none
+  short          | "Under 300"  | 0                | 299
+  medium         | "300 to 449" | 300              | 449
+  long           | "450 and up" | 450              | none
+}
+
 pub data Needs {
   branch: Branch = :central,
-  least_pages: Int = 0,
-  most_pages: Int? = none,
+  length: Length = :unlimited,
   needs_large_print: Bool = false,
   needs_it_today: Bool = true,
 }
 
 pub fn Needs.allows_length(self, book: Book) -> Bool {
-  book.pages >= @least_pages and book.pages <= (@most_pages else book.pages)
+  @length.least_pages <= book.pages <= (@length.most_pages else book.pages)
 }
 
 pub fn Needs.is_at_hand(self, holding: Holding) -> Bool {

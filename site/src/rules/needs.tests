@@ -6,10 +6,14 @@ const on_loan = Holding { branch: :central, is_large_print: false, is_on_shelf: 
 
 fn held_as(holdings: List<Holding>) -> Book { Book { ..novel(1), holdings } }
 
-test "both ends of a range of lengths are allowed" {
-  expect Needs { least_pages: 300, most_pages: 300 }.allows_length(novel(1))
-  expect not Needs { most_pages: 299 }.allows_length(novel(1))
-  expect not Needs { least_pages: 301 }.allows_length(novel(1))
+fn lengths_allowing(pages: Int) -> List<Length> {
+  Length.all.filter(length => Needs { length }.allows_length(Book { ..novel(1), pages }))
+}
+
+test "each book has just one length, and both ends of a range are allowed" {
+  expect lengths_allowing(each(1, 299)) == [Length.unlimited, :short]
+  expect lengths_allowing(each(300, 449)) == [Length.unlimited, :medium]
+  expect lengths_allowing(each(450, 5000)) == [Length.unlimited, :long]
 }
 
 test "large print on this shelf has to be one and the same copy" {

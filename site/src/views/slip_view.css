@@ -9,6 +9,9 @@
   mask: conic-gradient(from -45deg at bottom, #0000, #000 1deg 89deg, #0000 90deg) 50% / calc(2 * var(--tooth)) 100%;
 }
 
+/* Someone who needs large print needs it on the slip too. */
+.large { font-size: 1.05rem; }
+
 header, footer, .shortfall { text-align: center; }
 header { padding-bottom: 0.9em; border-bottom: 3px double #26221b; }
 .branch { letter-spacing: 0.16em; text-transform: uppercase; }

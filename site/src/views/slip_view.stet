@@ -7,9 +7,9 @@ import ../wording
 pub view SlipView() {
   live picks = desk.findings.slip.picks
 
-  <section class="slip" aria-label="Slip">
+  <section class="slip" class.large={desk.needs.needs_large_print} aria-label="Slip">
     <header>
-      <p class="branch">"{desk.findings.needs.branch.label} Library"</p>
+      <p class="branch">"{desk.needs.branch.label} Library"</p>
       <h2>"Your next reads"</h2>
     </header>
     <ol>
@@ -38,10 +38,10 @@ view Suggestion(pick: Pick, number: Int) {
     if wording.series_advice(book) is some(advice) {
       <p class="note series"><Icon name={icons.list_ordered}/>{advice}</p>
     }
-    if not desk.findings.needs.is_at_hand(pick.holding) {
+    if not desk.needs.is_at_hand(pick.holding) {
       <p class="note where">
         <Icon name={icons.clock}/>
-        {wording.whereabouts(pick.holding, desk.findings.needs.branch)}
+        {wording.whereabouts(pick.holding, desk.needs.branch)}
       </p>
     }
     <p class="note because">

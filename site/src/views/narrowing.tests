@@ -1,0 +1,80 @@
+import test_tabs { BrowserTab, css, open_tab }
+import ../rules/book { Book, Branch }
+import ../sample/catalog { titled }
+import ../steps { loved, name_book, slip_titles }
+
+with test_tabs
+
+fn slip_books(tab: BrowserTab) -> List<Book> { slip_titles(tab).map(title => titled(title)) }
+
+fn is_in(book: Book, branch: Branch, is_large_print: Bool) -> Bool {
+  book.holdings.any(it => {
+    it.branch == branch and it.is_on_shelf and it.is_large_print == is_large_print
+  })
+}
+
+test "each length gives only books of that length" {
+  tab = open_tab("/")
+  for (label, least, most) in [
+    ("Under 300", 1, 299), ("300 to 449", 300, 449), ("450 and up", 450, 9999),
+  ] {
+    tab.click(label)
+    expect tab.attribute(label, "aria-pressed") == "true"
+    expect slip_books(tab).size >= 3 and slip_books(tab).all(book => least <= book.pages <= most)
+  }
+}
+
+test "every shelf mark leads to a copy that's on the shelf at the chosen branch" {
+  (tab, branch) = (open_tab("/"), Branch.all[each(0..3)])
+  tab.type("This branch", "{branch.label} Library")
+  expect tab.texts(css(".slip .branch")) == ["{branch.label} Library"]
+  marks = tab.texts(css(".slip .shelf-mark"))
+  expect marks.size == 5 and marks.is_sorted()
+  for at, book in slip_books(tab) {
+    expect marks[at]
+      == if is_in(book, branch, false) { book.call_number } else { "LP {book.call_number}" }
+    expect is_in(book, branch, marks[at].starts_with("LP "))
+  }
+}
+
+test "large print gives large print copies, on a slip that's in large print too" {
+  tab = open_tab("/")
+  expect not tab.is_visible(css(".slip.large"))
+  tab.click("Large print")
+  expect tab.is_visible(css(".slip.large")) and slip_books(tab).size == 5
+  expect slip_books(tab).all(book => is_in(book, :central, true))
+  expect tab.texts(css(".slip .shelf-mark")) == slip_books(tab).map(book => "LP {book.call_number}")
+}
+
+test "a book that isn't here today says so, and only that book" {
+  tab = open_tab("/")
+  tab.click("Large print")
+  tab.click("On the shelf here")
+  away = slip_books(tab).filter(book => not is_in(book, :central, true))
+  expect not away.is_empty()
+  expect tab.texts(css(".slip li:has(.where) h3")) == away.map(book => book.title)
+}
+
+test "the next patron starts with no filters, at the same branch" {
+  tab = open_tab("/")
+  tab.type("This branch", "Harbor Street Library")
+  for control in ["Under 300", "Large print", "On the shelf here", "Next patron"] {
+    tab.click(control)
+  }
+
+  expect tab.attribute("Any", "aria-pressed") == "true"
+  expect not tab.is_checked("Large print") and tab.is_checked("On the shelf here")
+  expect tab.is_visible(css(".slip .branch", text: "Harbor Street Library"))
+}
+
+test "the branch is remembered, and nothing about the patron is" {
+  tab = open_tab("/")
+  tab.type("This branch", "Orchard Hill Library")
+  tab.click("Next patron")
+  name_book(tab, loved, "rebecca")
+  expect tab.stored_keys(:local) == ["branch"] and tab.stored(:local, "branch") == `"orchard"`
+  expect tab.stored_keys(:session) == [] and tab.address() == "/"
+  tab.reload()
+  expect tab.texts(css(".slip .branch")) == ["Orchard Hill Library"]
+  expect not tab.texts(css(".named b")).has("Rebecca")
+}
