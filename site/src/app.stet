@@ -6,6 +6,7 @@ import ./rules/book { Branch }
 import ./views/narrowing { Narrowing }
 import ./rules/visit { Visit }
 import ./views/named_books { NamedBooks, focus_slot }
+import ./views/remarks { Remarks }
 import ./views/slip_view { SlipView }
 import ./views/welcome { Welcome }
 
@@ -29,6 +30,7 @@ view Page() {
   <main>
     <section class="sheet ask" aria-label="What the patron says">
       <NamedBooks/>
+      <Remarks/>
       <Narrowing/>
     </section>
     <div class="printer"><SlipView/></div>

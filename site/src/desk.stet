@@ -3,7 +3,7 @@ import storage
 import ./rules/book { Book, Branch }
 import ./rules/finder
 import ./rules/needs { Needs }
-import ./rules/visit { Slot, Visit }
+import ./rules/visit { Remark, Slot, Visit }
 import ./sample/borrowers { sample_library }
 import ./sample/patrons { Example }
 
@@ -19,19 +19,47 @@ pub live needs = Needs { ..@wishes, branch: Branch.from_name(@saved_branch.value
 // Counts the patrons, so that a view can drop what was half typed for the last one.
 pub var turn = 0
 
-pub live findings = finder.search(@library, @visit.patron(), @needs, [])
+pub live findings = finder.search(@library, @visit.patron(), @needs, @visit.kept)
 pub live has_favorite = not @findings.patron.loved.is_empty()
 
-pub fn name(slot: Slot, book: Book) { @visit.name(slot, book) }
+// These change the question, so each has the slip chosen afresh.
 
-pub fn clear(slot: Slot) { @visit.clear(slot) }
+pub fn name(slot: Slot, book: Book) {
+  @visit.name(slot, book)
+  @visit.kept = []
+}
 
-pub fn narrow(next: Needs) { @wishes = next }
+pub fn unname(book: Book) {
+  @visit.forget(book)
+  @visit.kept = []
+}
 
-pub fn move_to(branch: Branch) { @saved_branch.set(branch.name) }
+pub fn set_has_read(book: Book, has_read: Bool) {
+  if has_read { @visit.note(book, :has_read) } else { @visit.forget(book) }
+  @visit.kept = []
+}
+
+pub fn narrow(next: Needs) {
+  @wishes = next
+  @visit.kept = []
+}
+
+pub fn move_to(branch: Branch) {
+  @saved_branch.set(branch.name)
+  @visit.kept = []
+}
 
 pub fn begin(next: Visit) {
   @visit = next
   @wishes = Needs {}
   @turn += 1
 }
+
+// These are about one suggestion, and leave the others where they are.
+
+pub fn strike(book: Book, remark: Remark) {
+  @visit.kept = @findings.slip.ids().filter(id => id != book.id)
+  @visit.note(book, remark)
+}
+
+pub fn take_back(book: Book) { @visit.forget(book) }

@@ -47,6 +47,12 @@ fn Trail.strong_link_to(self, volumes: [Book]) -> Link? {
   if beats_popularity(link.connection) { link } else { none }
 }
 
+pub fn Library.volumes_before(self, book: Book) -> List<Book> {
+  series = @books.filter(other => other.shares_series(book))
+  earlier = series.filter(other => other.place_in_series() < book.place_in_series())
+  earlier.sorted_by(other => other.place_in_series())
+}
+
 // The books whose connections count toward `book`. A series is judged by all that she has left of
 // it, so a connection to its third volume can bring her to its first.
 pub fn Library.volumes_behind(self, book: Book, patron: Patron) -> List<Book> {

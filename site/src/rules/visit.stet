@@ -1,5 +1,5 @@
 // One patron's turn at the desk: what has been said so far, and how each remark changes that.
-import ./book { Book }
+import ./book { Book, BookId }
 import ./patron { Patron }
 
 // The three books that the librarian asks for.
@@ -9,7 +9,18 @@ pub table Slot | label: Str   | question: Str {
   dropped      | "Gave up on" | "A book they gave up on"
 }
 
-pub type Visit { named: Map<Slot, Book> = Map() }
+// What she can say of any other book.
+pub table Remark | label: Str {
+  has_read       | "Already read"
+  passed         | "Passed on"
+}
+
+pub type Visit {
+  named: Map<Slot, Book> = Map(),
+  remarks: List<(Book, Remark)> = [],
+  // Suggestions that stay on the slip while another is being replaced.
+  pub kept: List<BookId> = [],
+}
 
 pub fn Visit.new() -> Visit { Visit {} }
 
@@ -21,17 +32,31 @@ pub fn Visit.slot_of(self, book: Book) -> Slot? {
 
 pub fn Visit.first_empty_slot(self) -> Slot? { Slot.all.first_where(slot => not @named.has(slot)) }
 
+pub fn Visit.books_with(self, remark: Remark) -> List<Book> {
+  @remarks.filter(((_, said)) => said == remark).map(((book, _)) => book)
+}
+
 pub fn Visit.patron(self) -> Patron {
   Patron {
     loved: [Slot.first, :second].filter_map(slot => @book_in(slot)),
     gave_up: @book_in(:dropped),
+    also_read: @books_with(:has_read),
+    declined: @books_with(:passed),
   }
 }
 
 // The latest word on a book stands, so naming it here takes it from wherever it was.
 pub fn Visit.name(edit self, slot: Slot, book: Book) {
-  @named.retain((_, other) => other.id != book.id)
+  @forget(book)
   @named[slot] = book
 }
 
-pub fn Visit.clear(edit self, slot: Slot) { _ = @named.swap_remove(slot) }
+pub fn Visit.note(edit self, book: Book, remark: Remark) {
+  @forget(book)
+  @remarks.push((book, remark))
+}
+
+pub fn Visit.forget(edit self, book: Book) {
+  @named.retain((_, other) => other.id != book.id)
+  @remarks.retain(((other, _)) => other.id != book.id)
+}

@@ -18,7 +18,7 @@ header { padding-bottom: 0.9em; border-bottom: 3px double #26221b; }
 h2 { font-size: 2em; line-height: 1.15; }
 footer { padding-top: 1em; color: #6b6354; font-size: 0.92em; }
 
-ol { margin: 0; padding: 0; list-style: none; }
+ol { margin: 0; padding: 0; list-style: none; outline: none; }
 li, .shortfall { margin: 0; padding: 0.65em 0; border-bottom: 1px dashed #b9af9a; }
 li { animation: feed 0.45s ease-out; break-inside: avoid; }
 .blank { padding-block: 7em; color: #6b6354; }
@@ -28,6 +28,19 @@ li { animation: feed 0.45s ease-out; break-inside: avoid; }
 h3 { margin: 0.2em 0 0.05em; font-size: 1.45em; line-height: 1.15; }
 .byline { color: #6b6354; }
 .pitch { margin: 0.2em 0 0.3em; font: italic 1.16em/1.25 var(--font-heading); }
+
+.strike { display: flex; gap: 0.3rem; margin-left: auto; }
+
+.strike button {
+  padding: 0.2rem 0.6rem;
+  border: 1px solid #d5ccb7;
+  border-radius: 1rem;
+  color: #5c5547;
+  font: 0.75rem/1.35 var(--font-sans);
+  white-space: nowrap;
+}
+
+.strike button:hover { border-color: #26221b; color: #26221b; }
 
 .note { display: flex; gap: 0.5em; font-family: var(--font-sans); }
 .note :global(svg) { flex: none; width: 1em; height: 1.4em; }

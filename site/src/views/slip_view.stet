@@ -12,7 +12,7 @@ pub view SlipView() {
       <p class="branch">"{desk.needs.branch.label} Library"</p>
       <h2>"Your next reads"</h2>
     </header>
-    <ol>
+    <ol tabindex="-1">
       for at, pick in @picks key pick.lead.book.id { <Suggestion pick={pick} number={at + 1}/> }
     </ol>
     if not desk.has_favorite {
@@ -31,6 +31,18 @@ view Suggestion(pick: Pick, number: Int) {
     <div class="mark-line">
       <span class="pick-number">"{number}"</span>
       <b class="shelf-mark">{pick.shelf_mark()}</b>
+      <span class="strike">
+        <button
+          class="plain"
+          aria-label="Read it: {book.title}"
+          on.click={desk.strike(book, :has_read)}
+        >
+          "Read it"
+        </button>
+        <button class="plain" aria-label="Pass: {book.title}" on.click={desk.strike(book, :passed)}>
+          "Pass"
+        </button>
+      </span>
     </div>
     <h3>{book.title}</h3>
     <p class="byline">"{book.byline} · {book.pages.with_commas()} pages"</p>

@@ -1,0 +1,15 @@
+.remarks { outline: none; }
+
+.line {
+  display: flex;
+  flex-wrap: wrap;
+  align-items: center;
+  gap: 0.4rem 0.6rem;
+  padding: 0.5rem 1rem;
+  border-top: 1px solid var(--rule);
+}
+
+.line:last-child { border-radius: 0 0 9px 9px; }
+.earlier { background: color-mix(in oklab, var(--brass) 16%, transparent); }
+cite { font-size: 1.1em; }
+button { height: auto; max-width: 100%; border-radius: 1rem; font-weight: 400; white-space: normal; }

@@ -1,0 +1,53 @@
+// What else the patron has said: the earlier volumes that she has read, and the books that she
+// struck from the slip.
+import icons { Icon }
+import ../desk
+import ../rules/book { Book }
+import ../rules/visit { Remark }
+
+pub view Remarks() {
+  <div class="remarks" tabindex="-1">
+    for favorite in desk.findings.patron.loved { <EarlierVolumes favorite={favorite}/> }
+    for remark in Remark.all {
+      books = desk.visit.books_with(remark)
+      if not books.is_empty() {
+        <div class="line {remark.name}">
+          <span class="muted">{remark.label}</span>
+          for book in books { <Chip book={book}/> }
+        </div>
+      }
+    }
+  </div>
+}
+
+// The search doesn't guess that she has read the earlier volumes, so this prompts the question.
+view EarlierVolumes(favorite: Book) {
+  volume = favorite.volume else return
+  earlier = desk.library.volumes_before(favorite).filter(book => desk.visit.slot_of(book) is none)
+
+  if earlier.is_empty() { return }
+
+  <div class="line earlier">
+    <span>
+      <cite>{favorite.title}</cite>
+      " is book {volume.number} of {volume.series}. Have they read"
+    </span>
+    for book in earlier {
+      <label>
+        <input
+          type="checkbox"
+          checked={desk.findings.patron.has_read(book)}
+          on.change={desk.set_has_read(book, checked)}
+        />
+        "{book.title}?"
+      </label>
+    }
+  </div>
+}
+
+view Chip(book: Book) {
+  <button class="small" aria-label="Take back {book.title}" on.click={desk.take_back(book)}>
+    {book.title}
+    <Icon name={icons.x}/>
+  </button>
+}
