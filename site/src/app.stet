@@ -5,6 +5,7 @@ import ./desk
 import ./rules/book { Branch }
 import ./views/narrowing { Narrowing }
 import ./rules/visit { Visit }
+import ./views/book_card { BookCard }
 import ./views/named_books { NamedBooks, focus_slot }
 import ./views/remarks { Remarks }
 import ./views/slip_view { SlipView }
@@ -36,6 +37,7 @@ view Page() {
     <div class="printer"><SlipView/></div>
     <div class="evidence">
       if not desk.has_favorite { <Welcome/> }
+      if desk.shown is some(book) { <BookCard book={book}/> }
     </div>
   </main>
 }

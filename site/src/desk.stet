@@ -22,16 +22,24 @@ pub var turn = 0
 pub live findings = finder.search(@library, @visit.patron(), @needs, @visit.kept)
 pub live has_favorite = not @findings.patron.loved.is_empty()
 
+// The book whose card is showing. Until one is chosen, that's the first on the slip.
+var chosen: Book? = none
+pub live shown: Book? = @chosen else @findings.slip.picks.first()?.lead.book
+
+pub fn show(book: Book) { @chosen = book }
+
 // These change the question, so each has the slip chosen afresh.
 
 pub fn name(slot: Slot, book: Book) {
   @visit.name(slot, book)
   @visit.kept = []
+  @chosen = none
 }
 
 pub fn unname(book: Book) {
   @visit.forget(book)
   @visit.kept = []
+  @chosen = none
 }
 
 pub fn set_has_read(book: Book, has_read: Bool) {
@@ -52,14 +60,18 @@ pub fn move_to(branch: Branch) {
 pub fn begin(next: Visit) {
   @visit = next
   @wishes = Needs {}
+  @chosen = none
   @turn += 1
 }
 
 // These are about one suggestion, and leave the others where they are.
 
 pub fn strike(book: Book, remark: Remark) {
-  @visit.kept = @findings.slip.ids().filter(id => id != book.id)
+  @visit.kept = @findings.slip.order_chosen.filter(id => id != book.id)
   @visit.note(book, remark)
 }
+
+// This takes the place of a book by the same author, or else of the one that was chosen last.
+pub fn put_on_slip(book: Book) { @visit.kept = [book.id] + @findings.slip.order_chosen }
 
 pub fn take_back(book: Book) { @visit.forget(book) }

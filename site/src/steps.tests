@@ -1,5 +1,7 @@
 // What a librarian does at the desk, for the page's tests.
 import test_tabs { BrowserTab, css, open_tab }
+import ./sample/borrowers { made_up_histories }
+import ./sample/catalog { titled }
 
 pub const loved = "A book they loved"
 pub const also_loved = "Another they loved"
@@ -17,3 +19,15 @@ pub fn name_book(tab: BrowserTab, field: Str, typed: Str) {
 }
 
 pub fn slip_titles(tab: BrowserTab) -> List<Text> { tab.texts(css(".slip h3")) }
+
+// The tests count borrowers for themselves, straight from the histories.
+const histories: List<List<Int>> = made_up_histories().map(history => history.keys())
+
+pub fn borrowers_of(titles: List<Text>) -> Int {
+  ids = titles.map(title => titled(title).id)
+  histories.count(history => ids.all(id => history.has(id)))
+}
+
+pub fn predicted(first: Str, second: Str) -> F64 {
+  F64(borrowers_of([first]) * borrowers_of([second])) / 12_000.0
+}

@@ -5,6 +5,8 @@ const favorite = novel(0)
 const on_loan = Holding { ..on_central_shelf, is_on_shelf: false }
 const large_print = Holding { ..on_central_shelf, is_large_print: true }
 
+fn Slip.ids(self) -> List<BookId> { @picks.map(pick => pick.lead.book.id) }
+
 // Each book shares readers with the favorite, and the earlier in the list it is, the more.
 fn library_of(books: List<Book>) -> Library {
   var groups: List<(Int, List<BookId>)> = [(2000, [])]

@@ -19,16 +19,19 @@ pub data Lead {
   is_doubtful: Bool,
 }
 
-// A book that she named, and its connections.
-pub type Trail { named: Book, connections: Map<BookId, Connection> }
+// What the histories say about one book that she named and another book, if they may say anything.
+pub data Evidence { named: Book, is_loved: Bool, link: Link? }
 
-pub fn Trail.new(histories: Histories, named: Book) -> Trail {
+// A book that she named, and its connections.
+type Trail { named: Book, connections: Map<BookId, Connection> }
+
+fn Trail.new(histories: Histories, named: Book) -> Trail {
   Trail { named, connections: histories.connections(named.id) }
 }
 
 // The connection to the earliest of `volumes` that beats popularity, or else to the earliest at
 // all.
-pub fn Trail.link_to(self, volumes: [Book]) -> Link? {
+fn Trail.link_to(self, volumes: [Book]) -> Link? {
   claim if result is some(link) {
     link.named == @named
       and volumes.has(link.via)
@@ -55,7 +58,7 @@ pub fn Library.volumes_before(self, book: Book) -> List<Book> {
 
 // The books whose connections count toward `book`. A series is judged by all that she has left of
 // it, so a connection to its third volume can bring her to its first.
-pub fn Library.volumes_behind(self, book: Book, patron: Patron) -> List<Book> {
+fn Library.volumes_behind(self, book: Book, patron: Patron) -> List<Book> {
   if book.volume is none { return [book] }
   @books.filter(other => other.shares_series(book) and not patron.has_named(other))
 }
@@ -101,6 +104,22 @@ fn lead_to(book: Book, volumes: [Book], favorites: [Trail], dropped: Trail?) -> 
     score: reasons.sum(link => strength(link.connection)) - doubt / 2,
     is_doubtful: doubt >= strength(reason.connection),
   }
+}
+
+// The links that `book` was judged by, weak ones included, for the librarian to look at.
+pub fn Library.evidence_on(self, book: Book, patron: Patron) -> List<Evidence> {
+  volumes: List<Book> = if patron.bar_to(book) is none {
+    @volumes_behind(book, patron)
+  } else {
+    [book]
+  }
+
+  var asked = patron.loved.map(named => (named, true))
+  if patron.gave_up is some(named) { asked.push((named, false)) }
+  asked.retain(((named, _)) => named.id != book.id)
+  asked.map(((named, is_loved)) => {
+    Evidence { named, is_loved, link: Trail(@histories, named).link_to(volumes) }
+  })
 }
 
 pub spec fn is_sound(lead: Lead, library: Library, patron: Patron) -> Bool {

@@ -68,3 +68,12 @@ test "a thin connection has no effect at all, for a book or against it" {
 test "with no favorite there are no leads" {
   expect library_of([(20, [1, 2])]).leads_for(Patron { gave_up: novel(1) }) == []
 }
+
+test "the evidence on a book has a row for each other book that she named" {
+  library = library_of([(20, [1, 13]), (9, [2, 11]), (15, [6, 11])])
+  patron = Patron { loved: [novel(1), novel(2)], gave_up: novel(6) }
+  rows = library.evidence_on(books[6], patron)
+  expect rows.map(row => (row.named.id, row.is_loved, row.link?.via.id))
+    == [(1, true, some(13)), (2, true, none), (6, false, some(11))]
+  expect library.evidence_on(novel(1), patron).map(row => row.named.id) == [2, 6]
+}

@@ -10,7 +10,7 @@ pub data Pick { lead: Lead, holding: Holding }
 pub fn Pick.shelf_mark(self) -> Text { @lead.book.shelf_mark(@holding) }
 
 // The picks are in order of shelf mark, so that one walk collects them all.
-pub type Slip { pub readonly picks: List<Pick> }
+pub type Slip { pub readonly picks: List<Pick>, pub readonly order_chosen: List<BookId> }
   claim @picks.size <= slip_size
   claim every i in 0..@picks.size {
     every j in 0..@picks.size {
@@ -27,7 +27,7 @@ pub fn Slip.choose(candidates: [Pick], kept: [BookId]) -> Slip {
     every candidate in candidates { result.rival_of(candidate.lead.book) is not none }
   }
 
-  var slip = Slip { picks: [] }
+  var slip = Slip { picks: [], order_chosen: [] }
   while slip.picks.size < slip_size {
     invariant every pick in slip.picks { candidates.has(pick) }
 
@@ -43,6 +43,7 @@ fn Slip.add(edit self, pick: Pick) {
   proved require @picks.size < slip_size and @rival_of(pick.lead.book) is none
 
   @picks.insert(@picks.count(other => other.shelf_mark() <= pick.shelf_mark()), pick)
+  @order_chosen.push(pick.lead.book.id)
 }
 
 // A favorite that has no suggestion yet goes ahead of any score.
@@ -67,5 +68,3 @@ fn do_clash(first: Book, second: Book) -> Bool {
 pub fn Slip.number_of(self, id: BookId) -> Int? {
   @picks.find_where(pick => pick.lead.book.id == id).map(position => position + 1)
 }
-
-pub fn Slip.ids(self) -> List<BookId> { @picks.map(pick => pick.lead.book.id) }

@@ -1,6 +1,8 @@
 import ./fixtures { borrowing, novel, on_central_shelf, written_by }
 import ./leads { Link }
 
+fn Slip.ids(self) -> List<BookId> { @picks.map(pick => pick.lead.book.id) }
+
 fn candidate(book: Book, score: Int, favorite: BookId = 100) -> Pick {
   connection = borrowing([(10, [favorite, book.id])]).connections(favorite).get(book.id)
     else panic("ten people borrowed both")
@@ -16,6 +18,7 @@ fn seven() -> List<Pick> {
 test "the best five go on the slip, in order of shelf mark" {
   slip = Slip.choose(seven(), [])
   expect slip.ids() == [3, 4, 5, 6, 7]
+  expect slip.order_chosen == [7, 6, 5, 4, 3]
   expect slip.number_of(3) == 1 and slip.number_of(7) == 5 and slip.number_of(1) is none
 }
 

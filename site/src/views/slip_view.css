@@ -26,6 +26,8 @@ li { animation: feed 0.45s ease-out; break-inside: avoid; }
 .mark-line { display: flex; align-items: center; gap: 0.6em; }
 .shelf-mark { font-size: 1.12em; letter-spacing: 0.04em; white-space: nowrap; }
 h3 { margin: 0.2em 0 0.05em; font-size: 1.45em; line-height: 1.15; }
+h3 button { font: inherit; text-align: left; }
+h3 button:hover { text-decoration: underline; }
 .byline { color: #6b6354; }
 .pitch { margin: 0.2em 0 0.3em; font: italic 1.16em/1.25 var(--font-heading); }
 

@@ -3,6 +3,7 @@ import icons { Icon }
 import ../desk
 import ../rules/slip { Pick, slip_size }
 import ../wording
+import ./book_card { open_card }
 
 pub view SlipView() {
   live picks = desk.findings.slip.picks
@@ -44,7 +45,7 @@ view Suggestion(pick: Pick, number: Int) {
         </button>
       </span>
     </div>
-    <h3>{book.title}</h3>
+    <h3><button class="plain" on.click={open_card(book)}>{book.title}</button></h3>
     <p class="byline">"{book.byline} · {book.pages.with_commas()} pages"</p>
     <p class="pitch">{book.pitch}</p>
     if wording.series_advice(book) is some(advice) {
