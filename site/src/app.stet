@@ -1,13 +1,15 @@
 // A circulation desk's finder of read-alikes. The rules are in rules/, the made-up library is in
 // sample/, the state is in desk.stet, and views/ draws it.
 import icons { Icon }
+import widgets/tooltips { Tooltips }
 import ./desk
 import ./rules/book { Branch }
-import ./views/narrowing { Narrowing }
 import ./rules/visit { Visit }
 import ./views/book_card { BookCard }
 import ./views/named_books { NamedBooks, focus_slot }
+import ./views/narrowing { Narrowing }
 import ./views/remarks { Remarks }
+import ./views/shelf { Shelf }
 import ./views/slip_view { SlipView }
 import ./views/welcome { Welcome }
 
@@ -36,10 +38,11 @@ view Page() {
     </section>
     <div class="printer"><SlipView/></div>
     <div class="evidence">
-      if not desk.has_favorite { <Welcome/> }
+      if desk.has_favorite { <Shelf/> } else { <Welcome/> }
       if desk.shown is some(book) { <BookCard book={book}/> }
     </div>
   </main>
+  <Tooltips/>
 }
 
 fn next_patron() {

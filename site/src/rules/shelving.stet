@@ -1,0 +1,41 @@
+// Arranges the leads as they'd stand on one shelf.
+import ./book { Book }
+import ./finder { Findings, Verdict }
+
+// More than this wouldn't fit with their titles still legible.
+const most_books = 30
+
+// The verdicts, in the few groups that a picture can tell apart.
+pub table Standing | label: Str {
+  chosen           | "on the slip"
+  ready            | "in reserve"
+  away             | "no suitable copy here"
+  ruled_out        | "ruled out"
+}
+
+pub table standing_of(verdict: Verdict) -> Standing {
+  :on_slip(_)                      => :chosen
+  :runner_up or :same_author(_)    => :ready
+  :not_on_shelf or :no_large_print => :away
+  else                             => :ruled_out
+}
+
+pub data Shelved { book: Book, shelf_mark: Text, standing: Standing, number: Int? }
+
+// The leads in order of shelf mark. If there are too many, those that are ruled out go first, and
+// then the weakest.
+pub fn shelve(findings: Findings) -> List<Shelved> {
+  var shelved = findings.leads.map(lead => {
+    (book, holding) = (lead.book, findings.needs.best_copy(lead.book))
+    Shelved {
+      book,
+      shelf_mark: holding.map(it => book.shelf_mark(it)) else book.call_number,
+      standing: standing_of(findings.verdict(book)),
+      number: findings.slip.number_of(book.id),
+    }
+  })
+
+  shelved.sort_by(it => (it.standing != :chosen, it.standing == :ruled_out))
+  shelved.truncate(most_books)
+  shelved.sorted_by(it => (it.shelf_mark[..], it.number else 0))
+}
