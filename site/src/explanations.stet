@@ -49,5 +49,5 @@ pub fn times(connection: Connection) -> Text {
 }
 
 pub fn about(people: F64) -> Text {
-  people.to_fixed(if people < 10.0 { 1 } else { 0 })
+  people.to_fixed(if people < 100.0 { 1 } else { 0 })
 }

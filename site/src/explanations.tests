@@ -8,9 +8,10 @@ test "a lift of 1.49 isn't shown as 1.5" {
 }
 
 test about {
-  0.44 => "0.4"
-  9.0  => "9.0"
-  22.6 => "23"
+  0.44  => "0.4"
+  9.0   => "9.0"
+  22.6  => "22.6"
+  122.6 => "123"
 }
 
 test "a book's facts end with its place in a series" {

@@ -51,7 +51,7 @@ fn Slip.priority(self, lead: Lead, kept: [BookId]) -> (Int, Bool, Int) {
   place_in_line = kept.find(lead.book.id) else kept.size
   same_genre = @picks.count(pick => pick.lead.book.genre == lead.book.genre)
   same_favorite = @picks.count(pick => pick.lead.reason.named.id == lead.reason.named.id)
-  varied_score = lead.score * 100 / (100 + 35 * same_genre + 20 * same_favorite)
+  varied_score = lead.score * 100 / (100 + 50 * same_genre + 20 * same_favorite)
   (-place_in_line, same_favorite == 0, varied_score)
 }
 

@@ -48,12 +48,15 @@ pub fn made_up_histories() -> List<Set<BookId>> {
   })
 }
 
-// What someone who's fond of the touchstone is likely to borrow.
+// What someone who's fond of the touchstone is likely to borrow. A book's first theme is its main
+// one.
 fn kindred_lottery(touchstone: BookId, themes: [List<Str>]) -> Lottery {
   Lottery(books.map(book => {
     var likeness = 2 * themes[book.id].count(theme => themes[touchstone].has(theme))
+    if themes[book.id][0] == themes[touchstone][0] { likeness += 2 }
     if book.genre == books[touchstone].genre { likeness += 2 }
-    if book.shares_author(books[touchstone]) { likeness += 1 }
+    if book.shares_author(books[touchstone]) { likeness += 2 }
+    if book.id == touchstone or book.shares_series(books[touchstone]) { likeness = 8 }
     likeness.pow(4) * taste_weights[entries[book.id].demand]
   }))
 }

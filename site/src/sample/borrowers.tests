@@ -20,7 +20,8 @@ test "the histories are the same every time, and have only the catalog's books" 
 
 test "a bestseller shares many borrowers with an unrelated book, and still isn't a read-alike" {
   connections = sample_library().histories.connections(titled("Pachinko").id)
-  bestseller = connections.get(titled("Gone Girl").id) else panic("they're connected")
+  bestseller = connections.get(titled("Harry Potter and the Sorcerer's Stone").id)
+    else panic("they're connected")
   kindred = connections.get(titled("The Mountains Sing").id) else panic("they're connected")
   expect bestseller.together > 2 * kindred.together
   expect beats_popularity(kindred) and not beats_popularity(bestseller)

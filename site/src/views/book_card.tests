@@ -6,23 +6,24 @@ with test_tabs
 test "the card starts at the first suggestion, and follows a click on another" {
   tab = open_tab("/")
   expect tab.texts(css("#card h2")) == [slip_titles(tab)[0]]
-  tab.click("Piranesi")
-  expect tab.texts(css("#card h2")) == ["Piranesi"]
-  expect slip_titles(tab)[3] == "Piranesi" and tab.is_visible("Number 4 on the slip.")
+  tab.click("Spinning Silver")
+  expect tab.texts(css("#card h2")) == ["Spinning Silver"]
+  expect slip_titles(tab)[4] == "Spinning Silver" and tab.is_visible("Number 5 on the slip.")
   tab.click("Next patron")
   expect not tab.is_visible(css("#card"))
 }
 
 test "the card's figures are those of the histories" {
   tab = open_tab("/")
-  tab.click("Piranesi")
+  tab.click("Spinning Silver")
   named: List<Text> = ["Circe", "The Thursday Murder Club", "Gone Girl"]
   expect tab.texts(css("#card h3 span")) == named
   expect tab.texts(css("#card .against h3 span")) == ["Gone Girl"]
   for at, title in named {
-    (both, expected) = (borrowers_of([title, "Piranesi"]), predicted(title, "Piranesi"))
+    (both, expected) =
+      (borrowers_of([title, "Spinning Silver"]), predicted(title, "Spinning Silver"))
     expect tab.texts(css(".bar.actual"))[at] == "{both} borrowed both"
-    expect tab.texts(css(".bar.expected"))[at] == "{expected.to_fixed(0)} predicted"
+    expect tab.texts(css(".bar.expected"))[at] == "{expected.to_fixed(1)} predicted"
     expect tab.texts(css(".lift"))[at]
       == "{((F64(both) / expected * 10.0).floor() / 10.0).to_fixed(1)}×"
   }
@@ -32,16 +33,17 @@ test "the card's figures are those of the histories" {
 
 test "the bars are as long as their figures" {
   tab = open_tab("/")
-  tab.click("Piranesi")
+  tab.click("Spinning Silver")
   drawn = tab.bounding_boxes(css(".bar.actual i"))[0].width
     / tab.bounding_boxes(css(".bar.expected i"))[0].width
-  expect (drawn - F64(borrowers_of(["Circe", "Piranesi"])) / predicted("Circe", "Piranesi")).abs()
-    < 0.05
+  expect (
+    drawn - F64(borrowers_of(["Circe", "Spinning Silver"])) / predicted("Circe", "Spinning Silver")
+  ).abs() < 0.05
 }
 
 test "a count that's under the threshold is nowhere on the card" {
-  expect 0 < borrowers_of(["Circe", "The Uncommon Reader"]) < 10
+  expect borrowers_of(["Circe", "The Man Who Died Twice"]) == 9
   tab = open_tab("/")
-  tab.click("The Uncommon Reader")
+  tab.click("The Man Who Died Twice")
   expect tab.texts(css("#card .link"))[0] == "Circe No connection with 10 or more borrowers."
 }

@@ -60,13 +60,13 @@ test "a double click strikes one book" {
 
 test "a struck book stays off under other filters, and the next patron starts clean" {
   tab = open_tab("/")
-  tab.click("Pass: Piranesi")
+  tab.click("Pass: A Thousand Ships")
   tab.click("Under 300")
-  expect not slip_titles(tab).has("Piranesi")
+  expect not slip_titles(tab).has("A Thousand Ships")
   tab.click("Next patron")
   expect not tab.is_visible(css(".passed"))
   tab.click("A book club regular")
-  expect slip_titles(tab).has("Piranesi")
+  expect slip_titles(tab).has("A Thousand Ships")
 }
 
 test "a slip that runs short says so, down to the last book" {

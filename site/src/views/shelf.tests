@@ -42,10 +42,12 @@ test "a book in reserve can be put on the slip, in place of just one other" {
 
 test "putting an author's second book on the slip takes the first off" {
   tab = open_tab("/")
-  tab.click("Uprooted, in reserve")
-  expect tab.is_visible("A read-alike, but its author is already on the slip with Spinning Silver.")
+  tab.click("Good Omens, in reserve")
   tab.click("Put it on the slip")
-  expect slip_titles(tab).has("Uprooted") and not slip_titles(tab).has("Spinning Silver")
+  tab.click("Guards! Guards!, in reserve")
+  expect tab.is_visible("A read-alike, but its author is already on the slip with Good Omens.")
+  tab.click("Put it on the slip")
+  expect slip_titles(tab).has("Guards! Guards!") and not slip_titles(tab).has("Good Omens")
 }
 
 test "a favorite with too few borrowers is said to be unusable, and the other carries on" {
