@@ -30,6 +30,7 @@ main {
 .ask { grid-area: ask; }
 .printer { grid-area: printer; }
 .evidence { display: grid; grid-area: evidence; gap: 1.25rem; grid-template-columns: minmax(0, 1fr); }
+.reasons { display: grid; gap: 1.25rem; grid-template-columns: repeat(auto-fit, minmax(min(100%, 22rem), 1fr)); }
 
 @media (max-width: 62rem) {
   main { grid-template: "ask" "printer" "evidence" / minmax(0, 1fr); }

@@ -6,6 +6,7 @@ import ./desk
 import ./rules/book { Branch }
 import ./rules/visit { Visit }
 import ./views/book_card { BookCard }
+import ./views/chart { Chart }
 import ./views/named_books { NamedBooks, focus_slot }
 import ./views/narrowing { Narrowing }
 import ./views/remarks { Remarks }
@@ -39,7 +40,10 @@ view Page() {
     <div class="printer"><SlipView/></div>
     <div class="evidence">
       if desk.has_favorite { <Shelf/> } else { <Welcome/> }
-      if desk.shown is some(book) { <BookCard book={book}/> }
+      <div class="reasons">
+        if desk.shown is some(book) { <BookCard book={book}/> }
+        <Chart key={desk.turn} favorites={desk.findings.patron.loved}/>
+      </div>
     </div>
   </main>
   <Tooltips/>

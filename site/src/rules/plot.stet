@@ -1,0 +1,65 @@
+// Lays out the chart of one favorite's connections. Both scales are logarithmic, so what popularity
+// predicts is a straight line, and equal lifts are equally far above it.
+import ./affinity { beats_popularity, expected }
+import ./book { Book }
+import ./histories { Connection, privacy_threshold }
+import ./leads { Library }
+import ./slip { Slip }
+
+pub data Scale { low: F64, high: F64, start: F64, end: F64 }
+
+pub fn Scale.at(self, count: F64) -> F64 {
+  @start + (@end - @start) * (count / @low).ln() / (@high / @low).ln()
+}
+
+// A book's borrowers in all, and those that it shares with the favorite.
+pub const across = Scale { low: 20.0, high: 4000.0, start: 44.0, end: 452.0 }
+pub const up = Scale { low: 6.0, high: 800.0, start: 252.0, end: 8.0 }
+
+pub data Point { x: F64, y: F64 }
+
+pub data Dot {
+  book: Book,
+  connection: Connection,
+  at: Point,
+  beats_popularity: Bool,
+  // The number on the slip of the suggestion that this connection led to.
+  number: Int?,
+}
+
+// The numbered dots come last, so that they're drawn on top.
+pub fn dots_for(favorite: Book, library: Library, slip: Slip) -> List<Dot> {
+  claim every dot in result {
+    library.histories.borrowers_of_both(favorite.id, dot.book.id) >= privacy_threshold
+  }
+
+  connections = library.histories.connections(favorite.id)
+  dots = library.books.filter_map(book => dot_for(book, try connections.get(book.id), slip))
+  dots.sorted_by(dot => (dot.number is not none, dot.beats_popularity))
+}
+
+fn dot_for(book: Book, connection: Connection, slip: Slip) -> Dot {
+  position = slip.picks.find_where(pick => pick.lead.reason.connection == connection)
+  Dot {
+    book,
+    connection,
+    at: Point { x: across.at(F64(connection.to_borrowers)), y: up.at(F64(connection.together)) },
+    beats_popularity: beats_popularity(connection),
+    number: position.map(it => it + 1),
+  }
+}
+
+// The ends of the line on which a book shares `lift` times the borrowers that popularity predicts.
+// Any of the favorite's connections gives the same line.
+pub fn line_of_lift(connection: Connection, lift: F64) -> (Point, Point) {
+  share = lift * expected(connection) / F64(connection.to_borrowers)
+  (
+    Point { x: across.start, y: up.at(across.low * share) },
+    Point { x: across.end, y: up.at(across.high * share) },
+  )
+}
+
+// The book that a plain count of shared borrowers would most wrongly recommend.
+pub fn decoy(dots: [Dot]) -> Dot? {
+  dots.filter(dot => not dot.beats_popularity).max_by(dot => dot.connection.together)
+}
