@@ -15,7 +15,10 @@
 h1 { display: flex; align-items: center; gap: 0.5rem; color: inherit; font-size: 1.6rem; }
 h1 :global(svg) { color: var(--brass); }
 .masthead p { color: #c6d8cb; }
-select { width: auto; }
+select, .browse { width: auto; border-color: #ffffff55; background-color: transparent; color: inherit; }
+select { color-scheme: dark; }
+option { background: var(--felt); }
+.browse:hover { background-color: #ffffff1a; }
 .next { border-color: transparent; background: var(--brass); color: #2b2110; font-weight: 600; }
 .next:hover { background: #f3c66d; }
 

@@ -6,6 +6,7 @@ import ./desk
 import ./rules/book { Branch }
 import ./rules/visit { Visit }
 import ./views/book_card { BookCard }
+import ./views/catalog_dialog { CatalogDialog }
 import ./views/chart { Chart }
 import ./views/named_books { NamedBooks, focus_slot }
 import ./views/narrowing { Narrowing }
@@ -15,6 +16,8 @@ import ./views/slip_view { SlipView }
 import ./views/welcome { Welcome }
 
 view Page() {
+  var is_browsing = false
+
   <header class="masthead">
     <hgroup>
       <h1><Icon name={icons.library_big}/>"Read-Alikes on the Shelf"</h1>
@@ -26,6 +29,9 @@ view Page() {
           <option value={branch.name}>"{branch.label} Library"</option>
         }
       </select>
+      <button class="browse" on.click={@is_browsing = true}>
+        <Icon name={icons.book_open}/>"Catalog"
+      </button>
       <button class="next" on.click={next_patron()}>
         <Icon name={icons.concierge_bell}/>"Next patron"
       </button>
@@ -46,6 +52,7 @@ view Page() {
       </div>
     </div>
   </main>
+  if @is_browsing { <CatalogDialog on.close={@is_browsing = false}/> }
   <Tooltips/>
 }
 

@@ -32,12 +32,20 @@ pub fn show(book: Book) { @chosen = book }
 
 pub fn name(slot: Slot, book: Book) {
   @visit.name(slot, book)
-  @visit.kept = []
-  @chosen = none
+  ask_afresh()
+}
+
+pub fn love(book: Book) {
+  @visit.love(book)
+  ask_afresh()
 }
 
 pub fn unname(book: Book) {
   @visit.forget(book)
+  ask_afresh()
+}
+
+fn ask_afresh() {
   @visit.kept = []
   @chosen = none
 }

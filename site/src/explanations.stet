@@ -10,7 +10,7 @@ pub fn verdict(given: Verdict, needs: Needs) -> Text {
     :barred(:named) => "Left off, because they've mentioned it."
     :barred(:abandoned_series) => "Left off, because they gave up on this series."
     :barred(:later_volume) => "Left off, because they have an earlier volume to read first."
-    :no_lead => "Not a read-alike: no favorite points here by enough more than popularity predicts."
+    :no_lead => "Not a read-alike of any favorite so far."
     :doubtful => "Left off, because it's at least as close to the book they gave up on."
     :wrong_length => "A read-alike, but not the length they asked for."
     :no_large_print => "A read-alike, but no branch has it in large print."

@@ -51,6 +51,13 @@ pub fn Visit.name(edit self, slot: Slot, book: Book) {
   @named[slot] = book
 }
 
+// If she has two favorites already, the older one makes way.
+pub fn Visit.love(edit self, book: Book) {
+  @forget(book)
+  if @book_in(:first) is not none and @book_in(:second) is some(newer) { @name(:first, newer) }
+  @name(if @named.has(:first) { :second } else { :first }, book)
+}
+
 pub fn Visit.note(edit self, book: Book, remark: Remark) {
   @forget(book)
   @remarks.push((book, remark))

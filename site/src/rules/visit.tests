@@ -32,3 +32,11 @@ test "the latest remark on a book replaces the one before, and can be taken back
   visit.forget(novel(2))
   expect visit.patron() == Patron { gave_up: novel(1) }
 }
+
+test "a third favorite pushes out the first" {
+  var visit = Visit()
+  for id in [1, 2, 3] { visit.love(novel(id)) }
+  expect visit.patron().loved == [novel(2), novel(3)]
+  visit.love(novel(2))
+  expect visit.patron().loved == [novel(2), novel(3)]
+}

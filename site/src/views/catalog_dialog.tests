@@ -1,0 +1,51 @@
+import test_tabs { BrowserTab, css, open_tab }
+import ../steps { open_empty_desk, slip_titles }
+
+with test_tabs
+
+fn search_for(tab: BrowserTab, words: Str) { tab.type(css("dialog input[type=search]"), words) }
+
+test "all three books can be named from the catalog" {
+  tab = open_empty_desk()
+  tab.click("Catalog")
+  expect tab.is_visible("Loved: nothing yet · Gave up on: nothing yet")
+  search_for(tab, "ishiguro")
+  expect tab.texts(css(".book b"))
+    == ["Klara and the Sun", "Never Let Me Go", "The Remains of the Day"]
+  tab.click("Loved Never Let Me Go")
+  tab.click("Loved The Remains of the Day")
+  tab.click("Gave up on Klara and the Sun")
+  expect tab.is_visible(
+    "Loved: Never Let Me Go and The Remains of the Day · Gave up on: Klara and the Sun"
+  )
+  tab.click("Done")
+  expect tab.texts(css(".named b"))
+    == ["Never Let Me Go", "The Remains of the Day", "Klara and the Sun"]
+  expect slip_titles(tab).size == 5
+}
+
+test "a second press takes an opinion back, and the opposite one replaces it" {
+  tab = open_tab("/")
+  tab.click("Catalog")
+  search_for(tab, "circe")
+  expect tab.attribute("Loved Circe", "aria-pressed") == "true"
+  tab.click("Gave up on Circe")
+  expect tab.is_visible("Loved: The Thursday Murder Club · Gave up on: Circe")
+  tab.click("Gave up on Circe")
+  expect tab.is_visible("Loved: The Thursday Murder Club · Gave up on: nothing yet")
+}
+
+test "any book's card says why it isn't on the slip" {
+  (title, why) = each(
+    ("Circe", "Left off, because they've mentioned it."),
+    ("The Girl in the Tower", "Left off, because they have an earlier volume to read first."),
+    ("The Song of Achilles", "A read-alike, but not on the shelf at Central."),
+    ("Educated", "Not a read-alike of any favorite so far."),
+  )
+  tab = open_tab("/")
+  tab.click("Catalog")
+  search_for(tab, title)
+  tab.click("Card for {title}")
+  expect not tab.is_visible(css("dialog"))
+  expect tab.texts(css("#card h2")) == [title] and tab.texts(css(".verdict")) == [why]
+}
