@@ -24,7 +24,7 @@ option { background: var(--felt); }
 
 main {
   display: grid;
-  grid-template: "ask printer" auto "evidence printer" 1fr / minmax(0, 1fr) 25rem;
+  grid-template: "ask printer" auto "evidence printer" 1fr "colophon colophon" auto / minmax(0, 1fr) 26rem;
   gap: 1.25rem 1.75rem;
   align-items: start;
   padding-block: 1.25rem 2rem;
@@ -36,6 +36,13 @@ main {
 .reasons { display: grid; gap: 1.25rem; grid-template-columns: repeat(auto-fit, minmax(min(100%, 22rem), 1fr)); }
 
 @media (max-width: 62rem) {
-  main { grid-template: "ask" "printer" "evidence" / minmax(0, 1fr); }
+  main { grid-template: "ask" "printer" "evidence" "colophon" / minmax(0, 1fr); }
   .printer { width: min(100%, 28rem); margin-inline: auto; }
+}
+
+/* Only the slip is printed, at the width of a receipt. */
+@media print {
+  .masthead, .ask, .evidence { display: none; }
+  main { display: block; padding: 0; }
+  .printer { width: min(100%, 105mm); margin: 0; }
 }

@@ -1,6 +1,7 @@
 // A circulation desk's finder of read-alikes. The rules are in rules/, the made-up library is in
 // sample/, the state is in desk.stet, and views/ draws it.
 import icons { Icon }
+import widgets/toasts { ToastList }
 import widgets/tooltips { Tooltips }
 import ./desk
 import ./rules/book { Branch }
@@ -8,11 +9,12 @@ import ./rules/visit { Visit }
 import ./views/book_card { BookCard }
 import ./views/catalog_dialog { CatalogDialog }
 import ./views/chart { Chart }
+import ./views/colophon { Colophon }
 import ./views/named_books { NamedBooks, focus_slot }
 import ./views/narrowing { Narrowing }
+import ./views/printer { Printer }
 import ./views/remarks { Remarks }
 import ./views/shelf { Shelf }
-import ./views/slip_view { SlipView }
 import ./views/welcome { Welcome }
 
 view Page() {
@@ -43,7 +45,7 @@ view Page() {
       <Remarks/>
       <Narrowing/>
     </section>
-    <div class="printer"><SlipView/></div>
+    <div class="printer"><Printer/></div>
     <div class="evidence">
       if desk.has_favorite { <Shelf/> } else { <Welcome/> }
       <div class="reasons">
@@ -51,8 +53,10 @@ view Page() {
         <Chart key={desk.turn} favorites={desk.findings.patron.loved}/>
       </div>
     </div>
+    <Colophon/>
   </main>
   if @is_browsing { <CatalogDialog on.close={@is_browsing = false}/> }
+  <ToastList/>
   <Tooltips/>
 }
 

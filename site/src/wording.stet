@@ -1,5 +1,7 @@
 // The sentences that are printed on the slip.
 import ./rules/book { Book, Branch, Holding }
+import ./rules/finder { Findings }
+import ./rules/slip { Pick }
 
 // Where a copy is, for someone who's standing in `here`.
 pub fn whereabouts(holding: Holding, here: Branch) -> Text {
@@ -24,4 +26,23 @@ pub fn shortfall(count: Int) -> Text {
     1 => "Only one book fits this time."
     else => "Only {count} books fit this time."
   }
+}
+
+// The slip as plain text.
+pub fn slip_text(findings: Findings) -> Text {
+  here = findings.needs.branch
+  var parts: List<Text> = ["Your next reads, from {here.label} Library"]
+  for at, pick in findings.slip.picks { parts.push("{at + 1}. {pick_text(pick, here)}") }
+  parts.join("\n\n")
+}
+
+fn pick_text(pick: Pick, here: Branch) -> Text {
+  book = pick.lead.book
+  var lines: List<Text> = [
+    "{book.title}, by {book.byline}",
+    "{pick.shelf_mark()} · {whereabouts(pick.holding, here)}",
+  ]
+  if series_advice(book) is some(advice) { lines.push(advice) }
+  lines.push("Because you loved {pick.lead.reason.named.title}")
+  lines.join("\n   ")
 }

@@ -58,3 +58,9 @@ h3 button:hover { text-decoration: underline; }
 @media (prefers-reduced-motion: reduce), print {
   li { animation: none; }
 }
+
+@media print {
+  .slip { padding: 0; background: none; mask: none; }
+  .strike { display: none; }
+  .pick-number { border: 1px solid; background: none; }
+}

@@ -1,0 +1,40 @@
+import test_tabs { css, open_tab }
+import ../steps { open_empty_desk, slip_titles }
+
+with test_tabs
+
+test "the copied slip says what the drawn one does" {
+  tab = open_tab("/")
+  tab.click("Copy")
+  expect tab.is_visible("Copied, ready to paste into a message.")
+  parts = (tab.copied() else "").split_text("\n\n").list().map(part => "{part}")
+  expect parts.size == 6 and parts[0] == "Your next reads, from Central Library"
+  expect parts[3] == """
+    3. The Man Who Died Twice, by Richard Osman
+       LP MYS OSM · On the shelf
+       Next for you: Thursday Murder Club, book 2
+       Because you loved The Thursday Murder Club
+    """
+  for at, title in slip_titles(tab) {
+    expect parts[at + 1].starts_with("{at + 1}. {title}, by ")
+    expect parts[at + 1].ends_with(tab.texts(css(".because"))[at])
+  }
+}
+
+test "only the slip is printed, without its buttons" {
+  tab = open_tab("/")
+  others = [
+    ".masthead", ".ask", ".shelf", ".chart", "#card", ".machine", ".strike", "main > footer",
+  ]
+  for part in others { expect tab.is_visible(css(part)) }
+  tab.set_printing(true)
+  for part in others { expect not tab.is_visible(css(part)) }
+  expect slip_titles(tab).size == 5
+}
+
+test "an empty slip can't be printed or copied" {
+  tab = open_empty_desk()
+  expect tab.is_disabled("Print slip") and tab.is_disabled("Copy")
+  tab.click("A secret romantic")
+  expect tab.is_enabled("Print slip") and tab.is_visible("5 books on the slip")
+}
