@@ -45,8 +45,13 @@ pub fn Visit.patron(self) -> Patron {
   }
 }
 
-// The latest word on a book stands, so naming it here takes it from wherever it was.
+// The latest word on a book stands, so naming it here takes it from wherever it was. A book that it
+// displaces is still one that she named, and mustn't come back as a suggestion.
 pub fn Visit.name(edit self, slot: Slot, book: Book) {
+  if @book_in(slot) is some(displaced) {
+    @note(displaced, if slot == :dropped { :passed } else { :has_read })
+  }
+
   @forget(book)
   @named[slot] = book
 }

@@ -33,10 +33,36 @@ test "the latest remark on a book replaces the one before, and can be taken back
   expect visit.patron() == Patron { gave_up: novel(1) }
 }
 
-test "a third favorite pushes out the first" {
+test "a third favorite moves the first to the books that she has read" {
   var visit = Visit()
   for id in [1, 2, 3] { visit.love(novel(id)) }
   expect visit.patron().loved == [novel(2), novel(3)]
+  expect visit.patron().also_read == [novel(1)]
   visit.love(novel(2))
   expect visit.patron().loved == [novel(2), novel(3)]
+}
+
+type SmallId = Int where 1 <= it <= 5
+type Step = name(Slot, SmallId) | love(SmallId) | note(SmallId, Remark) | forget(SmallId)
+
+test "a book stays named, in just one way, until it's taken back" (steps: List<Step>) {
+  var visit = Visit(), mentioned = Set<Int>()
+  for step in steps {
+    match step {
+      :name(slot, id) => visit.name(slot, novel(id))
+      :love(id) => visit.love(novel(id))
+      :note(id, remark) => visit.note(novel(id), remark)
+      :forget(id) => visit.forget(novel(id))
+    }
+
+    match step {
+      :name(_, id) | :love(id) | :note(id, _) => _ = mentioned.add(id)
+      :forget(id) => _ = mentioned.swap_remove(id)
+    }
+
+    patron = visit.patron()
+    var books = patron.loved + patron.also_read + patron.declined
+    if patron.gave_up is some(book) { books.push(book) }
+    expect books.map(book => book.id).sorted() == mentioned.keys().sorted()
+  }
 }

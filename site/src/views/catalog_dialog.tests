@@ -49,3 +49,18 @@ test "any book's card says why it isn't on the slip" {
   expect not tab.is_visible(css("dialog"))
   expect tab.texts(css("#card h2")) == [title] and tab.texts(css(".verdict")) == [why]
 }
+
+test "a favorite that makes way for a third doesn't come back as a suggestion" {
+  tab = open_empty_desk()
+  tab.click("Catalog")
+  for title in ["A Thousand Ships", "The Penelopiad", "The Silence of the Girls"] {
+    search_for(tab, title)
+    tab.click("Loved {title}")
+  }
+
+  tab.click("Done")
+  expect tab.texts(css(".has_read button")) == ["A Thousand Ships"]
+  expect not tab.texts(css(".spine .title")).has("A Thousand Ships")
+  tab.click("Take back A Thousand Ships")
+  expect tab.texts(css(".spine .title")).has("A Thousand Ships")
+}
