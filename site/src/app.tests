@@ -6,7 +6,9 @@ with test_tabs
 test "the page opens with an example patron's slip" {
   tab = open_tab("/")
   expect tab.texts(css(".named b")) == ["Circe", "The Thursday Murder Club", "Gone Girl"]
-  expect slip_titles(tab).size == 5
+  expect slip_titles(tab).size == 5 and tab.is_visible(css(".example"))
+  tab.click("Remove Gone Girl")
+  expect not tab.is_visible(css(".example"))
 }
 
 test "three books can be named from the keyboard alone, and one favorite is enough to start" {
@@ -59,4 +61,16 @@ test "each example patron gets a full slip" {
     each("A book club regular", "A weekend walker", "A night-bus commuter", "A secret romantic")
   )
   expect slip_titles(tab).size == 5
+}
+
+test "the page fits a phone, a tablet and a laptop, even with a large print slip" {
+  tab = open_empty_desk()
+  tab.click("A night-bus commuter")
+  tab.click("Large print")
+  for width in [340, 390, 768, 1024, 1440] {
+    tab.resize(width, 800)
+    for part in ["html", ".slip", ".ask", "#card", ".chart"] {
+      expect not tab.overflows_horizontally(css(part))
+    }
+  }
 }

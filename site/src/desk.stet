@@ -20,6 +20,7 @@ pub live needs = Needs { ..@wishes, branch: Branch.from_name(@saved_branch.value
 pub var turn = 0
 
 pub live findings = finder.search(@library, @visit.patron(), @needs, @visit.kept)
+pub live is_opening_example = @turn == 0 and @visit == Example.club.visit()
 pub live has_favorite = not @findings.patron.loved.is_empty()
 
 // The book whose card is showing. Until one is chosen, that's the first on the slip.

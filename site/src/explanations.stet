@@ -11,7 +11,7 @@ pub fn verdict(given: Verdict, needs: Needs) -> Text {
     :barred(:abandoned_series) => "Left off, because they gave up on this series."
     :barred(:later_volume) => "Left off, because they have an earlier volume to read first."
     :no_lead => "Not a read-alike of any favorite so far."
-    :doubtful => "Left off, because it's at least as close to the book they gave up on."
+    :doubtful => "Left off, because it's tied at least as firmly to the book they gave up on."
     :wrong_length => "A read-alike, but not the length they asked for."
     :no_large_print => "A read-alike, but no branch has it in large print."
     :not_on_shelf if needs.needs_large_print => {

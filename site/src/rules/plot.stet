@@ -14,7 +14,7 @@ pub fn Scale.at(self, count: F64) -> F64 {
 
 // A book's borrowers in all, and those that it shares with the favorite.
 pub const across = Scale { low: 20.0, high: 4000.0, start: 44.0, end: 452.0 }
-pub const up = Scale { low: 6.0, high: 800.0, start: 252.0, end: 8.0 }
+pub const up = Scale { low: 6.0, high: 800.0, start: 252.0, end: 0.0 }
 
 pub data Point { x: F64, y: F64 }
 

@@ -38,6 +38,9 @@ view Scatter(favorite: Book) {
   >
     <Axes/>
     if @dots.first() is some(dot) { <Predictions connection={dot.connection}/> }
+    if @dots.is_empty() {
+      <text x="248" y="110" text-anchor="middle">"There's nothing that may be shown."</text>
+    }
     <Withheld/>
     for dot in @dots key dot.book.id {
       <Mark dot={dot} is_decoy={dot.book.id == @bestseller?.book.id}/>
@@ -51,7 +54,7 @@ view Scatter(favorite: Book) {
     <p class="caption">
       "◆ " <cite>{dot.book.title}</cite>
       " shares {dot.connection.together} borrowers with this favorite, but popularity alone "
-      "predicts {explanations.about(expected(dot.connection))}. That's too close to count."
+      "predicts {explanations.about(expected(dot.connection))}. That's no read-alike."
     </p>
   }
 }

@@ -46,7 +46,7 @@ test "the caption names the most shared book that popularity explains" {
   (title, both) = explained.max_by(it => it.1) else panic("some are only popular")
   expect open_tab("/").texts(css(".caption")) == [
     "◆ {title} shares {both} borrowers with this favorite, but popularity alone predicts "
-      + "{predicted("Circe", title).to_fixed(0)}. That's too close to count.",
+      + "{predicted("Circe", title).to_fixed(0)}. That's no read-alike.",
   ]
 }
 
@@ -60,5 +60,5 @@ test "removing the charted favorite falls back to the other" {
 test "a forgotten book's chart is empty" {
   tab = open_empty_desk()
   name_book(tab, loved, "lolly willowes")
-  expect tab.is_visible(css(".chart")) and tab.count(css(".dot")) == 0
+  expect tab.is_visible("There's nothing that may be shown.") and tab.count(css(".dot")) == 0
 }

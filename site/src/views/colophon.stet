@@ -8,7 +8,7 @@ pub view Colophon() {
 
   <footer>
     <section>
-      <h2><Icon name={icons.lock}/>"Nobody's reading shows"</h2>
+      <h2><Icon name={icons.lock}/>"Thin connections stay private"</h2>
       <p>
         "A connection between two books is used only if at least {privacy_threshold} different "
         "people borrowed both. What a patron tells you is never saved or sent."

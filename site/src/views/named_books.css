@@ -1,5 +1,5 @@
 .slots { display: grid; grid-template-columns: repeat(3, minmax(0, 1fr)); }
-.slot { --tone: var(--loved); padding: 0.8rem 0.6rem 0.9rem 1rem; }
+.slot { --tone: var(--loved); position: relative; padding: 0.8rem 0.6rem 0.9rem 1rem; }
 .slot + .slot { border-left: 1px solid var(--rule); }
 .slot-dropped { --tone: var(--dropped); }
 
@@ -19,6 +19,7 @@ h2 :global(svg) { width: 0.9rem; height: 0.9rem; }
 
 .named, .option { display: flex; align-items: center; gap: 0.7rem; }
 .named, .field { min-height: 3.6rem; }
+.named button { position: absolute; top: 0.3rem; right: 0.35rem; }
 .field { display: grid; align-content: center; padding-right: 0.4rem; }
 .field > small { color: var(--loved); }
 .field :global(input) { width: 100%; }

@@ -17,23 +17,25 @@ pub view Narrowing() {
         }
       </div>
     </div>
-    <label>
-      <input
-        type="checkbox"
-        role="switch"
-        checked={desk.needs.needs_large_print}
-        on.change={desk.narrow(Needs { ..desk.needs, needs_large_print: checked })}
-      />
-      "Large print"
-    </label>
-    <label>
-      <input
-        type="checkbox"
-        role="switch"
-        checked={desk.needs.needs_it_today}
-        on.change={desk.narrow(Needs { ..desk.needs, needs_it_today: checked })}
-      />
-      "On the shelf here"
-    </label>
+    <div class="switches">
+      <label>
+        <input
+          type="checkbox"
+          role="switch"
+          checked={desk.needs.needs_large_print}
+          on.change={desk.narrow(Needs { ..desk.needs, needs_large_print: checked })}
+        />
+        "Large print"
+      </label>
+      <label>
+        <input
+          type="checkbox"
+          role="switch"
+          checked={desk.needs.needs_it_today}
+          on.change={desk.narrow(Needs { ..desk.needs, needs_it_today: checked })}
+        />
+        "On the shelf here"
+      </label>
+    </div>
   </div>
 }

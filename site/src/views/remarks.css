@@ -9,7 +9,6 @@
   border-top: 1px solid var(--rule);
 }
 
-.line:last-child { border-radius: 0 0 9px 9px; }
-.earlier { background: color-mix(in oklab, var(--brass) 16%, transparent); }
+.earlier, .example { background: color-mix(in oklab, var(--brass) 16%, transparent); }
 cite { font-size: 1.1em; }
 button { height: auto; max-width: 100%; border-radius: 1rem; font-weight: 400; white-space: normal; }

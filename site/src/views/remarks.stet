@@ -7,6 +7,11 @@ import ../rules/visit { Remark }
 
 pub view Remarks() {
   <div class="remarks" tabindex="-1">
+    if desk.is_opening_example {
+      <p class="line example">
+        "This patron is an example. Swap a book with ×, or press Next patron to name your own."
+      </p>
+    }
     for favorite in desk.findings.patron.loved { <EarlierVolumes favorite={favorite}/> }
     for remark in Remark.all {
       books = desk.visit.books_with(remark)

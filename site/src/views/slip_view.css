@@ -6,7 +6,7 @@
   color: #26221b;
   color-scheme: light;
   font: 0.78rem/1.4 var(--font-typed);
-  mask: conic-gradient(from -45deg at bottom, #0000, #000 1deg 89deg, #0000 90deg) 50% / calc(2 * var(--tooth)) 100%;
+  mask: conic-gradient(from -45deg at bottom, #0000, #000 1deg 89deg, #0000 90deg) 50% / calc(2 * var(--tooth)) 100% repeat-x;
 }
 
 /* Someone who needs large print needs it on the slip too. */
@@ -21,9 +21,10 @@ footer { padding-top: 1em; color: #6b6354; font-size: 0.92em; }
 ol { margin: 0; padding: 0; list-style: none; outline: none; }
 li, .shortfall { margin: 0; padding: 0.65em 0; border-bottom: 1px dashed #b9af9a; }
 li { animation: feed 0.45s ease-out; break-inside: avoid; }
+.advice { display: block; color: #6b6354; font-family: var(--font-sans); }
 .blank { padding-block: 7em; color: #6b6354; }
 
-.mark-line { display: flex; align-items: center; gap: 0.6em; }
+.mark-line { display: flex; flex-wrap: wrap; align-items: center; gap: 0.2em 0.6em; }
 .shelf-mark { font-size: 1.12em; letter-spacing: 0.04em; white-space: nowrap; }
 h3 { margin: 0.2em 0 0.05em; font-size: 1.45em; line-height: 1.15; }
 h3 button { font: inherit; text-align: left; }
@@ -61,6 +62,6 @@ h3 button:hover { text-decoration: underline; }
 
 @media print {
   .slip { padding: 0; background: none; mask: none; }
-  .strike { display: none; }
+  .strike, .advice { display: none; }
   .pick-number { border: 1px solid; background: none; }
 }

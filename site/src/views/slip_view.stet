@@ -19,7 +19,10 @@ pub view SlipView() {
     if not desk.has_favorite {
       <p class="shortfall blank">"Five suggestions will be printed here."</p>
     } else if @picks.size < slip_size {
-      <p class="shortfall">{wording.shortfall(@picks.size)}</p>
+      <p class="shortfall">
+        <span>{wording.shortfall(@picks.size)}</span>
+        <span class="advice">"Try fewer filters, or another favorite."</span>
+      </p>
     }
     <footer>"From anonymous borrowing patterns." <br/> "We keep no record of this slip."</footer>
   </section>
