@@ -1,4 +1,5 @@
-import test_tabs { css, open_tab }
+import test_tabs { BrowserTab, css, open_tab }
+import ./sample/catalog { titled }
 import ./steps { also_loved, gave_up, loved, name_book, open_empty_desk, slip_titles }
 
 with test_tabs
@@ -73,4 +74,20 @@ test "the page fits a phone, a tablet and a laptop, even with a large print slip
       expect not tab.overflows_horizontally(css(part))
     }
   }
+}
+
+fn keeps_the_rules(tab: BrowserTab) -> Bool {
+  slip = slip_titles(tab)
+  mentioned = tab.texts(css(".named b, .has_read button, .passed button"))
+  authors = slip.flat_map(title => titled(title).authors)
+  slip.size <= 5
+    and not slip.any(title => mentioned.has(title))
+    and Set.of(authors).size == authors.size
+    and tab.texts(css(".spine.chosen .title")) == slip
+}
+
+test "no run of clicks and keys breaks the page, or the slip's rules" {
+  set_time_limit(120s)
+  tab = open_tab("/")
+  always(() => keeps_the_rules(tab), () => tab.run_random_steps(120))
 }

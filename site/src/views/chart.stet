@@ -106,8 +106,10 @@ view Withheld() {
   </text>
 }
 
+// A dot is a shortcut for the pointer. From the keyboard, the catalog opens the same cards.
 view Mark(dot: Dot, is_decoy: Bool) {
   <g
+    role="presentation"
     class="dot"
     class.strong={dot.beats_popularity}
     class.numbered={dot.number is not none}
