@@ -1,4 +1,5 @@
 import test_tabs { BrowserTab, css, open_tab }
+import ./sample/borrowers { made_up_histories }
 import ./sample/catalog { titled }
 import ./steps { also_loved, gave_up, loved, name_book, open_empty_desk, slip_titles }
 
@@ -90,4 +91,21 @@ test "no run of clicks and keys breaks the page, or the slip's rules" {
   set_time_limit(120s)
   tab = open_tab("/")
   always(() => keeps_the_rules(tab), () => tab.run_random_steps(120))
+}
+
+test "a suggestion has its mark, its facts, its place in a series and its favorite" {
+  expect open_tab("/").texts(css(".slip li:nth-child(4) :is(.shelf-mark, h3, p)")) == [
+    "SFF ARD",
+    "The Bear and the Nightingale",
+    "Katherine Arden · 323 pages",
+    "A Russian girl sees the spirits her village has stopped feeding.",
+    "Start here: Winternight, book 1",
+    "Because you loved Circe",
+  ]
+}
+
+test "the page says how large the made-up library is" {
+  loans = made_up_histories().sum(history => history.size).with_commas()
+  expect open_tab("/")
+    .has_text(css("main > footer"), "the 12,000 borrowers and their {loans} loans")
 }

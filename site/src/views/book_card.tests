@@ -1,5 +1,6 @@
 import test_tabs { css, open_tab }
-import ../steps { borrowers_of, predicted, slip_titles }
+import ../sample/catalog { titled }
+import ../steps { borrowers_of, loved, name_book, open_empty_desk, predicted, slip_titles }
 
 with test_tabs
 
@@ -46,4 +47,23 @@ test "a count that's under the threshold is nowhere on the card" {
   tab = open_tab("/")
   tab.click("The Man Who Died Twice")
   expect tab.texts(css("#card .link"))[0] == "Circe No connection with 10 or more borrowers."
+}
+
+test "the card lists each branch's own copies" {
+  tab = open_tab("/")
+  expect titled("A Thousand Ships").holdings.map(it => (it.branch, it.is_on_shelf))
+    == [(Branch.central, true)]
+  expect tab.texts(css(".copies dt")) == ["Central", "Harbor Street", "Orchard Hill"]
+  expect tab.texts(css(".copies dd")) == ["Regular in", "No copy", "No copy"]
+}
+
+test "a count that belongs to a later volume says so" {
+  tab = open_empty_desk()
+  name_book(tab, loved, "piranesi")
+  tab.click(css(".slip li:last-child h3 button"))
+  expect not tab.is_visible(css(".via"))
+  tab.click("Angels & Demons")
+  expect tab.texts(css(".via")) == ["Counted for The Da Vinci Code, in the same series."]
+  expect tab.texts(css(".bar.actual"))
+    == ["{borrowers_of(["Piranesi", "The Da Vinci Code"])} borrowed both"]
 }

@@ -62,3 +62,14 @@ test "a forgotten book's chart is empty" {
   name_book(tab, loved, "lolly willowes")
   expect tab.is_visible("There's nothing that may be shown.") and tab.count(css(".dot")) == 0
 }
+
+test "the lines are drawn at the prediction, and at one and a half times it" {
+  tab = open_tab("/")
+  share = F64(borrowers_of(["Circe"])) / 12_000.0
+  for (line, times) in [(css(".prediction:not(.dashed)"), 1.0), (css(".prediction.dashed"), 1.5)] {
+    for (end, borrowers) in [("y1", across.low), ("y2", across.high)] {
+      drawn = tab.attribute(line, end)?.to_float() else panic("a line has both ends")
+      expect (drawn - up.at(borrowers * share * times)).abs() < 0.01
+    }
+  }
+}

@@ -53,6 +53,15 @@ test "a book that isn't here today says so, and only that book" {
   away = slip_books(tab).filter(book => not is_in(book, :central, true))
   expect not away.is_empty()
   expect tab.texts(css(".slip li:has(.where) h3")) == away.map(book => book.title)
+  expect tab.texts(css(".where")) == ["On loan from Central: place a hold"]
+
+  for control in ["Next patron", "A night-bus commuter", "Large print", "On the shelf here"] {
+    tab.click(control)
+  }
+
+  expect tab.texts(css(".slip li:first-child :is(h3, .where)"))
+    == ["A Woman of No Importance", "At Harbor Street: ask us to fetch it"]
+  expect is_in(titled("A Woman of No Importance"), :harbor, true)
 }
 
 test "the next patron starts with no filters, at the same branch" {
@@ -77,4 +86,15 @@ test "the branch is remembered, and nothing about the patron is" {
   tab.reload()
   expect tab.texts(css(".slip .branch")) == ["Orchard Hill Library"]
   expect not tab.texts(css(".named b")).has("Rebecca")
+}
+
+test "changing a filter has the slip chosen afresh" {
+  tab = open_tab("/")
+  before = slip_titles(tab)
+  tab.click("Good Omens, in reserve")
+  tab.click("Put it on the slip")
+  expect slip_titles(tab) != before
+  tab.click("Under 300")
+  tab.click("Any")
+  expect slip_titles(tab) == before
 }

@@ -80,3 +80,14 @@ test "a slip that runs short says so, down to the last book" {
 
   expect tab.is_visible("Nothing fits this time.")
 }
+
+test "however many books she passes on, the other four stay each time" {
+  tab = open_empty_desk()
+  tab.click(each("A weekend walker", "A secret romantic"))
+  for round in 0..8 {
+    before = slip_titles(tab)
+    struck = before[round * 2 % 5]
+    tab.click("Pass: {struck}")
+    expect before.filter(title => not slip_titles(tab).has(title)) == [struck]
+  }
+}
