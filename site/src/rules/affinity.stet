@@ -14,9 +14,6 @@ pub fn expected(connection: Connection) -> F64 {
   F64(connection.from_borrowers) * F64(connection.to_borrowers) / F64(connection.all_borrowers)
 }
 
-// How many times as often as that they really were borrowed together.
-pub fn lift(connection: Connection) -> F64 { F64(connection.together) / expected(connection) }
-
 // This compares whole numbers, so that rounding can't decide a close case.
 pub fn beats_popularity(connection: Connection) -> Bool {
   100 * connection.together * connection.all_borrowers

@@ -7,6 +7,8 @@ fn pair(both: Int, first: Int, second: Int) -> Connection {
   histories.connections(1).get(2) else panic("the pair has enough borrowers")
 }
 
+fn lift(connection: Connection) -> F64 { F64(connection.together) / expected(connection) }
+
 test "the prediction is what two unrelated books would share" {
   connection = pair(30, 100, 50)
   expect expected(connection) == 5.0 and lift(connection) == 6.0

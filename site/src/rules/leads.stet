@@ -122,6 +122,7 @@ pub fn Library.evidence_on(self, book: Book, patron: Patron) -> List<Evidence> {
   })
 }
 
+// The book is open to her, and its reason ties one of her favorites to it or to its series.
 pub spec fn is_sound(lead: Lead, library: Library, patron: Patron) -> Bool {
   library.books.has(lead.book)
     and is_open_to(patron, lead.book)
@@ -130,6 +131,7 @@ pub spec fn is_sound(lead: Lead, library: Library, patron: Patron) -> Bool {
     and is_borne_out(lead.reason, library.histories)
 }
 
+// It's open to her, and a favorite has a connection of its own to it that beats popularity.
 spec fn deserves_lead(book: Book, library: Library, patron: Patron) -> Bool {
   is_open_to(patron, book) and any favorite in patron.loved {
     library.histories.connections(favorite.id).get(book.id) is some(connection)

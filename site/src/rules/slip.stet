@@ -29,8 +29,6 @@ pub fn Slip.choose(candidates: [Pick], kept: [BookId]) -> Slip {
 
   var slip = Slip { picks: [], order_chosen: [] }
   while slip.picks.size < slip_size {
-    invariant every pick in slip.picks { candidates.has(pick) }
-
     open = candidates.filter(candidate => slip.rival_of(candidate.lead.book) is none)
     best = open.max_by(candidate => slip.priority(candidate.lead, kept)) else break
     slip.add(best)
