@@ -27,7 +27,9 @@ pub view BookCard(book: Book) {
     <div class="verdict" class.chosen={@verdict is :on_slip(_)}>
       <p>{explanations.verdict(@verdict, desk.needs)}</p>
       if @verdict is :runner_up | :same_author(_) {
-        <button class="small" on.click={desk.put_on_slip(book)}>"Put it on the slip"</button>
+        <button class="primary small" on.click={desk.put_on_slip(book)}>
+          "Put it on the slip"
+        </button>
       }
     </div>
     for row in @evidence key row.named.id { <EvidenceRow book={book} row={row} scale={@scale}/> }
