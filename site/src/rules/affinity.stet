@@ -16,6 +16,11 @@ pub fn expected(connection: Connection) -> F64 {
 
 // This compares whole numbers, so that rounding can't decide a close case.
 pub fn beats_popularity(connection: Connection) -> Bool {
+  claim result == is_half_again(
+    connection.together, connection.from_borrowers, connection.to_borrowers,
+    connection.all_borrowers,
+  )
+
   100 * connection.together * connection.all_borrowers
     >= least_lift_percent * connection.from_borrowers * connection.to_borrowers
 }
@@ -24,4 +29,10 @@ pub fn beats_popularity(connection: Connection) -> Bool {
 pub fn strength(connection: Connection) -> Int {
   ratio = (F64(connection.together) + caution) / (expected(connection) + caution)
   (1000.0 * ratio.log2()).round().to_int() else panic("both sides of the ratio are positive")
+}
+
+// Popularity predicts that `first * second / everyone` people borrowed both books.
+pub spec fn is_half_again(both: Int, first: Int, second: Int, everyone: Int) -> Bool {
+  opaque
+  2 * both * everyone >= 3 * first * second
 }

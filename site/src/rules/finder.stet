@@ -1,11 +1,11 @@
 // The whole search, from what the patron said to the slip that she's handed. The claims on `search`
 // are the brief's rules.
-import ./book { Book, BookId }
-import ./histories { privacy_threshold }
+import ./book { Book, BookId, Holding }
 import ./leads { Lead, Library, is_sound }
-import ./needs { Needs }
+import ./needs { Length, Needs }
 import ./patron { Bar, Patron, is_new_to, is_right_volume_for }
-import ./slip { Pick, Slip, slip_size }
+import ./read_alikes { is_read_alike }
+import ./slip { Pick, Slip }
 
 pub data Findings { patron: Patron, needs: Needs, leads: List<Lead>, slip: Slip }
 
@@ -15,7 +15,7 @@ pub fn search(library: Library, patron: Patron, needs: Needs, kept: [BookId]) ->
   // No suggestion rests on fewer real borrowers than the privacy threshold.
   claim every pick in picks {
     reason = pick.lead.reason
-    library.histories.borrowers_of_both(reason.named.id, reason.via.id) >= privacy_threshold
+    library.histories.are_connected(reason.named.id, reason.via.id)
   }
 
   // A series is offered only at the first volume that she hasn't read.
@@ -29,18 +29,33 @@ pub fn search(library: Library, patron: Patron, needs: Needs, kept: [BookId]) ->
     }
   }
 
-  // Each suggestion comes from one of her favorites, by more than popularity would predict.
-  claim every pick in picks { is_sound(pick.lead, library, patron) }
+  // Each lead comes from one of her favorites, by more than popularity would predict, and each
+  // suggestion is a lead.
+  claim every lead in result.leads { is_sound(lead, library, patron) }
+  claim every pick in picks { result.leads.has(pick.lead) }
+
+  // No read-alike is missed, even if only a later volume of its series has the connection.
+  claim every book in library.books {
+    if is_read_alike(book, library, patron) {
+      any lead in result.leads { lead.book == book }
+    }
+  }
 
   // She's never sent to an empty shelf, to print that she can't read, or to a book of the wrong
   // size.
-  claim every pick in picks { is_practical(pick, needs) }
+  claim every pick in picks { is_practical(pick.lead.book, pick.holding, needs) }
+  claim every pick in picks { not pick.lead.is_doubtful }
 
-  // The slip is short only if each lead that would do is on it, or shares an author with one that
-  // is.
-  claim picks.size == slip_size or every lead in result.leads {
-    if as_pick(lead, needs) is not none { result.slip.rival_of(lead.book) is not none }
+  // The slip has five books, unless each lead that would do is on it, or shares an author with one
+  // that is.
+  claim picks.size == 5 or every lead in result.leads {
+    if would_do(lead, needs) {
+      any pick in picks { exclude_each_other(pick.lead.book, lead.book) }
+    }
   }
+
+  // The page explains the slip by these.
+  claim result.patron == patron and result.needs == needs
 
   leads = library.leads_for(patron)
   slip = Slip.choose(leads.filter_map(lead => as_pick(lead, needs)), kept)
@@ -52,13 +67,30 @@ fn as_pick(lead: Lead, needs: Needs) -> Pick? {
   Pick { lead, holding: try needs.best_copy(lead.book) }
 }
 
-spec fn is_practical(pick: Pick, needs: Needs) -> Bool {
-  (book, holding) = (pick.lead.book, pick.holding)
+spec fn would_do(lead: Lead, needs: Needs) -> Bool {
+  not lead.is_doubtful
+    and any holding in lead.book.holdings { is_practical(lead.book, holding, needs) }
+}
+
+spec fn is_practical(book: Book, holding: Holding, needs: Needs) -> Bool {
   book.holdings.has(holding)
-    and book.pages >= needs.length.least_pages
-    and (if needs.length.most_pages is some(most) { book.pages <= most })
+    and is_of_length(book, needs.length)
     and (if needs.needs_large_print { holding.is_large_print })
     and (if needs.needs_it_today { holding.is_on_shelf and holding.branch == needs.branch })
+}
+
+// These are the numbers on the buttons, and aren't taken from the table that the code reads.
+spec fn is_of_length(book: Book, length: Length) -> Bool {
+  match length {
+    :unlimited => book.pages >= 0
+    :short => 0 <= book.pages < 300
+    :medium => 300 <= book.pages < 450
+    :long => book.pages >= 450
+  }
+}
+
+spec fn exclude_each_other(first: Book, second: Book) -> Bool {
+  first.id == second.id or any author in first.authors { second.authors.has(author) }
 }
 
 // Why a book is or isn't on the slip.

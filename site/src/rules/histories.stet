@@ -83,8 +83,16 @@ fn tally(histories: [Set<BookId>]) -> Map<BookId, Int> {
   counts
 }
 
+// The threshold is written out again, so that a slip in the constant can't carry the claims with
+// it.
 pub spec fn Histories.are_connected(self, first: BookId, second: BookId) -> Bool {
-  first != second and @borrowers_of_both(first, second) >= privacy_threshold
+  first != second and @borrowers_of_both(first, second) >= 10
+}
+
+pub spec fn Histories.all_borrowers(self) -> Int { @borrowers.size }
+
+pub spec fn Histories.borrowers_of(self, book: BookId) -> Int {
+  @borrowers.count(history => history.has(book))
 }
 
 pub spec fn Histories.borrowers_of_both(self, first: BookId, second: BookId) -> Int {
@@ -94,7 +102,7 @@ pub spec fn Histories.borrowers_of_both(self, first: BookId, second: BookId) -> 
 // Each of the connection's figures is what a count of the histories gives.
 pub spec fn Histories.bear_out(self, connection: Connection) -> Bool {
   connection.together == @borrowers_of_both(connection.from, connection.to)
-    and connection.from_borrowers == @borrowers.count(history => history.has(connection.from))
-    and connection.to_borrowers == @borrowers.count(history => history.has(connection.to))
-    and connection.all_borrowers == @borrowers.size
+    and connection.from_borrowers == @borrowers_of(connection.from)
+    and connection.to_borrowers == @borrowers_of(connection.to)
+    and connection.all_borrowers == @all_borrowers()
 }

@@ -1,8 +1,9 @@
 // Follows the connections from a patron's favorites to the books that could be offered to her.
-import ./affinity { beats_popularity, strength }
+import ./affinity { beats_popularity, is_half_again, strength }
 import ./book { Book, BookId }
-import ./histories { Connection, Histories, privacy_threshold }
+import ./histories { Connection, Histories }
 import ./patron { Patron, is_open_to }
+import ./read_alikes { counts_toward, go_together, is_read_alike }
 
 pub data Library { books: List<Book>, histories: Histories }
 
@@ -26,16 +27,18 @@ pub data Evidence { named: Book, is_loved: Bool, link: Link? }
 type Trail { named: Book, connections: Map<BookId, Connection> }
 
 fn Trail.new(histories: Histories, named: Book) -> Trail {
+  claim result.named == named and result.is_true_to(histories)
+
   Trail { named, connections: histories.connections(named.id) }
 }
 
 // The connection to the earliest of `volumes` that beats popularity, or else to the earliest at
 // all.
 fn Trail.link_to(self, volumes: [Book]) -> Link? {
-  claim if result is some(link) {
-    link.named == @named
-      and volumes.has(link.via)
-      and @connections.get(link.via.id) == link.connection
+  claim if result is some(link) { volumes.has(link.via) and @has_link(link) }
+  claim (result is none) == every via in volumes { not @connections.has(via.id) }
+  claim every via in volumes {
+    if @is_strong(via) { result is some(link) and @is_strong(link.via) }
   }
 
   links = volumes.filter_map(via => {
@@ -46,6 +49,12 @@ fn Trail.link_to(self, volumes: [Book]) -> Link? {
 }
 
 fn Trail.strong_link_to(self, volumes: [Book]) -> Link? {
+  claim if result is some(link) {
+    volumes.has(link.via) and @has_link(link) and @is_strong(link.via)
+  }
+
+  claim (result is none) == every via in volumes { not @is_strong(via) }
+
   link = try @link_to(volumes)
   if beats_popularity(link.connection) { link } else { none }
 }
@@ -58,16 +67,24 @@ pub fn Library.volumes_before(self, book: Book) -> List<Book> {
 
 // The books whose connections count toward `book`. A series is judged by all that she has left of
 // it, so a connection to its third volume can bring her to its first.
-fn Library.volumes_behind(self, book: Book, patron: Patron) -> List<Book> {
+fn volumes_behind(book: Book, books: [Book], patron: Patron) -> List<Book> {
+  claim every via in result {
+    counts_toward(via, book, patron) and (via == book or books.has(via))
+  }
+
+  claim every via in books {
+    if counts_toward(via, book, patron) { result.has(via) }
+  }
+
   if book.volume is none { return [book] }
-  @books.filter(other => other.shares_series(book) and not patron.has_named(other))
+  books.filter(other => other.shares_series(book) and not patron.has_named(other))
 }
 
 // Every book that's open to her and that a favorite points to, best first.
 pub fn Library.leads_for(self, patron: Patron) -> List<Lead> {
   claim every lead in result { is_sound(lead, self, patron) }
   claim every book in @books {
-    if deserves_lead(book, self, patron) {
+    if is_read_alike(book, self, patron) {
       any lead in result { lead.book == book }
     }
   }
@@ -77,7 +94,7 @@ pub fn Library.leads_for(self, patron: Patron) -> List<Lead> {
   var leads = List<Lead>()
   for at, book in @books {
     invariant every seen in @books[..at] {
-      if deserves_lead(seen, self, patron) {
+      if is_read_alike(seen, self, patron) {
         any lead in leads { lead.book == seen }
       }
     }
@@ -85,7 +102,7 @@ pub fn Library.leads_for(self, patron: Patron) -> List<Lead> {
     invariant every lead in leads { is_sound(lead, self, patron) }
 
     if patron.bar_to(book) is not none { continue }
-    lead = lead_to(book, @volumes_behind(book, patron), favorites, dropped) else continue
+    lead = lead_to(book, volumes_behind(book, @books, patron), favorites, dropped) else continue
     leads.push(lead)
   }
 
@@ -94,6 +111,16 @@ pub fn Library.leads_for(self, patron: Patron) -> List<Lead> {
 
 // Each favorite adds its strength, and the book that she gave up on takes away half of its own.
 fn lead_to(book: Book, volumes: [Book], favorites: [Trail], dropped: Trail?) -> Lead? {
+  claim (result is none) == every trail in favorites {
+    every via in volumes { not trail.is_strong(via) }
+  }
+
+  claim if result is some(lead) {
+    lead.book == book and volumes.has(lead.reason.via) and any trail in favorites {
+      trail.has_link(lead.reason) and trail.is_strong(lead.reason.via)
+    }
+  }
+
   reasons = favorites.filter_map(trail => trail.strong_link_to(volumes))
   reason = try reasons.max_by(link => strength(link.connection))
   warning = dropped?.strong_link_to(volumes)
@@ -109,7 +136,7 @@ fn lead_to(book: Book, volumes: [Book], favorites: [Trail], dropped: Trail?) -> 
 // The links that `book` was judged by, weak ones included, for the librarian to look at.
 pub fn Library.evidence_on(self, book: Book, patron: Patron) -> List<Evidence> {
   volumes: List<Book> = if patron.bar_to(book) is none {
-    @volumes_behind(book, patron)
+    volumes_behind(book, @books, patron)
   } else {
     [book]
   }
@@ -124,28 +151,40 @@ pub fn Library.evidence_on(self, book: Book, patron: Patron) -> List<Evidence> {
 
 // The book is open to her, and its reason ties one of her favorites to it or to its series.
 pub spec fn is_sound(lead: Lead, library: Library, patron: Patron) -> Bool {
+  reason = lead.reason
   library.books.has(lead.book)
     and is_open_to(patron, lead.book)
-    and patron.loved.has(lead.reason.named)
-    and (lead.reason.via == lead.book or lead.reason.via.shares_series(lead.book))
-    and is_borne_out(lead.reason, library.histories)
+    and patron.loved.has(reason.named)
+    and library.books.has(reason.via)
+    and counts_toward(reason.via, lead.book, patron)
+    and go_together(library.histories, reason.named, reason.via)
+    and is_borne_out(reason, library.histories)
 }
 
-// It's open to her, and a favorite has a connection of its own to it that beats popularity.
-spec fn deserves_lead(book: Book, library: Library, patron: Patron) -> Bool {
-  is_open_to(patron, book) and any favorite in patron.loved {
-    library.histories.connections(favorite.id).get(book.id) is some(connection)
-      and beats_popularity(connection)
+// Enough people really did borrow both books, and the link's figures are the true ones.
+spec fn is_borne_out(link: Link, histories: Histories) -> Bool {
+  histories.are_connected(link.named.id, link.via.id)
+    and link.connection.from == link.named.id
+    and link.connection.to == link.via.id
+    and histories.bear_out(link.connection)
+}
+
+// The trail says of each book just what a count of the histories does.
+spec fn Trail.is_true_to(self, histories: Histories) -> Bool {
+  every via: Book {
+    @connections.has(via.id) == histories.are_connected(@named.id, via.id)
+      and @is_strong(via) == go_together(histories, @named, via)
+      and if @connections.get(via.id) is some(connection) {
+        connection.from == @named.id and connection.to == via.id and histories.bear_out(connection)
+      }
   }
 }
 
-// Enough people really did borrow both books, and more of them than popularity would predict.
-spec fn is_borne_out(link: Link, histories: Histories) -> Bool {
-  connection = link.connection
-  connection.from == link.named.id
-    and connection.to == link.via.id
-    and histories.bear_out(connection)
-    and connection.together >= privacy_threshold
-    and 2 * connection.together * connection.all_borrowers
-      >= 3 * connection.from_borrowers * connection.to_borrowers
+spec fn Trail.has_link(self, link: Link) -> Bool {
+  link.named == @named and @connections.get(link.via.id) == link.connection
+}
+
+spec fn Trail.is_strong(self, via: Book) -> Bool {
+  @connections.get(via.id) is some(it)
+    and is_half_again(it.together, it.from_borrowers, it.to_borrowers, it.all_borrowers)
 }

@@ -2,7 +2,7 @@
 // predicts is a straight line, and equal lifts are equally far above it.
 import ./affinity { beats_popularity, expected }
 import ./book { Book }
-import ./histories { Connection, privacy_threshold }
+import ./histories { Connection }
 import ./leads { Library }
 import ./slip { Slip }
 
@@ -29,9 +29,7 @@ pub data Dot {
 
 // The numbered dots come last, so that they're drawn on top.
 pub fn dots_for(favorite: Book, library: Library, slip: Slip) -> List<Dot> {
-  claim every dot in result {
-    library.histories.borrowers_of_both(favorite.id, dot.book.id) >= privacy_threshold
-  }
+  claim every dot in result { library.histories.are_connected(favorite.id, dot.book.id) }
 
   connections = library.histories.connections(favorite.id)
   dots = library.books.filter_map(book => dot_for(book, try connections.get(book.id), slip))
