@@ -4,7 +4,7 @@ import ./book { Book, BookId, Holding }
 import ./leads { Lead, Library, is_sound }
 import ./needs { Length, Needs }
 import ./patron { Bar, Patron, is_new_to, is_right_volume_for }
-import ./read_alikes { is_read_alike }
+import ./read_alikes { is_read_alike, is_ruled_out }
 import ./slip { Pick, Slip }
 
 pub data Findings { patron: Patron, needs: Needs, leads: List<Lead>, slip: Slip }
@@ -44,6 +44,10 @@ pub fn search(library: Library, patron: Patron, needs: Needs, kept: [BookId]) ->
   // She's never sent to an empty shelf, to print that she can't read, or to a book of the wrong
   // size.
   claim every pick in picks { is_practical(pick.lead.book, pick.holding, needs) }
+
+  // The book that she gave up on rules out just the leads that are tied to it at least as firmly as
+  // to any favorite.
+  claim every lead in result.leads { lead.is_doubtful == is_ruled_out(lead.book, library, patron) }
   claim every pick in picks { not pick.lead.is_doubtful }
 
   // The slip has five books, unless each lead that would do is on it, or shares an author with one

@@ -1,9 +1,14 @@
 // Follows the connections from a patron's favorites to the books that could be offered to her.
-import ./affinity { beats_popularity, is_half_again, strength }
+import ./affinity { Counts, beats_popularity, counts_of, is_as_firm, strength }
 import ./book { Book, BookId }
 import ./histories { Connection, Histories }
 import ./patron { Patron, is_open_to }
-import ./read_alikes { counts_toward, go_together, is_read_alike }
+import ./read_alikes {
+  counts_for, counts_toward, go_together, is_no_later, is_read_alike, is_ruled_out, is_tie,
+  leads_through, outweighs_favorites,
+}
+
+part proofs/trails
 
 pub data Library { books: List<Book>, histories: Histories }
 
@@ -16,7 +21,7 @@ pub data Lead {
   // The link from the favorite that points here most strongly.
   reason: Link,
   score: Int,
-  // The book that she gave up on points here at least as strongly as that favorite does.
+  // The book that she gave up on points here at least as firmly as any favorite does.
   is_doubtful: Bool,
 }
 
@@ -38,22 +43,26 @@ fn Trail.link_to(self, volumes: [Book]) -> Link? {
   claim if result is some(link) { volumes.has(link.via) and @has_link(link) }
   claim (result is none) == every via in volumes { not @connections.has(via.id) }
   claim every via in volumes {
-    if @is_strong(via) { result is some(link) and @is_strong(link.via) }
+    if @is_strong(via) {
+      result is some(link) and @is_strong(link.via) and is_no_later(link.via, via)
+    }
   }
 
   links = volumes.filter_map(via => {
     Link { named: @named, via, connection: try @connections.get(via.id) }
   })
 
-  links.max_by(link => (beats_popularity(link.connection), -link.via.place_in_series()))
+  links.min_by(
+    link => (not beats_popularity(link.connection), link.via.place_in_series(), link.via.id)
+  )
 }
 
 fn Trail.strong_link_to(self, volumes: [Book]) -> Link? {
-  claim if result is some(link) {
-    volumes.has(link.via) and @has_link(link) and @is_strong(link.via)
-  }
-
+  claim if result is some(link) { @has_link(link) and @is_first_strong(link.via, volumes) }
   claim (result is none) == every via in volumes { not @is_strong(via) }
+  claim every via in volumes {
+    if @is_first_strong(via, volumes) { result?.connection == @connections[via.id] }
+  }
 
   link = try @link_to(volumes)
   if beats_popularity(link.connection) { link } else { none }
@@ -83,6 +92,7 @@ fn volumes_behind(book: Book, books: [Book], patron: Patron) -> List<Book> {
 // Every book that's open to her and that a favorite points to, best first.
 pub fn Library.leads_for(self, patron: Patron) -> List<Lead> {
   claim every lead in result { is_sound(lead, self, patron) }
+  claim every lead in result { lead.is_doubtful == is_ruled_out(lead.book, self, patron) }
   claim every book in @books {
     if is_read_alike(book, self, patron) {
       any lead in result { lead.book == book }
@@ -100,9 +110,12 @@ pub fn Library.leads_for(self, patron: Patron) -> List<Lead> {
     }
 
     invariant every lead in leads { is_sound(lead, self, patron) }
+    invariant every lead in leads { lead.is_doubtful == is_ruled_out(lead.book, self, patron) }
 
     if patron.bar_to(book) is not none { continue }
-    lead = lead_to(book, volumes_behind(book, @books, patron), favorites, dropped) else continue
+    volumes = volumes_behind(book, @books, patron)
+    lead = lead_to(book, volumes, favorites, dropped) else continue
+    proof trails_rule_out(book, volumes, favorites, dropped, self, patron)
     leads.push(lead)
   }
 
@@ -116,21 +129,53 @@ fn lead_to(book: Book, volumes: [Book], favorites: [Trail], dropped: Trail?) -> 
   }
 
   claim if result is some(lead) {
-    lead.book == book and volumes.has(lead.reason.via) and any trail in favorites {
-      trail.has_link(lead.reason) and trail.is_strong(lead.reason.via)
+    lead.book == book and any trail in favorites {
+      trail.has_link(lead.reason) and trail.is_first_strong(lead.reason.via, volumes)
     }
   }
 
-  reasons = favorites.filter_map(trail => trail.strong_link_to(volumes))
+  claim if result is some(lead) {
+    lead.is_doubtful == is_outweighed(favorites, dropped, volumes)
+  }
+
+  reasons = strong_links(favorites, volumes)
   reason = try reasons.max_by(link => strength(link.connection))
   warning = dropped?.strong_link_to(volumes)
+  prove if warning is some(against) {
+    reasons.all(link => counts_of(against.connection).is_as_firm_as(counts_of(link.connection)))
+      == outweighs(counts_of(against.connection), favorites, volumes)
+  }
+
   doubt = warning.map(link => strength(link.connection)) else 0
   Lead {
     book,
     reason,
     score: reasons.sum(link => strength(link.connection)) - doubt / 2,
-    is_doubtful: doubt >= strength(reason.connection),
+    is_doubtful: warning is some(against)
+      and reasons.all(link => is_as_firm(against.connection, link.connection)),
   }
+}
+
+fn strong_links(trails: [Trail], volumes: [Book]) -> List<Link> {
+  claim result.is_empty() == every trail in trails {
+    every via in volumes { not trail.is_strong(via) }
+  }
+
+  claim every link in result {
+    any trail in trails {
+      trail.has_link(link) and trail.is_first_strong(link.via, volumes)
+    }
+  }
+
+  claim every trail in trails {
+    every via in volumes {
+      if trail.is_first_strong(via, volumes) {
+        any link in result { link.connection == trail.connections[via.id] }
+      }
+    }
+  }
+
+  trails.filter_map(trail => trail.strong_link_to(volumes))
 }
 
 // The links that `book` was judged by, weak ones included, for the librarian to look at.
@@ -155,9 +200,7 @@ pub spec fn is_sound(lead: Lead, library: Library, patron: Patron) -> Bool {
   library.books.has(lead.book)
     and is_open_to(patron, lead.book)
     and patron.loved.has(reason.named)
-    and library.books.has(reason.via)
-    and counts_toward(reason.via, lead.book, patron)
-    and go_together(library.histories, reason.named, reason.via)
+    and is_tie(reason.named, reason.via, lead.book, library, patron)
     and is_borne_out(reason, library.histories)
 }
 
@@ -167,24 +210,4 @@ spec fn is_borne_out(link: Link, histories: Histories) -> Bool {
     and link.connection.from == link.named.id
     and link.connection.to == link.via.id
     and histories.bear_out(link.connection)
-}
-
-// The trail says of each book just what a count of the histories does.
-spec fn Trail.is_true_to(self, histories: Histories) -> Bool {
-  every via: Book {
-    @connections.has(via.id) == histories.are_connected(@named.id, via.id)
-      and @is_strong(via) == go_together(histories, @named, via)
-      and if @connections.get(via.id) is some(connection) {
-        connection.from == @named.id and connection.to == via.id and histories.bear_out(connection)
-      }
-  }
-}
-
-spec fn Trail.has_link(self, link: Link) -> Bool {
-  link.named == @named and @connections.get(link.via.id) == link.connection
-}
-
-spec fn Trail.is_strong(self, via: Book) -> Bool {
-  @connections.get(via.id) is some(it)
-    and is_half_again(it.together, it.from_borrowers, it.to_borrowers, it.all_borrowers)
 }

@@ -77,3 +77,21 @@ test "the evidence on a book has a row for each other book that she named" {
     == [(1, true, some(13)), (2, true, none), (6, false, some(11))]
   expect library.evidence_on(novel(1), patron).map(row => row.named.id) == [2, 6]
 }
+
+test "a tie goes to the book that she gave up on, but a near miss doesn't" {
+  patron = Patron { loved: [novel(1)], gave_up: novel(6) }
+  groups: List<(Int, List<BookId>)> = [
+    (40, [1, 2]),
+    (40, [6, 2]),
+    (5000, [1]),
+    (5000, [6]),
+    (40_000, []),
+  ]
+  expect library_of(groups).leads_for(patron).map(lead => lead.is_doubtful) == [true]
+
+  // One more borrower makes its tie the weaker, by too little to change its rounded strength.
+  library = library_of(groups + [(1, [6])])
+  rows = library.evidence_on(novel(2), patron).filter_map(row => row.link)
+  expect strength(rows[0].connection) == strength(rows[1].connection)
+  expect library.leads_for(patron).map(lead => lead.is_doubtful) == [false]
+}
