@@ -5,7 +5,9 @@ import ./leads { Lead, Library, is_sound }
 import ./needs { Length, Needs }
 import ./patron { Bar, Patron, is_new_to, is_right_volume_for }
 import ./read_alikes { is_read_alike, is_ruled_out }
-import ./slip { Pick, Slip }
+import ./slip {
+  Pick, Slip, are_mixed, exclude_each_other, is_one_sided, is_partly_kept, is_served_or_blocked,
+}
 
 pub data Findings { patron: Patron, needs: Needs, leads: List<Lead>, slip: Slip }
 
@@ -58,6 +60,23 @@ pub fn search(library: Library, patron: Patron, needs: Needs, kept: [BookId]) ->
     }
   }
 
+  // A slip that's chosen afresh is all from one favorite only if no two leads from different
+  // favorites could share it.
+  claim if kept.is_empty() and is_one_sided(picks) {
+    every first in result.leads {
+      every second in result.leads {
+        if would_do(first, needs) and would_do(second, needs) { not are_mixed(first, second) }
+      }
+    }
+  }
+
+  // When a place is refilled, only the books that stay can stand in the other favorite's way.
+  claim if is_partly_kept(picks, kept) and is_one_sided(picks) {
+    every lead in result.leads {
+      if would_do(lead, needs) { is_served_or_blocked(lead, picks, kept) }
+    }
+  }
+
   // The page explains the slip by these.
   claim result.patron == patron and result.needs == needs
 
@@ -91,10 +110,6 @@ spec fn is_of_length(book: Book, length: Length) -> Bool {
     :medium => 300 <= book.pages < 450
     :long => book.pages >= 450
   }
-}
-
-spec fn exclude_each_other(first: Book, second: Book) -> Bool {
-  first.id == second.id or any author in first.authors { second.authors.has(author) }
 }
 
 // Why a book is or isn't on the slip.

@@ -27,10 +27,31 @@ pub fn Slip.choose(candidates: [Pick], kept: [BookId]) -> Slip {
     every candidate in candidates { result.rival_of(candidate.lead.book) is not none }
   }
 
+  // It's all from one favorite only if no two books from different favorites could share it.
+  claim if kept.is_empty() and is_one_sided(result.picks) { not has_mixed_pair(candidates) }
+
+  // Once books are being kept, only they can stand in another favorite's way.
+  claim if is_one_sided(result.picks) and is_partly_kept(result.picks, kept) {
+    every candidate in candidates { is_served_or_blocked(candidate.lead, result.picks, kept) }
+  }
+
   var slip = Slip { picks: [], order_chosen: [] }
   while slip.picks.size < slip_size {
+    invariant every pick in slip.picks { candidates.has(pick) }
+    invariant if kept.is_empty() and is_one_sided(slip.picks) and has_mixed_pair(candidates) {
+      slip.picks.size <= 1 and every pick in slip.picks {
+        any other in candidates { are_mixed(pick.lead, other.lead) }
+      }
+    }
+
+    invariant if is_one_sided(slip.picks)
+        and (any pick in slip.picks { not kept.has(pick.lead.book.id) }) {
+      (every candidate in candidates { not kept.has(candidate.lead.book.id) })
+        or every candidate in candidates { is_served_or_blocked(candidate.lead, slip.picks, kept) }
+    }
+
     open = candidates.filter(candidate => slip.rival_of(candidate.lead.book) is none)
-    best = open.max_by(candidate => slip.priority(candidate.lead, kept)) else break
+    best = open.max_by(candidate => slip.priority(candidate.lead, candidates, kept)) else break
     slip.add(best)
   }
 
@@ -44,13 +65,30 @@ fn Slip.add(edit self, pick: Pick) {
   @order_chosen.push(pick.lead.book.id)
 }
 
-// A favorite that has no suggestion yet goes ahead of any score.
-fn Slip.priority(self, lead: Lead, kept: [BookId]) -> (Int, Bool, Int) {
+// A favorite that has no suggestion yet goes ahead of any score. So does a first choice that leaves
+// another favorite something to offer.
+fn Slip.priority(self, lead: Lead, candidates: [Pick], kept: [BookId]) -> (Int, Bool, Int) {
+  claim (result.0 > -kept.size) == kept.has(lead.book.id) and result.0 >= -kept.size
+  claim result.1
+    == if @picks.is_empty() {
+      any other in candidates { are_mixed(lead, other.lead) }
+    } else {
+      every pick in @picks { not share_favorite(pick.lead, lead) }
+    }
+
   place_in_line = kept.find(lead.book.id) else kept.size
   same_genre = @picks.count(pick => pick.lead.book.genre == lead.book.genre)
   same_favorite = @picks.count(pick => pick.lead.reason.named.id == lead.reason.named.id)
   varied_score = lead.score * 100 / (100 + 50 * same_genre + 20 * same_favorite)
-  (-place_in_line, same_favorite == 0, varied_score)
+  helps_balance = if @picks.is_empty() { has_partner(lead, candidates) } else { same_favorite == 0 }
+  (-place_in_line, helps_balance, varied_score)
+}
+
+// A book from another favorite could go on the slip beside this one.
+fn has_partner(lead: Lead, candidates: [Pick]) -> Bool {
+  candidates.any(other => {
+    other.lead.reason.named.id != lead.reason.named.id and not do_clash(lead.book, other.lead.book)
+  })
 }
 
 // The book on the slip that keeps this one off it.
@@ -65,4 +103,45 @@ fn do_clash(first: Book, second: Book) -> Bool {
 // The number that's printed beside a book.
 pub fn Slip.number_of(self, id: BookId) -> Int? {
   @picks.find_where(pick => pick.lead.book.id == id).map(position => position + 1)
+}
+
+// The rest of this file words the slip's rules for the claims, apart from the code above.
+
+pub spec fn exclude_each_other(first: Book, second: Book) -> Bool {
+  first.id == second.id or any author in first.authors { second.authors.has(author) }
+}
+
+spec fn share_favorite(first: Lead, second: Lead) -> Bool {
+  first.reason.named.id == second.reason.named.id
+}
+
+// They're from different favorites, and could be on one slip.
+pub spec fn are_mixed(first: Lead, second: Lead) -> Bool {
+  not share_favorite(first, second) and not exclude_each_other(first.book, second.book)
+}
+
+spec fn has_mixed_pair(candidates: [Pick]) -> Bool {
+  any first in candidates {
+    any second in candidates { are_mixed(first.lead, second.lead) }
+  }
+}
+
+pub spec fn is_one_sided(picks: [Pick]) -> Bool {
+  every first in picks {
+    every second in picks { share_favorite(first.lead, second.lead) }
+  }
+}
+
+// Its favorite has a suggestion, or a book that's being kept has its author's place.
+pub spec fn is_served_or_blocked(lead: Lead, picks: [Pick], kept: [BookId]) -> Bool {
+  any pick in picks {
+    share_favorite(pick.lead, lead)
+      or (kept.has(pick.lead.book.id) and exclude_each_other(pick.lead.book, lead.book))
+  }
+}
+
+// Some of the slip's places are held by books that are being kept, but not all five.
+pub spec fn is_partly_kept(picks: [Pick], kept: [BookId]) -> Bool {
+  (any pick in picks { kept.has(pick.lead.book.id) })
+    and (picks.size < 5 or any pick in picks { not kept.has(pick.lead.book.id) })
 }

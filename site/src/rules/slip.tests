@@ -49,3 +49,13 @@ test "keeping a book that isn't a candidate does nothing" {
   expect Slip.choose(seven(), [42]).ids() == [3, 4, 5, 6, 7]
   expect Slip.choose([], [42]).ids() == []
 }
+
+test "the best book gives way if its author wrote all that the other favorite has" {
+  (best, only) = (written_by(8, ["Tey"]), written_by(9, ["Tey"]))
+  both = [candidate(best, 5000), candidate(only, 1, favorite: 200)]
+  expect Slip.choose(seven() + both, []).ids() == [4, 5, 6, 7, 9]
+
+  // It stays if only one favorite can have a suggestion anyway, or if it's being kept.
+  expect Slip.choose(both, []).ids() == [8]
+  expect Slip.choose(seven() + both, [8]).ids() == [4, 5, 6, 7, 8]
+}
