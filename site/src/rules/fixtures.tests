@@ -1,7 +1,10 @@
 // Small made-up books for the tests of the rules.
-import ./book { Book, BookId, Holding, Volume }
+import random { Rng }
+import ./book { Book, BookId, Branch, Holding, Volume }
 import ./genre { Genre }
 import ./histories { Histories }
+import ./needs { Length, Needs }
+import ./patron { Patron }
 
 pub const on_central_shelf = Holding { branch: :central, is_large_print: false, is_on_shelf: true }
 
@@ -30,4 +33,55 @@ pub fn in_series(id: BookId, series: Str, number: Int) -> Book {
 // Each group is a number of people, and the books that every one of them borrowed.
 pub fn borrowing(groups: List<(Int, List<BookId>)>) -> Histories {
   Histories(groups.flat_map(((people, books)) => List.filled(people, Set.of(books))))
+}
+
+const crowded_size = 16
+
+// Books by a few authors, some of them jointly. Six make up two series, which are listed last
+// volume first.
+pub fn crowded_books(edit rng: Rng) -> List<Book> {
+  authors = rng.between(2, 12)
+  List.filled_by(crowded_size, id => Book {
+    ..novel(id, genre: Genre.all[rng.below(3)]),
+    authors: List.filled_by(1 + rng.below(5) / 4, _ => "Author {rng.below(authors)}"),
+    pages: [40, 299, 300, 449, 450, 1200][rng.below(6)],
+    volume: if id < 6 { Volume { series: "Series {id % 2}", number: 3 - id / 2 } } else { none },
+    holdings: List.filled_by(rng.below(6), _ => Holding {
+      branch: Branch.all[rng.below(2)],
+      is_large_print: rng.below(2) == 0,
+      is_on_shelf: rng.below(4) > 0,
+    }),
+  })
+}
+
+// Many pairs of those books have about ten borrowers, and about the lift that a read-alike needs.
+pub fn crowded_histories(edit rng: Rng) -> List<Set<BookId>> {
+  var histories = List.filled(rng.below(3000), Set<BookId>())
+  for first in 0..crowded_size {
+    for second in 0..first {
+      histories += List.filled([0, 1, 9, 10, 10, 11, 25][rng.below(7)], Set.of([first, second]))
+    }
+  }
+
+  histories
+}
+
+pub fn some_patron(books: List<Book>, edit rng: Rng) -> Patron {
+  var named = copy books
+  rng.shuffle(edit named)
+  Patron {
+    loved: named[..1 + min(rng.below(6), 1)].list(),
+    gave_up: if rng.below(3) > 0 { named[2] } else { none },
+    also_read: named[3..3 + rng.below(3)].list(),
+    declined: named[5..5 + rng.below(2)].list(),
+  }
+}
+
+pub fn some_needs(edit rng: Rng) -> Needs {
+  Needs {
+    branch: Branch.all[rng.below(2)],
+    length: if rng.below(2) == 0 { :unlimited } else { Length.all[rng.below(4)] },
+    needs_large_print: rng.below(4) == 0,
+    needs_it_today: rng.below(3) == 0,
+  }
 }

@@ -95,3 +95,12 @@ test "a tie goes to the book that she gave up on, but a near miss doesn't" {
   expect strength(rows[0].connection) == strength(rows[1].connection)
   expect library.leads_for(patron).map(lead => lead.is_doubtful) == [false]
 }
+
+test "the book that she gave up on rules out only its own read-alikes" {
+  // Of 10,000 people, the favorite shares 10 where 6.6 are predicted. The other book shares 480
+  // where 330 are, which is the firmer connection, but under 1.5 times.
+  library =
+    library_of([(10, [1, 2]), (90, [1]), (480, [6, 2]), (4520, [6]), (170, [2]), (3730, [])])
+  leads = library.leads_for(Patron { loved: [novel(1)], gave_up: novel(6) })
+  expect leads.map(lead => (lead.book.id, lead.is_doubtful)) == [(2, false)]
+}

@@ -1,52 +1,135 @@
-// Runs the real search on the sample library, beside a slow version that's written from the brief
-// and shares none of its code.
+// Runs the real search beside a slow version that's written from README.md and shares none of its
+// code, on the sample library and on small crowded ones.
+import random
 import ../sample/borrowers { made_up_histories, sample_library }
 import ../sample/catalog { books }
 import ./book { Book }
-import ./finder { search }
-import ./needs { Needs }
+import ./finder { Findings, search }
+import ./fixtures { crowded_books, crowded_histories, some_needs, some_patron }
+import ./histories { Histories }
+import ./leads { Library }
+import ./needs { Length, Needs }
 import ./patron { Patron }
 
-type Position = Int where 0 <= it <= 290
-type FewPositions = List<Position> where it.size <= 4
+// `readers` has, for each book, the people who borrowed it.
+pub type Model { books: List<Book>, readers: List<Set<Int>>, people: Int }
 
-// For each book, the people who borrowed it.
-fn readers_by_book() -> List<Set<Int>> {
-  var readers = List.filled(books.size, Set<Int>())
-  for person, history in made_up_histories() {
+pub data ReadAlike { book: Book, favorite: Book, via: Book, is_ruled_out: Bool }
+
+pub fn Model.new(catalog: List<Book>, histories: [Set<Int>]) -> Model {
+  var readers = List.filled(catalog.size, Set<Int>())
+  for person, history in histories {
     for id in history { _ = readers[id].add(person) }
   }
 
-  readers
+  Model { books: catalog, readers, people: histories.size }
 }
 
-fn goes_with(readers: [Set<Int>], favorite: Book, other: Book) -> Bool {
-  both = readers[favorite.id].keys().count(person => readers[other.id].has(person))
-  both >= 10 and 2 * both * 12_000 >= 3 * readers[favorite.id].size * readers[other.id].size
+pub fn Model.both(self, first: Book, second: Book) -> Int {
+  @readers[first.id].keys().count(person => @readers[second.id].has(person))
 }
 
-fn with_its_series(book: Book) -> List<Book> {
+fn Model.goes_with(self, named: Book, other: Book) -> Bool {
+  both = @both(named, other)
+  both >= 10 and 2 * both * @people >= 3 * @readers[named.id].size * @readers[other.id].size
+}
+
+fn Model.firmness(self, named: Book, other: Book) -> F64 {
+  F64((@both(named, other) + 6) * @people)
+    / F64(@readers[named.id].size * @readers[other.id].size + 6 * @people)
+}
+
+fn Model.with_its_series(self, book: Book) -> List<Book> {
   volume = book.volume else return [book]
-  series = books.filter(other => other.volume?.series == volume.series)
+  series = @books.filter(other => other.volume?.series == volume.series)
   series.sorted_by(other => other.volume?.number else 0)
 }
 
-fn model_leads(patron: Patron) -> List<Int> {
-  readers = readers_by_book()
-  finished = patron.loved + patron.also_read
-  var leads = List<Int>()
-  for book in books {
-    unread = with_its_series(book).filter(volume => not finished.has(volume))
-    if unread.first() != book or patron.declined.has(book) { continue }
-    if with_its_series(book).any(volume => patron.gave_up == volume) { continue }
-    counted = unread.filter(volume => not patron.declined.has(volume))
-    if patron.loved.any(favorite => counted.any(volume => goes_with(readers, favorite, volume))) {
-      leads.push(book.id)
-    }
+// The volumes that speak for a book, in order. There are none if it mustn't be offered.
+pub fn Model.counted_for(self, book: Book, patron: Patron) -> List<Book> {
+  series = @with_its_series(book)
+  unread = series.filter(volume => not (patron.loved + patron.also_read).has(volume))
+  if unread.first() != book or patron.declined.has(book) { return [] }
+  if series.any(volume => patron.gave_up == volume) { return [] }
+  unread.filter(volume => not patron.declined.has(volume))
+}
+
+pub fn Model.tie(self, named: Book, counted: [Book]) -> Book? {
+  counted.first_where(volume => @goes_with(named, volume))
+}
+
+pub fn Model.read_alikes(self, patron: Patron) -> List<ReadAlike> {
+  @books.filter_map(book => {
+    counted = @counted_for(book, patron)
+    ties = patron.loved.filter_map(favorite => (favorite, try @tie(favorite, counted)))
+    firmest = try ties.map(((named, via)) => @firmness(named, via)).max()
+    against =
+      patron.gave_up.map(named => @tie(named, counted).map(via => @firmness(named, via)) else 0.0)
+
+    // The credit goes by thousandths of a doubling, and to the first favorite if those are equal.
+    (favorite, via) =
+      try ties.max_by(((named, via)) => (1000.0 * @firmness(named, via).log2()).round())
+    ReadAlike { book, favorite, via, is_ruled_out: (against else 0.0) >= firmest }
+  })
+}
+
+fn fits(book: Book, needs: Needs) -> Bool {
+  length: Length = if book.pages < 300 {
+    :short
+  } else if book.pages < 450 {
+    :medium
+  } else {
+    :long
   }
 
-  leads
+  (needs.length == :unlimited or needs.length == length) and book.holdings.any(it => {
+    (it.is_large_print or not needs.needs_large_print)
+      and ((it.is_on_shelf and it.branch == needs.branch) or not needs.needs_it_today)
+  })
 }
+
+fn share_an_author(first: Book, second: Book) -> Bool {
+  first.authors.any(author => second.authors.has(author))
+}
+
+// `slip` has each suggestion and the favorite that it's credited to, and `kept` the books that were
+// to stay on it.
+pub fn expect_fair_slip(slip: [(Book, Book)], found: [ReadAlike], needs: Needs, kept: [Book]) {
+  usable = found.filter(it => not it.is_ruled_out and fits(it.book, needs))
+  for at, (book, favorite) in slip {
+    expect usable.any(it => it.book == book and it.favorite == favorite)
+    expect not slip[..at].any(((other, _)) => share_an_author(book, other))
+  }
+
+  left_over = usable.filter(it => not slip.any(((book, _)) => share_an_author(book, it.book)))
+  expect slip.size == 5 or (slip.size < 5 and left_over.is_empty())
+
+  // Any two favorites could have had a suggestion each, if one was on offer beside those that
+  // stayed.
+  staying = usable.filter(it => kept.has(it.book) and slip.has((it.book, it.favorite)))
+  free = usable.filter(it => not staying.any(other => share_an_author(it.book, other.book)))
+  could_mix = staying.size < 5 and (staying + free).any(first => {
+    free.any(
+      second => first.favorite != second.favorite and not share_an_author(first.book, second.book)
+    )
+  })
+
+  if could_mix {
+    expect Set.of(slip.map(((_, favorite)) => favorite.id)).size == 2
+  }
+}
+
+fn expect_agreement(findings: Findings, expected: [ReadAlike], needs: Needs, kept: [Book]) {
+  expect findings.leads.sorted_by(lead => lead.book.id).map(lead => {
+    (lead.book.id, lead.reason.named.id, lead.reason.via.id, lead.is_doubtful)
+  }) == expected.map(it => (it.book.id, it.favorite.id, it.via.id, it.is_ruled_out))
+
+  slip = findings.slip.picks.map(pick => (pick.lead.book, pick.lead.reason.named))
+  expect_fair_slip(slip, expected, needs, kept)
+}
+
+type Position = Int where 0 <= it <= 290
+type FewPositions = List<Position> where it.size <= 4
 
 test "the leads are just those that the brief describes, and the slip keeps its rules" (
   first: Position,
@@ -68,11 +151,28 @@ test "the leads are just those that the brief describes, and the slip keeps its 
   }
 
   findings = search(library, patron, needs, [])
-  expected = model_leads(patron)
-  expect findings.leads.map(lead => lead.book.id).sorted() == expected
+  expect_agreement(findings, Model(books, made_up_histories()).read_alikes(patron), needs, [])
+  expect findings.slip.picks.size == 5
+    or not books.any(book => findings.verdict(book) == :runner_up)
+}
 
-  slip = findings.slip.picks.map(pick => pick.lead.book)
-  authors = slip.flat_map(book => book.authors)
-  expect slip.all(book => expected.has(book.id)) and Set.of(authors).size == authors.size
-  expect slip.size == 5 or not books.any(book => findings.verdict(book) == :runner_up)
+test "they agree in small libraries too, where authors, series and thin connections crowd together" (
+  seed: u32,
+) {
+  var rng = random.new(seed)
+  for _ in 0..10 {
+    (catalog, histories) = (crowded_books(edit rng), crowded_histories(edit rng))
+    (patron, needs) = (some_patron(catalog, edit rng), some_needs(edit rng))
+    library = Library { books: catalog, histories: Histories(histories) }
+    expected = Model(catalog, histories).read_alikes(patron)
+    expect_agreement(search(library, patron, needs, []), expected, needs, [])
+
+    kept = catalog.filter(_ => rng.below(4) == 0)
+    expect_agreement(
+      search(library, patron, needs, kept.map(book => book.id)),
+      expected,
+      needs,
+      kept,
+    )
+  }
 }
