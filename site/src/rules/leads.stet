@@ -180,6 +180,34 @@ fn strong_links(trails: [Trail], volumes: [Book]) -> List<Link> {
 
 // The links that `book` was judged by, weak ones included, for the librarian to look at.
 pub fn Library.evidence_on(self, book: Book, patron: Patron) -> List<Evidence> {
+  // No row rests on a thin connection. Its figures are the true ones, for this book or its series.
+  claim every row in result {
+    if row.link is some(link) {
+      link.named == row.named
+        and is_borne_out(link, @histories)
+        and (link.via == book or counts_toward(link.via, book, patron))
+    }
+  }
+
+  // A row is withheld only if the two books have too few borrowers to show.
+  claim every row in result {
+    if row.link is none and @books.has(book) { not @histories.are_connected(row.named.id, book.id) }
+  }
+
+  // A read-alike's row is for the volume that the search counted.
+  claim if is_open_to(patron, book) and @books.has(book) {
+    every row in result {
+      every via in @books {
+        if is_tie(row.named, via, book, self, patron) { row.link?.via.id == via.id }
+      }
+    }
+  }
+
+  // The rows are for her favorites and the book that she gave up on, and say which is which.
+  claim every row in result {
+    if row.is_loved { patron.loved.has(row.named) } else { patron.gave_up == row.named }
+  }
+
   volumes: List<Book> = if patron.bar_to(book) is none {
     volumes_behind(book, @books, patron)
   } else {

@@ -29,7 +29,12 @@ pub data Dot {
 
 // The numbered dots come last, so that they're drawn on top.
 pub fn dots_for(favorite: Book, library: Library, slip: Slip) -> List<Dot> {
-  claim every dot in result { library.histories.are_connected(favorite.id, dot.book.id) }
+  claim every dot in result {
+    library.histories.are_connected(favorite.id, dot.book.id)
+      and dot.connection.from == favorite.id
+      and dot.connection.to == dot.book.id
+      and library.histories.bear_out(dot.connection)
+  }
 
   connections = library.histories.connections(favorite.id)
   dots = library.books.filter_map(book => dot_for(book, try connections.get(book.id), slip))
