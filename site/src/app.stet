@@ -6,6 +6,7 @@ import widgets/tooltips { Tooltips }
 import ./desk
 import ./rules/book { Branch }
 import ./rules/visit { Visit }
+import ./sample/borrowers { made_up_histories, sample_library }
 import ./views/book_card { BookCard }
 import ./views/catalog_dialog { CatalogDialog }
 import ./views/chart { Chart }
@@ -16,6 +17,9 @@ import ./views/printer { Printer }
 import ./views/remarks { Remarks }
 import ./views/shelf { Shelf }
 import ./views/welcome { Welcome }
+
+// No part of the page goes around the threshold by making up the histories again for itself.
+claim never uses made_up_histories except [sample_library]
 
 view Page() {
   var is_browsing = false

@@ -1,7 +1,7 @@
 // The whole search, from what the patron said to the slip that she's handed. The claims on `search`
 // are the brief's rules.
 import ./book { Book, BookId, Holding }
-import ./leads { Lead, Library, is_sound }
+import ./leads { Lead, Library, is_sound, leads_hide_thin_connections }
 import ./needs { Length, Needs }
 import ./patron { Bar, Patron, is_new_to, is_right_volume_for }
 import ./read_alikes { is_read_alike, is_ruled_out }
@@ -83,6 +83,24 @@ pub fn search(library: Library, patron: Patron, needs: Needs, kept: [BookId]) ->
   leads = library.leads_for(patron)
   slip = Slip.choose(leads.filter_map(lead => as_pick(lead, needs)), kept)
   Findings { patron, needs, leads, slip }
+}
+
+// A thin connection has no effect on anything that the search finds: the slip, the leads or their
+// order.
+pub proof fn search_hides_thin_connections(
+  one: Library,
+  other: Library,
+  patron: Patron,
+  needs: Needs,
+  kept: [BookId],
+) {
+  require one.books == other.books, one.histories.differ_only_thinly(other.histories)
+  claim if search(one, patron, needs, kept) returns first
+      and search(other, patron, needs, kept) returns second {
+    identical(first, second)
+  }
+
+  leads_hide_thin_connections(one, other, patron)
 }
 
 fn as_pick(lead: Lead, needs: Needs) -> Pick? {

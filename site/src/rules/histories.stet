@@ -39,18 +39,25 @@ pub fn Histories.connections(self, from: BookId) -> Map<BookId, Connection> {
     connection.from == from and connection.to == to and @bear_out(connection)
   }
 
+  // They're in order of id. In the order that they were met, they'd spell out one reader's history.
+  claim result.keys().strictly_sorted((a, b) => a < b)
+
   readers = @borrowers.filter(history => history.has(from))
   var found = Map<BookId, Connection>()
   shared = tally(readers)
-  for to, together in shared {
+  others = shared.keys().sorted()
+  for at, to in others {
     invariant every other: BookId {
-      found.has(other) == (not _rest.has(other) and @are_connected(from, other))
+      found.has(other) == (others[..at].has(other) and @are_connected(from, other))
     }
 
     invariant every other, connection in found {
       connection.from == from and connection.to == other and @bear_out(connection)
     }
 
+    invariant found.keys().strictly_sorted((a, b) => a < b)
+
+    together = shared[to]
     if to == from or together < privacy_threshold { continue }
     connection = Connection {
       from,
@@ -105,4 +112,31 @@ pub spec fn Histories.bear_out(self, connection: Connection) -> Bool {
     and connection.from_borrowers == @borrowers_of(connection.from)
     and connection.to_borrowers == @borrowers_of(connection.to)
     and connection.all_borrowers == @all_borrowers()
+}
+
+// The two have as many borrowers in all, of each book, and of each pair that has ten or more in
+// either. They may differ in any other way, such as in whether nine people borrowed a pair or
+// nobody did.
+pub spec fn Histories.differ_only_thinly(self, other: Histories) -> Bool {
+  @all_borrowers() == other.all_borrowers()
+    and (every book: BookId { @borrowers_of(book) == other.borrowers_of(book) })
+    and every first: BookId {
+      every second: BookId {
+        if @are_connected(first, second) or other.are_connected(first, second) {
+          @borrowers_of_both(first, second) == other.borrowers_of_both(first, second)
+        }
+      }
+    }
+}
+
+pub proof fn connections_hide_thin_ones(one: Histories, other: Histories, from: BookId) {
+  require one.differ_only_thinly(other)
+  claim if one.connections(from) returns first and other.connections(from) returns second {
+    identical(first, second)
+  }
+
+  maps_go_by_entries()
+  if one.connections(from) returns first and other.connections(from) returns second {
+    same_members_sorted(first.keys(), second.keys(), (a, b) => a < b)
+  }
 }

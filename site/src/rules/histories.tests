@@ -28,3 +28,8 @@ test "a book that nobody borrowed has no connections" {
   expect borrowing([(50, [1, 2])]).connections(7).is_empty()
   expect borrowing([]).connections(1).is_empty()
 }
+
+test "the order of the connections says nothing about who borrowed what" {
+  histories = borrowing([(1, [1, 9, 4]), (10, [1, 2, 4, 7, 9])])
+  expect histories.connections(1).keys() == [2, 4, 7, 9]
+}

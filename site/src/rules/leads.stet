@@ -1,7 +1,7 @@
 // Follows the connections from a patron's favorites to the books that could be offered to her.
 import ./affinity { Counts, beats_popularity, counts_of, is_as_firm, strength }
 import ./book { Book, BookId }
-import ./histories { Connection, Histories }
+import ./histories { Connection, Histories, connections_hide_thin_ones }
 import ./patron { Patron, is_open_to }
 import ./read_alikes {
   counts_for, counts_toward, go_together, is_no_later, is_read_alike, is_ruled_out, is_tie,
@@ -99,26 +99,55 @@ pub fn Library.leads_for(self, patron: Patron) -> List<Lead> {
     }
   }
 
-  favorites = patron.loved.map(book => Trail(@histories, book))
-  dropped = patron.gave_up.map(book => Trail(@histories, book))
-  var leads = List<Lead>()
-  for at, book in @books {
-    invariant every seen in @books[..at] {
-      if is_read_alike(seen, self, patron) {
-        any lead in leads { lead.book == seen }
-      }
-    }
-
-    invariant every lead in leads { is_sound(lead, self, patron) }
-    invariant every lead in leads { lead.is_doubtful == is_ruled_out(lead.book, self, patron) }
-
-    if patron.bar_to(book) is not none { continue }
-    volumes = volumes_behind(book, @books, patron)
-    lead = lead_to(book, volumes, favorites, dropped) else continue
-    proof trails_rule_out(book, volumes, favorites, dropped, self, patron)
-    leads.push(lead)
+  // The histories have no say, except through the trails of the books that she named.
+  claim trails_of(patron, @histories) returns _
+  claim if trails_of(patron, @histories) returns trails {
+    identical(result, follow(trails.0, trails.1, @books, patron))
   }
 
+  (favorites, dropped) = trails_of(patron, @histories)
+  leads = follow(favorites, dropped, @books, patron)
+  prove every lead in leads { lead.is_doubtful == is_ruled_out(lead.book, self, patron) } by {
+    trails_rule_out(
+      lead.book,
+      volumes_behind(lead.book, @books, patron),
+      favorites,
+      dropped,
+      self,
+      patron,
+    )
+  }
+
+  leads
+}
+
+fn trails_of(patron: Patron, histories: Histories) -> (List<Trail>, Trail?) {
+  (
+    patron.loved.map(book => Trail(histories, book)),
+    patron.gave_up.map(book => Trail(histories, book)),
+  )
+}
+
+// This is given the trails and not the histories, so nothing else can sway it.
+fn follow(favorites: [Trail], dropped: Trail?, books: [Book], patron: Patron) -> List<Lead> {
+  claim every lead in result {
+    volumes = volumes_behind(lead.book, books, patron)
+    books.has(lead.book)
+      and is_open_to(patron, lead.book)
+      and lead_to(lead.book, volumes, favorites, dropped) == lead
+  }
+
+  claim every book in books {
+    if is_open_to(patron, book) {
+      if lead_to(book, volumes_behind(book, books, patron), favorites, dropped) is some(lead) {
+        result.has(lead)
+      }
+    }
+  }
+
+  open = books.filter(book => patron.bar_to(book) is none)
+  leads =
+    open.filter_map(book => lead_to(book, volumes_behind(book, books, patron), favorites, dropped))
   leads.sorted_by(lead => -lead.score)
 }
 

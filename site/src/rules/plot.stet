@@ -2,7 +2,7 @@
 // predicts is a straight line, and equal lifts are equally far above it.
 import ./affinity { beats_popularity, expected }
 import ./book { Book }
-import ./histories { Connection }
+import ./histories { Connection, connections_hide_thin_ones }
 import ./leads { Library }
 import ./slip { Slip }
 
@@ -39,6 +39,17 @@ pub fn dots_for(favorite: Book, library: Library, slip: Slip) -> List<Dot> {
   connections = library.histories.connections(favorite.id)
   dots = library.books.filter_map(book => dot_for(book, try connections.get(book.id), slip))
   dots.sorted_by(dot => (dot.number is not none, dot.beats_popularity))
+}
+
+// A thin connection has no effect on the chart's dots.
+pub proof fn dots_hide_thin_connections(favorite: Book, one: Library, other: Library, slip: Slip) {
+  require one.books == other.books, one.histories.differ_only_thinly(other.histories)
+  claim if dots_for(favorite, one, slip) returns first
+      and dots_for(favorite, other, slip) returns second {
+    identical(first, second)
+  }
+
+  connections_hide_thin_ones(one.histories, other.histories, favorite.id)
 }
 
 fn dot_for(book: Book, connection: Connection, slip: Slip) -> Dot {

@@ -137,3 +137,41 @@ proof fn first_strong_is_tie(
     trail.is_strong(other) == leads_through(trail.named, other, book, library, patron)
   }
 }
+
+// A thin connection has no effect on the leads, or on their scores.
+pub proof fn leads_hide_thin_connections(one: Library, other: Library, patron: Patron) {
+  require one.books == other.books, one.histories.differ_only_thinly(other.histories)
+  claim if one.leads_for(patron) returns first and other.leads_for(patron) returns second {
+    identical(first, second)
+  }
+
+  prove every named: Book {
+    if Trail(one.histories, named) returns first and Trail(other.histories, named) returns second {
+      identical(first, second)
+    }
+  } by {
+    connections_hide_thin_ones(one.histories, other.histories, named.id)
+  }
+}
+
+// A card reads the same whether nine people borrowed a pair or nobody did.
+pub proof fn evidence_hides_thin_connections(
+  one: Library,
+  other: Library,
+  book: Book,
+  patron: Patron,
+) {
+  require one.books == other.books, one.histories.differ_only_thinly(other.histories)
+  claim if one.evidence_on(book, patron) returns first
+      and other.evidence_on(book, patron) returns second {
+    identical(first, second)
+  }
+
+  prove every named: Book {
+    if Trail(one.histories, named) returns first and Trail(other.histories, named) returns second {
+      identical(first, second)
+    }
+  } by {
+    connections_hide_thin_ones(one.histories, other.histories, named.id)
+  }
+}
