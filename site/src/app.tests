@@ -79,7 +79,7 @@ test "the page fits a phone, a tablet and a laptop, even with a large print slip
 
 fn keeps_the_rules(tab: BrowserTab) -> Bool {
   slip = slip_titles(tab)
-  mentioned = tab.texts(css(".named b, .has_read button, .passed button"))
+  mentioned = tab.texts(css(".named b, .has_read button, .passed button, .abandoned button"))
   authors = slip.flat_map(title => titled(title).authors)
   slip.size <= 5
     and not slip.any(title => mentioned.has(title))

@@ -73,6 +73,7 @@ pub fn some_patron(books: List<Book>, edit rng: Rng) -> Patron {
     loved: named[..1 + min(rng.below(6), 1)].list(),
     gave_up: if rng.below(3) > 0 { named[2] } else { none },
     also_read: named[3..3 + rng.below(3)].list(),
+    also_gave_up: named[6..6 + rng.below(2)].list(),
     declined: named[5..5 + rng.below(2)].list(),
   }
 }

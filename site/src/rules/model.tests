@@ -50,7 +50,7 @@ pub fn Model.counted_for(self, book: Book, patron: Patron) -> List<Book> {
   series = @with_its_series(book)
   unread = series.filter(volume => not (patron.loved + patron.also_read).has(volume))
   if unread.first() != book or patron.declined.has(book) { return [] }
-  if series.any(volume => patron.gave_up == volume) { return [] }
+  if series.any(volume => patron.gave_up == volume or patron.also_gave_up.has(volume)) { return [] }
   unread.filter(volume => not patron.declined.has(volume))
 }
 

@@ -5,6 +5,8 @@ pub data Patron {
   loved: List<Book> = [],
   gave_up: Book? = none,
   also_read: List<Book> = [],
+  // Books that she gave up on before she named `gave_up`. They only close their own series.
+  also_gave_up: List<Book> = [],
   // Suggestions that she didn't fancy.
   declined: List<Book> = [],
 }
@@ -17,7 +19,10 @@ pub fn Patron.has_read(self, book: Book) -> Bool {
 }
 
 pub fn Patron.has_named(self, book: Book) -> Bool {
-  @has_read(book) or @gave_up?.id == book.id or @declined.any(other => other.id == book.id)
+  @has_read(book)
+    or @gave_up?.id == book.id
+    or @also_gave_up.any(other => other.id == book.id)
+    or @declined.any(other => other.id == book.id)
 }
 
 // Only what she has said counts. Loving the third volume doesn't mean that she has read the first,
@@ -36,6 +41,7 @@ pub fn Patron.bar_to(self, book: Book) -> Bar? {
   if @has_named(book) { return :named }
   volume = book.volume else return none
   if @gave_up is some(dropped) and dropped.shares_series(book) { return :abandoned_series }
+  if @also_gave_up.any(dropped => dropped.shares_series(book)) { return :abandoned_series }
   if @has_read_volume(volume.series, volume.number) { return :named }
   for earlier in 1..volume.number {
     if not @has_read_volume(volume.series, earlier) { return :later_volume }
@@ -52,7 +58,7 @@ pub spec fn is_open_to(patron: Patron, book: Book) -> Bool {
 
 // She hasn't mentioned it, in any way.
 pub spec fn is_new_to(patron: Patron, book: Book) -> Bool {
-  mentioned = patron.loved + patron.also_read + patron.declined
+  mentioned = patron.loved + patron.also_read + patron.also_gave_up + patron.declined
   patron.gave_up?.id != book.id and every other in mentioned { other.id != book.id }
 }
 
@@ -70,5 +76,7 @@ spec fn is_finished(patron: Patron, series: Str, number: Int) -> Bool {
 }
 
 spec fn was_abandoned(patron: Patron, book: Book) -> Bool {
-  book.volume is not none and patron.gave_up?.volume?.series == book.volume?.series
+  volume = book.volume else return false
+  patron.gave_up?.volume?.series == volume.series
+    or any other in patron.also_gave_up { other.volume?.series == volume.series }
 }

@@ -47,4 +47,5 @@ test "turning a volume down doesn't open the next" {
 
 test "giving up on any volume closes the series" {
   expect open_volumes(Patron { gave_up: saga[each(0..4)] }) == []
+  expect open_volumes(Patron { gave_up: novel(9), also_gave_up: [saga[each(0..4)]] }) == []
 }

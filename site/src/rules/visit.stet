@@ -13,6 +13,7 @@ pub table Slot | label: Str   | question: Str {
 pub table Remark | label: Str {
   has_read       | "Already read"
   passed         | "Passed on"
+  abandoned      | "Also gave up on"
 }
 
 pub type Visit {
@@ -41,6 +42,7 @@ pub fn Visit.patron(self) -> Patron {
     loved: [Slot.first, :second].filter_map(slot => @book_in(slot)),
     gave_up: @book_in(:dropped),
     also_read: @books_with(:has_read),
+    also_gave_up: @books_with(:abandoned),
     declined: @books_with(:passed),
   }
 }
@@ -49,7 +51,7 @@ pub fn Visit.patron(self) -> Patron {
 // displaces is still one that she named, and mustn't come back as a suggestion.
 pub fn Visit.name(edit self, slot: Slot, book: Book) {
   if @book_in(slot) is some(displaced) {
-    @note(displaced, if slot == :dropped { :passed } else { :has_read })
+    @note(displaced, if slot == :dropped { :abandoned } else { :has_read })
   }
 
   @forget(book)

@@ -61,7 +61,7 @@ test "a book stays named, in just one way, until it's taken back" (steps: List<S
     }
 
     patron = visit.patron()
-    var books = patron.loved + patron.also_read + patron.declined
+    var books = patron.loved + patron.also_read + patron.also_gave_up + patron.declined
     if patron.gave_up is some(book) { books.push(book) }
     expect books.map(book => book.id).sorted() == mentioned.keys().sorted()
   }

@@ -64,3 +64,19 @@ test "a favorite that makes way for a third doesn't come back as a suggestion" {
   tab.click("Take back A Thousand Ships")
   expect tab.texts(css(".spine .title")).has("A Thousand Ships")
 }
+
+test "a series stays closed when she names another book that she gave up on" {
+  tab = open_tab("/")
+  expect slip_titles(tab).has("The Bear and the Nightingale")
+  tab.click("Catalog")
+  for title in ["The Girl in the Tower", "Dune"] {
+    search_for(tab, title)
+    tab.click("Gave up on {title}")
+  }
+
+  tab.click("Done")
+  expect not tab.texts(css(".spine .title")).has("The Bear and the Nightingale")
+  expect tab.texts(css(".abandoned button")) == ["Gone Girl", "The Girl in the Tower"]
+  tab.click("Take back The Girl in the Tower")
+  expect slip_titles(tab).has("The Bear and the Nightingale")
+}
