@@ -1,7 +1,6 @@
 // The state of the desk. Nothing that a patron says is saved, or put in the address.
 import storage
 import ./rules/book { Book, Branch }
-import ./rules/finder
 import ./rules/needs { Needs }
 import ./rules/visit { Remark, Slot, Visit }
 import ./sample/borrowers { sample_library }
@@ -19,7 +18,7 @@ pub live needs = Needs { ..@wishes, branch: Branch.from_name(@saved_branch.value
 // Counts the patrons, so that a view can drop what was half typed for the last one.
 pub var turn = 0
 
-pub live findings = finder.search(@library, @visit.patron(), @needs, @visit.kept)
+pub live findings = @visit.findings(@library, @needs)
 pub live is_opening_example = @turn == 0 and @visit == Example.club.visit()
 pub live has_favorite = not @findings.patron.loved.is_empty()
 
@@ -47,23 +46,23 @@ pub fn unname(book: Book) {
 }
 
 fn ask_afresh() {
-  @visit.kept = []
+  @visit.keep([])
   @chosen = none
 }
 
 pub fn set_has_read(book: Book, has_read: Bool) {
   if has_read { @visit.note(book, :has_read) } else { @visit.forget(book) }
-  @visit.kept = []
+  @visit.keep([])
 }
 
 pub fn narrow(next: Needs) {
   @wishes = next
-  @visit.kept = []
+  @visit.keep([])
 }
 
 pub fn move_to(branch: Branch) {
   @saved_branch.set(branch.name)
-  @visit.kept = []
+  @visit.keep([])
 }
 
 pub fn begin(next: Visit) {
@@ -76,11 +75,11 @@ pub fn begin(next: Visit) {
 // These are about one suggestion, and leave the others where they are.
 
 pub fn strike(book: Book, remark: Remark) {
-  @visit.kept = @findings.slip.order_chosen.filter(id => id != book.id)
+  @visit.keep(@findings.slip.order_chosen.filter(id => id != book.id))
   @visit.note(book, remark)
 }
 
 // This takes the place of a book by the same author, or else of the one that was chosen last.
-pub fn put_on_slip(book: Book) { @visit.kept = [book.id] + @findings.slip.order_chosen }
+pub fn put_on_slip(book: Book) { @visit.keep([book.id] + @findings.slip.order_chosen) }
 
 pub fn take_back(book: Book) { @visit.forget(book) }

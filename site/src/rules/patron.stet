@@ -69,7 +69,7 @@ pub spec fn is_right_volume_for(patron: Patron, book: Book) -> Bool {
     and every earlier in 1..volume.number { is_finished(patron, volume.series, earlier) }
 }
 
-spec fn is_finished(patron: Patron, series: Str, number: Int) -> Bool {
+pub spec fn is_finished(patron: Patron, series: Str, number: Int) -> Bool {
   any book in patron.loved + patron.also_read {
     book.volume?.series == series and book.volume?.number == number
   }

@@ -1,6 +1,11 @@
 // One patron's turn at the desk: what has been said so far, and how each remark changes that.
 import ./book { Book, BookId }
-import ./patron { Patron }
+import ./finder { Findings, search }
+import ./leads { Library }
+import ./needs { Needs }
+import ./patron { Patron, is_finished, is_new_to }
+
+part proofs/told
 
 // The three books that the librarian asks for.
 pub table Slot | label: Str   | question: Str {
@@ -20,10 +25,30 @@ pub type Visit {
   named: Map<Slot, Book> = Map(),
   remarks: List<(Book, Remark)> = [],
   // Suggestions that stay on the slip while another is being replaced.
-  pub kept: List<BookId> = [],
+  pub readonly kept: List<BookId> = [],
 }
+  // A book is named in just one way at a time.
+  claim every slot, book in @named {
+    (every other_slot, other in @named { other_slot == slot or other.id != book.id })
+      and every noted in @remarks { noted.0.id != book.id }
+  }
 
-pub fn Visit.new() -> Visit { Visit {} }
+  claim every i in 0..@remarks.size {
+    every j in 0..i { @remarks[i].0.id != @remarks[j].0.id }
+  }
+
+  // Only taking it back makes the desk forget that she mentioned a book.
+  claim every method except [forget] {
+    every id: BookId {
+      if (old self).mentions(id) { @mentions(id) }
+    }
+  }
+
+pub fn Visit.new() -> Visit {
+  claim every id: BookId { not result.mentions(id) }
+
+  Visit {}
+}
 
 pub fn Visit.book_in(self, slot: Slot) -> Book? { @named.get(slot) }
 
@@ -37,7 +62,10 @@ pub fn Visit.books_with(self, remark: Remark) -> List<Book> {
   @remarks.filter(((_, said)) => said == remark).map(((book, _)) => book)
 }
 
+// The search is told all that she has said, and nothing else.
 pub fn Visit.patron(self) -> Patron {
+  claim @is_told_by(result)
+
   Patron {
     loved: [Slot.first, :second].filter_map(slot => @book_in(slot)),
     gave_up: @book_in(:dropped),
@@ -47,9 +75,53 @@ pub fn Visit.patron(self) -> Patron {
   }
 }
 
+// The slip for this visit. These claims are the search's, in terms of what was said at the desk.
+pub fn Visit.findings(self, library: Library, needs: Needs) -> Findings {
+  claim result == search(library, @patron(), needs, @kept)
+  claim every pick in result.slip.picks {
+    not @mentions(pick.lead.book.id) and @is_favorite(pick.lead.reason.named)
+  }
+
+  // A series is offered only at the first volume that she hasn't said she has read, and not at all
+  // if she gave up on any.
+  claim every pick in result.slip.picks {
+    if pick.lead.book.volume is some(volume) {
+      not @has_finished(volume.series, volume.number)
+        and (every earlier in 1..volume.number { @has_finished(volume.series, earlier) })
+        and every book: Book {
+          if @says(book, :abandoned) { book.volume?.series != volume.series }
+        }
+    }
+  }
+
+  patron = @patron()
+  found = search(library, patron, needs, @kept)
+  prove every pick in found.slip.picks { not @mentions(pick.lead.book.id) } by {
+    mentioned_is_not_new(self, patron, pick.lead.book)
+  }
+
+  prove every series: Text {
+    every number: Int {
+      @has_finished(series, number) == is_finished(patron, series, number)
+    }
+  } by {
+    finished_volumes_agree(self, patron, series, number)
+  }
+
+  found
+}
+
 // The latest word on a book stands, so naming it here takes it from wherever it was. A book that it
 // displaces is still one that she named, and mustn't come back as a suggestion.
 pub fn Visit.name(edit self, slot: Slot, book: Book) {
+  claim @named.get(slot) == book
+  claim @differs_only_on(book, old self)
+  claim every other: Slot {
+    if other != slot and (old @named).get(other)?.id != book.id {
+      @named.get(other) == (old @named).get(other)
+    }
+  }
+
   if @book_in(slot) is some(displaced) {
     @note(displaced, if slot == :dropped { :abandoned } else { :has_read })
   }
@@ -60,17 +132,79 @@ pub fn Visit.name(edit self, slot: Slot, book: Book) {
 
 // If she has two favorites already, the older one makes way.
 pub fn Visit.love(edit self, book: Book) {
+  claim @is_favorite(book) and @differs_only_on(book, old self)
+
   @forget(book)
   if @book_in(:first) is not none and @book_in(:second) is some(newer) { @name(:first, newer) }
   @name(if @named.has(:first) { :second } else { :first }, book)
 }
 
 pub fn Visit.note(edit self, book: Book, remark: Remark) {
+  claim @remarks.has((book, remark)) and @differs_only_on(book, old self)
+  claim @keeps_slots_except(book, old self)
+
   @forget(book)
   @remarks.push((book, remark))
 }
 
 pub fn Visit.forget(edit self, book: Book) {
+  claim not @mentions(book.id) and @differs_only_on(book, old self)
+  claim @keeps_slots_except(book, old self)
+
   @named.retain((_, other) => other.id != book.id)
   @remarks.retain(((other, _)) => other.id != book.id)
+}
+
+pub fn Visit.keep(edit self, take books: List<BookId>) {
+  claim identical(self, Visit { ..old self, kept: books })
+
+  @kept = books
+}
+
+// The rest of this file words what she has said for the claims.
+
+pub spec fn Visit.is_favorite(self, book: Book) -> Bool {
+  @named.get(:first) == book or @named.get(:second) == book
+}
+
+// She has read a favorite, and has abandoned the book that she gave up on.
+pub spec fn Visit.says(self, book: Book, remark: Remark) -> Bool {
+  @remarks.has((book, remark))
+    or (remark == :has_read and @is_favorite(book))
+    or (remark == :abandoned and @named.get(:dropped) == book)
+}
+
+pub spec fn Visit.mentions(self, id: BookId) -> Bool {
+  (any _, book in @named { book.id == id }) or any noted in @remarks { noted.0.id == id }
+}
+
+pub spec fn Visit.has_finished(self, series: Str, number: Int) -> Bool {
+  any book: Book {
+    @says(book, :has_read) and book.volume?.series == series and book.volume?.number == number
+  }
+}
+
+// Whether she has read, passed on or abandoned any other book is just as it was.
+pub spec fn Visit.differs_only_on(self, book: Book, before: Visit) -> Bool {
+  every other: Book {
+    every remark: Remark {
+      other.id == book.id or @says(other, remark) == before.says(other, remark)
+    }
+  }
+}
+
+pub spec fn Visit.keeps_slots_except(self, book: Book, before: Visit) -> Bool {
+  every slot: Slot {
+    @named.get(slot)
+      == if before.named.get(slot)?.id == book.id { none } else { before.named.get(slot) }
+  }
+}
+
+pub spec fn Visit.is_told_by(self, patron: Patron) -> Bool {
+  patron.gave_up == @named.get(:dropped) and every book: Book {
+    patron.loved.has(book) == @is_favorite(book)
+      and patron.also_read.has(book) == @remarks.has((book, :has_read))
+      and patron.also_gave_up.has(book) == @remarks.has((book, :abandoned))
+      and patron.declined.has(book) == @remarks.has((book, :passed))
+  }
 }
