@@ -1,7 +1,10 @@
 import test_tabs { BrowserTab, css, open_tab }
+import ./rules/book { Volume }
 import ./sample/borrowers { made_up_histories }
 import ./sample/catalog { titled }
-import ./steps { also_loved, gave_up, loved, name_book, open_empty_desk, slip_titles }
+import ./steps {
+  also_loved, count_figures_under, gave_up, loved, name_book, open_empty_desk, slip_titles,
+}
 
 with test_tabs
 
@@ -77,6 +80,21 @@ test "the page fits a phone, a tablet and a laptop, even with a large print slip
   }
 }
 
+// This goes by what the page shows that she said. desk.tests keeps notes of its own.
+fn starts_series_right(tab: BrowserTab) -> Bool {
+  finished = volumes_at(tab, ":is(.slot-first, .slot-second) .named b, .has_read button")
+  abandoned = volumes_at(tab, ".slot-dropped .named b, .abandoned button")
+  volumes_at(tab, ".slip h3").all(offered => {
+    var next = 1
+    while finished.has(Volume { ..offered, number: next }) { next += 1 }
+    offered.number == next and not abandoned.any(it => it.series == offered.series)
+  })
+}
+
+fn volumes_at(tab: BrowserTab, selector: Str) -> List<Volume> {
+  tab.texts(css(selector)).filter_map(title => titled(title).volume)
+}
+
 fn keeps_the_rules(tab: BrowserTab) -> Bool {
   slip = slip_titles(tab)
   mentioned = tab.texts(css(".named b, .has_read button, .passed button, .abandoned button"))
@@ -85,10 +103,12 @@ fn keeps_the_rules(tab: BrowserTab) -> Bool {
     and not slip.any(title => mentioned.has(title))
     and Set.of(authors).size == authors.size
     and tab.texts(css(".spine.chosen .title")) == slip
+    and starts_series_right(tab)
+    and count_figures_under(tab, 10) == 0
 }
 
 test "no run of clicks and keys breaks the page, or the slip's rules" {
-  set_time_limit(120s)
+  set_time_limit(5m)
   tab = open_tab("/")
   always(() => keeps_the_rules(tab), () => tab.run_random_steps(120))
 }

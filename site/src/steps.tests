@@ -20,6 +20,14 @@ pub fn name_book(tab: BrowserTab, field: Str, typed: Str) {
 
 pub fn slip_titles(tab: BrowserTab) -> List<Text> { tab.texts(css(".slip h3")) }
 
+// How many of the card's bars and the chart's dots give a count of fewer borrowers than `least`.
+pub fn count_figures_under(tab: BrowserTab, least: Int) -> Int {
+  tips = List.filled_by(least, people => ".dot[data-tip*=\": {people} borrowed both\"]")
+  bars = tab.texts(css(".bar.actual"))
+    .map(label => label.cut(' ').0.to_int() else panic("a bar has a count"))
+  tab.count(css(tips.join(", "))) + bars.count(people => people < least)
+}
+
 // The tests count borrowers for themselves, straight from the histories.
 const histories: List<List<Int>> = made_up_histories().map(history => history.keys())
 

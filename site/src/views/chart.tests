@@ -1,6 +1,6 @@
 import test_tabs { css, open_tab, role }
 import ../sample/catalog { books }
-import ../steps { borrowers_of, loved, name_book, open_empty_desk, predicted }
+import ../steps { borrowers_of, count_figures_under, loved, name_book, open_empty_desk, predicted }
 
 with test_tabs
 
@@ -14,6 +14,7 @@ fn dot_of(title: Str) -> Text { css(".dot[data-tip^=\"{title}:\"]") }
 test "there's a dot for each book with ten shared borrowers, and for no other" {
   tab = open_tab("/")
   expect tab.count(css(".dot")) == circe_counts().count(((_, both)) => both >= 10)
+  expect count_figures_under(tab, 10) == 0 and count_figures_under(tab, 11) > 0
   for (title, both) in circe_counts() {
     if both is 9 | 10 {
       expect tab.count(dot_of(title)) == if both == 10 { 1 } else { 0 }

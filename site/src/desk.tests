@@ -1,0 +1,263 @@
+// Plays a librarian who keeps notes of all that the patron says. After each step the page is held
+// to those notes and to the slow model, and never to what it says itself that she named.
+import random { Rng }
+import test_tabs { BrowserTab, css }
+import ./rules/model { Model, expect_fair_slip }
+import ./rules/needs { Length }
+import ./rules/patron { Patron }
+import ./sample/borrowers { made_up_histories }
+import ./sample/catalog { books, titled }
+import ./steps { count_figures_under, name_book, open_empty_desk, slip_titles }
+
+with test_tabs
+
+type Said = asked(Slot) | remarked(Remark)
+
+// `said` has the latest word on each book, by its id.
+type Notes { said: Map<Int, Said> = Map(), needs: Needs = Needs {}, kept: List<Book> = [] }
+
+fn Notes.books_said(self, word: Said) -> List<Book> {
+  books.filter(book => @said.get(book.id) == word)
+}
+
+fn Notes.book_in(self, slot: Slot) -> Book? { @books_said(:asked(slot)).first() }
+
+fn Notes.patron(self) -> Patron {
+  Patron {
+    loved: @books_said(:asked(:first)) + @books_said(:asked(:second)),
+    gave_up: @book_in(:dropped),
+    also_read: @books_said(:remarked(:has_read)),
+    also_gave_up: @books_said(:remarked(:abandoned)),
+    declined: @books_said(:remarked(:passed)),
+  }
+}
+
+// What a press on Loved in the catalog means.
+fn Notes.love(edit self, book: Book) {
+  if @said.swap_remove(book.id) is some(:asked(:first | :second)) { return }
+  if (@book_in(:first), @book_in(:second)) is (some(older), some(newer)) {
+    @said[older.id] = :remarked(:has_read)
+    @said[newer.id] = :asked(:first)
+  }
+
+  @said[book.id] = :asked(if @book_in(:first) is none { :first } else { :second })
+}
+
+// What a press on Gave up means.
+fn Notes.give_up(edit self, book: Book) {
+  if @said.swap_remove(book.id) is some(:asked(:dropped)) { return }
+  if @book_in(:dropped) is some(earlier) { @said[earlier.id] = :remarked(:abandoned) }
+  @said[book.id] = :asked(:dropped)
+}
+
+fn one_of(choices: [Book], edit rng: Rng) -> Book? {
+  if choices.is_empty() { none } else { choices[rng.below(choices.size)] }
+}
+
+fn books_at(tab: BrowserTab, selector: Str) -> List<Book> {
+  tab.texts(css(selector)).map(title => titled(title))
+}
+
+// Mostly a book that's already in play or another volume of its series, since those test the rules.
+fn some_book(tab: BrowserTab, notes: Notes, edit rng: Rng) -> Book {
+  in_play = books_at(tab, ".slip h3") + notes.said.keys().map(id => books[id])
+  choices = match rng.below(5) {
+    0 => books
+    1 => books.filter(book => book.place_in_series() > 1)
+    2 => in_play
+    else => books.filter(book => in_play.any(other => other.shares_series(book)))
+  }
+
+  one_of(choices, edit rng) else books[rng.below(books.size)]
+}
+
+type Step =
+  | fill
+  | remove
+  | love
+  | give_up
+  | look_up
+  | read_it
+  | pass
+  | take_back
+  | tick
+  | narrow
+  | put_on_slip
+  | next_patron
+
+// A step that the page doesn't offer just now is skipped.
+fn take_step(step: Step, tab: BrowserTab, edit notes: Notes, edit rng: Rng) {
+  before = books_at(tab, ".slip h3")
+  match step {
+    :fill => {
+      slot = Slot.all.first_where(it => notes.book_in(it) is none) else return
+      book = some_book(tab, notes, edit rng)
+      if notes.said.get(book.id) is some(:asked(_)) { return }
+      name_book(tab, slot.question, book.title)
+      notes.said[book.id] = :asked(slot)
+      notes.kept = []
+    }
+    :remove => {
+      book = notes.book_in(Slot.all[rng.below(3)]) else return
+      tab.click("Remove {book.title}")
+      _ = notes.said.swap_remove(book.id)
+      notes.kept = []
+    }
+    :love | :give_up => {
+      book = some_book(tab, notes, edit rng)
+      press_in_catalog(tab, if step == :love { "Loved" } else { "Gave up on" }, book)
+      tab.click("Done")
+      if step == :love { notes.love(book) } else { notes.give_up(book) }
+      notes.kept = []
+    }
+    :look_up => press_in_catalog(tab, "Card for", some_book(tab, notes, edit rng))
+    :read_it | :pass => {
+      book = one_of(before, edit rng) else return
+      tab.click("{if step == :pass { "Pass" } else { "Read it" }}: {book.title}")
+      notes.said[book.id] = :remarked(if step == :pass { :passed } else { :has_read })
+      notes.kept = before.filter(other => other != book)
+      expect notes.kept.all(other => slip_titles(tab).has(other.title))
+    }
+    :take_back => {
+      remarked = Remark.all.flat_map(remark => notes.books_said(:remarked(remark)))
+      book = one_of(remarked, edit rng) else return
+      tab.click("Take back {book.title}")
+      _ = notes.said.swap_remove(book.id)
+    }
+    :tick => {
+      favorite = one_of(notes.patron().loved, edit rng) else return
+      earlier = books.filter(
+        it => it.shares_series(favorite) and it.place_in_series() < favorite.place_in_series()
+      )
+      book = one_of(earlier.filter(it => notes.said.get(it.id) is not some(:asked(_))), edit rng)
+        else return
+      if tab.count("{book.title}?") > 1 { return }  // Both favorites come after it.
+      tab.click("{book.title}?")
+      if notes.said.swap_remove(book.id) != :remarked(:has_read) {
+        notes.said[book.id] = :remarked(:has_read)
+      }
+
+      notes.kept = []
+    }
+    :narrow => {
+      narrow_at_random(tab, edit notes.needs, edit rng)
+      notes.kept = []
+    }
+    :put_on_slip => {
+      book = one_of(books_at(tab, ".spine.ready .title"), edit rng) else return
+      tab.click("{book.title}, in reserve")
+      tab.click("Put it on the slip")
+      notes.kept = [book] + before
+      expect slip_titles(tab).has(book.title)
+    }
+    :next_patron => {
+      tab.click("Next patron")
+      notes = Notes { needs: Needs { branch: notes.needs.branch } }
+    }
+  }
+}
+
+fn press_in_catalog(tab: BrowserTab, button: Str, book: Book) {
+  tab.click("Catalog")
+  tab.type(css("dialog input[type=search]"), book.title)
+  tab.click("{button} {book.title}")
+}
+
+fn narrow_at_random(tab: BrowserTab, edit wanted: Needs, edit rng: Rng) {
+  match rng.below(4) {
+    0 => {
+      wanted.length = Length.all[rng.below(4)]
+      tab.click(wanted.length.label)
+    }
+    1 => {
+      wanted.needs_large_print = not wanted.needs_large_print
+      tab.click("Large print")
+    }
+    2 => {
+      wanted.needs_it_today = not wanted.needs_it_today
+      tab.click("On the shelf here")
+    }
+    else => {
+      wanted.branch = Branch.all[(Int(wanted.branch) + rng.between(1, 2)) % 3]
+      tab.type("This branch", "{wanted.branch.label} Library")
+    }
+  }
+}
+
+fn expect_her_words(tab: BrowserTab, notes: Notes) {
+  for slot in Slot.all {
+    expect books_at(tab, ".slot-{slot.name} .named b") == notes.books_said(:asked(slot))
+  }
+
+  for remark in Remark.all {
+    expect books_at(tab, ".line.{remark.name} button").sorted_by(book => book.id)
+      == notes.books_said(:remarked(remark))
+  }
+}
+
+fn expect_slip_and_shelf(tab: BrowserTab, notes: Notes, model: Model) {
+  found = model.read_alikes(notes.patron())
+  (slip, reasons) = (books_at(tab, ".slip h3"), books_at(tab, ".because b"))
+  expect not slip.any(book => notes.said.has(book.id))
+  expect_fair_slip(
+    List.filled_by(slip.size, i => (slip[i], reasons[i])),
+    found,
+    notes.needs,
+    notes.kept,
+  )
+
+  shelf = books_at(tab, ".spine .title")
+  expect shelf.size == min(found.size, 30) and shelf.all(book => found.any(it => it.book == book))
+}
+
+// Each row has the true count for the volume that was counted, or else no figure at all.
+fn expect_card(tab: BrowserTab, patron: Patron, model: Model) {
+  book = books_at(tab, "#card h2").first() else return
+  var counted = model.counted_for(book, patron)
+  if counted.is_empty() { counted = [book] }
+  var asked = copy patron.loved
+  if patron.gave_up is some(dropped) { asked.push(dropped) }
+  asked.retain(named => named != book)
+
+  rows = tab.texts(css("#card .link"))
+  expect rows.size == asked.size
+  for at, named in asked {
+    cited =
+      model.tie(named, counted) else counted.first_where(volume => model.both(named, volume) >= 10)
+    if cited is some(via) {
+      expect rows[at].starts_with(named.title)
+        and rows[at].contains("× {model.both(named, via)} borrowed both")
+      expect rows[at].contains("Counted for {via.title},") == (via != book)
+    } else {
+      expect rows[at] == "{named.title} No connection with 10 or more borrowers."
+    }
+  }
+}
+
+fn expect_chart(tab: BrowserTab, model: Model) {
+  favorite = books_at(tab, ".chart [aria-selected=true]").first() else return
+  connected = books.count(other => other != favorite and model.both(favorite, other) >= 10)
+  expect tab.count(css(".dot")) == connected and count_figures_under(tab, 10) == 0
+}
+
+test "whatever is said at the desk, the page keeps to it and to the rules" {
+  set_time_limit(5m)
+  var rng = random.new(each(0..8)), notes = Notes {}
+  (tab, model) = (open_empty_desk(), Model(books, made_up_histories()))
+
+  // Every kind of step comes up in each round, in a new order.
+  for _ in 0..3 {
+    var steps: List<Step> =
+      [:fill, :fill, :read_it, :pass, :tick] + Step.all.filter(it => it != :next_patron)
+    rng.shuffle(edit steps)
+    for step in [Step.fill, :fill]
+        + steps
+        + if rng.below(2) == 0 { [Step.next_patron] } else { [] } {
+      take_step(step, tab, edit notes, edit rng)
+      expect_her_words(tab, notes)
+      expect_slip_and_shelf(tab, notes, model)
+      expect_card(tab, notes.patron(), model)
+      expect_chart(tab, model)
+    }
+  }
+}
