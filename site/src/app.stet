@@ -21,6 +21,9 @@ import ./views/welcome { Welcome }
 // No part of the page goes around the threshold by making up the histories again for itself.
 claim never uses made_up_histories except [sample_library]
 
+// What a patron says is never sent anywhere.
+claim never uses network
+
 view Page() {
   var is_browsing = false
 
