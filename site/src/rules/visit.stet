@@ -5,8 +5,6 @@ import ./leads { Library }
 import ./needs { Needs }
 import ./patron { Patron, is_finished, is_new_to }
 
-part proofs/told
-
 // The three books that the librarian asks for.
 pub table Slot | label: Str   | question: Str {
   first        | "Loved"      | "A book they loved"
@@ -104,8 +102,6 @@ pub fn Visit.findings(self, library: Library, needs: Needs) -> Findings {
     every number: Int {
       @has_finished(series, number) == is_finished(patron, series, number)
     }
-  } by {
-    finished_volumes_agree(self, patron, series, number)
   }
 
   found
@@ -207,4 +203,9 @@ pub spec fn Visit.is_told_by(self, patron: Patron) -> Bool {
       and patron.also_gave_up.has(book) == @remarks.has((book, :abandoned))
       and patron.declined.has(book) == @remarks.has((book, :passed))
   }
+}
+
+proof fn mentioned_is_not_new(visit: Visit, patron: Patron, book: Book) {
+  require visit.is_told_by(patron), is_new_to(patron, book)
+  claim not visit.mentions(book.id)
 }

@@ -76,8 +76,6 @@ proof fn trails_rule_out(
   trail = dropped else return
   prove every via in library.books {
     trail.is_first_strong(via, volumes) == is_tie(trail.named, via, book, library, patron)
-  } by {
-    first_strong_is_tie(trail, via, book, volumes, library, patron)
   }
 
   prove every via in volumes {
@@ -132,10 +130,6 @@ proof fn first_strong_is_tie(
 ) {
   require are_behind(volumes, book, library, patron), trail.is_true_to(library.histories)
   claim trail.is_first_strong(via, volumes) == is_tie(trail.named, via, book, library, patron)
-
-  prove every other in volumes {
-    trail.is_strong(other) == leads_through(trail.named, other, book, library, patron)
-  }
 }
 
 // A thin connection has no effect on the leads, or on their scores.
