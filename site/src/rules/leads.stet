@@ -145,9 +145,11 @@ fn follow(favorites: [Trail], dropped: Trail?, books: [Book], patron: Patron) ->
     }
   }
 
-  open = books.filter(book => patron.bar_to(book) is none)
-  leads =
-    open.filter_map(book => lead_to(book, volumes_behind(book, books, patron), favorites, dropped))
+  leads = books.filter_map(book => {
+    if patron.bar_to(book) is not none { return none }
+    lead_to(book, volumes_behind(book, books, patron), favorites, dropped)
+  })
+
   leads.sorted_by(lead => -lead.score)
 }
 
