@@ -39,13 +39,20 @@ The brief leaves some things open, and this is how they were decided.
 - **Only what she says counts as read.** Loving book 3 doesn't imply book 1, so she's offered book 1
   until she says otherwise. If the right volume is out, or she passes on it, the series isn't
   offered. Nor is a series of which she gave up on any volume.
+- **The latest word on a book stands,** until it's taken back. A book that makes way for another is
+  still one that she named. A favorite moves to **Already read**. One that she gave up on moves to
+  **Also gave up on**, where it still closes its series, but no longer counts against other books.
 - **A connection to a later volume leads to the first unread one,** and the card says which volume
   was counted. Thin connections are never added together to reach the threshold.
 - **A read-alike** shares at least 1.5 times the borrowers that popularity predicts.
+- **A tie's firmness** is (shared + 6) / (predicted + 6), so that small numbers count for less. For a
+  series, the tie is to the earliest volume that's a read-alike, of those that she hasn't named. A
+  suggestion is credited to the favorite with the firmest tie, to within rounding.
 - **The book she gave up on** pushes its own read-alikes down, and rules out any that are tied to it
-  at least as firmly as to a favorite.
-- **Varied** means that each favorite gets a suggestion if it can, and that each further book of the
-  same genre or from the same favorite needs a better score.
+  at least as firmly as to each favorite.
+- **Varied** means that each favorite gets a suggestion if it can, even if the best book has to give
+  way, and that each further book of the same genre or from the same favorite needs a better score.
+  Books that the librarian keeps or puts on the slip come before that.
 - **Co-authors and pen names** count as the same author.
 - **The slip may be short.** It says so, and isn't padded with weaker matches.
 - **The threshold hides thin connections, and that's all.** The counts that are shown are exact, and
@@ -54,33 +61,66 @@ The brief leaves some things open, and this is how they were decided.
 ## What's proved
 
 These hold for any catalog, histories, patron and filters, whenever the search returns. Most are
-claims on `search`, in site/src/rules/finder.stet.
+claims on `search`, in site/src/rules/finder.stet. What they mean by a read-alike is in
+read_alikes.stet, and rests on counts of the histories and not on the code that they judge.
+
+**Privacy**
 
 - The histories give out a connection exactly when 10 or more different people borrowed both books,
-  and its counts are the true ones. They're private to histories.stet, so the search can learn about
-  a pair of books in no other way. Every suggestion and every dot for the chart rests on such a
-  connection.
-- A suggestion from a series is a volume that she hasn't read, and she has read all before it.
+  and its counts are the true ones. Every suggestion, every figure in a card's rows and every dot
+  for the chart rests on such a connection. A row is withheld only if its pair has fewer.
+- A thin connection has no effect. Take two libraries with the same catalog, the same number of
+  borrowers in all and of each book, and the same connections of 10 or more. They give the same
+  slip, the same read-alikes in the same order, the same rows and the same dots. This proof assumes
+  Stet's model of Maps, in which no code can see a hash table.
+
+**The slip**
+
+- A suggestion from a series is a volume that she hasn't read, she has read all before it, and she
+  hasn't given up on any.
 - No suggestion is a book that she loved, gave up on, has read or passed on. No two share an author,
   and there are at most five.
-- Each suggestion is credited to one of her favorites, which shares at least 1.5 times the predicted
-  borrowers with that book or with another volume of its series.
+- The read-alikes are exactly the books that she hasn't named, that her place in their series
+  allows, and that a favorite is connected to by at least 1.5 times the predicted borrowers. That
+  may be by way of another volume that she hasn't named. Each is credited to such a favorite, and
+  each suggestion is one of them.
+- A read-alike is ruled out by the book she gave up on exactly when it's tied to that at least as
+  firmly as to each favorite, and is then never suggested.
 - Each suggestion is of the length asked for, and a single copy of it meets both the large print and
   the on-the-shelf filters.
-- Every book that she hasn't named, that her place in its series allows, and that a
-  favorite has such a connection to, is found as a read-alike. The slip is short only if each
-  read-alike left over is ruled out, or shares an author with a book on it.
+- The slip is short only if each read-alike left over is ruled out in that way, fails a filter, or
+  shares an author with a book on it.
+- A slip that's chosen afresh draws on both favorites if each is credited with a book that would do,
+  and those two could share a slip. While one to four books are being kept, a favorite goes without
+  only if each of its books that would do shares an author with one of them.
+
+**From the desk to the search** (visit.stet)
+
+- Naming, loving or striking a book records that, and doesn't change whether she has read, passed
+  on or given up on any other. A book is forgotten only if it's taken back.
+- The search is told all that's recorded and nothing else, so the rules about named books and series
+  hold for what's recorded. That each control records the right thing is only tested.
+
+The compiler also checks two limits on the whole page, in app.stet. It uses the network for nothing,
+and it makes up the raw histories only to build the library, which keeps them private.
 
 ## What's only tested
 
-- The ranking, the variety, the order on the slip, and the effect of the book she gave up on,
-  including which read-alikes it rules out.
-- That a connection to a later volume is always followed back. The read-alikes are compared with a
-  slow model, for generated patrons in the sample library.
-- That the catalog is read correctly, with its series and pen names, and that what's said at the
-  desk reaches the search.
-- All that the page draws. Page tests read back the slip, the shelf, the card and the chart, and
-  compare the figures with their own counts of the histories.
+- **Which favorite gets the credit** when both lead to a book. The search is compared with a slow
+  model on that and on the rules above, for generated patrons in the sample library and in small
+  crowded ones.
+- **The scores and the order:** how far the book she gave up on pushes others down, the variety of
+  genres, which of the books that would do are chosen, and their order on the slip. These have only
+  fixed examples.
+- **The controls,** which favorite makes way for a third, and that striking one suggestion keeps the
+  other four. desk.tests plays random visits while keeping its own notes of what was said. After
+  each step it compares the slip, the shelf, the card's rows and the number of dots with the model.
+- **All that the page draws,** including that no row or dot is missing, and the card's reason for
+  leaving a book off. Page tests read these back, and compare the figures with their own counts of
+  the histories. A run of random clicks in Chromium checks the three rules by what the page shows.
+- **That the catalog is read correctly,** with its series and pen names. The proofs believe what it
+  says of authors and volumes.
+- **That only the branch is saved.**
 
 ## Where things are
 
