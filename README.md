@@ -45,8 +45,8 @@ The brief leaves some things open, and this is how they were decided.
 - **A connection to a later volume leads to the first unread one,** and the card says which volume
   was counted. Thin connections are never added together to reach the threshold.
 - **A read-alike** shares at least 1.5 times the borrowers that popularity predicts.
-- **A tie's firmness** is (shared + 6) / (predicted + 6), so that small numbers count for less. For a
-  series, the tie is to the earliest volume that's a read-alike, of those that she hasn't named. A
+- **A tie's firmness** is (shared + 6) / (predicted + 6), so that small numbers count for less. For
+  a series, the tie is to the earliest volume that's a read-alike, of those that she hasn't named. A
   suggestion is credited to the favorite with the firmest tie, to within rounding.
 - **The book she gave up on** pushes its own read-alikes down, and rules out any that are tied to it
   at least as firmly as to each favorite.
