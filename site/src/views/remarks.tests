@@ -91,3 +91,38 @@ test "however many books she passes on, the other four stay each time" {
     expect before.filter(title => not slip_titles(tab).has(title)) == [struck]
   }
 }
+
+test "a favorite that's swapped for another doesn't come back as a suggestion" {
+  tab = open_empty_desk()
+  name_book(tab, loved, "thousand ships")
+  name_book(tab, also_loved, "circe")
+  tab.click("Remove A Thousand Ships")
+  name_book(tab, loved, "ariadne")
+  expect not slip_titles(tab).has("A Thousand Ships")
+
+  // If it was named by mistake, that can be said.
+  tab.click("Take back A Thousand Ships")
+  expect slip_titles(tab).has("A Thousand Ships")
+}
+
+test "a series stays closed when the book that she gave up on is swapped for another" {
+  tab = open_empty_desk()
+  name_book(tab, loved, "circe")
+  expect slip_titles(tab).has("The Bear and the Nightingale")
+  name_book(tab, gave_up, "girl in the tower")
+  tab.click("Remove The Girl in the Tower")
+  name_book(tab, gave_up, "gone girl")
+  expect not slip_titles(tab).has("The Bear and the Nightingale")
+}
+
+test "ticking and unticking the earlier volumes doesn't bring back one that she passed on" {
+  tab = open_empty_desk()
+  tab.click("On the shelf here")
+  name_book(tab, loved, "real tigers")
+  tab.click("Pass: Slow Horses")
+  for question in tab.texts(css(".earlier label")) {
+    for _ in 0..2 { tab.click(question) }
+  }
+
+  expect not slip_titles(tab).has("Slow Horses")
+}
