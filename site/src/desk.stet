@@ -82,4 +82,4 @@ pub fn strike(book: Book, remark: Remark) {
 // This takes the place of a book by the same author, or else of the one that was chosen last.
 pub fn put_on_slip(book: Book) { @visit.keep([book.id] + @findings.slip.order_chosen) }
 
-pub fn take_back(book: Book) { @visit.forget(book) }
+pub fn take_back(book: Book, remark: Remark) { @visit.take_back(book, remark) }

@@ -261,3 +261,40 @@ test "whatever is said at the desk, the page keeps to it and to the rules" {
     }
   }
 }
+
+// Has her say this of Slow Horses, which comes before her favorite.
+fn say_of_first_volume(tab: BrowserTab, word: Said) {
+  match word {
+    :asked(slot) => name_book(tab, slot.question, "slow horses")
+    :remarked(:has_read) => tab.click("Read it: Slow Horses")
+    :remarked(:passed) => tab.click("Pass: Slow Horses")
+    :remarked(:abandoned) => {
+      for title in ["Slow Horses", "Dune"] {
+        press_in_catalog(tab, "Gave up on", titled(title))
+        tab.click("Done")
+      }
+    }
+  }
+}
+
+test "whatever she said of a book, switching a control on and off again doesn't forget it" {
+  set_time_limit(120s)
+  tab = open_empty_desk()
+  tab.click("On the shelf here")
+  name_book(tab, Slot.first.question, "real tigers")
+  words = [Said.asked(:second), :asked(:dropped)] + Remark.all.map(remark => Said.remarked(remark))
+  say_of_first_volume(tab, words[each(0..words.size)])
+
+  book = titled("Slow Horses")
+  for _ in 0..2 {
+    if tab.is_visible("Slow Horses?") { tab.click("Slow Horses?") }
+  }
+
+  expect books_at(tab, ".named b, .line button").has(book)
+  button = each("Loved", "Gave up on")
+  for _ in 0..2 {
+    press_in_catalog(tab, button, book)
+    tab.click("Done")
+    expect books_at(tab, ".named b, .line button").has(book)
+  }
+}

@@ -35,8 +35,8 @@ pub type Visit {
     every j in 0..i { @remarks[i].0.id != @remarks[j].0.id }
   }
 
-  // Only taking it back makes the desk forget that she mentioned a book.
-  claim every method except [forget] {
+  // Only taking back a remark makes the desk forget that she mentioned a book.
+  claim every pub method except [take_back] {
     every id: BookId {
       if (old self).mentions(id) { @mentions(id) }
     }
@@ -141,6 +141,18 @@ pub fn Visit.note(edit self, book: Book, remark: Remark) {
 
   @forget(book)
   @remarks.push((book, remark))
+}
+
+// This strikes out just the one remark. A book that's in a slot, or that she has since said
+// something else of, stays as it is.
+pub fn Visit.take_back(edit self, book: Book, remark: Remark) {
+  claim if (old @remarks).has((book, remark)) {
+    not @mentions(book.id) and @differs_only_on(book, old self) and @named == old @named
+  } else {
+    identical(self, old self)
+  }
+
+  if @remarks.any(((other, said)) => other == book and said == remark) { @forget(book) }
 }
 
 pub fn Visit.forget(edit self, book: Book) {

@@ -18,7 +18,7 @@ pub view Remarks() {
       if not books.is_empty() {
         <div class="line {remark.name}">
           <span class="muted">{remark.label}</span>
-          for book in books { <Chip book={book}/> }
+          for book in books { <Chip book={book} remark={remark}/> }
         </div>
       }
     }
@@ -50,8 +50,8 @@ view EarlierVolumes(favorite: Book) {
   </div>
 }
 
-view Chip(book: Book) {
-  <button class="small" aria-label="Take back {book.title}" on.click={desk.take_back(book)}>
+view Chip(book: Book, remark: Remark) {
+  <button class="small" aria-label="Take back {book.title}" on.click={desk.take_back(book, remark)}>
     {book.title}
     <Icon name={icons.x}/>
   </button>
