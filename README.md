@@ -42,6 +42,11 @@ The brief leaves some things open, and this is how they were decided.
 - **The latest word on a book stands,** until it's taken back. A book that makes way for another is
   still one that she named. A favorite moves to **Already read**. One that she gave up on moves to
   **Also gave up on**, where it still closes its series, but no longer counts against other books.
+- **A book that's removed from its slot stays off the slip,** whether by × or by a second press in
+  the catalog. One that she gave up on moves to **Also gave up on**. A favorite may have been a wrong
+  pick, so it moves to **Also named**, where it doesn't count as read. To take a book back
+  altogether, press it there.
+- **She's asked about an earlier volume** only if she has said nothing else of it.
 - **A connection to a later volume leads to the first unread one,** and the card says which volume
   was counted. Thin connections are never added together to reach the threshold.
 - **A read-alike** shares at least 1.5 times the borrowers that popularity predicts.
@@ -96,8 +101,9 @@ read_alikes.stet, and rests on counts of the histories and not on the code that 
 
 **From the desk to the search** (visit.stet)
 
-- Naming, loving or striking a book records that, and doesn't change whether she has read, passed
-  on or given up on any other. A book is forgotten only if it's taken back.
+- Naming, loving, removing or striking a book records that, and doesn't change whether she has
+  read, passed on or given up on any other. A book is forgotten only if the remark that it's listed
+  under is taken back, and never straight from a slot.
 - The search is told all that's recorded and nothing else, so the rules about named books and series
   hold for what's recorded. That each control records the right thing is only tested.
 

@@ -40,8 +40,8 @@ pub fn love(book: Book) {
   ask_afresh()
 }
 
-pub fn unname(book: Book) {
-  @visit.forget(book)
+pub fn vacate(slot: Slot) {
+  @visit.vacate(slot)
   ask_afresh()
 }
 
@@ -51,7 +51,7 @@ fn ask_afresh() {
 }
 
 pub fn set_has_read(book: Book, has_read: Bool) {
-  if has_read { @visit.note(book, :has_read) } else { @visit.forget(book) }
+  if has_read { @visit.note(book, :has_read) } else { @visit.take_back(book, :has_read) }
   @visit.keep([])
 }
 

@@ -28,13 +28,17 @@ fn Notes.patron(self) -> Patron {
     gave_up: @book_in(:dropped),
     also_read: @books_said(:remarked(:has_read)),
     also_gave_up: @books_said(:remarked(:abandoned)),
-    declined: @books_said(:remarked(:passed)),
+    declined: @books_said(:remarked(:passed)) + @books_said(:remarked(:set_aside)),
   }
 }
 
 // What a press on Loved in the catalog means.
 fn Notes.love(edit self, book: Book) {
-  if @said.swap_remove(book.id) is some(:asked(:first | :second)) { return }
+  if @said.swap_remove(book.id) is some(:asked(:first | :second)) {
+    @said[book.id] = :remarked(:set_aside)
+    return
+  }
+
   if (@book_in(:first), @book_in(:second)) is (some(older), some(newer)) {
     @said[older.id] = :remarked(:has_read)
     @said[newer.id] = :asked(:first)
@@ -45,9 +49,9 @@ fn Notes.love(edit self, book: Book) {
 
 // What a press on Gave up means.
 fn Notes.give_up(edit self, book: Book) {
-  if @said.swap_remove(book.id) is some(:asked(:dropped)) { return }
-  if @book_in(:dropped) is some(earlier) { @said[earlier.id] = :remarked(:abandoned) }
+  earlier = @book_in(:dropped)
   @said[book.id] = :asked(:dropped)
+  if earlier is some(dropped) { @said[dropped.id] = :remarked(:abandoned) }
 }
 
 fn one_of(choices: [Book], edit rng: Rng) -> Book? {
@@ -98,9 +102,10 @@ fn take_step(step: Step, tab: BrowserTab, edit notes: Notes, edit rng: Rng) {
       notes.kept = []
     }
     :remove => {
-      book = notes.book_in(Slot.all[rng.below(3)]) else return
+      slot = Slot.all[rng.below(3)]
+      book = notes.book_in(slot) else return
       tab.click("Remove {book.title}")
-      _ = notes.said.swap_remove(book.id)
+      notes.said[book.id] = :remarked(if slot == :dropped { :abandoned } else { :set_aside })
       notes.kept = []
     }
     :love | :give_up => {
@@ -129,8 +134,12 @@ fn take_step(step: Step, tab: BrowserTab, edit notes: Notes, edit rng: Rng) {
       earlier = books.filter(
         it => it.shares_series(favorite) and it.place_in_series() < favorite.place_in_series()
       )
-      book = one_of(earlier.filter(it => notes.said.get(it.id) is not some(:asked(_))), edit rng)
-        else return
+      book = one_of(earlier, edit rng) else return
+      if notes.said.get(book.id) is some(word) and word != :remarked(:has_read) {
+        expect not tab.is_visible("{book.title}?")
+        return
+      }
+
       if tab.count("{book.title}?") > 1 { return }  // Both favorites come after it.
       tab.click("{book.title}?")
       if notes.said.swap_remove(book.id) != :remarked(:has_read) {
@@ -268,6 +277,10 @@ fn say_of_first_volume(tab: BrowserTab, word: Said) {
     :asked(slot) => name_book(tab, slot.question, "slow horses")
     :remarked(:has_read) => tab.click("Read it: Slow Horses")
     :remarked(:passed) => tab.click("Pass: Slow Horses")
+    :remarked(:set_aside) => {
+      name_book(tab, Slot.second.question, "slow horses")
+      tab.click("Remove Slow Horses")
+    }
     :remarked(:abandoned) => {
       for title in ["Slow Horses", "Dune"] {
         press_in_catalog(tab, "Gave up on", titled(title))

@@ -7,7 +7,7 @@ pub data Patron {
   also_read: List<Book> = [],
   // Books that she gave up on before she named `gave_up`. They only close their own series.
   also_gave_up: List<Book> = [],
-  // Suggestions that she didn't fancy.
+  // Books that only have to stay off the slip, such as suggestions that she didn't fancy.
   declined: List<Book> = [],
 }
 

@@ -17,6 +17,7 @@ pub table Remark | label: Str {
   has_read       | "Already read"
   passed         | "Passed on"
   abandoned      | "Also gave up on"
+  set_aside      | "Also named"
 }
 
 pub type Visit {
@@ -60,6 +61,16 @@ pub fn Visit.books_with(self, remark: Remark) -> List<Book> {
   @remarks.filter(((_, said)) => said == remark).map(((book, _)) => book)
 }
 
+// She has said nothing of the book that an answer to "Have they read it?" would overwrite.
+pub fn Visit.can_ask_about(self, book: Book) -> Bool {
+  claim result
+    == (not @mentions(book.id)
+      or any noted in @remarks { noted.0.id == book.id and noted.1 == :has_read })
+
+  @slot_of(book) is none
+    and @remarks.all(((other, said)) => other.id != book.id or said == :has_read)
+}
+
 // The search is told all that she has said, and nothing else.
 pub fn Visit.patron(self) -> Patron {
   claim @is_told_by(result)
@@ -69,7 +80,7 @@ pub fn Visit.patron(self) -> Patron {
     gave_up: @book_in(:dropped),
     also_read: @books_with(:has_read),
     also_gave_up: @books_with(:abandoned),
-    declined: @books_with(:passed),
+    declined: @books_with(:passed) + @books_with(:set_aside),
   }
 }
 
@@ -135,6 +146,23 @@ pub fn Visit.love(edit self, book: Book) {
   @name(if @named.has(:first) { :second } else { :first }, book)
 }
 
+// A book that's removed from its slot may have been swapped out, or picked by mistake. To be safe
+// either way, it stays off the slip but no longer counts as read.
+pub fn Visit.vacate(edit self, slot: Slot) {
+  claim not @named.has(slot)
+  claim if (old @named).get(slot) is some(book) {
+    @differs_only_on(book, old self)
+      and @keeps_slots_except(book, old self)
+      and not @says(book, :has_read)
+      and @says(book, :abandoned) == (old self).says(book, :abandoned)
+  } else {
+    identical(self, old self)
+  }
+
+  book = @book_in(slot) else return
+  @note(book, if slot == :dropped { :abandoned } else { :set_aside })
+}
+
 pub fn Visit.note(edit self, book: Book, remark: Remark) {
   claim @remarks.has((book, remark)) and @differs_only_on(book, old self)
   claim @keeps_slots_except(book, old self)
@@ -155,7 +183,7 @@ pub fn Visit.take_back(edit self, book: Book, remark: Remark) {
   if @remarks.any(((other, said)) => other == book and said == remark) { @forget(book) }
 }
 
-pub fn Visit.forget(edit self, book: Book) {
+fn Visit.forget(edit self, book: Book) {
   claim not @mentions(book.id) and @differs_only_on(book, old self)
   claim @keeps_slots_except(book, old self)
 
@@ -213,7 +241,8 @@ pub spec fn Visit.is_told_by(self, patron: Patron) -> Bool {
     patron.loved.has(book) == @is_favorite(book)
       and patron.also_read.has(book) == @remarks.has((book, :has_read))
       and patron.also_gave_up.has(book) == @remarks.has((book, :abandoned))
-      and patron.declined.has(book) == @remarks.has((book, :passed))
+      and patron.declined.has(book)
+        == (@remarks.has((book, :passed)) or @remarks.has((book, :set_aside)))
   }
 }
 

@@ -9,8 +9,11 @@ test "the three slots become her favorites and the book that she gave up on" {
   expect visit.patron() == Patron { loved: [novel(1), novel(2)], gave_up: novel(3) }
   expect visit.first_empty_slot() is none
 
-  visit.forget(novel(1))
-  expect visit.patron() == Patron { loved: [novel(2)], gave_up: novel(3) }
+  visit.vacate(:first)
+  expect visit.patron() == Patron { loved: [novel(2)], gave_up: novel(3), declined: [novel(1)] }
+  visit.take_back(novel(1), :set_aside)
+  visit.vacate(:dropped)
+  expect visit.patron() == Patron { loved: [novel(2)], also_gave_up: [novel(3)] }
 }
 
 test "a book can't be both loved and given up on" {
@@ -29,7 +32,7 @@ test "the latest remark on a book replaces the one before, and can be taken back
   expect visit.patron() == Patron { also_read: [novel(1)], declined: [novel(2)] }
 
   visit.name(:dropped, novel(1))
-  visit.forget(novel(2))
+  visit.take_back(novel(2), :passed)
   expect visit.patron() == Patron { gave_up: novel(1) }
 }
 
@@ -43,7 +46,13 @@ test "a third favorite moves the first to the books that she has read" {
 }
 
 type SmallId = Int where 1 <= it <= 5
-type Step = name(Slot, SmallId) | love(SmallId) | note(SmallId, Remark) | forget(SmallId)
+
+type Step =
+  | name(Slot, SmallId)
+  | love(SmallId)
+  | vacate(Slot)
+  | note(SmallId, Remark)
+  | take_back(SmallId, Remark)
 
 test "a book stays named, in just one way, until it's taken back" (steps: List<Step>) {
   var visit = Visit(), mentioned = Set<Int>()
@@ -52,13 +61,14 @@ test "a book stays named, in just one way, until it's taken back" (steps: List<S
       :name(slot, id) => visit.name(slot, novel(id))
       :love(id) => visit.love(novel(id))
       :note(id, remark) => visit.note(novel(id), remark)
-      :forget(id) => visit.forget(novel(id))
+      :vacate(slot) => visit.vacate(slot)
+      :take_back(id, remark) => {
+        if visit.books_with(remark).has(novel(id)) { _ = mentioned.swap_remove(id) }
+        visit.take_back(novel(id), remark)
+      }
     }
 
-    match step {
-      :name(_, id) | :love(id) | :note(id, _) => _ = mentioned.add(id)
-      :forget(id) => _ = mentioned.swap_remove(id)
-    }
+    if step is :name(_, id) | :love(id) | :note(id, _) { _ = mentioned.add(id) }
 
     patron = visit.patron()
     var books = patron.loved + patron.also_read + patron.also_gave_up + patron.declined

@@ -83,7 +83,7 @@ view Opinion(book: Book) {
       class="small love"
       aria-label="Loved {book.title}"
       aria-pressed={@is_loved}
-      on.click={if @is_loved { desk.unname(book) } else { desk.love(book) }}
+      on.click={if @slot is some(slot) and @is_loved { desk.vacate(slot) } else { desk.love(book) }}
     >
       <Icon name={icons.heart}/>
       "Loved"
@@ -92,7 +92,7 @@ view Opinion(book: Book) {
       class="small drop"
       aria-label="Gave up on {book.title}"
       aria-pressed={@slot == :dropped}
-      on.click={if @slot == :dropped { desk.unname(book) } else { desk.name(:dropped, book) }}
+      on.click={if @slot == :dropped { desk.vacate(:dropped) } else { desk.name(:dropped, book) }}
     >
       <Icon name={icons.book_x}/>
       "Gave up"

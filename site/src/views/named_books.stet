@@ -39,7 +39,7 @@ view NamedBook(slot: Slot, book: Book) {
       class="ghost icon small"
       aria-label="Remove {book.title}"
       on.click={
-        desk.unname(book)
+        desk.vacate(slot)
         focus_slot(slot)
       }
     >

@@ -1,5 +1,5 @@
-// What else the patron has said: the earlier volumes that she has read, and the books that she
-// struck from the slip.
+// What else the patron has said: the earlier volumes that she has read, the books that she struck
+// from the slip, and those that have left their slots.
 import icons { Icon }
 import ../desk
 import ../rules/book { Book }
@@ -8,9 +8,7 @@ import ../rules/visit { Remark }
 pub view Remarks() {
   <div class="remarks" tabindex="-1">
     if desk.is_opening_example {
-      <p class="line example">
-        "This patron is an example. Swap a book with ×, or press Next patron to name your own."
-      </p>
+      <p class="line example">"This patron is an example. Press Next patron to name your own."</p>
     }
     for favorite in desk.findings.patron.loved { <EarlierVolumes favorite={favorite}/> }
     for remark in Remark.all {
@@ -28,7 +26,7 @@ pub view Remarks() {
 // The search doesn't guess that she has read the earlier volumes, so this prompts the question.
 view EarlierVolumes(favorite: Book) {
   volume = favorite.volume else return
-  earlier = desk.library.volumes_before(favorite).filter(book => desk.visit.slot_of(book) is none)
+  earlier = desk.library.volumes_before(favorite).filter(book => desk.visit.can_ask_about(book))
 
   if earlier.is_empty() { return }
 

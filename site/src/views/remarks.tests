@@ -105,6 +105,18 @@ test "a favorite that's swapped for another doesn't come back as a suggestion" {
   expect slip_titles(tab).has("A Thousand Ships")
 }
 
+test "a favorite that's removed no longer counts as read, so a wrong pick can't skip a volume" {
+  tab = open_tab("/")
+  tab.click("Remove Circe")
+  name_book(tab, loved, "vera wong")
+  expect slip_titles(tab).has("The Man Who Died Twice")
+  tab.click("Remove The Thursday Murder Club")
+  expect tab.texts(css(".set_aside button")) == ["Circe", "The Thursday Murder Club"]
+  expect tab.count(css(".spine[data-tip*=Osman]")) == 0
+  tab.click("Take back The Thursday Murder Club")
+  expect tab.texts(css(".spine[data-tip*=Osman] .title")) == ["The Thursday Murder Club"]
+}
+
 test "a series stays closed when the book that she gave up on is swapped for another" {
   tab = open_empty_desk()
   name_book(tab, loved, "circe")
