@@ -98,3 +98,11 @@ test "changing a filter has the slip chosen afresh" {
   tab.click("Any")
   expect slip_titles(tab) == before
 }
+
+test "pressing the length that's already chosen keeps a book that was put on the slip by hand" {
+  tab = open_tab("/")
+  tab.click("Kaikeyi, in reserve")
+  tab.click("Put it on the slip")
+  tab.click("Any")
+  expect slip_titles(tab).has("Kaikeyi")
+}
