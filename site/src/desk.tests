@@ -149,8 +149,9 @@ fn take_step(step: Step, tab: BrowserTab, edit notes: Notes, edit rng: Rng) {
       notes.kept = []
     }
     :narrow => {
+      wanted = copy notes.needs
       narrow_at_random(tab, edit notes.needs, edit rng)
-      notes.kept = []
+      if notes.needs != wanted { notes.kept = [] }
     }
     :put_on_slip => {
       book = one_of(books_at(tab, ".spine.ready .title"), edit rng) else return
@@ -262,7 +263,9 @@ test "whatever is said at the desk, the page keeps to it and to the rules" {
     for step in [Step.fill, :fill]
         + steps
         + if rng.below(2) == 0 { [Step.next_patron] } else { [] } {
+      (before, slip) = (copy notes, slip_titles(tab))
       take_step(step, tab, edit notes, edit rng)
+      expect notes != before or slip_titles(tab) == slip
       expect_her_words(tab, notes)
       expect_slip_and_shelf(tab, notes, model)
       expect_card(tab, notes.patron(), model)
@@ -310,4 +313,30 @@ test "whatever she said of a book, switching a control on and off again doesn't 
     tab.click("Done")
     expect books_at(tab, ".named b, .line button").has(book)
   }
+}
+
+test "a slip that was arranged by hand outlasts every press that leaves the question as it is" {
+  set_time_limit(120s)
+  tab = open_empty_desk()
+  tab.click("A book club regular")
+  length = Length.all[each(0..3)].label
+  tab.click(length)
+  reserve = tab.texts(css(".spine.ready .title"))[0]
+  tab.click("{reserve}, in reserve")
+  tab.click("Put it on the slip")
+  arranged = slip_titles(tab)
+  expect arranged.has(reserve)
+
+  always(
+    () => slip_titles(tab) == arranged,
+    () => {
+      for control in [length, "Copy", arranged[0], "{reserve}, on the slip", "Catalog", "Done"] {
+        tab.click(control)
+      }
+
+      tab.click(css(".chart [aria-selected=false]"))
+      tab.type("This branch", "Central Library")
+      press_in_catalog(tab, "Card for", titled("Dune"))
+    },
+  )
 }
