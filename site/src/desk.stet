@@ -56,6 +56,7 @@ pub fn set_has_read(book: Book, has_read: Bool) {
 }
 
 pub fn narrow(next: Needs) {
+  if next == @needs { return }
   @wishes = next
   @visit.keep([])
 }
