@@ -74,3 +74,11 @@ test "the lines are drawn at the prediction, and at one and a half times it" {
     }
   }
 }
+
+test "the caption doesn't say that a book on the slip is no read-alike" {
+  tab = open_empty_desk()
+  name_book(tab, loved, "piranesi")
+  expect tab.texts(css(".slip h3")).has("Angels & Demons")
+  expect tab.count(css(".caption cite")) == 1
+  expect tab.texts(css(".caption cite")) != ["Angels & Demons"]
+}
