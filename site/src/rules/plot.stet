@@ -3,7 +3,7 @@
 import ./affinity { beats_popularity, expected }
 import ./book { Book }
 import ./histories { Connection, connections_hide_thin_ones }
-import ./leads { Library }
+import ./leads { Lead, Library }
 import ./slip { Slip }
 
 pub data Scale { low: F64, high: F64, start: F64, end: F64 }
@@ -73,7 +73,19 @@ pub fn line_of_lift(connection: Connection, lift: F64) -> (Point, Point) {
   )
 }
 
-// The book that a plain count of shared borrowers would most wrongly recommend.
-pub fn decoy(dots: [Dot]) -> Dot? {
+// The book that a plain count of shared borrowers would most wrongly recommend. `leads` are
+// all the read-alikes, including those by way of another volume or the other favorite.
+pub fn decoy(dots: [Dot], leads: [Lead]) -> Dot? {
+  claim if result is some(named) { dots.has(named) and is_only_popular(named, leads) }
+  claim every dot in dots {
+    if is_only_popular(dot, leads) {
+      result is some(named) and named.connection.together >= dot.connection.together
+    }
+  }
+
   dots.filter(dot => not dot.beats_popularity).max_by(dot => dot.connection.together)
+}
+
+spec fn is_only_popular(dot: Dot, leads: [Lead]) -> Bool {
+  not dot.beats_popularity and every lead in leads { lead.book.id != dot.book.id }
 }

@@ -29,7 +29,7 @@ pub view Chart(favorites: List<Book>) {
 
 view Scatter(favorite: Book) {
   live dots = dots_for(favorite, desk.library, desk.findings.slip)
-  live bestseller = decoy(@dots)
+  live bestseller = decoy(@dots, desk.findings.leads)
 
   <svg
     viewBox="0 0 460 288"
