@@ -91,6 +91,7 @@ read_alikes.stet, and rests on counts of the histories and not on the code that 
   each suggestion is one of them.
 - A read-alike is ruled out by the book she gave up on exactly when it's tied to that at least as
   firmly as to each favorite, and is then never suggested.
+- The book that the chart's caption calls "no read-alike" is none of the read-alikes that it's given.
 - Each suggestion is of the length asked for, and a single copy of it meets both the large print and
   the on-the-shelf filters.
 - The slip is short only if each read-alike left over is ruled out in that way, fails a filter, or

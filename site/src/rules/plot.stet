@@ -76,14 +76,21 @@ pub fn line_of_lift(connection: Connection, lift: F64) -> (Point, Point) {
 // The book that a plain count of shared borrowers would most wrongly recommend. `leads` are
 // all the read-alikes, including those by way of another volume or the other favorite.
 pub fn decoy(dots: [Dot], leads: [Lead]) -> Dot? {
-  claim if result is some(named) { dots.has(named) and is_only_popular(named, leads) }
+  claim if result is some(named) {
+    is_only_popular(named, leads) and any dot in dots { identical(dot, named) }
+  }
+
   claim every dot in dots {
     if is_only_popular(dot, leads) {
       result is some(named) and named.connection.together >= dot.connection.together
     }
   }
 
-  dots.filter(dot => not dot.beats_popularity).max_by(dot => dot.connection.together)
+  popular = dots.filter(dot => {
+    not dot.beats_popularity and not leads.any(lead => lead.book.id == dot.book.id)
+  })
+
+  popular.max_by(dot => dot.connection.together)
 }
 
 spec fn is_only_popular(dot: Dot, leads: [Lead]) -> Bool {
