@@ -1,5 +1,5 @@
 import test_tabs { css, open_tab }
-import ../steps { open_empty_desk, slip_titles }
+import ../steps { loved, name_book, open_empty_desk, slip_titles }
 
 with test_tabs
 
@@ -37,4 +37,12 @@ test "an empty slip can't be printed or copied" {
   expect tab.is_disabled("Print slip") and tab.is_disabled("Copy")
   tab.click("A secret romantic")
   expect tab.is_enabled("Print slip") and tab.is_visible("5 books on the slip")
+}
+
+test "a short slip says so when it's copied" {
+  tab = open_empty_desk()
+  name_book(tab, loved, "summer book")
+  while slip_titles(tab).size > 2 { tab.click("Pass: {slip_titles(tab)[0]}") }
+  tab.click("Copy")
+  expect (tab.copied() else "").ends_with("\n\nOnly 2 books fit this time.")
 }
