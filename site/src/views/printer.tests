@@ -46,3 +46,19 @@ test "a short slip says so when it's copied" {
   tab.click("Copy")
   expect (tab.copied() else "").ends_with("\n\nOnly 2 books fit this time.")
 }
+
+test "a copied slip of any length has each title, mark and notice that the drawn one has" {
+  tab = open_empty_desk()
+  name_book(tab, loved, "summer book")
+  if each(true, false) { tab.click("On the shelf here") }
+  while not slip_titles(tab).is_empty() {
+    tab.click("Copy")
+    copied = tab.copied() else ""
+    for words in tab.texts(css(".slip :is(h3, .shelf-mark, .note, .shortfall > :first-child)")) {
+      expect copied.contains(words)
+    }
+
+    expect copied.contains("this time") == (slip_titles(tab).size < 5)
+    tab.click("Pass: {slip_titles(tab)[0]}")
+  }
+}
