@@ -1,7 +1,7 @@
 // The sentences that are printed on the slip.
 import ./rules/book { Book, Branch, Holding }
 import ./rules/finder { Findings }
-import ./rules/slip { Pick }
+import ./rules/slip { Pick, slip_size }
 
 // Where a copy is, for someone who's standing in `here`.
 pub fn whereabouts(holding: Holding, here: Branch) -> Text {
@@ -33,6 +33,7 @@ pub fn slip_text(findings: Findings) -> Text {
   here = findings.needs.branch
   var parts: List<Text> = ["Your next reads, from {here.label} Library"]
   for at, pick in findings.slip.picks { parts.push("{at + 1}. {pick_text(pick, here)}") }
+  if findings.slip.picks.size < slip_size { parts.push(shortfall(findings.slip.picks.size)) }
   parts.join("\n\n")
 }
 
