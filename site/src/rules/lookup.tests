@@ -26,3 +26,9 @@ test "every book is found by its own title" {
 test "nothing is found for nothing" {
   expect titles("") == [] and titles(" ?") == [] and titles("zzz") == []
 }
+
+test "a book is found as people write it" {
+  expect titles("Circe by Madeline Miller") == ["Circe"]
+  expect titles("CS Lewis") == ["Till We Have Faces"]
+  expect titles("“Rebecca” (du Maurier)") == ["Rebecca"]
+}
