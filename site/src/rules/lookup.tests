@@ -32,3 +32,17 @@ test "a book is found as people write it" {
   expect titles("CS Lewis") == ["Till We Have Faces"]
   expect titles("“Rebecca” (du Maurier)") == ["Rebecca"]
 }
+
+test "every book is found by its title and author, however they're joined or the initials are spaced" {
+  set_time_limit(120s)
+  book = books[each(0..books.size)]
+  title = book.title
+  initials = book.byline.words().list().filter(word => word.size == 2 and word.ends_with("."))
+  names = book.byline.words().list().filter(word => not initials.has(word))
+  unspaced = "{initials.join("").replace(".", "")} {names.join(" ")}"
+  for author in [book.byline, unspaced] {
+    for typed in ["{title}, by {author}", "“{title}” ({author})", "{author}—\"{title}\""] {
+      expect titles(typed).has(title)
+    }
+  }
+}
