@@ -34,10 +34,10 @@ test "a book that was given up on gives no suggestions by itself" {
   expect tab.is_visible("Five suggestions will be printed here.")
 }
 
-test "a title that isn't held is said not to be, and a book can't be named twice" {
+test "a title that isn't held matches nothing, and a book can't be named twice" {
   tab = open_empty_desk()
   name_book(tab, loved, "finnegans wake")
-  expect tab.is_visible("That isn't in this catalog.")
+  expect tab.is_visible("Nothing matches. Try fewer words.")
   name_book(tab, loved, "circe")
   name_book(tab, gave_up, "circe")
   expect tab.is_visible("They've named that one already.")

@@ -1,14 +1,18 @@
 // Finds a book from the part of its title, author or series that a patron remembers.
 import text_search
+import unicode
 import ./book { Book }
 
-// Every typed word has to begin some word of the book's. Titles that start that way come first.
+// Every typed word but "by" has to begin some word of the book's. Titles that start that way come
+// first.
 pub fn look_up(books: [Book], typed: Str) -> List<Book> {
-  wanted = words_of(typed)
+  wanted = words_of(typed).filter(word => word != "by")
   if wanted.is_empty() { return [] }
 
   found = books.filter(book => {
-    known = words_of("{book.title} {book.byline} {book.volume?.series else ""}")
+    // This is so that JK finds J. K. Rowling.
+    unspaced = book.byline.replace(". ", "")
+    known = words_of("{book.title} {book.byline} {unspaced} {book.volume?.series else ""}")
     wanted.all(start => known.any(word => word.starts_with(start)))
   })
 
@@ -22,8 +26,11 @@ fn starts_like(title: Str, wanted: [Text]) -> Bool {
 
 // Case, accents and punctuation are all left out, since nobody says them aloud.
 fn words_of(text: Str) -> List<Text> {
-  var plain = text_search.fold(text).replace("&", " and ")
-  for mark in ["'", "’"] { plain = plain.replace(mark, "") }
-  for mark in [".", ",", "-", "!", "?", ":"] { plain = plain.replace(mark, " ") }
+  var plain = ""
+  for letter in text_search.fold(text).replace("&", " and ").chars {
+    if letter is '\'' | '’' { continue }
+    plain.push_char(if unicode.is_punctuation_or_symbol(letter) { ' ' } else { letter })
+  }
+
   plain.words().list().map(word => "{word}")
 }

@@ -86,7 +86,7 @@ view BookField(slot: Slot) {
     // The list's own notice would go at Enter, which is just when it's needed.
     <small role="status">
       if @options.is_empty() {
-        if not @typed.is_blank() { "That isn't in this catalog." }
+        if not @typed.is_blank() { "Nothing matches. Try fewer words." }
       } else if @already_named.size == @options.size {
         "They've named that one already."
       }
