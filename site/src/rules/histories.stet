@@ -23,6 +23,9 @@ pub type Histories { borrowers: List<Set<BookId>>, popularity: Map<BookId, Int> 
   }
 
 pub fn Histories.new(take borrowers: List<Set<BookId>>) -> Histories {
+  // Every other claim counts these, so nobody may be left out or put in twice.
+  claim identical(result.borrowers, old borrowers)
+
   Histories { popularity: tally(borrowers), borrowers }
 }
 
