@@ -108,8 +108,9 @@ read_alikes.stet, and rests on counts of the histories and not on the code that 
 - The search is told all that's recorded and nothing else, so the rules about named books and series
   hold for what's recorded. That each control records the right thing is only tested.
 
-The compiler also checks two limits on the whole page, in app.stet. It uses the network for nothing,
-and it makes up the raw histories only to build the library, which keeps them private.
+The compiler also checks three limits on the whole page, in app.stet. It uses the network for
+nothing, it writes to local storage only when a branch is chosen, and it makes up the raw histories
+only to build the library, which keeps them private.
 
 ## What's only tested
 
@@ -127,7 +128,7 @@ and it makes up the raw histories only to build the library, which keeps them pr
   the histories. A run of random clicks in Chromium checks the three rules by what the page shows.
 - **That the catalog is read correctly,** with its series and pen names. The proofs believe what it
   says of authors and volumes.
-- **That only the branch is saved.**
+- **That the branch is all that's saved** when one is chosen.
 
 ## Where things are
 

@@ -24,6 +24,9 @@ claim never uses made_up_histories except [sample_library]
 // What a patron says is never sent anywhere.
 claim never uses network
 
+// Nothing is saved, except when the branch is chosen.
+claim never uses Storage.set except [desk.move_to]
+
 view Page() {
   var is_browsing = false
 
