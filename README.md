@@ -16,14 +16,27 @@ It's written in Stet, whose pages are experimental. It has only been tried in Ch
     stet test --thorough --scripts
     stet release                      # writes the site to site/dist
 
+## Questions for the owner
+
+1. **Should a hand-picked book outlast a change of question?** Today a new filter, tick or named
+   book takes it off the slip, even if it still fits. It could stay for as long as it fits.
+2. **Should Put it on the slip spare a favorite's only suggestion?** Today the book that was chosen
+   last gives way, and after **Read it** or **Pass** that can be a favorite's only one. Another book
+   could give way instead, though then all five couldn't be picked from one favorite.
+3. **Is a loose sequence a series?** The catalog lists a few books as standing alone that have
+   forerunners, such as *The Code of the Woosters* and *To Say Nothing of the Dog*, so they're
+   offered to anyone. They could be given their place, or be replaced.
+4. **Should a joint book give way to fill the slip?** One by two authors keeps a book by each of
+   them off, so a slip can have four where five were possible. It could be dropped in that case.
+
 ## Using it
 
 1. Press **Next patron**, and type part of each title or author, or pick from the **Catalog**. One
    favorite is enough to start. If a favorite is from the middle of a series, tick the earlier
    volumes that she has read.
 2. Narrow by length, large print and what's on the shelf here. Large print enlarges the slip too.
-3. **Read it** or **Pass** replaces one suggestion and keeps the other four. Changing a named book
-   or a filter has the slip chosen afresh.
+3. **Read it** or **Pass** replaces one suggestion and keeps the other four. Changing a named book,
+   a tick, a filter or the branch has the slip chosen afresh.
 4. Click a spine on the shelf, a dot on the chart or a title to see why that book is or isn't on the
    slip, and the counts behind it. A book in reserve can be put on the slip from there.
 5. **Print slip**, or **Copy** it as text.
@@ -43,10 +56,10 @@ The brief leaves some things open, and this is how they were decided.
   still one that she named. A favorite moves to **Already read**. One that she gave up on moves to
   **Also gave up on**, where it still closes its series, but no longer counts against other books.
 - **A book that's removed from its slot stays off the slip,** whether by × or by a second press in
-  the catalog. One that she gave up on moves to **Also gave up on**. A favorite may have been a wrong
-  pick, so it moves to **Also named**, where it doesn't count as read. To take a book back
+  the catalog. One that she gave up on moves to **Also gave up on**. A favorite may have been a
+  wrong pick, so it moves to **Also named**, where it doesn't count as read. To take a book back
   altogether, press it there.
-- **She's asked about an earlier volume** only if she has said nothing else of it.
+- **She's asked about an earlier volume** only if she has said nothing of it but that she read it.
 - **A connection to a later volume leads to the first unread one,** and the card says which volume
   was counted. Thin connections are never added together to reach the threshold.
 - **A read-alike** shares at least 1.5 times the borrowers that popularity predicts.
@@ -91,7 +104,8 @@ read_alikes.stet, and rests on counts of the histories and not on the code that 
   each suggestion is one of them.
 - A read-alike is ruled out by the book she gave up on exactly when it's tied to that at least as
   firmly as to each favorite, and is then never suggested.
-- The book that the chart's caption calls "no read-alike" is none of the read-alikes that it's given.
+- The book that's picked for the chart's caption, as "no read-alike", is none of the read-alikes.
+  That the chart passes them all in is only tested.
 - Each suggestion is of the length asked for, and a single copy of it meets both the large print and
   the on-the-shelf filters.
 - The slip is short only if each read-alike left over is ruled out in that way, fails a filter, or
@@ -126,6 +140,7 @@ only to build the library, which keeps them private.
 - **All that the page draws,** including that no row or dot is missing, and the card's reason for
   leaving a book off. Page tests read these back, and compare the figures with their own counts of
   the histories. A run of random clicks in Chromium checks the three rules by what the page shows.
+- **Finding a book** from what's typed, and that the copied slip says what the drawn one does.
 - **That the catalog is read correctly,** with its series and pen names. The proofs believe what it
   says of authors and volumes.
 - **That the branch is all that's saved** when one is chosen.
