@@ -7,7 +7,7 @@ import ./rules/needs { Length }
 import ./rules/patron { Patron }
 import ./sample/borrowers { made_up_histories }
 import ./sample/catalog { books, titled }
-import ./steps { count_figures_under, name_book, open_empty_desk, slip_titles }
+import ./steps { count_figures_under, name_book, open_empty_desk, press_in_catalog, slip_titles }
 
 with test_tabs
 
@@ -110,12 +110,12 @@ fn take_step(step: Step, tab: BrowserTab, edit notes: Notes, edit rng: Rng) {
     }
     :love | :give_up => {
       book = some_book(tab, notes, edit rng)
-      press_in_catalog(tab, if step == :love { "Loved" } else { "Gave up on" }, book)
+      press_in_catalog(tab, if step == :love { "Loved" } else { "Gave up on" }, book.title)
       tab.click("Done")
       if step == :love { notes.love(book) } else { notes.give_up(book) }
       notes.kept = []
     }
-    :look_up => press_in_catalog(tab, "Card for", some_book(tab, notes, edit rng))
+    :look_up => press_in_catalog(tab, "Card for", some_book(tab, notes, edit rng).title)
     :read_it | :pass => {
       book = one_of(before, edit rng) else return
       tab.click("{if step == :pass { "Pass" } else { "Read it" }}: {book.title}")
@@ -165,12 +165,6 @@ fn take_step(step: Step, tab: BrowserTab, edit notes: Notes, edit rng: Rng) {
       notes = Notes { needs: Needs { branch: notes.needs.branch } }
     }
   }
-}
-
-fn press_in_catalog(tab: BrowserTab, button: Str, book: Book) {
-  tab.click("Catalog")
-  tab.type(css("dialog input[type=search]"), book.title)
-  tab.click("{button} {book.title}")
 }
 
 fn narrow_at_random(tab: BrowserTab, edit wanted: Needs, edit rng: Rng) {
@@ -286,7 +280,7 @@ fn say_of_first_volume(tab: BrowserTab, word: Said) {
     }
     :remarked(:abandoned) => {
       for title in ["Slow Horses", "Dune"] {
-        press_in_catalog(tab, "Gave up on", titled(title))
+        press_in_catalog(tab, "Gave up on", title)
         tab.click("Done")
       }
     }
@@ -309,7 +303,7 @@ test "whatever she said of a book, switching a control on and off again doesn't 
   expect books_at(tab, ".named b, .line button").has(book)
   button = each("Loved", "Gave up on")
   for _ in 0..2 {
-    press_in_catalog(tab, button, book)
+    press_in_catalog(tab, button, book.title)
     tab.click("Done")
     expect books_at(tab, ".named b, .line button").has(book)
   }
@@ -336,7 +330,7 @@ test "a slip that was arranged by hand outlasts every press that leaves the ques
 
       tab.click(css(".chart [aria-selected=false]"))
       tab.type("This branch", "Central Library")
-      press_in_catalog(tab, "Card for", titled("Dune"))
+      press_in_catalog(tab, "Card for", "Dune")
     },
   )
 }

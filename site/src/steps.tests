@@ -18,6 +18,18 @@ pub fn name_book(tab: BrowserTab, field: Str, typed: Str) {
   tab.press("enter")
 }
 
+pub fn press_in_catalog(tab: BrowserTab, button: Str, title: Str) {
+  tab.click("Catalog")
+  tab.type(css("dialog input[type=search]"), title)
+  tab.click("{button} {title}")
+}
+
+// This goes by the catalog, since the shelf hasn't room for every book in reserve.
+pub fn put_on_slip(tab: BrowserTab, title: Str) {
+  press_in_catalog(tab, "Card for", title)
+  tab.click("Put it on the slip")
+}
+
 pub fn slip_titles(tab: BrowserTab) -> List<Text> { tab.texts(css(".slip h3")) }
 
 // How many of the card's bars and the chart's dots give a count of fewer borrowers than `least`.
