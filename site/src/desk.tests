@@ -2,7 +2,7 @@
 // to those notes and to the slow model, and never to what it says itself that she named.
 import random { Rng }
 import test_tabs { BrowserTab, css }
-import ./rules/model { Model, expect_fair_slip }
+import ./rules/model { Model, expect_fair_slip, owed_a_place, share_an_author }
 import ./rules/needs { Length }
 import ./rules/patron { Patron }
 import ./sample/borrowers { made_up_histories }
@@ -14,7 +14,15 @@ with test_tabs
 type Said = asked(Slot) | remarked(Remark)
 
 // `said` has the latest word on each book, by its id.
-type Notes { said: Map<Int, Said> = Map(), needs: Needs = Needs {}, kept: List<Book> = [] }
+type Notes {
+  said: Map<Int, Said> = Map(),
+  needs: Needs = Needs {},
+  // Newest first.
+  hand_picked: List<Book> = [],
+  kept: List<Book> = [],
+  // The last change was Read it or Pass.
+  has_just_struck: Bool = false,
+}
 
 fn Notes.books_said(self, word: Said) -> List<Book> {
   books.filter(book => @said.get(book.id) == word)
@@ -52,6 +60,14 @@ fn Notes.give_up(edit self, book: Book) {
   earlier = @book_in(:dropped)
   @said[book.id] = :asked(:dropped)
   if earlier is some(dropped) { @said[dropped.id] = :remarked(:abandoned) }
+}
+
+// What a press on Put it on the slip means for the books that are hand-picked.
+fn Notes.hand_pick(edit self, book: Book, slip: [Book]) {
+  on_slip = @hand_picked.filter(other => slip.has(other))
+  var going = slip.filter(other => share_an_author(other, book))
+  if going.is_empty() and on_slip.size == 5 { going = [on_slip[4]] }
+  @hand_picked = [book] + @hand_picked.filter(other => other != book and not going.has(other))
 }
 
 fn one_of(choices: [Book], edit rng: Rng) -> Book? {
@@ -157,7 +173,8 @@ fn take_step(step: Step, tab: BrowserTab, edit notes: Notes, edit rng: Rng) {
       book = one_of(books_at(tab, ".spine.ready .title"), edit rng) else return
       tab.click("{book.title}, in reserve")
       tab.click("Put it on the slip")
-      notes.kept = [book] + before
+      notes.hand_pick(book, before)
+      notes.kept = before
       expect slip_titles(tab).has(book.title)
     }
     :next_patron => {
@@ -165,6 +182,16 @@ fn take_step(step: Step, tab: BrowserTab, edit notes: Notes, edit rng: Rng) {
       notes = Notes { needs: Needs { branch: notes.needs.branch } }
     }
   }
+}
+
+// Takes a step, and returns whether it changed anything in the notes.
+fn play(step: Step, tab: BrowserTab, edit notes: Notes, edit rng: Rng) -> Bool {
+  before = copy notes
+  take_step(step, tab, edit notes, edit rng)
+  if notes == before { return false }
+  notes.hand_picked = notes.hand_picked.filter(book => not notes.said.has(book.id))
+  notes.has_just_struck = step is :read_it | :pass
+  true
 }
 
 fn narrow_at_random(tab: BrowserTab, edit wanted: Needs, edit rng: Rng) {
@@ -207,8 +234,11 @@ fn expect_slip_and_shelf(tab: BrowserTab, notes: Notes, model: Model) {
     List.filled_by(slip.size, i => (slip[i], reasons[i])),
     found,
     notes.needs,
-    notes.kept,
+    notes.kept + notes.hand_picked,
   )
+
+  line = if notes.has_just_struck { notes.kept + notes.hand_picked } else { notes.hand_picked }
+  for book in owed_a_place(line, found, notes.needs) { expect slip_titles(tab).has(book.title) }
 
   shelf = books_at(tab, ".spine .title")
   expect shelf.size == min(found.size, 30) and shelf.all(book => found.any(it => it.book == book))
@@ -257,13 +287,29 @@ test "whatever is said at the desk, the page keeps to it and to the rules" {
     for step in [Step.fill, :fill]
         + steps
         + if rng.below(2) == 0 { [Step.next_patron] } else { [] } {
-      (before, slip) = (copy notes, slip_titles(tab))
-      take_step(step, tab, edit notes, edit rng)
-      expect notes != before or slip_titles(tab) == slip
+      slip = slip_titles(tab)
+      has_changed = play(step, tab, edit notes, edit rng)
+      expect has_changed or slip_titles(tab) == slip
       expect_her_words(tab, notes)
       expect_slip_and_shelf(tab, notes, model)
       expect_card(tab, notes.patron(), model)
       expect_chart(tab, model)
+    }
+  }
+}
+
+test "however many books are hand-picked, each is on the slip whenever it's owed a place" {
+  set_time_limit(5m)
+  var rng = random.new(each(0..4)), notes = Notes {}
+  (tab, model) = (open_empty_desk(), Model(books, made_up_histories()))
+  for _ in 0..3 {
+    var steps = List.filled(7, Step.put_on_slip) + List.filled(3, Step.narrow)
+    steps += [Step.read_it, :pass, :take_back, :take_back, :tick, :give_up, :remove]
+    rng.shuffle(edit steps)
+    for step in [Step.fill, :fill] + steps {
+      _ = play(step, tab, edit notes, edit rng)
+      expect_her_words(tab, notes)
+      expect_slip_and_shelf(tab, notes, model)
     }
   }
 }

@@ -88,14 +88,30 @@ fn fits(book: Book, needs: Needs) -> Bool {
   })
 }
 
-fn share_an_author(first: Book, second: Book) -> Bool {
+pub fn share_an_author(first: Book, second: Book) -> Bool {
   first.authors.any(author => second.authors.has(author))
+}
+
+fn usable_of(found: [ReadAlike], needs: Needs) -> List<ReadAlike> {
+  found.filter(it => not it.is_ruled_out and fits(it.book, needs))
+}
+
+// The books of `line` that are owed a place, when each that fits is given one in turn.
+pub fn owed_a_place(line: [Book], found: [ReadAlike], needs: Needs) -> List<Book> {
+  usable = usable_of(found, needs).map(it => it.book)
+  var placed = List<Book>()
+  for book in line {
+    is_free = placed.size < 5 and not placed.any(other => share_an_author(book, other))
+    if usable.has(book) and is_free { placed.push(book) }
+  }
+
+  placed
 }
 
 // `slip` has each suggestion and the favorite that it's credited to, and `kept` the books that were
 // to stay on it.
 pub fn expect_fair_slip(slip: [(Book, Book)], found: [ReadAlike], needs: Needs, kept: [Book]) {
-  usable = found.filter(it => not it.is_ruled_out and fits(it.book, needs))
+  usable = usable_of(found, needs)
   for at, (book, favorite) in slip {
     expect usable.any(it => it.book == book and it.favorite == favorite)
     expect not slip[..at].any(((other, _)) => share_an_author(book, other))
