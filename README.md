@@ -36,9 +36,10 @@ It's written in Stet, whose pages are experimental. It has only been tried in Ch
    volumes that she has read.
 2. Narrow by length, large print and what's on the shelf here. Large print enlarges the slip too.
 3. **Read it** or **Pass** replaces one suggestion and keeps the other four. Changing a named book,
-   a tick, a filter or the branch has the slip chosen afresh.
+   a tick, a filter or the branch has the slip chosen afresh, around any hand-picked books.
 4. Click a spine on the shelf, a dot on the chart or a title to see why that book is or isn't on the
-   slip, and the counts behind it. A book in reserve can be put on the slip from there.
+   slip, and the counts behind it. For a book in reserve, **Put it on the slip** makes it
+   *hand-picked*.
 5. **Print slip**, or **Copy** it as text.
 
 ## Its rules
@@ -71,6 +72,14 @@ The brief leaves some things open, and this is how they were decided.
 - **Varied** means that each favorite gets a suggestion if it can, even if the best book has to give
   way, and that each further book of the same genre or from the same favorite needs a better score.
   Books that the librarian keeps or puts on the slip come before that.
+- **A hand-picked book is on the slip whenever it fits,** which means that the search could offer it.
+  While it doesn't, it's off, and still hand-picked. If more than five fit, or two share an author,
+  the newer go first. It stops being hand-picked when she names it in any way, when it gives way to
+  a book that's put on the slip, and at **Next patron**.
+- **Read it and Pass keep the other four before all else,** so a hand-picked book can only have the
+  place that they empty. If it shares an author with one of the four, it waits for the next change.
+- **Taking back a remark** keeps the books that were being kept. But if it brings a hand-picked book
+  back, the others are chosen afresh around that.
 - **Co-authors and pen names** count as the same author.
 - **The slip may be short.** It says so, and isn't padded with weaker matches.
 - **The threshold hides thin connections, and that's all.** The counts that are shown are exact, and

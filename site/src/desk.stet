@@ -28,7 +28,7 @@ pub live shown: Book? = @chosen else @findings.slip.picks.first()?.lead.book
 
 pub fn show(book: Book) { @chosen = book }
 
-// These change the question, so each has the slip chosen afresh.
+// These change the question, so each has the slip chosen afresh around the hand-picked books.
 
 pub fn name(slot: Slot, book: Book) {
   @visit.name(slot, book)
@@ -75,12 +75,14 @@ pub fn begin(next: Visit) {
 
 // These are about one suggestion, and leave the others where they are.
 
-pub fn strike(book: Book, remark: Remark) {
-  @visit.keep(@findings.slip.order_chosen.filter(id => id != book.id))
-  @visit.note(book, remark)
+pub fn strike(book: Book, remark: Remark) { @visit.strike(book, remark, @findings.slip) }
+
+pub fn put_on_slip(book: Book) { @visit.put_on_slip(book, @findings.slip) }
+
+// If this brings a hand-picked book back, the slip is chosen afresh around it after all. Otherwise
+// it could push off a favorite's only suggestion.
+pub fn take_back(book: Book, remark: Remark) {
+  waiting = @visit.hand_picked.filter(other => not @findings.slip.has(other))
+  @visit.take_back(book, remark)
+  if waiting.any(other => @findings.slip.has(other)) { @visit.keep([]) }
 }
-
-// This takes the place of a book by the same author, or else of the one that was chosen last.
-pub fn put_on_slip(book: Book) { @visit.keep([book.id] + @findings.slip.order_chosen) }
-
-pub fn take_back(book: Book, remark: Remark) { @visit.take_back(book, remark) }

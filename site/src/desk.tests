@@ -144,6 +144,8 @@ fn take_step(step: Step, tab: BrowserTab, edit notes: Notes, edit rng: Rng) {
       book = one_of(remarked, edit rng) else return
       tab.click("Take back {book.title}")
       _ = notes.said.swap_remove(book.id)
+      came_back = books_at(tab, ".slip h3").filter(other => not before.has(other))
+      if came_back.any(other => notes.hand_picked.has(other)) { notes.kept = [] }
     }
     :tick => {
       favorite = one_of(notes.patron().loved, edit rng) else return

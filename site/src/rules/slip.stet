@@ -96,9 +96,19 @@ pub fn Slip.rival_of(self, book: Book) -> Book? {
   @picks.first_where(pick => do_clash(pick.lead.book, book))?.lead.book
 }
 
+// The hand-picked books that give way when `book` is put on the slip. `hand_picked` is newest
+// first.
+pub fn Slip.displaced_by(self, book: Book, hand_picked: [Book]) -> List<Book> {
+  placed = hand_picked.filter(other => @has(other))
+  if placed.size == slip_size and @rival_of(book) is none { return [placed[slip_size - 1]] }
+  placed.filter(other => do_clash(other, book))
+}
+
 fn do_clash(first: Book, second: Book) -> Bool {
   first.id == second.id or first.shares_author(second)
 }
+
+pub fn Slip.has(self, book: Book) -> Bool { @picks.any(pick => pick.lead.book.id == book.id) }
 
 // The number that's printed beside a book.
 pub fn Slip.number_of(self, id: BookId) -> Int? {

@@ -4,6 +4,7 @@ import ./finder { Findings, search }
 import ./leads { Library }
 import ./needs { Needs }
 import ./patron { Patron, is_finished, is_new_to }
+import ./slip { Slip }
 
 // The three books that the librarian asks for.
 pub table Slot | label: Str   | question: Str {
@@ -23,8 +24,12 @@ pub table Remark | label: Str {
 pub type Visit {
   named: Map<Slot, Book> = Map(),
   remarks: List<(Book, Remark)> = [],
+  // The books that were put on the slip by hand, newest first, whether or not they fit just now.
+  pub readonly hand_picked: List<Book> = [],
   // Suggestions that stay on the slip while another is being replaced.
   pub readonly kept: List<BookId> = [],
+  // The last change was to strike a suggestion, so the others go ahead even of hand-picked books.
+  has_just_struck: Bool = false,
 }
   // A book is named in just one way at a time.
   claim every slot, book in @named {
@@ -84,9 +89,15 @@ pub fn Visit.patron(self) -> Patron {
   }
 }
 
+// The books that get their places on the slip first, in this order, if they fit.
+fn Visit.line(self) -> List<BookId> {
+  by_hand = @hand_picked.map(book => book.id)
+  if @has_just_struck { @kept + by_hand } else { by_hand + @kept }
+}
+
 // The slip for this visit. These claims are the search's, in terms of what was said at the desk.
 pub fn Visit.findings(self, library: Library, needs: Needs) -> Findings {
-  claim result == search(library, @patron(), needs, @kept)
+  claim result == search(library, @patron(), needs, @line())
   claim every pick in result.slip.picks {
     not @mentions(pick.lead.book.id) and @is_favorite(pick.lead.reason.named)
   }
@@ -104,7 +115,7 @@ pub fn Visit.findings(self, library: Library, needs: Needs) -> Findings {
   }
 
   patron = @patron()
-  found = search(library, patron, needs, @kept)
+  found = search(library, patron, needs, @line())
   prove every pick in found.slip.picks { not @mentions(pick.lead.book.id) } by {
     mentioned_is_not_new(self, patron, pick.lead.book)
   }
@@ -189,12 +200,30 @@ fn Visit.forget(edit self, book: Book) {
 
   @named.retain((_, other) => other.id != book.id)
   @remarks.retain(((other, _)) => other.id != book.id)
+  @hand_picked.retain(other => other.id != book.id)
+  @has_just_struck = false
+}
+
+// She has read a book that's on `slip`, or passes on it, and the others stay.
+pub fn Visit.strike(edit self, book: Book, remark: Remark, slip: Slip) {
+  @note(book, remark)
+  @kept = slip.order_chosen.filter(id => id != book.id)
+  @has_just_struck = true
+}
+
+// A hand-picked book that gives way to this one is an ordinary read-alike again.
+pub fn Visit.put_on_slip(edit self, book: Book, slip: Slip) {
+  displaced = slip.displaced_by(book, @hand_picked)
+  @hand_picked.retain(other => other.id != book.id and not displaced.has(other))
+  @hand_picked.insert(0, book)
+  @keep(slip.order_chosen.filter(id => not displaced.any(other => other.id == id)))
 }
 
 pub fn Visit.keep(edit self, take books: List<BookId>) {
-  claim identical(self, Visit { ..old self, kept: books })
+  claim identical(self, Visit { ..old self, kept: books, has_just_struck: false })
 
   @kept = books
+  @has_just_struck = false
 }
 
 // The rest of this file words what she has said for the claims.

@@ -1,7 +1,7 @@
 import test_tabs { BrowserTab, css, open_tab }
 import ../rules/book { Book, Branch }
 import ../sample/catalog { titled }
-import ../steps { loved, name_book, slip_titles }
+import ../steps { loved, name_book, put_on_slip, slip_titles }
 
 with test_tabs
 
@@ -88,15 +88,19 @@ test "the branch is remembered, and nothing about the patron is" {
   expect not tab.texts(css(".named b")).has("Rebecca")
 }
 
-test "changing a filter has the slip chosen afresh" {
+test "changing a filter has the slip chosen afresh, around any book that was hand-picked" {
   tab = open_tab("/")
   before = slip_titles(tab)
-  tab.click("Good Omens, in reserve")
-  tab.click("Put it on the slip")
-  expect slip_titles(tab) != before
   tab.click("Under 300")
+  tab.click("Pass: Piranesi")
   tab.click("Any")
   expect slip_titles(tab) == before
+
+  tab.click("Under 300")
+  put_on_slip(tab, "Cold Comfort Farm")
+  tab.click("Any")
+  expect slip_titles(tab).size == 5
+  expect slip_titles(tab).filter(title => not before.has(title)) == ["Cold Comfort Farm"]
 }
 
 test "pressing the length that's already chosen keeps a book that was put on the slip by hand" {
