@@ -40,6 +40,8 @@ It's written in Stet, whose pages are experimental. It has only been tried in Ch
 4. Click a spine on the shelf, a dot on the chart or a title to see why that book is or isn't on the
    slip, and the counts behind it. For a book in reserve, **Put it on the slip** makes it
    *hand-picked*.
+   Those are listed under **Hand-picked**, with a mark on any that's not on the slip now. Press one
+   there to make it an ordinary read-alike again, and have the slip chosen afresh around the others.
 5. **Print slip**, or **Copy** it as text.
 
 ## Its rules
@@ -74,8 +76,8 @@ The brief leaves some things open, and this is how they were decided.
   Books that the librarian keeps or puts on the slip come before that.
 - **A hand-picked book is on the slip whenever it fits,** which means that the search could offer it.
   While it doesn't, it's off, and still hand-picked. If more than five fit, or two share an author,
-  the newer go first. It stops being hand-picked when she names it in any way, when it gives way to
-  a book that's put on the slip, and at **Next patron**.
+  the newer go first. It stops being hand-picked when it's pressed in its line, when she names it in
+  any way, when it gives way to a book that's put on the slip, and at **Next patron**.
 - **Read it and Pass keep the other four before all else,** so a hand-picked book can only have the
   place that they empty. If it shares an author with one of the four, it waits for the next change.
 - **Taking back a remark** keeps the books that were being kept. But if it brings a hand-picked book

@@ -97,10 +97,11 @@ fn volumes_at(tab: BrowserTab, selector: Str) -> List<Volume> {
 
 fn keeps_the_rules(tab: BrowserTab) -> Bool {
   slip = slip_titles(tab)
-  mentioned = tab.texts(css(".named b, .remarks .line button"))
+  mentioned = tab.texts(css(".named b, .remarks .line:not(.hand-picked) button"))
   authors = slip.flat_map(title => titled(title).authors)
   slip.size <= 5
     and not slip.any(title => mentioned.has(title))
+    and tab.texts(css(".hand-picked button:not(:has(small))")).all(title => slip.has(title))
     and Set.of(authors).size == authors.size
     and tab.texts(css(".spine.chosen .title")) == slip
     and starts_series_right(tab)

@@ -66,6 +66,8 @@ pub fn move_to(branch: Branch) {
   @visit.keep([])
 }
 
+pub fn release(book: Book) { @visit.release(book) }
+
 pub fn begin(next: Visit) {
   @visit = next
   @wishes = Needs {}

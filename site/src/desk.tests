@@ -103,6 +103,7 @@ type Step =
   | tick
   | narrow
   | put_on_slip
+  | release
   | next_patron
 
 // A step that the page doesn't offer just now is skipped.
@@ -179,6 +180,12 @@ fn take_step(step: Step, tab: BrowserTab, edit notes: Notes, edit rng: Rng) {
       notes.kept = before
       expect slip_titles(tab).has(book.title)
     }
+    :release => {
+      book = one_of(notes.hand_picked, edit rng) else return
+      tab.click("Take back {book.title}")
+      notes.hand_picked.retain(other => other != book)
+      notes.kept = []
+    }
     :next_patron => {
       tab.click("Next patron")
       notes = Notes { needs: Needs { branch: notes.needs.branch } }
@@ -226,6 +233,11 @@ fn expect_her_words(tab: BrowserTab, notes: Notes) {
     expect books_at(tab, ".line.{remark.name} button").sorted_by(book => book.id)
       == notes.books_said(:remarked(remark))
   }
+
+  slip = slip_titles(tab)
+  expect tab.texts(css(".hand-picked button")) == notes.hand_picked.reversed().map(book => {
+    if slip.has(book.title) { book.title } else { "{book.title} not on the slip now" }
+  })
 }
 
 fn expect_slip_and_shelf(tab: BrowserTab, notes: Notes, model: Model) {
@@ -306,7 +318,7 @@ test "however many books are hand-picked, each is on the slip whenever it's owed
   (tab, model) = (open_empty_desk(), Model(books, made_up_histories()))
   for _ in 0..3 {
     var steps = List.filled(7, Step.put_on_slip) + List.filled(3, Step.narrow)
-    steps += [Step.read_it, :pass, :take_back, :take_back, :tick, :give_up, :remove]
+    steps += [Step.read_it, :pass, :take_back, :take_back, :tick, :give_up, :remove, :release]
     rng.shuffle(edit steps)
     for step in [Step.fill, :fill] + steps {
       _ = play(step, tab, edit notes, edit rng)

@@ -1,18 +1,117 @@
-import test_tabs { css, open_tab }
-import ./steps { gave_up, name_book, open_empty_desk, put_on_slip, slip_titles }
+import test_tabs { BrowserTab, css, open_tab }
+import ./steps { gave_up, name_book, open_empty_desk, press_in_catalog, put_on_slip, slip_titles }
 
 with test_tabs
 
-test "a hand-picked book outlasts a change of filter" {
+const opening_slip: List<Text> = [
+  "A Thousand Ships", "The Code of the Woosters", "The Man Who Died Twice",
+  "The Bear and the Nightingale", "Spinning Silver",
+]
+
+fn listed(tab: BrowserTab) -> List<Text> { tab.texts(css(".hand-picked button")) }
+
+test "a hand-picked book outlasts a change of filter, until it's pressed in its line" {
   tab = open_tab("/")
+  expect not tab.is_visible("Hand-picked")
   put_on_slip(tab, "Kaikeyi")
   for _ in 0..2 {
     tab.click("On the shelf here")
-    expect slip_titles(tab).has("Kaikeyi")
+    expect slip_titles(tab).has("Kaikeyi") and listed(tab) == ["Kaikeyi"]
   }
+
+  expect tab.is_visible("Hand-picked")
+  tab.click("Take back Kaikeyi")
+  expect not tab.is_visible("Hand-picked") and slip_titles(tab) == opening_slip
 }
 
-test "it outlasts a tick, and each favorite still has a suggestion" {
+test "it's off the slip and marked while it doesn't fit, and comes back when it does" {
+  tab = open_tab("/")
+  for title in ["Kaikeyi", "Cold Comfort Farm"] { put_on_slip(tab, title) }
+  tab.click("Under 300")
+  expect slip_titles(tab).size == 5 and slip_titles(tab).has("Cold Comfort Farm")
+  expect listed(tab) == ["Kaikeyi not on the slip now", "Cold Comfort Farm"]
+
+  tab.click("Any")
+  expect slip_titles(tab).has("Kaikeyi") and slip_titles(tab).has("Cold Comfort Farm")
+  expect listed(tab) == ["Kaikeyi", "Cold Comfort Farm"]
+
+  tab.type("This branch", "Harbor Street Library")
+  expect slip_titles(tab).has("Kaikeyi") and not slip_titles(tab).has("Cold Comfort Farm")
+  expect listed(tab) == ["Kaikeyi", "Cold Comfort Farm not on the slip now"]
+}
+
+test "it outlasts a change of named book, but not giving up on its series" {
+  tab = open_tab("/")
+  put_on_slip(tab, "Rivers of London")
+  tab.click("Remove Gone Girl")
+  expect slip_titles(tab).has("Rivers of London")
+  name_book(tab, gave_up, "moon over soho")
+  expect slip_titles(tab).size == 5 and not slip_titles(tab).has("Rivers of London")
+  expect listed(tab) == ["Rivers of London not on the slip now"]
+}
+
+test "it stops being hand-picked for good at a Pass, and at the next patron" {
+  tab = open_tab("/")
+  put_on_slip(tab, "Kaikeyi")
+  before = slip_titles(tab)
+  tab.click("Pass: Kaikeyi")
+  expect before.filter(title => not slip_titles(tab).has(title)) == ["Kaikeyi"]
+  expect tab.texts(css(".passed button")) == ["Kaikeyi"] and listed(tab) == []
+  tab.click("Take back Kaikeyi")
+  expect listed(tab) == []
+
+  put_on_slip(tab, "Piranesi")
+  tab.click("Next patron")
+  tab.click("A book club regular")
+  expect not tab.is_visible("Hand-picked") and slip_titles(tab) == opening_slip
+}
+
+test "it stops being hand-picked when she names it in a slot" {
+  tab = open_tab("/")
+  put_on_slip(tab, "Kaikeyi")
+  press_in_catalog(tab, each("Loved", "Gave up on"), "Kaikeyi")
+  tab.click("Done")
+  expect listed(tab) == [] and not slip_titles(tab).has("Kaikeyi")
+}
+
+test "of two by one author the newer goes first, and the older has its place after a Pass" {
+  tab = open_tab("/")
+  put_on_slip(tab, "Good Omens")
+  tab.click("Under 300")
+  put_on_slip(tab, "The Ocean at the End of the Lane")
+  tab.click("Any")
+  expect listed(tab) == ["Good Omens not on the slip now", "The Ocean at the End of the Lane"]
+  tab.click("Pass: The Ocean at the End of the Lane")
+  expect listed(tab) == ["Good Omens"]
+}
+
+test "if six fit, the oldest waits" {
+  tab = open_tab("/")
+  put_on_slip(tab, "Kaikeyi")
+  tab.click("300 to 449")
+  newer: List<Text> = [
+    "Good Omens", "Case Histories", "The Eyre Affair", "The Goblin Emperor", "Till We Have Faces",
+  ]
+  for title in newer { put_on_slip(tab, title) }
+  tab.click("Any")
+  expect listed(tab) == ["Kaikeyi not on the slip now"] + newer
+  tab.click("Read it: Good Omens")
+  expect listed(tab) == ["Kaikeyi"] + newer[1..]
+}
+
+test "the line isn't printed or copied" {
+  tab = open_tab("/")
+  put_on_slip(tab, "Kaikeyi")
+  tab.click("Under 300")
+  tab.click("Copy")
+  copied = tab.copied() else panic("the slip was copied")
+  for words in ["Hand-picked", "Kaikeyi", "not on the slip"] { expect not copied.contains(words) }
+  expect tab.is_visible("Hand-picked")
+  tab.set_printing(true)
+  expect not tab.is_visible("Hand-picked")
+}
+
+test "a hand-picked book outlasts a tick, and each favorite still has a suggestion" {
   tab = open_empty_desk()
   tab.click("A night-bus commuter")
   put_on_slip(tab, "Conclave")

@@ -219,6 +219,12 @@ pub fn Visit.put_on_slip(edit self, book: Book, slip: Slip) {
   @keep(slip.order_chosen.filter(id => not displaced.any(other => other.id == id)))
 }
 
+// The book is an ordinary read-alike again, and the slip is chosen afresh around the others.
+pub fn Visit.release(edit self, book: Book) {
+  @hand_picked.retain(other => other.id != book.id)
+  @keep([])
+}
+
 pub fn Visit.keep(edit self, take books: List<BookId>) {
   claim identical(self, Visit { ..old self, kept: books, has_just_struck: false })
 

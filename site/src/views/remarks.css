@@ -12,3 +12,4 @@
 .earlier, .example { background: color-mix(in oklab, var(--brass) 16%, transparent); }
 cite { font-size: 1.1em; }
 button { height: auto; max-width: 100%; border-radius: 1rem; font-weight: 400; white-space: normal; }
+small { font-style: italic; white-space: nowrap; }

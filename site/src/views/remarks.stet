@@ -1,5 +1,5 @@
 // What else the patron has said: the earlier volumes that she has read, the books that she struck
-// from the slip, and those that have left their slots.
+// from the slip, those that have left their slots, and those that were picked by hand.
 import icons { Icon }
 import ../desk
 import ../rules/book { Book }
@@ -16,9 +16,23 @@ pub view Remarks() {
       if not books.is_empty() {
         <div class="line {remark.name}">
           <span class="muted">{remark.label}</span>
-          for book in books { <Chip book={book} remark={remark}/> }
+          for book in books {
+            <Chip book={book} on.press={desk.take_back(book, remark)}/>
+          }
         </div>
       }
+    }
+    if not desk.visit.hand_picked.is_empty() {
+      <div class="line hand-picked">
+        <span class="muted">"Hand-picked"</span>
+        for book in reverse desk.visit.hand_picked {
+          <Chip
+            book={book}
+            mark={if desk.findings.slip.has(book) { none } else { "not on the slip now" }}
+            on.press={desk.release(book)}
+          />
+        }
+      </div>
     }
   </div>
 }
@@ -48,9 +62,17 @@ view EarlierVolumes(favorite: Book) {
   </div>
 }
 
-view Chip(book: Book, remark: Remark) {
-  <button class="small" aria-label="Take back {book.title}" on.click={desk.take_back(book, remark)}>
-    {book.title}
+view Chip(book: Book, mark: Text? = none, on.press) {
+  <button
+    class="small"
+    aria-label="Take back {book.title}"
+    aria-description={mark}
+    on.click={on.press()}
+  >
+    <span>
+      {book.title}
+      if mark is some(words) { " " <small class="muted">{words}</small> }
+    </span>
     <Icon name={icons.x}/>
   </button>
 }
