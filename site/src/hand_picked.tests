@@ -139,3 +139,31 @@ test "one that comes back when a remark is taken back costs no favorite its only
 
   expect tab.count(css(".because"), showing: "Murder Club") == 1
 }
+
+// Puts a book on the slip, and returns those that gave way.
+fn displaced_by(tab: BrowserTab, title: Str) -> List<Text> {
+  before = slip_titles(tab)
+  put_on_slip(tab, title)
+  after = slip_titles(tab)
+  before.filter(other => not after.has(other))
+}
+
+test "the last chosen gives way, a favorite's only suggestion later, and then the oldest by hand" {
+  tab = open_tab("/")
+  for title in ["The Code of the Woosters", "The Man Who Died Twice"] { tab.click("Pass: {title}") }
+  expect slip_titles(tab).filter(title => not opening_slip.has(title))
+    == ["Excellent Women", "Case Histories"]
+
+  expect displaced_by(tab, "Kaikeyi") == ["Case Histories"]
+  expect displaced_by(tab, "Piranesi") == ["The Bear and the Nightingale"]
+  expect slip_titles(tab)
+    == ["A Thousand Ships", "Excellent Women", "Piranesi", "Spinning Silver", "Kaikeyi"]
+
+  expect displaced_by(tab, "Ariadne") == ["A Thousand Ships"]
+  expect displaced_by(tab, "The Penelopiad") == ["Spinning Silver"]
+  expect displaced_by(tab, "Till We Have Faces") == ["Excellent Women"]
+  expect tab.texts(css(".because b")) == List.filled(5, "Circe")
+  expect displaced_by(tab, "The Witch's Heart") == ["Kaikeyi"]
+  expect listed(tab)
+    == ["Piranesi", "Ariadne", "The Penelopiad", "Till We Have Faces", "The Witch's Heart"]
+}
