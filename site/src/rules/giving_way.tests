@@ -1,0 +1,90 @@
+// Picks books by hand in small crowded libraries, and holds what gives way to README.md's words.
+import random { Rng }
+import ./book { Book }
+import ./finder { Findings }
+import ./fixtures { crowded_books, some_needs }
+import ./histories { Histories }
+import ./leads { Library }
+import ./model { Model, ReadAlike, owed_a_place, share_an_author }
+import ./needs { Needs }
+import ./visit { Visit }
+
+// Each of books 0 to 13 goes with book 14 or, less often, with book 15.
+fn lopsided_histories(edit rng: Rng) -> List<Set<Int>> {
+  var histories = List.filled(1000, Set<Int>())
+  for id in 0..14 {
+    histories += List.filled(rng.between(10, 30), Set.of([id, 14 + rng.below(4) / 3]))
+  }
+
+  histories
+}
+
+fn in_order_chosen(findings: Findings) -> List<Book> {
+  books = findings.slip.picks.map(pick => pick.lead.book)
+  findings.slip.order_chosen.flat_map(id => books.filter(book => book.id == id))
+}
+
+// What's left of `slip` once `book` has joined it.
+fn after_joining(book: Book, slip: [Book], by_hand: [Book], found: [ReadAlike]) -> List<Book> {
+  others = slip.filter(other => not share_an_author(other, book))
+  if others.size < 5 { return others }
+
+  ordinary = others.filter(other => not by_hand.has(other))
+  spare = ordinary.filter(candidate => {
+    favorite = found.first_where(it => it.book == candidate)?.favorite
+    found.any(
+      it => it.favorite == favorite and it.book != candidate and (others + [book]).has(it.book)
+    )
+  })
+
+  going = spare.last() else ordinary.last() else by_hand.last_where(other => others.has(other))
+  others.filter(other => other != going)
+}
+
+test "the book that gives way is the one that the rule names" (seed: u32) {
+  var rng = random.new(seed)
+  for _ in 0..10 {
+    (catalog, histories) = (crowded_books(edit rng), lopsided_histories(edit rng))
+    library = Library { books: catalog, histories: Histories(histories) }
+    model = Model(catalog, histories)
+    var visit = Visit(), needs = Needs { needs_it_today: false }
+    for favorite in catalog[14..] { visit.love(favorite) }
+
+    for _ in 0..12 {
+      findings = visit.findings(library, needs)
+      (slip, by_hand) = (in_order_chosen(findings), copy visit.hand_picked)
+      reserve = catalog.filter(book => findings.verdict(book) is :runner_up | :same_author(_))
+      if reserve.is_empty() or rng.below(6) == 0 {
+        needs = if rng.below(2) == 0 {
+          some_needs(edit rng)
+        } else {
+          Needs { needs_it_today: false }
+        }
+
+        visit.keep([])
+        continue
+      }
+
+      if rng.below(6) == 0 {
+        visit.strike(slip[rng.below(slip.size)], :passed, findings.slip)
+        continue
+      }
+
+      (book, found) = (reserve[rng.below(reserve.size)], model.read_alikes(visit.patron()))
+      visit.put_on_slip(book, findings.slip)
+      staying = after_joining(book, slip, by_hand, found)
+      expect visit.hand_picked
+        == [book] + by_hand.filter(it => it != book and (staying.has(it) or not slip.has(it)))
+
+      // Now and then that lets in a hand-picked book that was waiting, which needs a place too.
+      now = in_order_chosen(visit.findings(library, needs))
+      owed = owed_a_place(visit.hand_picked, found, needs)
+      expect owed.has(book) and owed.all(other => now.has(other))
+      if owed.all(other => other == book or slip.has(other)) {
+        expect now.filter(other => staying.has(other)).size == staying.size
+        expect now.filter(other => staying.has(other) and not owed.has(other))
+          == staying.filter(other => not owed.has(other))
+      }
+    }
+  }
+}
