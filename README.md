@@ -78,6 +78,11 @@ The brief leaves some things open, and this is how they were decided.
   While it doesn't, it's off, and still hand-picked. If more than five fit, or two share an author,
   the newer go first. It stops being hand-picked when it's pressed in its line, when she names it in
   any way, when it gives way to a book that's put on the slip, and at **Next patron**.
+- **To make room for a book that's put on the slip,** one by the same author gives way first.
+  Otherwise it's the last chosen of those that aren't hand-picked, sparing a favorite's only
+  suggestion while another of those could go. The new book counts for its own favorite. If all five
+  are hand-picked, the oldest goes. If the one that goes was keeping a hand-picked book off the slip,
+  room is made for that in the same way, but whatever it displaces stays hand-picked if it was.
 - **Read it and Pass keep the other four before all else,** so a hand-picked book can only have the
   place that they empty. If it shares an author with one of the four, it waits for the next change.
 - **Taking back a remark** keeps the books that were being kept. But if it brings a hand-picked book

@@ -79,7 +79,7 @@ pub fn begin(next: Visit) {
 
 pub fn strike(book: Book, remark: Remark) { @visit.strike(book, remark, @findings.slip) }
 
-pub fn put_on_slip(book: Book) { @visit.put_on_slip(book, @findings.slip) }
+pub fn put_on_slip(book: Book) { @visit.put_on_slip(book, @findings) }
 
 // If this brings a hand-picked book back, the slip is chosen afresh around it after all. Otherwise
 // it could push off a favorite's only suggestion.

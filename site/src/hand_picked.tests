@@ -167,3 +167,22 @@ test "the last chosen gives way, a favorite's only suggestion later, and then th
   expect listed(tab)
     == ["Piranesi", "Ariadne", "The Penelopiad", "Till We Have Faces", "The Witch's Heart"]
 }
+
+test "the new book counts as its favorite's suggestion, so the one before needn't be spared" {
+  tab = open_tab("/")
+  for title in ["The Code of the Woosters", "The Man Who Died Twice"] { tab.click("Pass: {title}") }
+  put_on_slip(tab, "Kaikeyi")
+  expect displaced_by(tab, "Cold Comfort Farm") == ["Excellent Women"]
+}
+
+test "a book by the same author gives way first, and one that it kept waiting gets a place too" {
+  tab = open_tab("/")
+  put_on_slip(tab, "The Ocean at the End of the Lane")
+  tab.click("300 to 449")
+  put_on_slip(tab, "Good Omens")
+  tab.click("Any")
+  expect listed(tab) == ["The Ocean at the End of the Lane not on the slip now", "Good Omens"]
+  gone = displaced_by(tab, "Guards! Guards!")
+  expect gone.size == 2 and gone.has("Good Omens")
+  expect listed(tab) == ["The Ocean at the End of the Lane", "Guards! Guards!"]
+}

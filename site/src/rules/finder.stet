@@ -103,6 +103,12 @@ pub proof fn search_hides_thin_connections(
   leads_hide_thin_connections(one, other, patron)
 }
 
+// The slip that these books would make with no others, taking their places in this order.
+pub fn Findings.slip_of(self, books: [BookId]) -> Slip {
+  wanted = @leads.filter(lead => books.has(lead.book.id))
+  Slip.choose(wanted.filter_map(lead => as_pick(lead, @needs)), books)
+}
+
 fn as_pick(lead: Lead, needs: Needs) -> Pick? {
   if lead.is_doubtful or not needs.allows_length(lead.book) { return none }
   Pick { lead, holding: try needs.best_copy(lead.book) }

@@ -71,7 +71,7 @@ test "the book that gives way is the one that the rule names" (seed: u32) {
       }
 
       (book, found) = (reserve[rng.below(reserve.size)], model.read_alikes(visit.patron()))
-      visit.put_on_slip(book, findings.slip)
+      visit.put_on_slip(book, findings)
       staying = after_joining(book, slip, by_hand, found)
       expect visit.hand_picked
         == [book] + by_hand.filter(it => it != book and (staying.has(it) or not slip.has(it)))

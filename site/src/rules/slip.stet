@@ -78,7 +78,7 @@ fn Slip.priority(self, lead: Lead, candidates: [Pick], kept: [BookId]) -> (Int, 
 
   place_in_line = kept.find(lead.book.id) else kept.size
   same_genre = @picks.count(pick => pick.lead.book.genre == lead.book.genre)
-  same_favorite = @picks.count(pick => pick.lead.reason.named.id == lead.reason.named.id)
+  same_favorite = count_from_favorite(@picks, lead)
   varied_score = lead.score * 100 / (100 + 50 * same_genre + 20 * same_favorite)
   helps_balance = if @picks.is_empty() { has_partner(lead, candidates) } else { same_favorite == 0 }
   (-place_in_line, helps_balance, varied_score)
@@ -102,6 +102,26 @@ pub fn Slip.displaced_by(self, book: Book, hand_picked: [Book]) -> List<Book> {
   placed = hand_picked.filter(other => @has(other))
   if placed.size == slip_size and @rival_of(book) is none { return [placed[slip_size - 1]] }
   placed.filter(other => do_clash(other, book))
+}
+
+// The suggestions that can stay beside the hand-picked books in `by_hand`, in the order that they
+// were chosen. The last of them gives way, unless it's a favorite's only one and another could go.
+pub fn Slip.staying_beside(self, by_hand: Slip) -> List<Pick> {
+  var staying = @picks.filter(pick => by_hand.rival_of(pick.lead.book) is none)
+  staying.sort_by(pick => @order_chosen.find(pick.lead.book.id) else panic("each pick was chosen"))
+  while by_hand.picks.size + staying.size > slip_size {
+    spare = staying.find_last_where(pick => {
+      count_from_favorite(by_hand.picks, pick.lead) + count_from_favorite(staying, pick.lead) > 1
+    })
+
+    _ = staying.remove(spare else staying.size - 1)
+  }
+
+  staying
+}
+
+fn count_from_favorite(picks: [Pick], lead: Lead) -> Int {
+  picks.count(pick => pick.lead.reason.named.id == lead.reason.named.id)
 }
 
 fn do_clash(first: Book, second: Book) -> Bool {

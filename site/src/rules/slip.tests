@@ -59,3 +59,9 @@ test "the best book gives way if its author wrote all that the other favorite ha
   expect Slip.choose(both, []).ids() == [8]
   expect Slip.choose(seven() + both, [8]).ids() == [4, 5, 6, 7, 8]
 }
+
+test "when two hand-picked books need a place, a favorite's only suggestion is spared both times" {
+  (only, by_hand) = (candidate(novel(8), 1, favorite: 200), Slip.choose(seven()[..2], []))
+  slip = Slip.choose(seven() + [only], [7, 6, 5, 8, 4])
+  expect slip.staying_beside(by_hand).map(pick => pick.lead.book.id) == [7, 6, 8]
+}

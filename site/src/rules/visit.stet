@@ -212,11 +212,14 @@ pub fn Visit.strike(edit self, book: Book, remark: Remark, slip: Slip) {
 }
 
 // A hand-picked book that gives way to this one is an ordinary read-alike again.
-pub fn Visit.put_on_slip(edit self, book: Book, slip: Slip) {
-  displaced = slip.displaced_by(book, @hand_picked)
+pub fn Visit.put_on_slip(edit self, book: Book, findings: Findings) {
+  displaced = findings.slip.displaced_by(book, @hand_picked)
   @hand_picked.retain(other => other.id != book.id and not displaced.has(other))
   @hand_picked.insert(0, book)
-  @keep(slip.order_chosen.filter(id => not displaced.any(other => other.id == id)))
+
+  // Besides the new book, these can include one that a displaced book was keeping off the slip.
+  by_hand = findings.slip_of(@hand_picked.map(other => other.id))
+  @keep(findings.slip.staying_beside(by_hand).map(pick => pick.lead.book.id))
 }
 
 // The book is an ordinary read-alike again, and the slip is chosen afresh around the others.
