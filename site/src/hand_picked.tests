@@ -99,18 +99,6 @@ test "if six fit, the oldest waits" {
   expect listed(tab) == ["Kaikeyi"] + newer[1..]
 }
 
-test "the line isn't printed or copied" {
-  tab = open_tab("/")
-  put_on_slip(tab, "Kaikeyi")
-  tab.click("Under 300")
-  tab.click("Copy")
-  copied = tab.copied() else panic("the slip was copied")
-  for words in ["Hand-picked", "Kaikeyi", "not on the slip"] { expect not copied.contains(words) }
-  expect tab.is_visible("Hand-picked")
-  tab.set_printing(true)
-  expect not tab.is_visible("Hand-picked")
-}
-
 test "a hand-picked book outlasts a tick, and each favorite still has a suggestion" {
   tab = open_empty_desk()
   tab.click("A night-bus commuter")

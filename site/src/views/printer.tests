@@ -1,5 +1,5 @@
 import test_tabs { css, open_tab }
-import ../steps { loved, name_book, open_empty_desk, slip_titles }
+import ../steps { loved, name_book, open_empty_desk, put_on_slip, slip_titles }
 
 with test_tabs
 
@@ -61,4 +61,16 @@ test "a copied slip of any length has each title, mark and notice that the drawn
     expect copied.contains("this time") == (slip_titles(tab).size < 5)
     tab.click("Pass: {slip_titles(tab)[0]}")
   }
+}
+
+test "the line of hand-picked books isn't printed or copied" {
+  tab = open_tab("/")
+  put_on_slip(tab, "Kaikeyi")
+  tab.click("Under 300")
+  tab.click("Copy")
+  copied = tab.copied() else panic("the slip was copied")
+  for words in ["Hand-picked", "Kaikeyi", "not on the slip"] { expect not copied.contains(words) }
+  expect tab.is_visible("Hand-picked")
+  tab.set_printing(true)
+  expect not tab.is_visible("Hand-picked")
 }
