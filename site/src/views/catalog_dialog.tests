@@ -80,3 +80,25 @@ test "a series stays closed when she names another book that she gave up on" {
   tab.click("Take back The Girl in the Tower")
   expect slip_titles(tab).has("The Bear and the Nightingale")
 }
+
+fn found_for(tab: BrowserTab, words: Str) -> List<Text> {
+  search_for(tab, words)
+  tab.texts(css(".book b"))
+}
+
+test "a book is found as it would be in a slot, and also by its call number or part of a word" {
+  tab = open_tab("/")
+  tab.click("Catalog")
+  expect found_for(tab, "handmaids tale") == ["The Handmaid's Tale", "The Testaments"]
+  expect found_for(tab, "daisy jones and the six") == ["Daisy Jones & The Six"]
+  expect found_for(tab, "murderbot")
+    == ["All Systems Red", "Artificial Condition", "Rogue Protocol"]
+  expect found_for(tab, "JK Rowling") == [
+    "Harry Potter and the Chamber of Secrets",
+    "Harry Potter and the Prisoner of Azkaban",
+    "Harry Potter and the Sorcerer's Stone",
+  ]
+  expect found_for(tab, "FIC HAY") == ["A Thousand Ships"]
+  expect found_for(tab, "shiguro")
+    == ["Klara and the Sun", "Never Let Me Go", "The Remains of the Day"]
+}
