@@ -1,4 +1,7 @@
 import test_tabs { BrowserTab, css, open_tab }
+import text_search
+import ../rules/lookup { look_up }
+import ../sample/catalog { books }
 import ../steps { open_empty_desk, slip_titles }
 
 with test_tabs
@@ -101,4 +104,35 @@ test "a book is found as it would be in a slot, and also by its call number or p
   expect found_for(tab, "FIC HAY") == ["A Thousand Ships"]
   expect found_for(tab, "shiguro")
     == ["Klara and the Sun", "Never Let Me Go", "The Remains of the Day"]
+}
+
+// Each word is somewhere in what the book's row shows, apart from its pages.
+fn row_has(book: Book, typed: Str) -> Bool {
+  shown = "{book.title} {book.byline} {book.genre.label} {book.call_number}"
+  typed.words().list().all(word => text_search.contains(shown, word))
+}
+
+test "whatever is typed, the catalog finds just what a slot would, and the rows that have it" {
+  set_time_limit(120s)
+  tab = open_tab("/")
+  tab.click("Catalog")
+  for at in each(0..4) * 3..books.size by 12 {
+    book = books[at]
+    ways: List<Text> = [
+      book.title.replace("'", "").replace("&", "and"),
+      "“{book.title}”, by {book.byline.replace(". ", "")}",
+      " {(book.volume?.series else book.byline).upper_ascii()}  ",
+      book.call_number,
+      "{book.genre.label} {book.authors[0].words().list().last() else ""}",
+      "{book.title.first_bytes(7).strip_prefix(book.title.first_bytes(2)) else ""}",
+    ]
+
+    for typed in ways {
+      in_slot = look_up(books, typed)
+      wanted = books.filter(it => in_slot.has(it) or row_has(it, typed)).map(it => it.title)
+      found = found_for(tab, typed)
+      expect found.size == min(wanted.size, 25) and found.all(title => wanted.has(title))
+      if wanted.size > 25 { expect tab.is_visible("1–25 of {wanted.size}") }
+    }
+  }
 }
