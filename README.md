@@ -32,8 +32,9 @@ It's written in Stet, whose pages are experimental. It has only been tried in Ch
 ## Using it
 
 1. Press **Next patron**, and type part of each title or author, or pick from the **Catalog**. One
-   favorite is enough to start. If a favorite is from the middle of a series, tick the earlier
-   volumes that she has read.
+   favorite is enough to start. The catalog finds all that a slot would, and also any book whose row
+   has the words, as in a call number or part of a name. If a favorite is from the middle of a
+   series, tick the earlier volumes that she has read.
 2. Narrow by length, large print and what's on the shelf here. Large print enlarges the slip too.
 3. **Read it** or **Pass** replaces one suggestion and keeps the other four. Changing a named book,
    a tick, a filter or the branch has the slip chosen afresh, around any hand-picked books.

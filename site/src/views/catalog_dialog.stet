@@ -1,19 +1,30 @@
 // The whole catalog, for a patron who'd know the book if she saw it.
 import fields
 import icons { Icon }
-import extra/data_table { DataTable, column }
+import extra/data_table { DataTable, Query, column }
 import widgets/dialog { Dialog }
 import ../desk
 import ../rules/book { Book }
+import ../rules/lookup { look_up }
 import ../rules/patron { Patron }
 import ./book_card { open_card }
 import ./cover { Cover }
 
-data Row { id: Int, title: Text, author: Text, genre: Text, pages: Int, call_number: Text }
+data Row {
+  id: Int,
+  title: Text,
+  author: Text,
+  genre: Text,
+  pages: Int,
+  call_number: Text,
+  // The table only finds words that are in a row. So a book that a slot would find is given the
+  // very words that were typed, in this field that's searched but never drawn.
+  found_by: Text,
+}
 
 Row is fields.Fields
 
-fn row_of(book: Book) -> Row {
+fn row_of(book: Book, found_by: Str) -> Row {
   Row {
     id: book.id,
     title: book.title,
@@ -21,19 +32,31 @@ fn row_of(book: Book) -> Row {
     genre: book.genre.label,
     pages: book.pages,
     call_number: book.call_number,
+    found_by,
   }
 }
 
 pub view CatalogDialog(on.close) {
-  live rows = desk.library.books.map(book => row_of(book))
+  var query = Query {}
+  live typed = @query.search
+  live in_slot = Set.of(look_up(desk.library.books, @typed).map(book => book.id))
+  live rows =
+    desk.library.books.map(book => row_of(book, if @in_slot.has(book.id) { @typed } else { "" }))
   live columns = [
-    column("title", "Title", width: 380, cell_class: "wrap", also_shows: ["author"]),
+    column("title", "Title", width: 380, cell_class: "wrap", also_shows: ["author", "found_by"]),
     column("genre", "Genre", filter: true, cell_class: "wide-only"),
     column("pages", "Pages", cell_class: "wide-only", searchable: false),
     column("call_number", "Call number", cell_class: "wide-only"),
     column("said", "They say", has_data: false),
   ]
-  live table = data_table.table(@rows, row => "{row.id}", @columns, default_sort: "title")
+  live table = data_table.table(
+    @rows,
+    row => "{row.id}",
+    @columns,
+    @query,
+    default_sort: "title",
+    on.query: @query = value,
+  )
 
   fn look_at(book: Book) {
     on.close()

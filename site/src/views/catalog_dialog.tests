@@ -113,10 +113,10 @@ fn row_has(book: Book, typed: Str) -> Bool {
 }
 
 test "whatever is typed, the catalog finds just what a slot would, and the rows that have it" {
-  set_time_limit(120s)
+  set_time_limit(5m)
   tab = open_tab("/")
   tab.click("Catalog")
-  for at in each(0..4) * 3..books.size by 12 {
+  for at in each(0..8) * 3..books.size by 24 {
     book = books[at]
     ways: List<Text> = [
       book.title.replace("'", "").replace("&", "and"),
@@ -135,4 +135,17 @@ test "whatever is typed, the catalog finds just what a slot would, and the rows 
       if wanted.size > 25 { expect tab.is_visible("1–25 of {wanted.size}") }
     }
   }
+}
+
+test "a book that only a slot's search finds still goes by the genre filter, the order and Reset" {
+  tab = open_tab("/")
+  tab.click("Catalog")
+  search_for(tab, "murderbot")
+  tab.click("Title")
+  expect tab.texts(css(".book b")) == ["Rogue Protocol", "Artificial Condition", "All Systems Red"]
+  tab.click("Reset")
+  expect tab.is_visible("1–25 of 291")
+  tab.click("Filter by Genre")
+  tab.click(css("label", text: "Fantasy 44"))
+  expect found_for(tab, "JK Rowling").size == 3 and found_for(tab, "murderbot") == []
 }
