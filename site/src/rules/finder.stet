@@ -6,7 +6,8 @@ import ./needs { Length, Needs }
 import ./patron { Bar, Patron, is_new_to, is_right_volume_for }
 import ./read_alikes { is_read_alike, is_ruled_out }
 import ./slip {
-  Pick, Slip, are_mixed, exclude_each_other, is_one_sided, is_partly_kept, is_served_or_blocked,
+  Pick, Slip, are_mixed, exclude_each_other, has_its_turn, has_none_kept, is_one_sided,
+  is_partly_kept, is_served_or_blocked,
 }
 
 pub data Findings { patron: Patron, needs: Needs, leads: List<Lead>, slip: Slip }
@@ -60,9 +61,14 @@ pub fn search(library: Library, patron: Patron, needs: Needs, kept: [BookId]) ->
     }
   }
 
-  // A slip that's chosen afresh is all from one favorite only if no two leads from different
-  // favorites could share it.
-  claim if kept.is_empty() and is_one_sided(picks) {
+  // The books in `kept` get their places first, in that order, if they would do.
+  claim every lead in result.leads {
+    if would_do(lead, needs) { has_its_turn(lead.book, picks, kept) }
+  }
+
+  // A slip with no kept book is all from one favorite only if no two leads from different favorites
+  // could share it.
+  claim if has_none_kept(picks, kept) and is_one_sided(picks) {
     every first in result.leads {
       every second in result.leads {
         if would_do(first, needs) and would_do(second, needs) { not are_mixed(first, second) }
@@ -114,7 +120,7 @@ fn as_pick(lead: Lead, needs: Needs) -> Pick? {
   Pick { lead, holding: try needs.best_copy(lead.book) }
 }
 
-spec fn would_do(lead: Lead, needs: Needs) -> Bool {
+pub spec fn would_do(lead: Lead, needs: Needs) -> Bool {
   not lead.is_doubtful
     and any holding in lead.book.holdings { is_practical(lead.book, holding, needs) }
 }

@@ -27,8 +27,13 @@ pub fn Slip.choose(candidates: [Pick], kept: [BookId]) -> Slip {
     every candidate in candidates { result.rival_of(candidate.lead.book) is not none }
   }
 
-  // It's all from one favorite only if no two books from different favorites could share it.
-  claim if kept.is_empty() and is_one_sided(result.picks) { not has_mixed_pair(candidates) }
+  claim every candidate in candidates { has_its_turn(candidate.lead.book, result.picks, kept) }
+
+  // With no kept book, it's all from one favorite only if no two books from different favorites
+  // could share it.
+  claim if has_none_kept(result.picks, kept) and is_one_sided(result.picks) {
+    not has_mixed_pair(candidates)
+  }
 
   // Once books are being kept, only they can stand in another favorite's way.
   claim if is_one_sided(result.picks) and is_partly_kept(result.picks, kept) {
@@ -38,7 +43,15 @@ pub fn Slip.choose(candidates: [Pick], kept: [BookId]) -> Slip {
   var slip = Slip { picks: [], order_chosen: [] }
   while slip.picks.size < slip_size {
     invariant every pick in slip.picks { candidates.has(pick) }
-    invariant if kept.is_empty() and is_one_sided(slip.picks) and has_mixed_pair(candidates) {
+    invariant every candidate in candidates {
+      book = candidate.lead.book
+      is_placed_or_beaten(book, slip.picks, kept)
+        or every pick in slip.picks { is_no_later_in_line(pick.lead.book, book, kept) }
+    }
+
+    invariant if has_none_kept(candidates, kept)
+        and is_one_sided(slip.picks)
+        and has_mixed_pair(candidates) {
       slip.picks.size <= 1 and every pick in slip.picks {
         any other in candidates { are_mixed(pick.lead, other.lead) }
       }
@@ -69,6 +82,7 @@ fn Slip.add(edit self, pick: Pick) {
 // another favorite something to offer.
 fn Slip.priority(self, lead: Lead, candidates: [Pick], kept: [BookId]) -> (Int, Bool, Int) {
   claim (result.0 > -kept.size) == kept.has(lead.book.id) and result.0 >= -kept.size
+  claim result.0 == -(kept.find(lead.book.id) else kept.size)
   claim result.1
     == if @picks.is_empty() {
       any other in candidates { are_mixed(lead, other.lead) }
@@ -99,6 +113,11 @@ pub fn Slip.rival_of(self, book: Book) -> Book? {
 // The hand-picked books that give way when `book` is put on the slip. `hand_picked` is newest
 // first.
 pub fn Slip.displaced_by(self, book: Book, hand_picked: [Book]) -> List<Book> {
+  claim every other in result { @has(other) }
+  claim every other in result {
+    exclude_each_other(other, book) or hand_picked.count(it => @has(it)) == 5
+  }
+
   placed = hand_picked.filter(other => @has(other))
   if placed.size == slip_size and @rival_of(book) is none { return [placed[slip_size - 1]] }
   placed.filter(other => do_clash(other, book))
@@ -107,14 +126,62 @@ pub fn Slip.displaced_by(self, book: Book, hand_picked: [Book]) -> List<Book> {
 // The suggestions that can stay beside the hand-picked books in `by_hand`, in the order that they
 // were chosen. The last of them gives way, unless it's a favorite's only one and another could go.
 pub fn Slip.staying_beside(self, by_hand: Slip) -> List<Pick> {
+  claim every pick in result {
+    @picks.has(pick) and by_hand.rival_of(pick.lead.book) is none
+  }
+
+  // No more books go than have to.
+  claim result.size
+    == min(5 - by_hand.picks.size, @picks.count(pick => by_hand.rival_of(pick.lead.book) is none))
+
+  // A favorite is left with nothing only by the author rule, or if each book that stays is another
+  // favorite's only one.
+  claim every pick in @picks {
+    by_hand.rival_of(pick.lead.book) is not none
+      or count_sharing_favorite(pick, by_hand.picks, result) > 0
+      or every other in result { count_sharing_favorite(other, by_hand.picks, result) == 1 }
+  }
+
   var staying = @picks.filter(pick => by_hand.rival_of(pick.lead.book) is none)
   staying.sort_by(pick => @order_chosen.find(pick.lead.book.id) else panic("each pick was chosen"))
+  prove every pick in @picks {
+    by_hand.rival_of(pick.lead.book) is not none or staying.has(pick)
+  }
+
+  prove every pick in staying { count_sharing_favorite(pick, by_hand.picks, staying) > 0 }
   while by_hand.picks.size + staying.size > slip_size {
+    invariant every pick in @picks {
+      by_hand.rival_of(pick.lead.book) is not none
+        or count_sharing_favorite(pick, by_hand.picks, staying) > 0
+        or every other in staying { count_sharing_favorite(other, by_hand.picks, staying) == 1 }
+    }
+
     spare = staying.find_last_where(pick => {
       count_from_favorite(by_hand.picks, pick.lead) + count_from_favorite(staying, pick.lead) > 1
     })
 
-    _ = staying.remove(spare else staying.size - 1)
+    spec before = staying
+    gone = staying.remove(spare else staying.size - 1)
+    prove every pick in @picks {
+      count_sharing_favorite(pick, by_hand.picks, staying)
+        == count_sharing_favorite(pick, by_hand.picks, before)
+          - Int(share_favorite(gone.lead, pick.lead))
+    }
+
+    prove every pick in staying { before.has(pick) and @picks.has(pick) }
+    prove every pick in staying { count_sharing_favorite(pick, by_hand.picks, staying) > 0 }
+    prove if spare is none {
+      every pick in before { count_sharing_favorite(pick, by_hand.picks, before) <= 1 }
+    } else {
+      count_sharing_favorite(gone, by_hand.picks, before) > 1
+    }
+
+    prove every pick in @picks {
+      if share_favorite(gone.lead, pick.lead) {
+        count_sharing_favorite(pick, by_hand.picks, before)
+          == count_sharing_favorite(gone, by_hand.picks, before)
+      }
+    }
   }
 
   staying
@@ -160,6 +227,33 @@ pub spec fn is_one_sided(picks: [Pick]) -> Bool {
   every first in picks {
     every second in picks { share_favorite(first.lead, second.lead) }
   }
+}
+
+// How many books in the two lists are from this one's favorite.
+spec fn count_sharing_favorite(pick: Pick, first: [Pick], second: [Pick]) -> Int {
+  first.count(other => share_favorite(other.lead, pick.lead))
+    + second.count(other => share_favorite(other.lead, pick.lead))
+}
+
+pub spec fn has_none_kept(picks: [Pick], kept: [BookId]) -> Bool {
+  every pick in picks { not kept.has(pick.lead.book.id) }
+}
+
+// Books that aren't in `line` come after all that are.
+pub spec fn is_no_later_in_line(first: Book, second: Book, line: [BookId]) -> Bool {
+  (line.find(first.id) else line.size) <= (line.find(second.id) else line.size)
+}
+
+spec fn is_placed_or_beaten(book: Book, picks: [Pick], line: [BookId]) -> Bool {
+  any pick in picks {
+    exclude_each_other(pick.lead.book, book) and is_no_later_in_line(pick.lead.book, book, line)
+  }
+}
+
+// It's on the slip, unless books that are no later in line have its author's place, or all five.
+pub spec fn has_its_turn(book: Book, picks: [Pick], line: [BookId]) -> Bool {
+  is_placed_or_beaten(book, picks, line)
+    or (picks.size == 5 and every pick in picks { is_no_later_in_line(pick.lead.book, book, line) })
 }
 
 // Its favorite has a suggestion, or a book that's being kept has its author's place.

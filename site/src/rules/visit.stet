@@ -1,10 +1,10 @@
 // One patron's turn at the desk: what has been said so far, and how each remark changes that.
 import ./book { Book, BookId }
-import ./finder { Findings, search }
+import ./finder { Findings, search, would_do }
 import ./leads { Library }
 import ./needs { Needs }
 import ./patron { Patron, is_finished, is_new_to }
-import ./slip { Slip }
+import ./slip { Pick, Slip, exclude_each_other }
 
 // The three books that the librarian asks for.
 pub table Slot | label: Str   | question: Str {
@@ -39,6 +39,22 @@ pub type Visit {
 
   claim every i in 0..@remarks.size {
     every j in 0..i { @remarks[i].0.id != @remarks[j].0.id }
+  }
+
+  // A book that she has named isn't hand-picked.
+  claim every book in @hand_picked {
+    (every _, other in @named { other.id != book.id })
+      and every noted in @remarks { noted.0.id != book.id }
+  }
+
+  // Otherwise the hand-picked books stay as they are, until one is put on the slip or released.
+  claim every pub method except [put_on_slip, release] {
+    @hand_picked == (old @hand_picked).filter(book => not @mentions(book.id))
+  }
+
+  // Kept books are only ahead of them from Read it or Pass until the next change.
+  claim every pub method except [strike] {
+    if @has_just_struck { identical(self, old self) }
   }
 
   // Only taking back a remark makes the desk forget that she mentioned a book.
@@ -91,6 +107,14 @@ pub fn Visit.patron(self) -> Patron {
 
 // The books that get their places on the slip first, in this order, if they fit.
 fn Visit.line(self) -> List<BookId> {
+  claim every at in 0..@hand_picked.size {
+    every id: BookId {
+      if (result.find(id) else result.size) <= (result.find(@hand_picked[at].id) else result.size) {
+        id == @hand_picked[at].id or @goes_first(id, at)
+      }
+    }
+  }
+
   by_hand = @hand_picked.map(book => book.id)
   if @has_just_struck { @kept + by_hand } else { by_hand + @kept }
 }
@@ -114,6 +138,15 @@ pub fn Visit.findings(self, library: Library, needs: Needs) -> Findings {
     }
   }
 
+  // A hand-picked book is on the slip whenever it fits, and can get a place.
+  claim every at in 0..@hand_picked.size {
+    every lead in result.leads {
+      if lead.book.id == @hand_picked[at].id and would_do(lead, needs) {
+        result.slip.has(lead.book) or @must_wait(lead.book, at, result.slip.picks)
+      }
+    }
+  }
+
   patron = @patron()
   found = search(library, patron, needs, @line())
   prove every pick in found.slip.picks { not @mentions(pick.lead.book.id) } by {
@@ -132,7 +165,7 @@ pub fn Visit.findings(self, library: Library, needs: Needs) -> Findings {
 // The latest word on a book stands, so naming it here takes it from wherever it was. A book that it
 // displaces is still one that she named, and mustn't come back as a suggestion.
 pub fn Visit.name(edit self, slot: Slot, book: Book) {
-  claim @named.get(slot) == book
+  claim @named.get(slot) == book and @releases_only(book, old self)
   claim @differs_only_on(book, old self)
   claim every other: Slot {
     if other != slot and (old @named).get(other)?.id != book.id {
@@ -150,7 +183,7 @@ pub fn Visit.name(edit self, slot: Slot, book: Book) {
 
 // If she has two favorites already, the older one makes way.
 pub fn Visit.love(edit self, book: Book) {
-  claim @is_favorite(book) and @differs_only_on(book, old self)
+  claim @is_favorite(book) and @differs_only_on(book, old self) and @releases_only(book, old self)
 
   @forget(book)
   if @book_in(:first) is not none and @book_in(:second) is some(newer) { @name(:first, newer) }
@@ -176,7 +209,7 @@ pub fn Visit.vacate(edit self, slot: Slot) {
 
 pub fn Visit.note(edit self, book: Book, remark: Remark) {
   claim @remarks.has((book, remark)) and @differs_only_on(book, old self)
-  claim @keeps_slots_except(book, old self)
+  claim @keeps_slots_except(book, old self) and @releases_only(book, old self)
 
   @forget(book)
   @remarks.push((book, remark))
@@ -196,7 +229,7 @@ pub fn Visit.take_back(edit self, book: Book, remark: Remark) {
 
 fn Visit.forget(edit self, book: Book) {
   claim not @mentions(book.id) and @differs_only_on(book, old self)
-  claim @keeps_slots_except(book, old self)
+  claim @keeps_slots_except(book, old self) and @releases_only(book, old self)
 
   @named.retain((_, other) => other.id != book.id)
   @remarks.retain(((other, _)) => other.id != book.id)
@@ -213,6 +246,16 @@ pub fn Visit.strike(edit self, book: Book, remark: Remark, slip: Slip) {
 
 // A hand-picked book that gives way to this one is an ordinary read-alike again.
 pub fn Visit.put_on_slip(edit self, book: Book, findings: Findings) {
+  require not @patron().has_named(book)
+  claim @hand_picked.first() == book
+  claim every other in old @hand_picked {
+    other.id == book.id
+      or @hand_picked.has(other)
+      or (findings.slip.has(other)
+        and (exclude_each_other(other, book)
+          or (old @hand_picked).count(it => findings.slip.has(it)) == 5))
+  }
+
   displaced = findings.slip.displaced_by(book, @hand_picked)
   @hand_picked.retain(other => other.id != book.id and not displaced.has(other))
   @hand_picked.insert(0, book)
@@ -224,6 +267,8 @@ pub fn Visit.put_on_slip(edit self, book: Book, findings: Findings) {
 
 // The book is an ordinary read-alike again, and the slip is chosen afresh around the others.
 pub fn Visit.release(edit self, book: Book) {
+  claim @releases_only(book, old self) and @kept == []
+
   @hand_picked.retain(other => other.id != book.id)
   @keep([])
 }
@@ -272,6 +317,23 @@ pub spec fn Visit.keeps_slots_except(self, book: Book, before: Visit) -> Bool {
     @named.get(slot)
       == if before.named.get(slot)?.id == book.id { none } else { before.named.get(slot) }
   }
+}
+
+pub spec fn Visit.releases_only(self, book: Book, before: Visit) -> Bool {
+  @hand_picked == before.hand_picked.filter(other => other.id != book.id)
+}
+
+// It's newer than the hand-picked book at `at`, or Read it or Pass has just kept it.
+pub spec fn Visit.goes_first(self, id: BookId, at: Int) -> Bool {
+  (any newer in 0..@hand_picked.size { newer < at and @hand_picked[newer].id == id })
+    or (@has_just_struck and @kept.has(id))
+}
+
+// Books that go first have the place of its author, or all five.
+pub spec fn Visit.must_wait(self, book: Book, at: Int, picks: [Pick]) -> Bool {
+  (any pick in picks {
+    @goes_first(pick.lead.book.id, at) and exclude_each_other(pick.lead.book, book)
+  }) or (picks.size == 5 and every pick in picks { @goes_first(pick.lead.book.id, at) })
 }
 
 pub spec fn Visit.is_told_by(self, patron: Patron) -> Bool {
