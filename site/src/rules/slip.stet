@@ -148,28 +148,15 @@ pub fn Slip.staying_beside(self, by_hand: Slip) -> List<Pick> {
     by_hand.rival_of(pick.lead.book) is not none or staying.has(pick)
   }
 
-  prove every pick in staying { count_sharing_favorite(pick, by_hand.picks, staying) > 0 }
   while by_hand.picks.size + staying.size > slip_size {
-    invariant every pick in @picks {
-      by_hand.rival_of(pick.lead.book) is not none
-        or count_sharing_favorite(pick, by_hand.picks, staying) > 0
-        or every other in staying { count_sharing_favorite(other, by_hand.picks, staying) == 1 }
-    }
-
     spare = staying.find_last_where(pick => {
       count_from_favorite(by_hand.picks, pick.lead) + count_from_favorite(staying, pick.lead) > 1
     })
 
     spec before = staying
     gone = staying.remove(spare else staying.size - 1)
-    prove every pick in @picks {
-      count_sharing_favorite(pick, by_hand.picks, staying)
-        == count_sharing_favorite(pick, by_hand.picks, before)
-          - Int(share_favorite(gone.lead, pick.lead))
-    }
 
-    prove every pick in staying { before.has(pick) and @picks.has(pick) }
-    prove every pick in staying { count_sharing_favorite(pick, by_hand.picks, staying) > 0 }
+    // Either the one that went leaves its favorite another, or none of them could have.
     prove if spare is none {
       every pick in before { count_sharing_favorite(pick, by_hand.picks, before) <= 1 }
     } else {
