@@ -2,12 +2,12 @@
 import random { Rng }
 import ./book { Book }
 import ./finder { Findings }
-import ./fixtures { crowded_books, some_needs }
+import ./fixtures { borrowing, crowded_books, novel, some_needs, written_by }
 import ./histories { Histories }
 import ./leads { Library }
 import ./model { Model, ReadAlike, owed_a_place, share_an_author }
 import ./needs { Needs }
-import ./visit { Visit }
+import ./visit { Remark, Visit }
 
 // Each of books 0 to 13 goes with book 14 or, less often, with book 15.
 fn lopsided_histories(edit rng: Rng) -> List<Set<Int>> {
@@ -66,7 +66,10 @@ test "the book that gives way is the one that the rule names" (seed: u32) {
       }
 
       if rng.below(6) == 0 {
-        visit.strike(slip[rng.below(slip.size)], :passed, findings.slip)
+        struck = slip[rng.below(slip.size)]
+        visit.strike(struck, [Remark.has_read, :passed][rng.below(2)], findings.slip)
+        after = in_order_chosen(visit.findings(library, needs))
+        expect slip.filter(other => not after.has(other)) == [struck]
         continue
       }
 
@@ -87,4 +90,25 @@ test "the book that gives way is the one that the rule names" (seed: u32) {
       }
     }
   }
+}
+
+test "a Pass keeps the other four even against a hand-picked book, until the next change" {
+  (joint, short) =
+    (written_by(1, ["First", "Second"]), Book { ..written_by(2, ["First"]), pages: 200 })
+  library = Library {
+    books: [novel(0), joint, short, written_by(3, ["Second"])],
+    histories: borrowing([(10, [0, 1]), (10, [0, 2]), (10, [0, 3]), (1000, [])]),
+  }
+
+  var visit = Visit()
+  visit.love(novel(0))
+  visit.put_on_slip(joint, visit.findings(library, Needs {}))
+  visit.put_on_slip(short, visit.findings(library, Needs { length: :short }))
+  findings = visit.findings(library, Needs {})
+  expect findings.slip.order_chosen == [2, 3]
+
+  visit.strike(short, :passed, findings.slip)
+  expect visit.findings(library, Needs {}).slip.order_chosen == [3] and visit.hand_picked == [joint]
+  visit.take_back(short, :passed)
+  expect visit.findings(library, Needs {}).slip.order_chosen == [1]
 }
