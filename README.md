@@ -16,19 +16,6 @@ It's written in Stet, whose pages are experimental. It has only been tried in Ch
     stet test --thorough --scripts
     stet release                      # writes the site to site/dist
 
-## Questions for the owner
-
-1. **Should a hand-picked book outlast a change of question?** Today a new filter, tick or named
-   book takes it off the slip, even if it still fits. It could stay for as long as it fits.
-2. **Should Put it on the slip spare a favorite's only suggestion?** Today the book that was chosen
-   last gives way, and after **Read it** or **Pass** that can be a favorite's only one. Another book
-   could give way instead, though then all five couldn't be picked from one favorite.
-3. **Is a loose sequence a series?** The catalog lists a few books as standing alone that have
-   forerunners, such as *The Code of the Woosters* and *To Say Nothing of the Dog*, so they're
-   offered to anyone. They could be given their place, or be replaced.
-4. **Should a joint book give way to fill the slip?** One by two authors keeps a book by each of
-   them off, so a slip can have four where five were possible. It could be dropped in that case.
-
 ## Using it
 
 1. Press **Next patron**, and type part of each title or author, or pick from the **Catalog**. One
@@ -51,8 +38,13 @@ It's written in Stet, whose pages are experimental. It has only been tried in Ch
 2. A series is offered only at the first volume she hasn't read.
 3. The slip never has a book she named, or two by the same author.
 
+Picking by hand gets no book past these or a filter, whatever is said afterwards. A hand-picked book
+that still fits leaves the slip only when the librarian takes it off, or for a newer one.
+
 The brief leaves some things open, and this is how they were decided.
 
+- **A series is what the catalog numbers.** A book that it lists alone, such as *The Code of the
+  Woosters*, may be offered to anyone.
 - **Only what she says counts as read.** Loving book 3 doesn't imply book 1, so she's offered book 1
   until she says otherwise. If the right volume is out, or she passes on it, the series isn't
   offered. Nor is a series of which she gave up on any volume.
@@ -62,7 +54,7 @@ The brief leaves some things open, and this is how they were decided.
 - **A book that's removed from its slot stays off the slip,** whether by × or by a second press in
   the catalog. One that she gave up on moves to **Also gave up on**. A favorite may have been a
   wrong pick, so it moves to **Also named**, where it doesn't count as read. To take a book back
-  altogether, press it there.
+  altogether, press it there. There's no undo.
 - **She's asked about an earlier volume** only if she has said nothing of it but that she read it.
 - **A connection to a later volume leads to the first unread one,** and the card says which volume
   was counted. Thin connections are never added together to reach the threshold.
@@ -82,22 +74,23 @@ The brief leaves some things open, and this is how they were decided.
 - **To make room for a book that's put on the slip,** one by the same author gives way first.
   Otherwise it's the last chosen of those that aren't hand-picked, sparing a favorite's only
   suggestion while another of those could go. The new book counts for its own favorite. If all five
-  are hand-picked, the oldest goes. If the one that goes was keeping a hand-picked book off the slip,
-  room is made for that in the same way, but whatever it displaces stays hand-picked if it was.
+  are hand-picked, the oldest goes. If that lets in a hand-picked book that was waiting, as when a
+  joint book goes, another of the ordinary books gives way by the same rule.
 - **Read it and Pass keep the other four before all else,** so a hand-picked book can only have the
   place that they empty. If it shares an author with one of the four, it waits for the next change.
 - **Taking back a remark** keeps the books that were being kept. But if it brings a hand-picked book
   back, the others are chosen afresh around that.
-- **Co-authors and pen names** count as the same author.
+- **Co-authors and pen names** count as the same author. A joint book needn't give way to fill the
+  slip, so there can be four suggestions where five were possible.
 - **The slip may be short.** It says so, and isn't padded with weaker matches.
 - **The threshold hides thin connections, and that's all.** The counts that are shown are exact, and
   the histories are in the page. Real histories would have to stay on a server.
 
 ## What's proved
 
-These hold for any catalog, histories, patron and filters, whenever the search returns. Most are
-claims on `search`, in site/src/rules/finder.stet. What they mean by a read-alike is in
-read_alikes.stet, and rests on counts of the histories and not on the code that they judge.
+These hold for any catalog, histories, patron, filters and hand-picked books, whenever the search
+returns. Most are claims on `search`, in site/src/rules/finder.stet. What they mean by a read-alike
+is in read_alikes.stet, and rests on counts of the histories and not on the code that they judge.
 
 **Privacy**
 
@@ -127,9 +120,22 @@ read_alikes.stet, and rests on counts of the histories and not on the code that 
   the on-the-shelf filters.
 - The slip is short only if each read-alike left over is ruled out in that way, fails a filter, or
   shares an author with a book on it.
-- A slip that's chosen afresh draws on both favorites if each is credited with a book that would do,
-  and those two could share a slip. While one to four books are being kept, a favorite goes without
-  only if each of its books that would do shares an author with one of them.
+- A slip with no kept or hand-picked book on it draws on both favorites if each is credited with a
+  book that would do, and those two could share a slip. With one to four such books, a favorite goes
+  without only if each of its books that would do shares an author with one of them.
+
+**Hand-picked books** (visit.stet and slip.stet)
+
+- One that fits is on the slip, unless newer ones have its author's place or all five. From Read it
+  or Pass until the next change, the books that are being kept can stand in its way too. That those
+  are just the other four is only tested.
+- During a visit, a book stops being hand-picked only when she names it, when it's released, or
+  when it's on the slip and another is put there that shares its author or finds all five places
+  hand-picked. Naming or releasing it always ends that, and leaves the others in order. That it's
+  the oldest of the five that goes, and that the rest then stay in order, is only tested.
+- In making room beside the hand-picked books, no more go than have to. A favorite is left with
+  nothing only by the author rule, or if each ordinary book that stays is another favorite's only
+  one. That the next slip is made of those that stay is only tested.
 
 **From the desk to the search** (visit.stet)
 
@@ -152,12 +158,17 @@ only to build the library, which keeps them private.
   genres, which of the books that would do are chosen, and their order on the slip. These have only
   fixed examples.
 - **The controls,** which favorite makes way for a third, and that striking one suggestion keeps the
-  other four. desk.tests plays random visits while keeping its own notes of what was said. After
-  each step it compares the slip, the shelf, the card's rows and the number of dots with the model.
+  other four. desk.tests plays random visits while keeping its own notes of what was said and picked
+  by hand. After each step it compares the slip, the shelf, the card's rows and the number of dots
+  with the model.
+- **Which book gives way** to one that's put on the slip, and that the slip is chosen afresh when
+  taking back a remark brings one back. giving_way.tests compares the first with the rule above, in
+  small libraries with joint books.
 - **All that the page draws,** including that no row or dot is missing, and the card's reason for
   leaving a book off. Page tests read these back, and compare the figures with their own counts of
   the histories. A run of random clicks in Chromium checks the three rules by what the page shows.
-- **Finding a book** from what's typed, and that the copied slip says what the drawn one does.
+- **Finding a book** from what's typed, in a slot or in the catalog, and that the copied slip says
+  what the drawn one does.
 - **That the catalog is read correctly,** with its series and pen names. The proofs believe what it
   says of authors and volumes.
 - **That the branch is all that's saved** when one is chosen.
