@@ -67,10 +67,10 @@ The brief leaves some things open, and this is how they were decided.
 - **Varied** means that each favorite gets a suggestion if it can, even if the best book has to give
   way, and that each further book of the same genre or from the same favorite needs a better score.
   Books that the librarian keeps or puts on the slip come before that.
-- **A hand-picked book is on the slip whenever it fits,** which means that the search could offer it.
-  While it doesn't, it's off, and still hand-picked. If more than five fit, or two share an author,
-  the newer go first. It stops being hand-picked when it's pressed in its line, when she names it in
-  any way, when it gives way to a book that's put on the slip, and at **Next patron**.
+- **A hand-picked book is on the slip whenever it fits,** which means that the search could offer
+  it. While it doesn't, it's off, and still hand-picked. If more than five fit, or two share an
+  author, the newer go first. It stops being hand-picked when it's pressed in its line, when she
+  names it in any way, when it gives way to a book that's put on the slip, and at **Next patron**.
 - **To make room for a book that's put on the slip,** one by the same author gives way first.
   Otherwise it's the last chosen of those that aren't hand-picked, sparing a favorite's only
   suggestion while another of those could go. The new book counts for its own favorite. If all five
