@@ -22,31 +22,50 @@ It's written in Stet, whose pages are experimental. It has only been tried in Ch
    favorite is enough to start. The catalog finds all that a slot would, and also any book whose row
    has the words, as in a call number or part of a name. If a favorite is from the middle of a
    series, tick the earlier volumes that she has read.
-2. Narrow by length, large print and what's on the shelf here. Large print enlarges the slip too.
-3. **Read it** or **Pass** replaces one suggestion and keeps the other four. Changing a named book,
-   a tick, a filter or the branch has the slip chosen afresh, around any hand-picked books.
+2. Narrow by length and large print, which enlarges the slip too. **Here only** offers just what's
+   on this branch's shelf, and **Any branch** pays no heed to where a book is. Each patron starts
+   with **Here first**, which fills the slip from this shelf before it turns to requests.
+3. **Read it** or **Pass** replaces one suggestion and keeps the other four. So does **Not there**,
+   which marks a copy as missing. Changing a named book, a tick, a filter or the branch has the slip
+   chosen afresh, around any hand-picked books. So does pressing a copy under **Missing copies**,
+   which clears its mark.
 4. Click a spine on the shelf, a dot on the chart or a title to see why that book is or isn't on the
-   slip, and the counts behind it. For a book in reserve, **Put it on the slip** makes it
-   *hand-picked*.
+   slip, and the counts behind it. For a book that's "also here" or "to request", **Put it on the
+   slip** makes it *hand-picked*.
    Those are listed under **Hand-picked**, with a mark on any that's not on the slip now. Press one
    there to make it an ordinary read-alike again, and have the slip chosen afresh around the others.
-5. **Print slip**, or **Copy** it as text.
+5. **Print slip**, or **Copy** it as text. A slip with a request has two parts, "On the shelf today"
+   and then "Ask at the desk", each in order of shelf mark.
+
+A *request* is a suggestion whose copy isn't on this branch's shelf: a *fetch* from another
+branch's, or else a *hold*. A *next volume* is the first unread volume of a favorite's series.
 
 ## Its rules
 
 1. A connection that fewer than 10 different borrowers support is never used or shown.
 2. A series is offered only at the first volume she hasn't read.
 3. The slip never has a book she named, or two by the same author.
+4. Under Here first, a book that's here and fits is never left off for a request, unless that is
+   hand-picked, a next volume, or kept by Read it, Pass or Not there.
+5. No slip sends her to a copy that's marked missing, and a request always has a copy in the print
+   that she needs.
 
 Picking by hand gets no book past these or a filter, whatever is said afterwards. A hand-picked book
 that still fits leaves the slip only when the librarian takes it off, or for a newer one.
 
-The brief leaves some things open, and this is how they were decided.
+Under Here first, the same books fit as under Any branch, and the places go in four steps:
+
+1. Hand-picked books, wherever they are.
+2. Books that are here, and next volumes.
+3. Fetches.
+4. Holds.
+
+The brief and the tickets leave some things open, and this is how they were decided.
 
 - **A series is what the catalog numbers.** A book that it lists alone, such as *The Code of the
   Woosters*, may be offered to anyone.
 - **Only what she says counts as read.** Loving book 3 doesn't imply book 1, so she's offered book 1
-  until she says otherwise. If the right volume is out, or she passes on it, the series isn't
+  until she says otherwise. If the right volume doesn't fit, or she passes on it, the series isn't
   offered. Nor is a series of which she gave up on any volume.
 - **The latest word on a book stands,** until it's taken back. A book that makes way for another is
   still one that she named. A favorite moves to **Already read**. One that she gave up on moves to
@@ -66,20 +85,36 @@ The brief leaves some things open, and this is how they were decided.
   at least as firmly as to each favorite.
 - **Varied** means that each favorite gets a suggestion if it can, even if the best book has to give
   way, and that each further book of the same genre or from the same favorite needs a better score.
-  Books that the librarian keeps or puts on the slip come before that.
+  Books that the librarian keeps or puts on the slip come before that. Under Here first it only
+  works within a step, so a favorite may go without, and no book gives way for a later step's sake.
+- **A next volume** has to be a read-alike that fits, like any other book. It may be of either
+  favorite's series, whichever gets the credit, and it may be book 1.
 - **A hand-picked book is on the slip whenever it fits,** which means that the search could offer
   it. While it doesn't, it's off, and still hand-picked. If more than five fit, or two share an
   author, the newer go first. It stops being hand-picked when it's pressed in its line, when she
   names it in any way, when it gives way to a book that's put on the slip, and at **Next patron**.
 - **To make room for a book that's put on the slip,** one by the same author gives way first.
-  Otherwise it's the last chosen of those that aren't hand-picked, sparing a favorite's only
-  suggestion while another of those could go. The new book counts for its own favorite. If all five
-  are hand-picked, the oldest goes. If that lets in a hand-picked book that was waiting, as when a
-  joint book goes, another of the ordinary books gives way by the same rule.
-- **Read it and Pass keep the other four before all else,** so a hand-picked book can only have the
-  place that they empty. If it shares an author with one of the four, it waits for the next change.
-- **Taking back a remark** keeps the books that were being kept. But if it brings a hand-picked book
-  back, the others are chosen afresh around that.
+  Under Here first, next is the last chosen hold, or else fetch, of steps 3 and 4, even a favorite's
+  only suggestion. Otherwise it's the last chosen of those that aren't hand-picked, sparing a
+  favorite's only suggestion while another of those could go. The new book counts for its own
+  favorite. If all five are hand-picked, the oldest goes. If that lets in a hand-picked book that
+  was waiting, as when a joint book goes, another of the ordinary books gives way by the same rule.
+  If it lets in a book of an earlier step than a request that would have stayed, the request gives
+  way too, as rule 4 demands.
+- **Read it, Pass and Not there keep the other four before all else,** so a hand-picked book can
+  only have the place that they empty. If it shares an author with one of the four, it waits for the
+  next change.
+- **Taking back a remark** keeps the books that were being kept. But the slip is chosen afresh if
+  that brings back a hand-picked book, or one of an earlier step than a request that was on the
+  slip. A book is brought back if it fits now and didn't before.
+- **Not there** marks the one copy that the slip named, which no branch then offers in any way. The
+  book keeps its place if another copy here will do, or if it's hand-picked and still fits.
+  Otherwise it competes for that place like any other, and may win it as a request. Marks outlast
+  Next patron and a change of branch, but not a reload. Copies that the catalog can't tell apart,
+  in the same print on the same shelf, share a mark.
+- **A card says that its book was left off for ones that she can have sooner** if, hand-picked books
+  aside, all that stand in its way are of an earlier step, and one of them really is sooner. A fetch
+  that lost to another fetch is just a runner-up.
 - **Co-authors and pen names** count as the same author. A joint book needn't give way to fill the
   slip, so there can be four suggestions where five were possible.
 - **The slip may be short.** It says so, and isn't padded with weaker matches.
