@@ -3,7 +3,8 @@ import ./rules/book { Volume }
 import ./sample/borrowers { made_up_histories }
 import ./sample/catalog { titled }
 import ./steps {
-  also_loved, count_figures_under, gave_up, loved, name_book, open_empty_desk, slip_titles,
+  also_loved, count_figures_under, gave_up, loved, name_book, open_empty_desk, pulled_out,
+  slip_titles,
 }
 
 with test_tabs
@@ -103,7 +104,7 @@ fn keeps_the_rules(tab: BrowserTab) -> Bool {
     and not slip.any(title => mentioned.has(title))
     and tab.texts(css(".hand-picked button:not(:has(small))")).all(title => slip.has(title))
     and Set.of(authors).size == authors.size
-    and tab.texts(css(".spine.chosen .title")) == slip
+    and pulled_out(tab) == slip
     and starts_series_right(tab)
     and count_figures_under(tab, 10) == 0
 }

@@ -32,6 +32,19 @@ pub fn put_on_slip(tab: BrowserTab, title: Str) {
 
 pub fn slip_titles(tab: BrowserTab) -> List<Text> { tab.texts(css(".slip h3")) }
 
+// The slip's headings and titles, from top to bottom.
+pub fn slip_outline(tab: BrowserTab) -> List<Text> { tab.texts(css(".slip :is(.part, h3)")) }
+
+// The titles that are pulled out on the drawn shelf, in the order of their numbers.
+pub fn pulled_out(tab: BrowserTab) -> List<Text> {
+  (titles, numbers) =
+    (tab.texts(css(".spine.chosen .title")), tab.texts(css(".spine .pick-number")))
+  List.filled_by(
+    titles.size,
+    at => titles[numbers.find("{at + 1}") else panic("no number is skipped")],
+  )
+}
+
 // How many of the card's bars and the chart's dots give a count of fewer borrowers than `least`.
 pub fn count_figures_under(tab: BrowserTab, least: Int) -> Int {
   tips = List.filled_by(least, people => ".dot[data-tip*=\": {people} borrowed both\"]")

@@ -1,7 +1,26 @@
 // The sentences that are printed on the slip.
 import ./rules/book { Book, Branch, Holding }
 import ./rules/finder { Findings }
-import ./rules/slip { Pick, slip_size }
+import ./rules/slip { Pick, Slip, slip_size }
+
+pub data Part { key has_requests: Bool, heading: Text?, first_number: Int, picks: List<Pick> }
+
+// A slip with no request is one part, with no heading.
+pub fn parts_of(slip: Slip) -> List<Part> {
+  here = slip.picks.filter(pick => not pick.is_request())
+  requests = slip.picks.filter(pick => pick.is_request())
+  heading: Text? = if requests.is_empty() { none } else { "On the shelf today" }
+  parts = [
+    Part { has_requests: false, heading, first_number: 1, picks: here },
+    Part {
+      has_requests: true,
+      heading: "Ask at the desk",
+      first_number: here.size + 1,
+      picks: requests,
+    },
+  ]
+  parts.filter(part => not part.picks.is_empty())
+}
 
 // Where a copy is, for someone who's standing in `here`.
 pub fn whereabouts(holding: Holding, here: Branch) -> Text {
@@ -31,10 +50,16 @@ pub fn shortfall(count: Int) -> Text {
 // The slip as plain text.
 pub fn slip_text(findings: Findings) -> Text {
   here = findings.needs.branch
-  var parts: List<Text> = ["Your next reads, from {here.label} Library"]
-  for at, pick in findings.slip.picks { parts.push("{at + 1}. {pick_text(pick, here)}") }
-  if findings.slip.picks.size < slip_size { parts.push(shortfall(findings.slip.picks.size)) }
-  parts.join("\n\n")
+  var blocks: List<Text> = ["Your next reads, from {here.label} Library"]
+  for part in parts_of(findings.slip) {
+    if part.heading is some(heading) { blocks.push(heading) }
+    for at, pick in part.picks {
+      blocks.push("{part.first_number + at}. {pick_text(pick, here)}")
+    }
+  }
+
+  if findings.slip.picks.size < slip_size { blocks.push(shortfall(findings.slip.picks.size)) }
+  blocks.join("\n\n")
 }
 
 fn pick_text(pick: Pick, here: Branch) -> Text {

@@ -117,7 +117,8 @@ pub fn Findings.slip_of(self, books: [BookId]) -> Slip {
 
 fn as_pick(lead: Lead, needs: Needs) -> Pick? {
   if lead.is_doubtful or not needs.allows_length(lead.book) { return none }
-  Pick { lead, holding: try needs.best_copy(lead.book) }
+  holding = try needs.best_copy(lead.book)
+  Pick { lead, holding, wait: needs.wait_for(holding) }
 }
 
 pub spec fn would_do(lead: Lead, needs: Needs) -> Bool {

@@ -8,6 +8,9 @@ pub table Length | label: Str   | least_pages: Int | most_pages: Int? {
   long           | "450 and up" | 450              | none
 }
 
+// How she'd get a copy, soonest first. Anything but `here` is a request.
+pub type Wait = here | fetch | hold
+
 pub data Needs {
   branch: Branch = :central,
   length: Length = :unlimited,
@@ -36,10 +39,9 @@ pub fn Needs.best_copy(self, book: Book) -> Holding? {
   claim if result is some(best) { book.holdings.has(best) and @allows_copy(best) }
 
   usable = book.holdings.filter(holding => @allows_copy(holding))
-  usable.min_by(holding => (@wait_for(holding), holding.is_large_print))
+  usable.min_by(holding => (Int(@wait_for(holding)), holding.is_large_print))
 }
 
-// Ranks a copy by how long she'd wait for it.
-fn Needs.wait_for(self, holding: Holding) -> Int {
-  if @is_at_hand(holding) { 0 } else if holding.is_on_shelf { 1 } else { 2 }
+pub fn Needs.wait_for(self, holding: Holding) -> Wait {
+  if @is_at_hand(holding) { :here } else if holding.is_on_shelf { :fetch } else { :hold }
 }

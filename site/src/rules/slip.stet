@@ -1,15 +1,19 @@
 // Chooses five varied suggestions from those that would do.
 import ./book { Book, BookId, Holding }
 import ./leads { Lead }
+import ./needs { Wait }
 
 pub const slip_size = 5
 
 // A lead, and the copy to send her to.
-pub data Pick { lead: Lead, holding: Holding }
+pub data Pick { lead: Lead, holding: Holding, wait: Wait }
 
 pub fn Pick.shelf_mark(self) -> Text { @lead.book.shelf_mark(@holding) }
 
-// The picks are in order of shelf mark, so that one walk collects them all.
+pub fn Pick.is_request(self) -> Bool { @wait != :here }
+
+// The picks that are here are in order of shelf mark, so that one walk collects them all. The
+// requests follow, in the same order.
 pub type Slip { pub readonly picks: List<Pick>, pub readonly order_chosen: List<BookId> }
   claim @picks.size <= slip_size
   claim every i in 0..@picks.size {
@@ -74,7 +78,9 @@ pub fn Slip.choose(candidates: [Pick], kept: [BookId]) -> Slip {
 fn Slip.add(edit self, pick: Pick) {
   proved require @picks.size < slip_size and @rival_of(pick.lead.book) is none
 
-  @picks.insert(@picks.count(other => other.shelf_mark() <= pick.shelf_mark()), pick)
+  place = (pick.is_request(), pick.shelf_mark())
+  next = @picks.find_where(other => (other.is_request(), other.shelf_mark()) > place)
+  @picks.insert(next else @picks.size, pick)
   @order_chosen.push(pick.lead.book.id)
 }
 

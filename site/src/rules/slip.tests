@@ -7,7 +7,8 @@ fn candidate(book: Book, score: Int, favorite: BookId = 100) -> Pick {
   connection = borrowing([(10, [favorite, book.id])]).connections(favorite).get(book.id)
     else panic("ten people borrowed both")
   reason = Link { named: novel(favorite), via: book, connection }
-  Pick { lead: Lead { book, reason, score, is_doubtful: false }, holding: on_central_shelf }
+  lead = Lead { book, reason, score, is_doubtful: false }
+  Pick { lead, holding: on_central_shelf, wait: :here }
 }
 
 // Books 1 to 7, which are all alike, and score more the higher they're numbered.
@@ -20,6 +21,12 @@ test "the best five go on the slip, in order of shelf mark" {
   expect slip.ids() == [3, 4, 5, 6, 7]
   expect slip.order_chosen == [7, 6, 5, 4, 3]
   expect slip.number_of(3) == 1 and slip.number_of(7) == 5 and slip.number_of(1) is none
+}
+
+test "requests follow the books that are here, with fetches and holds in one order of shelf mark" {
+  waits: List<Wait> = [:hold, :here, :fetch, :here, :hold]
+  slip = Slip.choose(List.filled_by(5, i => Pick { ..seven()[i], wait: waits[i] }), [])
+  expect slip.ids() == [2, 4, 1, 3, 5] and slip.number_of(1) == 3
 }
 
 test "an author gets one place, even if that leaves the slip short" {

@@ -59,7 +59,7 @@ test "a book that isn't here today says so, and only that book" {
     tab.click(control)
   }
 
-  expect tab.texts(css(".slip li:first-child :is(h3, .where)"))
+  expect tab.texts(css(".slip ol:last-child li:first-child :is(h3, .where)"))
     == ["A Woman of No Importance", "At Harbor Street: ask us to fetch it"]
   expect is_in(titled("A Woman of No Importance"), :harbor, true)
 }

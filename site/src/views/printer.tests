@@ -1,5 +1,5 @@
 import test_tabs { css, open_tab }
-import ../steps { loved, name_book, open_empty_desk, put_on_slip, slip_titles }
+import ../steps { loved, name_book, open_empty_desk, put_on_slip, slip_outline, slip_titles }
 
 with test_tabs
 
@@ -54,13 +54,40 @@ test "a copied slip of any length has each title, mark and notice that the drawn
   while not slip_titles(tab).is_empty() {
     tab.click("Copy")
     copied = tab.copied() else ""
-    for words in tab.texts(css(".slip :is(h3, .shelf-mark, .note, .shortfall > :first-child)")) {
+    for words in tab.texts(
+      css(".slip :is(.part, h3, .shelf-mark, .note, .shortfall > :first-child)")
+    ) {
       expect copied.contains(words)
     }
 
     expect copied.contains("this time") == (slip_titles(tab).size < 5)
+    expect copied.contains("Ask at the desk") == tab.is_visible(css(".where"))
     tab.click("Pass: {slip_titles(tab)[0]}")
   }
+}
+
+test "a slip with a request has the same two parts when it's drawn, copied and printed" {
+  tab = open_tab("/")
+  expect slip_outline(tab) == slip_titles(tab)
+  tab.click("On the shelf here")
+  outline: List<Text> = [
+    "On the shelf today", "A Thousand Ships", "The Code of the Woosters", "The Man Who Died Twice",
+    "Spinning Silver", "Ask at the desk", "Killers of a Certain Age",
+  ]
+  expect slip_outline(tab) == outline
+  expect tab.texts(css(".slip .pick-number")) == ["1", "2", "3", "4", "5"]
+  expect tab.texts(css(".where")) == ["At Orchard Hill: ask us to fetch it"]
+
+  tab.click("Copy")
+  blocks = (tab.copied() else "").split_text("\n\n").list()
+  expect blocks[1..].map(block => "{block.cut(',').0}") == [
+    "On the shelf today", "1. A Thousand Ships", "2. The Code of the Woosters",
+    "3. The Man Who Died Twice", "4. Spinning Silver", "Ask at the desk",
+    "5. Killers of a Certain Age",
+  ]
+
+  tab.set_printing(true)
+  expect slip_outline(tab) == outline
 }
 
 test "the line of hand-picked books isn't printed or copied" {

@@ -18,7 +18,17 @@ header { padding-bottom: 0.9em; border-bottom: 3px double #26221b; }
 h2 { font-size: 2em; line-height: 1.15; }
 footer { padding-top: 1em; color: #6b6354; font-size: 0.92em; }
 
-ol { margin: 0; padding: 0; list-style: none; outline: none; }
+.parts { outline: none; }
+
+.part {
+  padding: 0.9em 0 0.3em;
+  border-bottom: 1px solid #26221b;
+  font: 700 1.05em/1.3 var(--font-typed);
+  letter-spacing: 0.06em;
+  break-after: avoid;
+}
+
+ol { margin: 0; padding: 0; list-style: none; }
 li, .shortfall { margin: 0; padding: 0.65em 0; border-bottom: 1px dashed #b9af9a; }
 li { animation: feed 0.45s ease-out; break-inside: avoid; }
 .advice { display: block; color: #6b6354; font-family: var(--font-sans); }

@@ -13,9 +13,16 @@ pub view SlipView() {
       <p class="branch">"{desk.needs.branch.label} Library"</p>
       <h2>"Your next reads"</h2>
     </header>
-    <ol tabindex="-1">
-      for at, pick in @picks key pick.lead.book.id { <Suggestion pick={pick} number={at + 1}/> }
-    </ol>
+    <div class="parts" tabindex="-1">
+      for part in wording.parts_of(desk.findings.slip) {
+        if part.heading is some(heading) { <h2 class="part">{heading}</h2> }
+        <ol start={part.first_number}>
+          for at, pick in part.picks key pick.lead.book.id {
+            <Suggestion pick={pick} number={part.first_number + at}/>
+          }
+        </ol>
+      }
+    </div>
     if not desk.has_favorite {
       <p class="shortfall blank">"Five suggestions will be printed here."</p>
     } else if @picks.size < slip_size {
@@ -54,7 +61,7 @@ view Suggestion(pick: Pick, number: Int) {
     if wording.series_advice(book) is some(advice) {
       <p class="note series"><Icon name={icons.list_ordered}/>{advice}</p>
     }
-    if not desk.needs.is_at_hand(pick.holding) {
+    if pick.is_request() {
       <p class="note where">
         <Icon name={icons.clock}/>
         {wording.whereabouts(pick.holding, desk.needs.branch)}
