@@ -3,7 +3,7 @@
 import random { Rng }
 import test_tabs { BrowserTab, css }
 import ./rules/model { Model, expect_fair_slip, owed_a_place, share_an_author }
-import ./rules/needs { Length }
+import ./rules/needs { Length, Reach }
 import ./rules/patron { Patron }
 import ./sample/borrowers { made_up_histories }
 import ./sample/catalog { books, titled }
@@ -214,8 +214,8 @@ fn narrow_at_random(tab: BrowserTab, edit wanted: Needs, edit rng: Rng) {
       tab.click("Large print")
     }
     2 => {
-      wanted.needs_it_today = not wanted.needs_it_today
-      tab.click("On the shelf here")
+      wanted.reach = Reach.all[(Int(wanted.reach) + rng.between(1, 2)) % 3]
+      tab.click(wanted.reach.label)
     }
     else => {
       wanted.branch = Branch.all[(Int(wanted.branch) + rng.between(1, 2)) % 3]
@@ -350,7 +350,7 @@ fn say_of_first_volume(tab: BrowserTab, word: Said) {
 test "whatever she said of a book, switching a control on and off again doesn't forget it" {
   set_time_limit(120s)
   tab = open_empty_desk()
-  tab.click("On the shelf here")
+  tab.click("Any branch")
   name_book(tab, Slot.first.question, "real tigers")
   words = [Said.asked(:second), :asked(:dropped)] + Remark.all.map(remark => Said.remarked(remark))
   say_of_first_volume(tab, words[each(0..words.size)])

@@ -14,8 +14,8 @@ test "a hand-picked book outlasts a change of filter, until it's pressed in its 
   tab = open_tab("/")
   expect not tab.is_visible("Hand-picked")
   put_on_slip(tab, "Kaikeyi")
-  for _ in 0..2 {
-    tab.click("On the shelf here")
+  for reach in ["Any branch", "Here only", "Here first"] {
+    tab.click(reach)
     expect slip_titles(tab).has("Kaikeyi") and listed(tab) == ["Kaikeyi"]
   }
 
@@ -26,6 +26,7 @@ test "a hand-picked book outlasts a change of filter, until it's pressed in its 
 
 test "it's off the slip and marked while it doesn't fit, and comes back when it does" {
   tab = open_tab("/")
+  tab.click("Here only")
   for title in ["Kaikeyi", "Cold Comfort Farm"] { put_on_slip(tab, title) }
   tab.click("Under 300")
   expect slip_titles(tab).size == 5 and slip_titles(tab).has("Cold Comfort Farm")
@@ -110,7 +111,7 @@ test "a hand-picked book outlasts a tick, and each favorite still has a suggesti
 
 test "one that comes back when a remark is taken back costs no favorite its only suggestion" {
   tab = open_tab("/")
-  tab.click("On the shelf here")
+  tab.click("Any branch")
   put_on_slip(tab, "The Bear and the Nightingale")
   tab.click("Remove Gone Girl")
   name_book(tab, gave_up, "girl in the tower")

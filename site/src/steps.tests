@@ -13,6 +13,12 @@ pub fn open_empty_desk() -> BrowserTab {
   tab
 }
 
+// Sends the opening example away, and then presses each of these.
+pub fn serve(tab: BrowserTab, controls: List<Text>) {
+  tab.click("Next patron")
+  for control in controls { tab.click(control) }
+}
+
 pub fn name_book(tab: BrowserTab, field: Str, typed: Str) {
   tab.type(field, typed)
   tab.press("enter")

@@ -2,11 +2,11 @@
 // are the brief's rules.
 import ./book { Book, BookId, Holding }
 import ./leads { Lead, Library, is_sound, leads_hide_thin_connections }
-import ./needs { Length, Needs }
+import ./needs { Length, Needs, Reach, Wait }
 import ./patron { Bar, Patron, is_new_to, is_right_volume_for }
 import ./read_alikes { is_read_alike, is_ruled_out }
 import ./slip {
-  Pick, Slip, are_mixed, exclude_each_other, has_its_turn, has_none_kept, is_one_sided,
+  Pick, Slip, are_mixed, exclude_each_other, has_its_turn, has_none_kept, here_step, is_one_sided,
   is_partly_kept, is_served_or_blocked,
 }
 
@@ -87,7 +87,7 @@ pub fn search(library: Library, patron: Patron, needs: Needs, kept: [BookId]) ->
   claim result.patron == patron and result.needs == needs
 
   leads = library.leads_for(patron)
-  slip = Slip.choose(leads.filter_map(lead => as_pick(lead, needs)), kept)
+  slip = Slip.choose(leads.filter_map(lead => as_pick(lead, patron, needs)), kept)
   Findings { patron, needs, leads, slip }
 }
 
@@ -112,13 +112,21 @@ pub proof fn search_hides_thin_connections(
 // The slip that these books would make with no others, taking their places in this order.
 pub fn Findings.slip_of(self, books: [BookId]) -> Slip {
   wanted = @leads.filter(lead => books.has(lead.book.id))
-  Slip.choose(wanted.filter_map(lead => as_pick(lead, @needs)), books)
+  Slip.choose(wanted.filter_map(lead => as_pick(lead, @patron, @needs)), books)
 }
 
-fn as_pick(lead: Lead, needs: Needs) -> Pick? {
+fn as_pick(lead: Lead, patron: Patron, needs: Needs) -> Pick? {
   if lead.is_doubtful or not needs.allows_length(lead.book) { return none }
   holding = try needs.best_copy(lead.book)
-  Pick { lead, holding, wait: needs.wait_for(holding) }
+  wait = needs.wait_for(holding)
+  Pick { lead, holding, wait, step: step_for(needs.reach, wait, patron.loves_series_of(lead.book)) }
+}
+
+// Only Here first makes a request wait its turn. Otherwise it competes as though it were here.
+table step_for(reach: Reach, wait: Wait, is_next_volume: Bool) -> Int {
+  :here_first | :fetch | false => 3
+  :here_first | :hold  | false => 4
+  else                         => here_step
 }
 
 pub spec fn would_do(lead: Lead, needs: Needs) -> Bool {
@@ -130,7 +138,7 @@ spec fn is_practical(book: Book, holding: Holding, needs: Needs) -> Bool {
   book.holdings.has(holding)
     and is_of_length(book, needs.length)
     and (if needs.needs_large_print { holding.is_large_print })
-    and (if needs.needs_it_today { holding.is_on_shelf and holding.branch == needs.branch })
+    and (if needs.reach == :here_only { holding.is_on_shelf and holding.branch == needs.branch })
 }
 
 // These are the numbers on the buttons, and aren't taken from the table that the code reads.

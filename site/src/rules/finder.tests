@@ -3,6 +3,7 @@ import ./fixtures { borrowing, in_series, novel, on_central_shelf, written_by }
 
 const favorite = novel(0)
 const on_loan = Holding { ..on_central_shelf, is_on_shelf: false }
+const at_harbor = Holding { ..on_central_shelf, branch: :harbor }
 const large_print = Holding { ..on_central_shelf, is_large_print: true }
 
 fn Slip.ids(self) -> List<BookId> { @picks.map(pick => pick.lead.book.id) }
@@ -18,11 +19,11 @@ test "a series whose first volume is out isn't offered at its second" {
   (first, second) =
     (Book { ..in_series(1, "Saga", 1), holdings: [on_loan] }, in_series(2, "Saga", 2))
   (library, patron) = (library_of([first, second]), Patron { loved: [favorite] })
-  findings = search(library, patron, Needs {}, [second.id])
+  findings = search(library, patron, Needs { reach: :here_only }, [second.id])
   expect findings.slip.ids() == []
   expect findings.verdict(first) == :not_on_shelf
   expect findings.verdict(second) == :barred(:later_volume)
-  expect search(library, patron, Needs { needs_it_today: false }, []).slip.ids() == [1]
+  expect search(library, patron, Needs { reach: :any_branch }, []).slip.ids() == [1]
 }
 
 test "a book that the filters drop doesn't use up its author's place" {
@@ -55,7 +56,7 @@ test "large print that's out is told apart from large print that was never bough
     },
     Book { ..novel(3), holdings: [on_central_shelf, large_print] },
   ]
-  needs = Needs { needs_large_print: true }
+  needs = Needs { needs_large_print: true, reach: :here_only }
   findings = search(library_of(books), Patron { loved: [favorite] }, needs, [])
   expect books.map(book => findings.verdict(book))
     == [Verdict.no_large_print, :not_on_shelf, :on_slip(1)]
@@ -67,4 +68,23 @@ test "a book that's closer to the one she gave up on stays off, even if it was k
   library = Library { books, histories: borrowing([(10, [0, 1]), (40, [2, 1]), (2000, [])]) }
   findings = search(library, Patron { loved: [books[0]], gave_up: books[2] }, Needs {}, [1])
   expect findings.slip.ids() == [] and findings.verdict(books[1]) == :doubtful
+}
+
+fn Book.only_as(self, holding: Holding) -> Book { Book { ..self, holdings: [holding] } }
+
+test "Here first takes books that are here and next volumes, then fetches, then holds" {
+  loved = Book { ..favorite, volume: in_series(0, "Saga", 1).volume }
+  library = library_of([
+    novel(1).only_as(on_loan),
+    novel(2).only_as(on_loan),
+    novel(3).only_as(at_harbor),
+    in_series(4, "Cycle", 1).only_as(at_harbor),
+    in_series(5, "Saga", 2).only_as(on_loan),
+    novel(6),
+  ])
+  patron = Patron { loved: [loved] }
+  expect search(library, patron, Needs {}, []).slip.order_chosen == [5, 6, 3, 4, 1]
+  expect search(library, patron, Needs { reach: :any_branch }, []).slip.order_chosen
+    == [1, 2, 3, 4, 5]
+  expect search(library, patron, Needs { reach: :here_only }, []).slip.order_chosen == [6]
 }

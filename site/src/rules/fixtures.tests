@@ -3,7 +3,7 @@ import random { Rng }
 import ./book { Book, BookId, Branch, Holding, Volume }
 import ./genre { Genre }
 import ./histories { Histories }
-import ./needs { Length, Needs }
+import ./needs { Length, Needs, Reach }
 import ./patron { Patron }
 
 pub const on_central_shelf = Holding { branch: :central, is_large_print: false, is_on_shelf: true }
@@ -83,6 +83,6 @@ pub fn some_needs(edit rng: Rng) -> Needs {
     branch: Branch.all[rng.below(2)],
     length: if rng.below(2) == 0 { :unlimited } else { Length.all[rng.below(4)] },
     needs_large_print: rng.below(4) == 0,
-    needs_it_today: rng.below(3) == 0,
+    reach: Reach.all[rng.below(3)],
   }
 }

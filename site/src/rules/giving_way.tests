@@ -47,7 +47,7 @@ test "the book that gives way is the one that the rule names" (seed: u32) {
     (catalog, histories) = (crowded_books(edit rng), lopsided_histories(edit rng))
     library = Library { books: catalog, histories: Histories(histories) }
     model = Model(catalog, histories)
-    var visit = Visit(), needs = Needs { needs_it_today: false }
+    var visit = Visit(), needs = Needs { reach: :any_branch }
     for favorite in catalog[14..] { visit.love(favorite) }
 
     for _ in 0..12 {
@@ -55,11 +55,7 @@ test "the book that gives way is the one that the rule names" (seed: u32) {
       (slip, by_hand) = (in_order_chosen(findings), copy visit.hand_picked)
       reserve = catalog.filter(book => findings.verdict(book) is :runner_up | :same_author(_))
       if reserve.is_empty() or rng.below(6) == 0 {
-        needs = if rng.below(2) == 0 {
-          some_needs(edit rng)
-        } else {
-          Needs { needs_it_today: false }
-        }
+        needs = if rng.below(2) == 0 { some_needs(edit rng) } else { Needs { reach: :any_branch } }
 
         visit.keep([])
         continue

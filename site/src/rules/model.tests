@@ -3,7 +3,7 @@
 import random
 import ../sample/borrowers { made_up_histories, sample_library }
 import ../sample/catalog { books }
-import ./book { Book }
+import ./book { Book, Holding }
 import ./finder { Findings, search }
 import ./fixtures { crowded_books, crowded_histories, some_needs, some_patron }
 import ./histories { Histories }
@@ -14,7 +14,13 @@ import ./patron { Patron }
 // `readers` has, for each book, the people who borrowed it.
 pub type Model { books: List<Book>, readers: List<Set<Int>>, people: Int }
 
-pub data ReadAlike { book: Book, favorite: Book, via: Book, is_ruled_out: Bool }
+pub data ReadAlike {
+  book: Book,
+  favorite: Book,
+  via: Book,
+  is_ruled_out: Bool,
+  is_next_volume: Bool,
+}
 
 pub fn Model.new(catalog: List<Book>, histories: [Set<Int>]) -> Model {
   var readers = List.filled(catalog.size, Set<Int>())
@@ -69,8 +75,23 @@ pub fn Model.read_alikes(self, patron: Patron) -> List<ReadAlike> {
     // The credit goes by thousandths of a doubling, and to the first favorite if those are equal.
     (favorite, via) =
       try ties.max_by(((named, via)) => (1000.0 * @firmness(named, via).log2()).round())
-    ReadAlike { book, favorite, via, is_ruled_out: (against else 0.0) >= firmest }
+    is_next_volume = patron.loved.any(loved => @with_its_series(loved).has(book))
+    ReadAlike { book, favorite, via, is_ruled_out: (against else 0.0) >= firmest, is_next_volume }
   })
+}
+
+fn copies_for(book: Book, needs: Needs) -> List<Holding> {
+  book.holdings.filter(it => it.is_large_print or not needs.needs_large_print)
+}
+
+pub fn is_here(book: Book, needs: Needs) -> Bool {
+  copies_for(book, needs).any(it => it.is_on_shelf and it.branch == needs.branch)
+}
+
+// The step in which a book that isn't hand-picked gets its place.
+pub fn ReadAlike.step(self, needs: Needs) -> Int {
+  if needs.reach != :here_first or @is_next_volume or is_here(@book, needs) { return 2 }
+  if copies_for(@book, needs).any(it => it.is_on_shelf) { 3 } else { 4 }
 }
 
 fn fits(book: Book, needs: Needs) -> Bool {
@@ -82,10 +103,9 @@ fn fits(book: Book, needs: Needs) -> Bool {
     :long
   }
 
-  (needs.length == :unlimited or needs.length == length) and book.holdings.any(it => {
-    (it.is_large_print or not needs.needs_large_print)
-      and ((it.is_on_shelf and it.branch == needs.branch) or not needs.needs_it_today)
-  })
+  (needs.length == :unlimited or needs.length == length)
+    and not copies_for(book, needs).is_empty()
+    and (is_here(book, needs) or needs.reach != :here_only)
 }
 
 pub fn share_an_author(first: Book, second: Book) -> Bool {
@@ -120,10 +140,18 @@ pub fn expect_fair_slip(slip: [(Book, Book)], found: [ReadAlike], needs: Needs, 
   left_over = usable.filter(it => not slip.any(((book, _)) => share_an_author(book, it.book)))
   expect slip.size == 5 or (slip.size < 5 and left_over.is_empty())
 
+  // No book is left off for one of a later step, unless that was to stay.
+  placed = usable.filter(it => slip.has((it.book, it.favorite)))
+  for left in usable {
+    ahead = placed.filter(it => kept.has(it.book) or it.step(needs) <= left.step(needs))
+    expect ahead.size == 5 or ahead.any(it => share_an_author(it.book, left.book))
+  }
+
   // Any two favorites could have had a suggestion each, if one was on offer beside those that
-  // stayed.
-  staying = usable.filter(it => kept.has(it.book) and slip.has((it.book, it.favorite)))
-  free = usable.filter(it => not staying.any(other => share_an_author(it.book, other.book)))
+  // stayed, in the earliest step that had any.
+  staying = placed.filter(it => kept.has(it.book))
+  open = usable.filter(it => not staying.any(other => share_an_author(it.book, other.book)))
+  free = open.filter(it => open.all(other => it.step(needs) <= other.step(needs)))
   could_mix = staying.size < 5 and (staying + free).any(first => {
     free.any(
       second => first.favorite != second.favorite and not share_an_author(first.book, second.book)

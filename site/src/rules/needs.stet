@@ -8,6 +8,12 @@ pub table Length | label: Str   | least_pages: Int | most_pages: Int? {
   long           | "450 and up" | 450              | none
 }
 
+pub table Reach | label: Str {
+  here_only     | "Here only"
+  here_first    | "Here first"
+  any_branch    | "Any branch"
+}
+
 // How she'd get a copy, soonest first. Anything but `here` is a request.
 pub type Wait = here | fetch | hold
 
@@ -15,7 +21,7 @@ pub data Needs {
   branch: Branch = :central,
   length: Length = :unlimited,
   needs_large_print: Bool = false,
-  needs_it_today: Bool = true,
+  reach: Reach = :here_first,
 }
 
 pub fn Needs.allows_length(self, book: Book) -> Bool {
@@ -30,7 +36,7 @@ pub fn Needs.is_at_hand(self, holding: Holding) -> Bool {
 // up to large print on this shelf.
 pub fn Needs.allows_copy(self, holding: Holding) -> Bool {
   if @needs_large_print and not holding.is_large_print { return false }
-  @is_at_hand(holding) or not @needs_it_today
+  @is_at_hand(holding) or @reach != :here_only
 }
 
 // The copy to send her to: one that she can have soonest, and in ordinary print if that will do.

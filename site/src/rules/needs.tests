@@ -18,9 +18,11 @@ test "each book has just one length, and both ends of a range are allowed" {
 
 test "large print on this shelf has to be one and the same copy" {
   book = held_as([on_central_shelf, large_at_harbor])
-  expect Needs { needs_large_print: true }.best_copy(book) is none
-  expect Needs { needs_large_print: true, branch: :harbor }.best_copy(book) == large_at_harbor
-  expect Needs { needs_large_print: true, needs_it_today: false }.best_copy(book) == large_at_harbor
+  needs = Needs { needs_large_print: true, reach: :here_only }
+  expect needs.best_copy(book) is none
+  expect Needs { ..needs, branch: :harbor }.best_copy(book) == large_at_harbor
+  expect Needs { ..needs, reach: each(Reach.here_first, :any_branch) }.best_copy(book)
+    == large_at_harbor
 }
 
 test "large print is left for those who need it, unless it's the only copy in" {
@@ -29,7 +31,7 @@ test "large print is left for those who need it, unless it's the only copy in" {
 }
 
 test "someone who can wait still gets the copy that's soonest to hand" {
-  patient = Needs { needs_it_today: false }
+  patient = Needs { reach: each(Reach.here_first, :any_branch) }
   expect patient.best_copy(held_as([on_loan, large_at_harbor, large_here])) == large_here
   expect patient.best_copy(held_as([on_loan, large_at_harbor])) == large_at_harbor
   expect patient.best_copy(held_as([on_loan])) == on_loan

@@ -35,6 +35,11 @@ fn is_volume(book: Book, series: Str, number: Int) -> Bool {
   book.volume is some(volume) and volume.series == series and volume.number == number
 }
 
+// A book that's open to her is then that series' next volume.
+pub fn Patron.loves_series_of(self, book: Book) -> Bool {
+  @loved.any(favorite => favorite.shares_series(book))
+}
+
 pub fn Patron.bar_to(self, book: Book) -> Bar? {
   claim (result is none) == is_open_to(self, book)
 

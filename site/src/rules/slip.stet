@@ -5,8 +5,11 @@ import ./needs { Wait }
 
 pub const slip_size = 5
 
-// A lead, and the copy to send her to.
-pub data Pick { lead: Lead, holding: Holding, wait: Wait }
+// The places go in steps. Step 1 is for the hand-picked books, so the others start at this one.
+pub const here_step = 2
+
+// A lead, the copy to send her to, and the step in which it competes for a place.
+pub data Pick { lead: Lead, holding: Holding, wait: Wait, step: Int }
 
 pub fn Pick.shelf_mark(self) -> Text { @lead.book.shelf_mark(@holding) }
 
@@ -22,7 +25,8 @@ pub type Slip { pub readonly picks: List<Pick>, pub readonly order_chosen: List<
     }
   }
 
-// Fills the slip one place at a time. The books in `kept` get theirs first, in that order.
+// Fills the slip one place at a time. The books in `kept` get theirs first, in that order, and
+// the rest a step at a time.
 pub fn Slip.choose(candidates: [Pick], kept: [BookId]) -> Slip {
   claim every pick in result.picks { candidates.has(pick) }
 
@@ -68,7 +72,7 @@ pub fn Slip.choose(candidates: [Pick], kept: [BookId]) -> Slip {
     }
 
     open = candidates.filter(candidate => slip.rival_of(candidate.lead.book) is none)
-    best = open.max_by(candidate => slip.priority(candidate.lead, candidates, kept)) else break
+    best = open.max_by(candidate => slip.priority(candidate, candidates, kept)) else break
     slip.add(best)
   }
 
@@ -84,30 +88,46 @@ fn Slip.add(edit self, pick: Pick) {
   @order_chosen.push(pick.lead.book.id)
 }
 
-// A favorite that has no suggestion yet goes ahead of any score. So does a first choice that leaves
-// another favorite something to offer.
-fn Slip.priority(self, lead: Lead, candidates: [Pick], kept: [BookId]) -> (Int, Bool, Int) {
-  claim (result.0 > -kept.size) == kept.has(lead.book.id) and result.0 >= -kept.size
-  claim result.0 == -(kept.find(lead.book.id) else kept.size)
-  claim result.1
+// Within a step, a favorite that has no suggestion yet goes ahead of any score. So does a first
+// choice that leaves another favorite something to offer.
+fn Slip.priority(
+  self,
+  candidate: Pick,
+  candidates: [Pick],
+  kept: [BookId],
+) -> (Int, Int, Bool, Int) {
+  spec id = candidate.lead.book.id
+  claim (result.0 > -kept.size) == kept.has(id) and result.0 >= -kept.size
+  claim result.0 == -(kept.find(id) else kept.size) and result.1 == -candidate.step
+  claim result.2
     == if @picks.is_empty() {
-      any other in candidates { are_mixed(lead, other.lead) }
+      any other in candidates {
+        other.step == candidate.step and are_mixed(candidate.lead, other.lead)
+      }
     } else {
-      every pick in @picks { not share_favorite(pick.lead, lead) }
+      every pick in @picks { not share_favorite(pick.lead, candidate.lead) }
     }
 
+  lead = candidate.lead
   place_in_line = kept.find(lead.book.id) else kept.size
   same_genre = @picks.count(pick => pick.lead.book.genre == lead.book.genre)
   same_favorite = count_from_favorite(@picks, lead)
   varied_score = lead.score * 100 / (100 + 50 * same_genre + 20 * same_favorite)
-  helps_balance = if @picks.is_empty() { has_partner(lead, candidates) } else { same_favorite == 0 }
-  (-place_in_line, helps_balance, varied_score)
+  helps_balance = if @picks.is_empty() {
+    has_partner(candidate, candidates)
+  } else {
+    same_favorite == 0
+  }
+
+  (-place_in_line, -candidate.step, helps_balance, varied_score)
 }
 
-// A book from another favorite could go on the slip beside this one.
-fn has_partner(lead: Lead, candidates: [Pick]) -> Bool {
+// A book of the same step, from another favorite, could go on the slip beside this one.
+fn has_partner(pick: Pick, candidates: [Pick]) -> Bool {
   candidates.any(other => {
-    other.lead.reason.named.id != lead.reason.named.id and not do_clash(lead.book, other.lead.book)
+    other.step == pick.step
+      and other.lead.reason.named.id != pick.lead.reason.named.id
+      and not do_clash(pick.lead.book, other.lead.book)
   })
 }
 

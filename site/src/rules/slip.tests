@@ -8,7 +8,7 @@ fn candidate(book: Book, score: Int, favorite: BookId = 100) -> Pick {
     else panic("ten people borrowed both")
   reason = Link { named: novel(favorite), via: book, connection }
   lead = Lead { book, reason, score, is_doubtful: false }
-  Pick { lead, holding: on_central_shelf, wait: :here }
+  Pick { lead, holding: on_central_shelf, wait: :here, step: 2 }
 }
 
 // Books 1 to 7, which are all alike, and score more the higher they're numbered.
@@ -65,6 +65,24 @@ test "the best book gives way if its author wrote all that the other favorite ha
   // It stays if only one favorite can have a suggestion anyway, or if it's being kept.
   expect Slip.choose(both, []).ids() == [8]
   expect Slip.choose(seven() + both, [8]).ids() == [4, 5, 6, 7, 8]
+}
+
+fn Pick.as_fetch(self) -> Pick { Pick { ..self, wait: :fetch, step: 3 } }
+
+test "variety lifts no book over an earlier step, even if its favorite goes without" {
+  only = candidate(novel(8, genre: :crime), 5000, favorite: 200).as_fetch()
+  expect Slip.choose(seven() + [only], []).ids() == [3, 4, 5, 6, 7]
+  expect Slip.choose(seven() + [only], [8]).ids() == [4, 5, 6, 7, 8]
+}
+
+test "the best book gives way for the other favorite's sake only within its own step" {
+  best = candidate(written_by(8, ["Tey"]), 5000)
+  (only, away) = (
+    candidate(written_by(9, ["Tey"]), 1, favorite: 200),
+    candidate(novel(10), 1, favorite: 200).as_fetch(),
+  )
+  expect Slip.choose(seven() + [best, only, away], []).order_chosen == [7, 9, 6, 5, 4]
+  expect Slip.choose(seven() + [best, only.as_fetch()], []).order_chosen == [8, 7, 6, 5, 4]
 }
 
 test "when two hand-picked books need a place, a favorite's only suggestion is spared both times" {

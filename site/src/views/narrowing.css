@@ -8,7 +8,7 @@
 }
 
 .length { display: flex; flex-wrap: wrap; align-items: center; gap: 0.3rem 0.6rem; margin-right: auto; }
-.switches { display: flex; flex-wrap: wrap; gap: 0.5rem 1.2rem; }
+.switches { display: flex; flex-wrap: wrap; align-items: center; gap: 0.5rem 1.2rem; }
 .segmented { background: var(--desk); }
 button { white-space: nowrap; }
 

@@ -1,6 +1,6 @@
 // The librarian's ways to narrow the search.
 import ../desk
-import ../rules/needs { Length, Needs }
+import ../rules/needs { Length, Needs, Reach }
 
 pub view Narrowing() {
   <div class="narrowing">
@@ -27,15 +27,16 @@ pub view Narrowing() {
         />
         "Large print"
       </label>
-      <label>
-        <input
-          type="checkbox"
-          role="switch"
-          checked={desk.needs.needs_it_today}
-          on.change={desk.narrow(Needs { ..desk.needs, needs_it_today: checked })}
-        />
-        "On the shelf here"
-      </label>
+      <div class="segmented" role="group" aria-label="Where the books may be">
+        for reach in Reach.all {
+          <button
+            aria-pressed={reach == desk.needs.reach}
+            on.click={desk.narrow(Needs { ..desk.needs, reach })}
+          >
+            {reach.label}
+          </button>
+        }
+      </div>
     </div>
   </div>
 }

@@ -26,6 +26,7 @@ test "each length gives only books of that length" {
 
 test "every shelf mark leads to a copy that's on the shelf at the chosen branch" {
   (tab, branch) = (open_tab("/"), Branch.all[each(0..3)])
+  tab.click("Here only")
   tab.type("This branch", "{branch.label} Library")
   expect tab.texts(css(".slip .branch")) == ["{branch.label} Library"]
   marks = tab.texts(css(".slip .shelf-mark"))
@@ -49,13 +50,13 @@ test "large print gives large print copies, on a slip that's in large print too"
 test "a book that isn't here today says so, and only that book" {
   tab = open_tab("/")
   tab.click("Large print")
-  tab.click("On the shelf here")
+  tab.click("Any branch")
   away = slip_books(tab).filter(book => not is_in(book, :central, true))
   expect not away.is_empty()
   expect tab.texts(css(".slip li:has(.where) h3")) == away.map(book => book.title)
   expect tab.texts(css(".where")) == ["On loan from Central: place a hold"]
 
-  for control in ["Next patron", "A night-bus commuter", "Large print", "On the shelf here"] {
+  for control in ["Next patron", "A night-bus commuter", "Large print", "Any branch"] {
     tab.click(control)
   }
 
@@ -67,12 +68,10 @@ test "a book that isn't here today says so, and only that book" {
 test "the next patron starts with no filters, at the same branch" {
   tab = open_tab("/")
   tab.type("This branch", "Harbor Street Library")
-  for control in ["Under 300", "Large print", "On the shelf here", "Next patron"] {
-    tab.click(control)
-  }
+  for control in ["Under 300", "Large print", "Any branch", "Next patron"] { tab.click(control) }
 
   expect tab.attribute("Any", "aria-pressed") == "true"
-  expect not tab.is_checked("Large print") and tab.is_checked("On the shelf here")
+  expect not tab.is_checked("Large print") and tab.attribute("Here first", "aria-pressed") == "true"
   expect tab.is_visible(css(".slip .branch", text: "Harbor Street Library"))
 }
 

@@ -50,7 +50,7 @@ test "a short slip says so when it's copied" {
 test "a copied slip of any length has each title, mark and notice that the drawn one has" {
   tab = open_empty_desk()
   name_book(tab, loved, "summer book")
-  if each(true, false) { tab.click("On the shelf here") }
+  tab.click(each("Here only", "Here first", "Any branch"))
   while not slip_titles(tab).is_empty() {
     tab.click("Copy")
     copied = tab.copied() else ""
@@ -69,7 +69,7 @@ test "a copied slip of any length has each title, mark and notice that the drawn
 test "a slip with a request has the same two parts when it's drawn, copied and printed" {
   tab = open_tab("/")
   expect slip_outline(tab) == slip_titles(tab)
-  tab.click("On the shelf here")
+  tab.click("Any branch")
   outline: List<Text> = [
     "On the shelf today", "A Thousand Ships", "The Code of the Woosters", "The Man Who Died Twice",
     "Spinning Silver", "Ask at the desk", "Killers of a Certain Age",

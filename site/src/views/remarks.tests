@@ -19,7 +19,7 @@ test "striking a book replaces it and leaves the other four, and taking that bac
 
 test "having read a volume moves the series on, and passing on it closes the series" {
   tab = open_tab("/")
-  tab.click("On the shelf here")
+  tab.click("Any branch")
   tab.click("Read it: The Man Who Died Twice")
   expect slip_titles(tab).has("The Bullet That Missed")
   expect tab.is_visible("Next for you: Thursday Murder Club, book 3")
@@ -31,7 +31,7 @@ test "having read a volume moves the series on, and passing on it closes the ser
 
 test "someone who began in the middle is sent to the start, until she says that she has read it" {
   tab = open_empty_desk()
-  tab.click("On the shelf here")
+  tab.click("Any branch")
   name_book(tab, loved, "dead lions")
   expect tab.has_text(css(".earlier"), "Dead Lions is book 2 of Slough House.")
   expect slip_titles(tab).has("Slow Horses") and not slip_titles(tab).has("Real Tigers")
@@ -129,7 +129,7 @@ test "a series stays closed when the book that she gave up on is swapped for ano
 
 test "ticking and unticking the earlier volumes doesn't bring back one that she passed on" {
   tab = open_empty_desk()
-  tab.click("On the shelf here")
+  tab.click("Any branch")
   name_book(tab, loved, "real tigers")
   tab.click("Pass: Slow Horses")
   for question in tab.texts(css(".earlier label")) {

@@ -13,6 +13,7 @@ test "the books that are pulled out are the slip's, under the same numbers" {
 test "the legend counts the books on the shelf" {
   tab = open_tab("/")
   tab.click("300 to 449")
+  tab.click("Here only")
   expect tab.count(css(".spine")) == 30
   expect tab.texts(css(".legend li")) == [
     "5 on the slip",

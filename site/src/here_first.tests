@@ -1,0 +1,79 @@
+import test_tabs { BrowserTab, css, open_tab }
+import ./steps { serve, slip_outline }
+
+with test_tabs
+
+const walkers_slip: List<Text> = [
+  "On the shelf today", "Being Mortal", "Ask at the desk", "The Soul of an Octopus",
+  "A Walk in the Woods", "84, Charing Cross Road", "The Storied Life of A. J. Fikry",
+]
+
+fn open_for_walker() -> BrowserTab {
+  tab = open_tab("/")
+  serve(tab, ["A weekend walker", "Large print", "Under 300"])
+  tab
+}
+
+fn pressed(tab: BrowserTab) -> List<Text> { tab.texts(css(".switches [aria-pressed=true]")) }
+
+test "each patron starts with Here first" {
+  tab = open_tab("/")
+  expect pressed(tab) == ["Here first"]
+  expect slip_outline(tab) == [
+    "A Thousand Ships", "The Code of the Woosters", "The Man Who Died Twice",
+    "The Bear and the Nightingale", "Spinning Silver",
+  ]
+
+  tab.click("Any branch")
+  expect pressed(tab) == ["Any branch"]
+  tab.click("Next patron")
+  expect pressed(tab) == ["Here first"]
+}
+
+test "fetches fill a slip that this shelf would leave short" {
+  tab = open_for_walker()
+  expect slip_outline(tab) == walkers_slip
+  expect tab.texts(css(".where"))
+    == ["Harbor Street", "Harbor Street", "Orchard Hill", "Harbor Street"].map(
+      it => "At {it}: ask us to fetch it"
+    )
+  expect tab.texts(css(".shelf-mark")).count(mark => mark.starts_with("LP ")) == 5
+
+  tab.click("Copy")
+  blocks = (tab.copied() else "").split_text("\n\n").list()
+  expect blocks.size == 8
+  for at, words in walkers_slip { expect blocks[at + 1].contains(words) }
+
+  tab.click("Here only")
+  expect slip_outline(tab) == ["Being Mortal"]
+}
+
+test "a hold comes only when the fetches run out, and an empty part isn't shown" {
+  tab = open_for_walker()
+  tab.click("Pass: Being Mortal")
+  expect slip_outline(tab) == walkers_slip[2..6].list() + ["Crying in H Mart", walkers_slip[6]]
+  expect tab.texts(css(".slip li:nth-child(4) :is(.pick-number, .where)"))
+    == ["4", "On loan from Harbor Street: place a hold"]
+
+  tab.click("Take back Being Mortal")
+  expect slip_outline(tab) == walkers_slip
+}
+
+test "a next volume competes as though it were here" {
+  tab = open_tab("/")
+  tab.type("This branch", "Orchard Hill Library")
+  here: List<Text> = [
+    "The Code of the Woosters",
+    "Killers of a Certain Age",
+    "The Witch's Heart",
+    "Ariadne",
+  ]
+  expect slip_outline(tab)
+    == ["On the shelf today"] + here + ["Ask at the desk", "The Man Who Died Twice"]
+  expect tab.texts(css(".where")) == ["At Harbor Street: ask us to fetch it"]
+
+  tab.click("Here only")
+  expect slip_outline(tab).size == 5
+  expect slip_outline(tab).filter(title => not here.has(title))
+    == ["Vera Wong's Unsolicited Advice for Murderers"]
+}
