@@ -82,9 +82,14 @@ pub fn strike(book: Book, remark: Remark) { @visit.strike(book, remark, @finding
 pub fn put_on_slip(book: Book) { @visit.put_on_slip(book, @findings) }
 
 // If this brings a hand-picked book back, the slip is chosen afresh around it after all. Otherwise
-// it could push off a favorite's only suggestion.
+// it could push off a favorite's only suggestion. It's chosen afresh too for a book that belongs
+// ahead of a request, which could otherwise be kept in its way.
 pub fn take_back(book: Book, remark: Remark) {
-  waiting = @visit.hand_picked.filter(other => not @findings.slip.has(other))
+  before = @findings
+  waiting = @visit.hand_picked.filter(other => not before.slip.has(other))
   @visit.take_back(book, remark)
-  if waiting.any(other => @findings.slip.has(other)) { @visit.keep([]) }
+  if waiting.any(other => @findings.slip.has(other))
+      or @findings.outranks_request_in(before, @visit.hand_picked) {
+    @visit.keep([])
+  }
 }

@@ -2,7 +2,9 @@
 // to those notes and to the slow model, and never to what it says itself that she named.
 import random { Rng }
 import test_tabs { BrowserTab, css }
-import ./rules/model { Model, expect_fair_slip, owed_a_place, share_an_author }
+import ./rules/model {
+  Model, ReadAlike, expect_fair_slip, owed_a_place, share_an_author, usable_of,
+}
 import ./rules/needs { Length, Reach }
 import ./rules/patron { Patron }
 import ./sample/borrowers { made_up_histories }
@@ -19,7 +21,10 @@ type Notes {
   needs: Needs = Needs {},
   // Newest first.
   hand_picked: List<Book> = [],
+  // By Read it or Pass.
   kept: List<Book> = [],
+  // What was on the slip when a book was last put there, unless there has been a Pass or the like.
+  beside: List<Book> = [],
   // The last change was Read it or Pass.
   has_just_struck: Bool = false,
 }
@@ -38,6 +43,15 @@ fn Notes.patron(self) -> Patron {
     also_gave_up: @books_said(:remarked(:abandoned)),
     declined: @books_said(:remarked(:passed)) + @books_said(:remarked(:set_aside)),
   }
+}
+
+fn Notes.usable(self, model: Model) -> List<ReadAlike> {
+  usable_of(model.read_alikes(@patron()), @needs)
+}
+
+fn Notes.keep(edit self, others: [Book]) {
+  @kept = others.list()
+  @beside = []
 }
 
 // What a press on Loved in the catalog means.
@@ -107,7 +121,7 @@ type Step =
   | next_patron
 
 // A step that the page doesn't offer just now is skipped.
-fn take_step(step: Step, tab: BrowserTab, edit notes: Notes, edit rng: Rng) {
+fn take_step(step: Step, tab: BrowserTab, edit notes: Notes, model: Model, edit rng: Rng) {
   before = books_at(tab, ".slip h3")
   match step {
     :fill => {
@@ -116,37 +130,44 @@ fn take_step(step: Step, tab: BrowserTab, edit notes: Notes, edit rng: Rng) {
       if notes.said.get(book.id) is some(:asked(_)) { return }
       name_book(tab, slot.question, book.title)
       notes.said[book.id] = :asked(slot)
-      notes.kept = []
+      notes.keep([])
     }
     :remove => {
       slot = Slot.all[rng.below(3)]
       book = notes.book_in(slot) else return
       tab.click("Remove {book.title}")
       notes.said[book.id] = :remarked(if slot == :dropped { :abandoned } else { :set_aside })
-      notes.kept = []
+      notes.keep([])
     }
     :love | :give_up => {
       book = some_book(tab, notes, edit rng)
       press_in_catalog(tab, if step == :love { "Loved" } else { "Gave up on" }, book.title)
       tab.click("Done")
       if step == :love { notes.love(book) } else { notes.give_up(book) }
-      notes.kept = []
+      notes.keep([])
     }
     :look_up => press_in_catalog(tab, "Card for", some_book(tab, notes, edit rng).title)
     :read_it | :pass => {
       book = one_of(before, edit rng) else return
       tab.click("{if step == :pass { "Pass" } else { "Read it" }}: {book.title}")
       notes.said[book.id] = :remarked(if step == :pass { :passed } else { :has_read })
-      notes.kept = before.filter(other => other != book)
+      notes.keep(before.filter(other => other != book))
       expect notes.kept.all(other => slip_titles(tab).has(other.title))
     }
     :take_back => {
       remarked = Remark.all.flat_map(remark => notes.books_said(:remarked(remark)))
       book = one_of(remarked, edit rng) else return
+      fitted = notes.usable(model)
       tab.click("Take back {book.title}")
       _ = notes.said.swap_remove(book.id)
       came_back = books_at(tab, ".slip h3").filter(other => not before.has(other))
-      if came_back.any(other => notes.hand_picked.has(other)) { notes.kept = [] }
+      ordinary = fitted.filter(it => before.has(it.book) and not notes.hand_picked.has(it.book))
+      is_ahead = notes.usable(model).any(it => {
+        not fitted.any(other => other.book == it.book)
+          and ordinary.any(other => it.step(notes.needs) < other.step(notes.needs))
+      })
+
+      if is_ahead or came_back.any(other => notes.hand_picked.has(other)) { notes.keep([]) }
     }
     :tick => {
       favorite = one_of(notes.patron().loved, edit rng) else return
@@ -165,26 +186,27 @@ fn take_step(step: Step, tab: BrowserTab, edit notes: Notes, edit rng: Rng) {
         notes.said[book.id] = :remarked(:has_read)
       }
 
-      notes.kept = []
+      notes.keep([])
     }
     :narrow => {
       wanted = copy notes.needs
       narrow_at_random(tab, edit notes.needs, edit rng)
-      if notes.needs != wanted { notes.kept = [] }
+      if notes.needs != wanted { notes.keep([]) }
     }
     :put_on_slip => {
       book = one_of(books_at(tab, ".spine.ready .title"), edit rng) else return
       tab.click("{book.title}, in reserve")
       tab.click("Put it on the slip")
       notes.hand_pick(book, before)
-      notes.kept = before
+      notes.keep([])
+      notes.beside = before
       expect slip_titles(tab).has(book.title)
     }
     :release => {
       book = one_of(notes.hand_picked, edit rng) else return
       tab.click("Take back {book.title}")
       notes.hand_picked.retain(other => other != book)
-      notes.kept = []
+      notes.keep([])
     }
     :next_patron => {
       tab.click("Next patron")
@@ -194,9 +216,9 @@ fn take_step(step: Step, tab: BrowserTab, edit notes: Notes, edit rng: Rng) {
 }
 
 // Takes a step, and returns whether it changed anything in the notes.
-fn play(step: Step, tab: BrowserTab, edit notes: Notes, edit rng: Rng) -> Bool {
+fn play(step: Step, tab: BrowserTab, edit notes: Notes, model: Model, edit rng: Rng) -> Bool {
   before = copy notes
-  take_step(step, tab, edit notes, edit rng)
+  take_step(step, tab, edit notes, model, edit rng)
   if notes == before { return false }
   notes.hand_picked = notes.hand_picked.filter(book => not notes.said.has(book.id))
   notes.has_just_struck = step is :read_it | :pass
@@ -249,6 +271,7 @@ fn expect_slip_and_shelf(tab: BrowserTab, notes: Notes, model: Model) {
     found,
     notes.needs,
     notes.kept + notes.hand_picked,
+    beside: notes.beside,
   )
 
   line = if notes.has_just_struck { notes.kept + notes.hand_picked } else { notes.hand_picked }
@@ -302,7 +325,7 @@ test "whatever is said at the desk, the page keeps to it and to the rules" {
         + steps
         + if rng.below(2) == 0 { [Step.next_patron] } else { [] } {
       slip = slip_titles(tab)
-      has_changed = play(step, tab, edit notes, edit rng)
+      has_changed = play(step, tab, edit notes, model, edit rng)
       expect has_changed or slip_titles(tab) == slip
       expect_her_words(tab, notes)
       expect_slip_and_shelf(tab, notes, model)
@@ -321,7 +344,7 @@ test "however many books are hand-picked, each is on the slip whenever it's owed
     steps += [Step.read_it, :pass, :take_back, :take_back, :tick, :give_up, :remove, :release]
     rng.shuffle(edit steps)
     for step in [Step.fill, :fill] + steps {
-      _ = play(step, tab, edit notes, edit rng)
+      _ = play(step, tab, edit notes, model, edit rng)
       expect_her_words(tab, notes)
       expect_slip_and_shelf(tab, notes, model)
     }

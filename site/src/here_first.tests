@@ -1,5 +1,5 @@
 import test_tabs { BrowserTab, css, open_tab }
-import ./steps { serve, slip_outline }
+import ./steps { put_on_slip, serve, slip_outline, slip_titles }
 
 with test_tabs
 
@@ -76,4 +76,48 @@ test "a next volume competes as though it were here" {
   expect slip_outline(tab).size == 5
   expect slip_outline(tab).filter(title => not here.has(title))
     == ["Vera Wong's Unsolicited Advice for Murderers"]
+}
+
+test "a fetch gives way to a hand-picked book first, even as a favorite's only suggestion" {
+  tab = open_tab("/")
+  tab.type("This branch", "Harbor Street Library")
+  serve(tab, ["A night-bus commuter", "Large print"])
+  expect slip_outline(tab) == [
+    "A Woman of No Importance",
+    "The Song of Achilles",
+    "Conclave",
+    "Slow Horses",
+    "Tinker Tailor Soldier Spy",
+  ]
+  expect tab.texts(css(".because b")) == List.filled(5, "Dead Lions")
+
+  tab.click("300 to 449")
+  here: List<Text> = [
+    "A Woman of No Importance",
+    "The Song of Achilles",
+    "Slow Horses",
+    "Tinker Tailor Soldier Spy",
+  ]
+  headed = ["On the shelf today"] + here + ["Ask at the desk"]
+  expect slip_outline(tab) == headed + ["The Left Hand of Darkness"]
+  expect tab.texts(css(".where")) == ["At Central: ask us to fetch it"]
+  expect tab.texts(css(".because b")) == List<Text>.filled(4, "Dead Lions") + ["Project Hail Mary"]
+
+  put_on_slip(tab, "The Day of the Jackal")
+  expect slip_outline(tab) == headed + ["The Day of the Jackal"]
+  tab.click("Here only")
+  expect slip_outline(tab) == here
+  expect tab.texts(css(".hand-picked button")) == ["The Day of the Jackal not on the slip now"]
+}
+
+test "taking back a remark has the slip chosen afresh if a kept request would be in the way" {
+  tab = open_for_walker()
+  for title in ["Being Mortal", "A Walk in the Woods"] { tab.click("Pass: {title}") }
+  tab.click("Pass: The Soul of an Octopus")
+  expect slip_titles(tab).has("Crying in H Mart")
+  for title in ["A Walk in the Woods", "The Soul of an Octopus", "Being Mortal"] {
+    tab.click("Take back {title}")
+  }
+
+  expect slip_outline(tab) == walkers_slip
 }

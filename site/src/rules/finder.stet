@@ -12,7 +12,13 @@ import ./slip {
 
 pub data Findings { patron: Patron, needs: Needs, leads: List<Lead>, slip: Slip }
 
-pub fn search(library: Library, patron: Patron, needs: Needs, kept: [BookId]) -> Findings {
+pub fn search(
+  library: Library,
+  patron: Patron,
+  needs: Needs,
+  kept: [BookId],
+  staying: [BookId] = [],
+) -> Findings {
   spec picks = result.slip.picks
 
   // No suggestion rests on fewer real borrowers than the privacy threshold.
@@ -87,7 +93,7 @@ pub fn search(library: Library, patron: Patron, needs: Needs, kept: [BookId]) ->
   claim result.patron == patron and result.needs == needs
 
   leads = library.leads_for(patron)
-  slip = Slip.choose(leads.filter_map(lead => as_pick(lead, patron, needs)), kept)
+  slip = Slip.choose(leads.filter_map(lead => as_pick(lead, patron, needs)), kept, staying: staying)
   Findings { patron, needs, leads, slip }
 }
 
@@ -99,10 +105,11 @@ pub proof fn search_hides_thin_connections(
   patron: Patron,
   needs: Needs,
   kept: [BookId],
+  staying: [BookId],
 ) {
   require one.books == other.books, one.histories.differ_only_thinly(other.histories)
-  claim if search(one, patron, needs, kept) returns first
-      and search(other, patron, needs, kept) returns second {
+  claim if search(one, patron, needs, kept, staying: staying) returns first
+      and search(other, patron, needs, kept, staying: staying) returns second {
     identical(first, second)
   }
 
@@ -111,8 +118,19 @@ pub proof fn search_hides_thin_connections(
 
 // The slip that these books would make with no others, taking their places in this order.
 pub fn Findings.slip_of(self, books: [BookId]) -> Slip {
-  wanted = @leads.filter(lead => books.has(lead.book.id))
-  Slip.choose(wanted.filter_map(lead => as_pick(lead, @patron, @needs)), books)
+  Slip.choose(@candidates().filter(pick => books.has(pick.lead.book.id)), books)
+}
+
+// Some book fits that didn't `before`, and belongs ahead of a request that was on the slip then.
+pub fn Findings.outranks_request_in(self, before: Findings, hand_picked: [Book]) -> Bool {
+  fitted = before.candidates().map(pick => pick.lead.book.id)
+  brought_back = @candidates().filter(pick => not fitted.has(pick.lead.book.id))
+  ordinary = before.slip.picks.filter(pick => not hand_picked.has(pick.lead.book))
+  brought_back.any(pick => ordinary.any(other => pick.step < other.step))
+}
+
+fn Findings.candidates(self) -> List<Pick> {
+  @leads.filter_map(lead => as_pick(lead, @patron, @needs))
 }
 
 fn as_pick(lead: Lead, patron: Patron, needs: Needs) -> Pick? {

@@ -1,12 +1,12 @@
 // Picks books by hand in small crowded libraries, and holds what gives way to README.md's words.
 import random { Rng }
-import ./book { Book }
+import ./book { Book, Holding }
 import ./finder { Findings }
-import ./fixtures { borrowing, crowded_books, novel, some_needs, written_by }
+import ./fixtures { borrowing, crowded_books, novel, on_central_shelf, some_needs, written_by }
 import ./histories { Histories }
 import ./leads { Library }
-import ./model { Model, ReadAlike, owed_a_place, share_an_author }
-import ./needs { Needs }
+import ./model { Model, ReadAlike, expect_fair_slip, owed_a_place, share_an_author }
+import ./needs { Needs, Reach }
 import ./visit { Remark, Visit }
 
 // Each of books 0 to 13 goes with book 14 or, less often, with book 15.
@@ -24,8 +24,18 @@ fn in_order_chosen(findings: Findings) -> List<Book> {
   findings.slip.order_chosen.flat_map(id => books.filter(book => book.id == id))
 }
 
+fn step_of(book: Book, found: [ReadAlike], needs: Needs) -> Int {
+  found.first_where(it => it.book == book)?.step(needs) else panic("it's a read-alike")
+}
+
 // What's left of `slip` once `book` has joined it.
-fn after_joining(book: Book, slip: [Book], by_hand: [Book], found: [ReadAlike]) -> List<Book> {
+fn after_joining(
+  book: Book,
+  slip: [Book],
+  by_hand: [Book],
+  found: [ReadAlike],
+  needs: Needs,
+) -> List<Book> {
   others = slip.filter(other => not share_an_author(other, book))
   if others.size < 5 { return others }
 
@@ -37,17 +47,26 @@ fn after_joining(book: Book, slip: [Book], by_hand: [Book], found: [ReadAlike]) 
     )
   })
 
-  going = spare.last() else ordinary.last() else by_hand.last_where(other => others.has(other))
+  (holds, fetches) = (
+    ordinary.filter(other => step_of(other, found, needs) == 4),
+    ordinary.filter(other => step_of(other, found, needs) == 3),
+  )
+  going = holds.last()
+    else fetches.last()
+    else spare.last()
+    else ordinary.last()
+    else by_hand.last_where(other => others.has(other))
   others.filter(other => other != going)
 }
 
 test "the book that gives way is the one that the rule names" (seed: u32) {
   var rng = random.new(seed)
-  for _ in 0..10 {
+  for round in 0..20 {
+    reach: Reach = if round % 2 == 0 { :any_branch } else { :here_first }
     (catalog, histories) = (crowded_books(edit rng), lopsided_histories(edit rng))
     library = Library { books: catalog, histories: Histories(histories) }
     model = Model(catalog, histories)
-    var visit = Visit(), needs = Needs { reach: :any_branch }
+    var visit = Visit(), needs = Needs { reach }
     for favorite in catalog[14..] { visit.love(favorite) }
 
     for _ in 0..12 {
@@ -55,7 +74,7 @@ test "the book that gives way is the one that the rule names" (seed: u32) {
       (slip, by_hand) = (in_order_chosen(findings), copy visit.hand_picked)
       reserve = catalog.filter(book => findings.verdict(book) is :runner_up | :same_author(_))
       if reserve.is_empty() or rng.below(6) == 0 {
-        needs = if rng.below(2) == 0 { some_needs(edit rng) } else { Needs { reach: :any_branch } }
+        needs = if rng.below(2) == 0 { some_needs(edit rng) } else { Needs { reach } }
 
         visit.keep([])
         continue
@@ -71,18 +90,29 @@ test "the book that gives way is the one that the rule names" (seed: u32) {
 
       (book, found) = (reserve[rng.below(reserve.size)], model.read_alikes(visit.patron()))
       visit.put_on_slip(book, findings)
-      staying = after_joining(book, slip, by_hand, found)
+      staying = after_joining(book, slip, by_hand, found, needs)
       expect visit.hand_picked
         == [book] + by_hand.filter(it => it != book and (staying.has(it) or not slip.has(it)))
 
       // Now and then that lets in a hand-picked book that was waiting, which needs a place too.
-      now = in_order_chosen(visit.findings(library, needs))
-      owed = owed_a_place(visit.hand_picked, found, needs)
+      next = visit.findings(library, needs)
+      (now, owed) = (in_order_chosen(next), owed_a_place(visit.hand_picked, found, needs))
       expect owed.has(book) and owed.all(other => now.has(other))
+      credited = next.slip.picks.map(pick => (pick.lead.book, pick.lead.reason.named))
+      expect_fair_slip(credited, found, needs, visit.hand_picked, beside: staying)
+
+      // Otherwise a book only goes as well if one of an earlier step was let in.
       if owed.all(other => other == book or slip.has(other)) {
-        expect now.filter(other => staying.has(other)).size == staying.size
-        expect now.filter(other => staying.has(other) and not owed.has(other))
-          == staying.filter(other => not owed.has(other))
+        ordinary = staying
+          .filter(other => not owed.has(other))
+          .sorted_by(other => step_of(other, found, needs))
+        let_in = now.filter(other => other != book and not slip.has(other))
+        firm = ordinary.filter(other => {
+          let_in.all(it => step_of(other, found, needs) <= step_of(it, found, needs))
+        })
+
+        expect staying.all(other => now.has(other) or (ordinary.has(other) and not firm.has(other)))
+        expect now.filter(other => firm.has(other)) == firm
       }
     }
   }
@@ -107,4 +137,36 @@ test "a Pass keeps the other four even against a hand-picked book, until the nex
   expect visit.findings(library, Needs {}).slip.order_chosen == [3] and visit.hand_picked == [joint]
   visit.take_back(short, :passed)
   expect visit.findings(library, Needs {}).slip.order_chosen == [1]
+}
+
+// Books 2 and 3 are here, but the joint book 1 keeps them off the slip. Books 4 to 7 are fetches.
+fn behind_a_joint_book() -> Library {
+  at_harbor = Holding { ..on_central_shelf, branch: :harbor }
+  here: List<Book> = [
+    written_by(1, ["First", "Second"]),
+    written_by(2, ["First"]),
+    written_by(3, ["Second"]),
+  ]
+  books = here + List.filled_by(4, at => Book { ..novel(4 + at), holdings: [at_harbor] })
+  groups = books.map(book => (40 - book.id, [0, book.id].list()))
+  Library { books: [novel(0)] + books, histories: borrowing(groups + [(2000, [])]) }
+}
+
+test "a Pass keeps a request ahead of a book that's here, but making room doesn't" {
+  library = behind_a_joint_book()
+  var visit = Visit()
+  visit.love(novel(0))
+  visit.note(novel(50), :passed)
+  findings = visit.findings(library, Needs {})
+  expect findings.slip.order_chosen == [1, 4, 5, 6, 7]
+
+  if each(true, false) {
+    visit.put_on_slip(library.books[2], findings)
+    expect visit.findings(library, Needs {}).slip.order_chosen == [2, 3, 4, 5, 6]
+  } else {
+    visit.strike(library.books[1], :passed, findings.slip)
+    expect visit.findings(library, Needs {}).slip.order_chosen == [4, 5, 6, 7, 2]
+    visit.take_back(novel(50), :passed)
+    expect visit.findings(library, Needs {}).slip.order_chosen == [4, 5, 6, 7, 2]
+  }
 }

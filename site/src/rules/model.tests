@@ -112,7 +112,7 @@ pub fn share_an_author(first: Book, second: Book) -> Bool {
   first.authors.any(author => second.authors.has(author))
 }
 
-fn usable_of(found: [ReadAlike], needs: Needs) -> List<ReadAlike> {
+pub fn usable_of(found: [ReadAlike], needs: Needs) -> List<ReadAlike> {
   found.filter(it => not it.is_ruled_out and fits(it.book, needs))
 }
 
@@ -129,8 +129,15 @@ pub fn owed_a_place(line: [Book], found: [ReadAlike], needs: Needs) -> List<Book
 }
 
 // `slip` has each suggestion and the favorite that it's credited to, and `kept` the books that were
-// to stay on it.
-pub fn expect_fair_slip(slip: [(Book, Book)], found: [ReadAlike], needs: Needs, kept: [Book]) {
+// to stay on it. Those in `beside` were only to stay beside a hand-picked book, and outrank no
+// step.
+pub fn expect_fair_slip(
+  slip: [(Book, Book)],
+  found: [ReadAlike],
+  needs: Needs,
+  kept: [Book],
+  beside: [Book] = [],
+) {
   usable = usable_of(found, needs)
   for at, (book, favorite) in slip {
     expect usable.any(it => it.book == book and it.favorite == favorite)
@@ -149,7 +156,7 @@ pub fn expect_fair_slip(slip: [(Book, Book)], found: [ReadAlike], needs: Needs, 
 
   // Any two favorites could have had a suggestion each, if one was on offer beside those that
   // stayed, in the earliest step that had any.
-  staying = placed.filter(it => kept.has(it.book))
+  staying = placed.filter(it => kept.has(it.book) or beside.has(it.book))
   open = usable.filter(it => not staying.any(other => share_an_author(it.book, other.book)))
   free = open.filter(it => open.all(other => it.step(needs) <= other.step(needs)))
   could_mix = staying.size < 5 and (staying + free).any(first => {

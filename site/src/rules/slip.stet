@@ -26,8 +26,8 @@ pub type Slip { pub readonly picks: List<Pick>, pub readonly order_chosen: List<
   }
 
 // Fills the slip one place at a time. The books in `kept` get theirs first, in that order, and
-// the rest a step at a time.
-pub fn Slip.choose(candidates: [Pick], kept: [BookId]) -> Slip {
+// the rest a step at a time. Those in `staying` only go first within their step.
+pub fn Slip.choose(candidates: [Pick], kept: [BookId], staying: [BookId] = []) -> Slip {
   claim every pick in result.picks { candidates.has(pick) }
 
   // A place is only left empty if nothing could fill it.
@@ -72,7 +72,7 @@ pub fn Slip.choose(candidates: [Pick], kept: [BookId]) -> Slip {
     }
 
     open = candidates.filter(candidate => slip.rival_of(candidate.lead.book) is none)
-    best = open.max_by(candidate => slip.priority(candidate, candidates, kept)) else break
+    best = open.max_by(candidate => slip.priority(candidate, candidates, kept, staying)) else break
     slip.add(best)
   }
 
@@ -95,11 +95,12 @@ fn Slip.priority(
   candidate: Pick,
   candidates: [Pick],
   kept: [BookId],
-) -> (Int, Int, Bool, Int) {
+  staying: [BookId],
+) -> (Int, Int, Int, Bool, Int) {
   spec id = candidate.lead.book.id
   claim (result.0 > -kept.size) == kept.has(id) and result.0 >= -kept.size
   claim result.0 == -(kept.find(id) else kept.size) and result.1 == -candidate.step
-  claim result.2
+  claim result.3
     == if @picks.is_empty() {
       any other in candidates {
         other.step == candidate.step and are_mixed(candidate.lead, other.lead)
@@ -110,6 +111,7 @@ fn Slip.priority(
 
   lead = candidate.lead
   place_in_line = kept.find(lead.book.id) else kept.size
+  place_in_step = staying.find(lead.book.id) else staying.size
   same_genre = @picks.count(pick => pick.lead.book.genre == lead.book.genre)
   same_favorite = count_from_favorite(@picks, lead)
   varied_score = lead.score * 100 / (100 + 50 * same_genre + 20 * same_favorite)
@@ -119,7 +121,7 @@ fn Slip.priority(
     same_favorite == 0
   }
 
-  (-place_in_line, -candidate.step, helps_balance, varied_score)
+  (-place_in_line, -candidate.step, -place_in_step, helps_balance, varied_score)
 }
 
 // A book of the same step, from another favorite, could go on the slip beside this one.
@@ -150,7 +152,8 @@ pub fn Slip.displaced_by(self, book: Book, hand_picked: [Book]) -> List<Book> {
 }
 
 // The suggestions that can stay beside the hand-picked books in `by_hand`, in the order that they
-// were chosen. The last of them gives way, unless it's a favorite's only one and another could go.
+// were chosen. The last hold or else fetch of a later step gives way first. Otherwise the last of
+// them does, unless it's a favorite's only one and another could go.
 pub fn Slip.staying_beside(self, by_hand: Slip) -> List<Pick> {
   claim every pick in result {
     @picks.has(pick) and by_hand.rival_of(pick.lead.book) is none
@@ -175,6 +178,12 @@ pub fn Slip.staying_beside(self, by_hand: Slip) -> List<Pick> {
   }
 
   while by_hand.picks.size + staying.size > slip_size {
+    latest = staying.map(pick => pick.step).max() else here_step
+    if staying.find_last_where(pick => here_step < pick.step == latest) is some(request) {
+      _ = staying.remove(request)
+      continue
+    }
+
     spare = staying.find_last_where(pick => {
       count_from_favorite(by_hand.picks, pick.lead) + count_from_favorite(staying, pick.lead) > 1
     })

@@ -28,6 +28,8 @@ pub type Visit {
   pub readonly hand_picked: List<Book> = [],
   // Suggestions that stay on the slip while another is being replaced.
   pub readonly kept: List<BookId> = [],
+  // Striking a suggestion is what kept them, so they go ahead even of books from an earlier step.
+  is_kept_by_striking: Bool = false,
   // The last change was to strike a suggestion, so the others go ahead even of hand-picked books.
   has_just_struck: Bool = false,
 }
@@ -116,12 +118,13 @@ fn Visit.line(self) -> List<BookId> {
   }
 
   by_hand = @hand_picked.map(book => book.id)
-  if @has_just_struck { @kept + by_hand } else { by_hand + @kept }
+  if @has_just_struck { return @kept + by_hand }
+  if @is_kept_by_striking { by_hand + @kept } else { by_hand }
 }
 
 // The slip for this visit. These claims are the search's, in terms of what was said at the desk.
 pub fn Visit.findings(self, library: Library, needs: Needs) -> Findings {
-  claim result == search(library, @patron(), needs, @line())
+  claim result == search(library, @patron(), needs, @line(), staying: @kept)
   claim every pick in result.slip.picks {
     not @mentions(pick.lead.book.id) and @is_favorite(pick.lead.reason.named)
   }
@@ -148,7 +151,7 @@ pub fn Visit.findings(self, library: Library, needs: Needs) -> Findings {
   }
 
   patron = @patron()
-  found = search(library, patron, needs, @line())
+  found = search(library, patron, needs, @line(), staying: @kept)
   prove every pick in found.slip.picks { not @mentions(pick.lead.book.id) } by {
     mentioned_is_not_new(self, patron, pick.lead.book)
   }
@@ -241,6 +244,7 @@ fn Visit.forget(edit self, book: Book) {
 pub fn Visit.strike(edit self, book: Book, remark: Remark, slip: Slip) {
   @note(book, remark)
   @kept = slip.order_chosen.filter(id => id != book.id)
+  @is_kept_by_striking = true
   @has_just_struck = true
 }
 
@@ -274,9 +278,15 @@ pub fn Visit.release(edit self, book: Book) {
 }
 
 pub fn Visit.keep(edit self, take books: List<BookId>) {
-  claim identical(self, Visit { ..old self, kept: books, has_just_struck: false })
+  claim identical(self, Visit {
+    ..old self,
+    kept: books,
+    is_kept_by_striking: false,
+    has_just_struck: false,
+  })
 
   @kept = books
+  @is_kept_by_striking = false
   @has_just_struck = false
 }
 
