@@ -3,7 +3,7 @@
 import random { Rng }
 import test_tabs { BrowserTab, css }
 import ./rules/model {
-  Model, ReadAlike, expect_fair_slip, owed_a_place, share_an_author, usable_of,
+  Model, ReadAlike, expect_fair_slip, is_here, owed_a_place, share_an_author, usable_of,
 }
 import ./rules/needs { Length, Reach }
 import ./rules/patron { Patron }
@@ -194,8 +194,10 @@ fn take_step(step: Step, tab: BrowserTab, edit notes: Notes, model: Model, edit 
       if notes.needs != wanted { notes.keep([]) }
     }
     :put_on_slip => {
-      book = one_of(books_at(tab, ".spine.ready .title"), edit rng) else return
-      tab.click("{book.title}, in reserve")
+      book = one_of(books_at(tab, ".spine:is(.ready, .to_request) .title"), edit rng) else return
+      tab.click(
+        "{book.title}, {if is_here(book, notes.needs) { "also here" } else { "to request" }}"
+      )
       tab.click("Put it on the slip")
       notes.hand_pick(book, before)
       notes.keep([])
@@ -399,7 +401,7 @@ test "a slip that was arranged by hand outlasts every press that leaves the ques
   length = Length.all[each(0..3)].label
   tab.click(length)
   reserve = tab.texts(css(".spine.ready .title"))[0]
-  tab.click("{reserve}, in reserve")
+  tab.click("{reserve}, also here")
   tab.click("Put it on the slip")
   arranged = slip_titles(tab)
   expect arranged.has(reserve)

@@ -19,6 +19,8 @@ pub fn verdict(given: Verdict, needs: Needs) -> Text {
     }
     :not_on_shelf => "A read-alike, but not on the shelf at {needs.branch.label}."
     :same_author(rival) => "A read-alike, but its author is already on the slip with {rival.title}."
+    :too_slow(none) => "A read-alike, but left off for books that they can have sooner."
+    :too_slow(some(rival)) => "{verdict(:same_author(rival), needs)} They can have that one sooner."
     :runner_up => "A good runner-up."
   }
 }

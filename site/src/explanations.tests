@@ -25,3 +25,8 @@ test "each branch lists its own copies" {
   expect copies_at(book, :central) == "Regular in · Large print out"
   expect copies_at(book, :harbor) == "No copy"
 }
+
+test "a card names the book by the same author that she can have sooner" {
+  expect verdict(:too_slow(novel(1)), Needs {})
+    == "A read-alike, but its author is already on the slip with Book 1. They can have that one sooner."
+}

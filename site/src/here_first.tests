@@ -121,3 +121,11 @@ test "taking back a remark has the slip chosen afresh if a kept request would be
 
   expect slip_outline(tab) == walkers_slip
 }
+
+test "a hold that's left off is to request, and its card says why" {
+  tab = open_for_walker()
+  tab.click("Crying in H Mart, to request")
+  expect tab.is_visible("A read-alike, but left off for books that they can have sooner.")
+  tab.click("Put it on the slip")
+  expect slip_titles(tab).has("Crying in H Mart") and slip_titles(tab).has("Being Mortal")
+}

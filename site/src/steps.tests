@@ -30,7 +30,7 @@ pub fn press_in_catalog(tab: BrowserTab, button: Str, title: Str) {
   tab.click("{button} {title}")
 }
 
-// This goes by the catalog, since the shelf hasn't room for every book in reserve.
+// This goes by the catalog, since the shelf hasn't room for every read-alike.
 pub fn put_on_slip(tab: BrowserTab, title: Str) {
   press_in_catalog(tab, "Card for", title)
   tab.click("Put it on the slip")

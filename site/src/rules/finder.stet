@@ -179,9 +179,11 @@ pub type Verdict =
   | no_large_print
   | not_on_shelf
   | same_author(rival: Book)
+  // It's left off for books that she can have sooner, or for the one that has its author's place.
+  | too_slow(rival: Book?)
   | runner_up
 
-pub fn Findings.verdict(self, book: Book) -> Verdict {
+pub fn Findings.verdict(self, book: Book, hand_picked: [Book] = []) -> Verdict {
   if @slip.number_of(book.id) is some(number) { return :on_slip(number) }
   if @patron.bar_to(book) is some(bar) { return :barred(bar) }
   lead = @leads.first_where(it => it.book.id == book.id) else return :no_lead
@@ -191,7 +193,8 @@ pub fn Findings.verdict(self, book: Book) -> Verdict {
     return :no_large_print
   }
 
-  if @needs.best_copy(book) is none { return :not_on_shelf }
+  pick = as_pick(lead, @patron, @needs) else return :not_on_shelf
+  if @slip.is_sooner_than(pick, hand_picked) { return :too_slow(@slip.rival_of(book)) }
   if @slip.rival_of(book) is some(rival) { return :same_author(rival) }
   :runner_up
 }

@@ -88,3 +88,23 @@ test "Here first takes books that are here and next volumes, then fetches, then 
     == [1, 2, 3, 4, 5]
   expect search(library, patron, Needs { reach: :here_only }, []).slip.order_chosen == [6]
 }
+
+test "a book is said to be left off for sooner ones only if they are what kept it off" {
+  here = List.filled_by(4, at => novel(at + 1))
+  away = [
+    novel(5).only_as(at_harbor),
+    novel(6).only_as(at_harbor),
+    novel(7).only_as(on_loan),
+    written_by(8, ["Author 1"]).only_as(at_harbor),
+  ]
+  (library, patron) = (library_of(here + away), Patron { loved: [favorite] })
+  findings = search(library, patron, Needs {}, [])
+  expect away.map(book => findings.verdict(book))
+    == [Verdict.on_slip(5), :runner_up, :too_slow(none), :too_slow(here[0])]
+
+  // A hand-picked fetch had no need to beat the other, and nor had its author's other book.
+  expect findings.verdict(away[1], hand_picked: [away[0]]) == :too_slow(none)
+  expect findings.verdict(away[3], hand_picked: [here[0]]) == :same_author(here[0])
+  expect findings.verdict(away[2], hand_picked: here + [away[0]]) == :runner_up
+  expect search(library, patron, Needs { reach: :any_branch }, []).verdict(away[2]) == :runner_up
+}

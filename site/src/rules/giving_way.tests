@@ -72,7 +72,9 @@ test "the book that gives way is the one that the rule names" (seed: u32) {
     for _ in 0..12 {
       findings = visit.findings(library, needs)
       (slip, by_hand) = (in_order_chosen(findings), copy visit.hand_picked)
-      reserve = catalog.filter(book => findings.verdict(book) is :runner_up | :same_author(_))
+      reserve = catalog.filter(
+        book => findings.verdict(book) is :runner_up | :same_author(_) | :too_slow(_)
+      )
       if reserve.is_empty() or rng.below(6) == 0 {
         needs = if rng.below(2) == 0 { some_needs(edit rng) } else { Needs { reach } }
 

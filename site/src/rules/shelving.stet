@@ -8,16 +8,18 @@ const most_books = 30
 // The verdicts, in the few groups that a picture can tell apart.
 pub table Standing | label: Str {
   chosen           | "on the slip"
-  ready            | "in reserve"
+  ready            | "also here"
+  to_request       | "to request"
   away             | "no suitable copy here"
   ruled_out        | "ruled out"
 }
 
-pub table standing_of(verdict: Verdict) -> Standing {
-  :on_slip(_)                      => :chosen
-  :runner_up or :same_author(_)    => :ready
-  :not_on_shelf or :no_large_print => :away
-  else                             => :ruled_out
+pub table standing_of(verdict: Verdict, is_here: Bool) -> Standing {
+  :on_slip(_)                                   | _ => :chosen
+  :runner_up or :same_author(_)                 | true => :ready
+  :runner_up or :same_author(_) or :too_slow(_) | _ => :to_request
+  :not_on_shelf or :no_large_print              | _ => :away
+  else => :ruled_out
 }
 
 pub data Shelved { book: Book, shelf_mark: Text, standing: Standing, number: Int? }
@@ -27,10 +29,11 @@ pub data Shelved { book: Book, shelf_mark: Text, standing: Standing, number: Int
 pub fn shelve(findings: Findings) -> List<Shelved> {
   var shelved = findings.leads.map(lead => {
     (book, holding) = (lead.book, findings.needs.best_copy(lead.book))
+    is_here = holding is some(best) and findings.needs.is_at_hand(best)
     Shelved {
       book,
       shelf_mark: holding.map(it => book.shelf_mark(it)) else book.call_number,
-      standing: standing_of(findings.verdict(book)),
+      standing: standing_of(findings.verdict(book), is_here),
       number: findings.slip.number_of(book.id),
     }
   })

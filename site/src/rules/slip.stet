@@ -138,6 +138,18 @@ pub fn Slip.rival_of(self, book: Book) -> Book? {
   @picks.first_where(pick => do_clash(pick.lead.book, book))?.lead.book
 }
 
+// Hand-picked books aside, all that keeps `left` off is from an earlier step. That may be a next
+// volume that's just as far away, so one of them also has to come sooner.
+pub fn Slip.is_sooner_than(self, left: Pick, hand_picked: [Book]) -> Bool {
+  rival = @rival_of(left.lead.book)
+  in_the_way = @picks.filter(pick => {
+    (rival is none or rival == pick.lead.book) and not hand_picked.has(pick.lead.book)
+  })
+
+  in_the_way.all(pick => pick.step < left.step)
+    and in_the_way.any(pick => Int(pick.wait) < Int(left.wait))
+}
+
 // The hand-picked books that give way when `book` is put on the slip. `hand_picked` is newest
 // first.
 pub fn Slip.displaced_by(self, book: Book, hand_picked: [Book]) -> List<Book> {

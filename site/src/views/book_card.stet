@@ -9,7 +9,7 @@ import ../explanations
 import ./cover { Cover }
 
 pub view BookCard(book: Book) {
-  live verdict = desk.findings.verdict(book)
+  live verdict = desk.findings.verdict(book, hand_picked: desk.visit.hand_picked)
   live evidence = desk.library.evidence_on(book, desk.findings.patron)
 
   // All the bars share one scale, so that they can be compared.
@@ -26,7 +26,7 @@ pub view BookCard(book: Book) {
     </header>
     <div class="verdict" class.chosen={@verdict is :on_slip(_)}>
       <p>{explanations.verdict(@verdict, desk.needs)}</p>
-      if @verdict is :runner_up | :same_author(_) {
+      if @verdict is :runner_up | :same_author(_) | :too_slow(_) {
         <button class="primary small" on.click={desk.put_on_slip(book)}>
           "Put it on the slip"
         </button>

@@ -104,7 +104,7 @@ test "changing a filter has the slip chosen afresh, around any book that was han
 
 test "pressing the length that's already chosen keeps a book that was put on the slip by hand" {
   tab = open_tab("/")
-  tab.click("Kaikeyi, in reserve")
+  tab.click("Kaikeyi, also here")
   tab.click("Put it on the slip")
   tab.click("Any")
   expect slip_titles(tab).has("Kaikeyi")

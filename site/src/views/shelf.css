@@ -15,6 +15,7 @@ h2 { font-size: 1.15rem; }
 .legend li { display: flex; align-items: center; gap: 0.3rem; margin: 0; color: var(--muted-foreground); }
 .legend li::before { content: ""; width: 0.5rem; height: 0.85rem; border-radius: 1px; background: #4a6591; }
 .legend .chosen::before { width: 0.75rem; height: 0.75rem; border-radius: 50%; background: var(--brass); }
+.legend .to_request::before { background: repeating-linear-gradient(135deg, #4a6591 0 2px, #4a659140 0 4px); }
 .legend .away::before { border: 1px dashed; background: none; }
 .legend .ruled_out::before { background: #8a8279; opacity: 0.6; }
 
@@ -81,6 +82,10 @@ h2 { font-size: 1.15rem; }
 
 .spine.chosen { flex-shrink: 0; translate: 0 -0.9rem; box-shadow: 0 0.7rem 0.5rem -0.2rem #000a; }
 .spine .pick-number { position: absolute; top: -1.55rem; }
+/* A book to request is hatched, and has a request slip sticking out of it. */
+.spine.to_request { background: repeating-linear-gradient(135deg, #0000 0 4px, #24170dd9 0 8px), var(--cloth); text-shadow: 0 0 3px #000; }
+.spine.to_request::before { content: ""; position: absolute; top: -0.6rem; width: 55%; height: 0.6rem; background: #f8f2e2; }
+.spine.to_request .sticker { text-shadow: none; }
 .spine.away { border: 1px dashed #cdb28f99; background: none; color: #d3bd9f; }
 .spine.away .sticker { background: none; color: inherit; }
 .spine.ruled_out { filter: grayscale(0.9) brightness(0.72); }

@@ -13,12 +13,16 @@ test "the books that are pulled out are the slip's, under the same numbers" {
 test "the legend counts the books on the shelf" {
   tab = open_tab("/")
   tab.click("300 to 449")
-  tab.click("Here only")
+  (reach, kind, words) = each(
+    ("Here only", ".spine.away", "no suitable copy here"),
+    ("Here first", ".spine.to_request", "to request"),
+  )
+  tab.click(reach)
   expect tab.count(css(".spine")) == 30
   expect tab.texts(css(".legend li")) == [
     "5 on the slip",
-    "{tab.count(css(".spine.ready"))} in reserve",
-    "{tab.count(css(".spine.away"))} no suitable copy here",
+    "{tab.count(css(".spine.ready"))} also here",
+    "{tab.count(css(kind))} {words}",
     "{tab.count(css(".spine.ruled_out"))} ruled out",
   ]
 }
@@ -32,10 +36,10 @@ test "a spine opens the card that says why it was left off" {
   expect not tab.is_visible("Put it on the slip")
 }
 
-test "a book in reserve can be put on the slip, in place of just one other" {
+test "a book that's also here can be put on the slip, in place of just one other" {
   tab = open_tab("/")
   before = slip_titles(tab)
-  tab.click("Kaikeyi, in reserve")
+  tab.click("Kaikeyi, also here")
   tab.click("Put it on the slip")
   after = slip_titles(tab)
   expect after.size == 5 and after.filter(title => not before.has(title)) == ["Kaikeyi"]
@@ -43,9 +47,9 @@ test "a book in reserve can be put on the slip, in place of just one other" {
 
 test "putting an author's second book on the slip takes the first off" {
   tab = open_tab("/")
-  tab.click("Good Omens, in reserve")
+  tab.click("Good Omens, also here")
   tab.click("Put it on the slip")
-  tab.click("Guards! Guards!, in reserve")
+  tab.click("Guards! Guards!, also here")
   expect tab.is_visible("A read-alike, but its author is already on the slip with Good Omens.")
   tab.click("Put it on the slip")
   expect slip_titles(tab).has("Guards! Guards!") and not slip_titles(tab).has("Good Omens")
