@@ -18,6 +18,7 @@ pub fn verdict(given: Verdict, needs: Needs) -> Text {
       "A read-alike, but not on the large print shelf at {needs.branch.label}."
     }
     :not_on_shelf => "A read-alike, but not on the shelf at {needs.branch.label}."
+    :missing => "A read-alike, but each copy that would do is marked missing."
     :same_author(rival) => "A read-alike, but its author is already on the slip with {rival.title}."
     :too_slow(none) => "A read-alike, but left off for books that they can have sooner."
     :too_slow(some(rival)) => "{verdict(:same_author(rival), needs)} They can have that one sooner."
@@ -31,12 +32,19 @@ pub fn facts(book: Book) -> Text {
   parts.join(" · ")
 }
 
-pub fn copies_at(book: Book, branch: Branch) -> Text {
+pub fn copies_at(book: Book, branch: Branch, needs: Needs) -> Text {
   held = book.holdings.filter(holding => holding.branch == branch)
   if held.is_empty() { return "No copy" }
 
   states = held.map(holding => {
-    state = if holding.is_on_shelf { "in" } else { "out" }
+    state = if needs.is_missing(book, holding) {
+      "missing"
+    } else if holding.is_on_shelf {
+      "in"
+    } else {
+      "out"
+    }
+
     if holding.is_large_print { "Large print {state}" } else { "Regular {state}" }
   })
 

@@ -1,5 +1,6 @@
 import ./rules/book { Holding }
 import ./rules/fixtures { borrowing, in_series, novel, on_central_shelf }
+import ./rules/needs { MissingCopy }
 
 test "a lift of 1.49 isn't shown as 1.5" {
   // Popularity predicts 100 of the 1,000 people.
@@ -22,8 +23,12 @@ test "a book's facts end with its place in a series" {
 test "each branch lists its own copies" {
   large_and_out = Holding { branch: :central, is_large_print: true, is_on_shelf: false }
   book = Book { ..novel(1), holdings: [on_central_shelf, large_and_out] }
-  expect copies_at(book, :central) == "Regular in · Large print out"
-  expect copies_at(book, :harbor) == "No copy"
+  expect copies_at(book, :central, Needs {}) == "Regular in · Large print out"
+  expect copies_at(book, :harbor, Needs {}) == "No copy"
+
+  needs = Needs { missing: [MissingCopy { book: 1, holding: on_central_shelf }] }
+  expect copies_at(book, :central, needs) == "Regular missing · Large print out"
+  expect copies_at(novel(2), :central, needs) == "Regular in"
 }
 
 test "a card names the book by the same author that she can have sooner" {

@@ -154,6 +154,7 @@ pub spec fn would_do(lead: Lead, needs: Needs) -> Bool {
 
 spec fn is_practical(book: Book, holding: Holding, needs: Needs) -> Bool {
   book.holdings.has(holding)
+    and (every mark in needs.missing { mark.book != book.id or mark.holding != holding })
     and is_of_length(book, needs.length)
     and (if needs.needs_large_print { holding.is_large_print })
     and (if needs.reach == :here_only { holding.is_on_shelf and holding.branch == needs.branch })
@@ -178,6 +179,7 @@ pub type Verdict =
   | wrong_length
   | no_large_print
   | not_on_shelf
+  | missing
   | same_author(rival: Book)
   // It's left off for books that she can have sooner, or for the one that has its author's place.
   | too_slow(rival: Book?)
@@ -193,7 +195,8 @@ pub fn Findings.verdict(self, book: Book, hand_picked: [Book] = []) -> Verdict {
     return :no_large_print
   }
 
-  pick = as_pick(lead, @patron, @needs) else return :not_on_shelf
+  if Needs { ..@needs, missing: [] }.best_copy(book) is none { return :not_on_shelf }
+  pick = as_pick(lead, @patron, @needs) else return :missing
   if @slip.is_sooner_than(pick, hand_picked) { return :too_slow(@slip.rival_of(book)) }
   if @slip.rival_of(book) is some(rival) { return :same_author(rival) }
   :runner_up

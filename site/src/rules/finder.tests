@@ -1,5 +1,6 @@
 import ./book { Holding }
 import ./fixtures { borrowing, in_series, novel, on_central_shelf, written_by }
+import ./needs { MissingCopy }
 
 const favorite = novel(0)
 const on_loan = Holding { ..on_central_shelf, is_on_shelf: false }
@@ -107,4 +108,16 @@ test "a book is said to be left off for sooner ones only if they are what kept i
   expect findings.verdict(away[3], hand_picked: [here[0]]) == :same_author(here[0])
   expect findings.verdict(away[2], hand_picked: here + [away[0]]) == :runner_up
   expect search(library, patron, Needs { reach: :any_branch }, []).verdict(away[2]) == :runner_up
+}
+
+test "a missing copy is given as the reason only if it would have done" {
+  books = [novel(1), novel(2).only_as(at_harbor)]
+  missing = books.map(book => MissingCopy { book: book.id, holding: book.holdings[0] })
+  findings = search(
+    library_of(books),
+    Patron { loved: [favorite] },
+    Needs { missing, reach: :here_only },
+    [],
+  )
+  expect books.map(book => findings.verdict(book)) == [Verdict.missing, :not_on_shelf]
 }

@@ -3,7 +3,7 @@ import random { Rng }
 import ./book { Book, BookId, Branch, Holding, Volume }
 import ./genre { Genre }
 import ./histories { Histories }
-import ./needs { Length, Needs, Reach }
+import ./needs { Length, MissingCopy, Needs, Reach }
 import ./patron { Patron }
 
 pub const on_central_shelf = Holding { branch: :central, is_large_print: false, is_on_shelf: true }
@@ -78,11 +78,14 @@ pub fn some_patron(books: List<Book>, edit rng: Rng) -> Patron {
   }
 }
 
-pub fn some_needs(edit rng: Rng) -> Needs {
+pub fn some_needs(books: [Book], edit rng: Rng) -> Needs {
+  copies =
+    books.flat_map(book => book.holdings.map(holding => MissingCopy { book: book.id, holding }))
   Needs {
     branch: Branch.all[rng.below(2)],
     length: if rng.below(2) == 0 { :unlimited } else { Length.all[rng.below(4)] },
     needs_large_print: rng.below(4) == 0,
     reach: Reach.all[rng.below(3)],
+    missing: if rng.below(2) == 0 { [] } else { copies.filter(_ => rng.below(5) == 0) },
   }
 }

@@ -76,7 +76,7 @@ test "the book that gives way is the one that the rule names" (seed: u32) {
         book => findings.verdict(book) is :runner_up | :same_author(_) | :too_slow(_)
       )
       if reserve.is_empty() or rng.below(6) == 0 {
-        needs = if rng.below(2) == 0 { some_needs(edit rng) } else { Needs { reach } }
+        needs = if rng.below(2) == 0 { some_needs(catalog, edit rng) } else { Needs { reach } }
 
         visit.keep([])
         continue

@@ -80,8 +80,11 @@ pub fn Model.read_alikes(self, patron: Patron) -> List<ReadAlike> {
   })
 }
 
-fn copies_for(book: Book, needs: Needs) -> List<Holding> {
-  book.holdings.filter(it => it.is_large_print or not needs.needs_large_print)
+pub fn copies_for(book: Book, needs: Needs) -> List<Holding> {
+  lost = needs.missing.filter(mark => mark.book == book.id).map(mark => mark.holding)
+  book.holdings.filter(
+    it => not lost.has(it) and (it.is_large_print or not needs.needs_large_print)
+  )
 }
 
 pub fn is_here(book: Book, needs: Needs) -> Bool {
@@ -177,6 +180,10 @@ fn expect_agreement(findings: Findings, expected: [ReadAlike], needs: Needs, kep
 
   slip = findings.slip.picks.map(pick => (pick.lead.book, pick.lead.reason.named))
   expect_fair_slip(slip, expected, needs, kept)
+  for pick in findings.slip.picks {
+    expect copies_for(pick.lead.book, needs).has(pick.holding)
+    expect pick.is_request() != is_here(pick.lead.book, needs)
+  }
 }
 
 type Position = Int where 0 <= it <= 290
@@ -213,7 +220,7 @@ test "they agree in small libraries too, where authors, series and thin connecti
   var rng = random.new(seed)
   for _ in 0..10 {
     (catalog, histories) = (crowded_books(edit rng), crowded_histories(edit rng))
-    (patron, needs) = (some_patron(catalog, edit rng), some_needs(edit rng))
+    (patron, needs) = (some_patron(catalog, edit rng), some_needs(catalog, edit rng))
     library = Library { books: catalog, histories: Histories(histories) }
     expected = Model(catalog, histories).read_alikes(patron)
     expect_agreement(search(library, patron, needs, []), expected, needs, [])

@@ -1,5 +1,5 @@
 // How the librarian narrows the search, and which copy of a book that leads to.
-import ./book { Book, Branch, Holding }
+import ./book { Book, BookId, Branch, Holding }
 
 pub table Length | label: Str   | least_pages: Int | most_pages: Int? {
   unlimited      | "Any"        | 0                | none
@@ -17,11 +17,15 @@ pub table Reach | label: Str {
 // How she'd get a copy, soonest first. Anything but `here` is a request.
 pub type Wait = here | fetch | hold
 
+// A copy that the record has on the shelf, but that the librarian couldn't find.
+pub data MissingCopy { book: BookId, holding: Holding }
+
 pub data Needs {
   branch: Branch = :central,
   length: Length = :unlimited,
   needs_large_print: Bool = false,
   reach: Reach = :here_first,
+  missing: List<MissingCopy> = [],
 }
 
 pub fn Needs.allows_length(self, book: Book) -> Bool {
@@ -32,20 +36,29 @@ pub fn Needs.is_at_hand(self, holding: Holding) -> Bool {
   holding.branch == @branch and holding.is_on_shelf
 }
 
+pub fn Needs.is_missing(self, book: Book, holding: Holding) -> Bool {
+  @missing.has(MissingCopy { book: book.id, holding })
+}
+
 // One copy has to meet both needs. Large print across town and small print on this shelf don't add
 // up to large print on this shelf.
-pub fn Needs.allows_copy(self, holding: Holding) -> Bool {
+pub fn Needs.allows_copy(self, book: Book, holding: Holding) -> Bool {
+  if @is_missing(book, holding) { return false }
   if @needs_large_print and not holding.is_large_print { return false }
   @is_at_hand(holding) or @reach != :here_only
 }
 
 // The copy to send her to: one that she can have soonest, and in ordinary print if that will do.
 pub fn Needs.best_copy(self, book: Book) -> Holding? {
-  claim (result is none) == not book.holdings.any(holding => @allows_copy(holding))
-  claim if result is some(best) { book.holdings.has(best) and @allows_copy(best) }
+  claim (result is none) == not book.holdings.any(holding => @allows_copy(book, holding))
+  claim if result is some(best) { book.holdings.has(best) and @allows_copy(book, best) }
 
-  usable = book.holdings.filter(holding => @allows_copy(holding))
+  usable = book.holdings.filter(holding => @allows_copy(book, holding))
   usable.min_by(holding => (Int(@wait_for(holding)), holding.is_large_print))
+}
+
+pub fn Needs.has_copy_here(self, book: Book) -> Bool {
+  book.holdings.any(holding => @allows_copy(book, holding) and @is_at_hand(holding))
 }
 
 pub fn Needs.wait_for(self, holding: Holding) -> Wait {

@@ -37,3 +37,15 @@ test "someone who can wait still gets the copy that's soonest to hand" {
   expect patient.best_copy(held_as([on_loan])) == on_loan
   expect patient.best_copy(held_as([])) is none
 }
+
+test "a missing copy isn't offered at any branch, though the book's other copies are" {
+  needs = Needs {
+    branch: Branch.all[each(0..3)],
+    reach: each(Reach.here_first, :any_branch),
+    missing: [MissingCopy { book: 1, holding: on_central_shelf }],
+  }
+
+  expect needs.best_copy(novel(1)) is none and needs.best_copy(novel(2)) == on_central_shelf
+  expect needs.best_copy(held_as([on_central_shelf, large_here])) == large_here
+  expect needs.best_copy(held_as([on_central_shelf, on_loan])) == on_loan
+}

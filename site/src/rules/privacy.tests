@@ -30,7 +30,7 @@ test "nothing changes if each thinly shared pair is borrowed by two people inste
     Library { books, histories: Histories(paired) },
     Library { books, histories: Histories(apart) },
   )
-  (patron, needs) = (some_patron(books, edit rng), some_needs(edit rng))
+  (patron, needs) = (some_patron(books, edit rng), some_needs(books, edit rng))
   (seen, twin) = (search(one, patron, needs, []), search(other, patron, needs, []))
   expect seen == twin and shelve(seen) == shelve(twin)
   expect one.histories.loan_count() == other.histories.loan_count()

@@ -18,7 +18,7 @@ pub table standing_of(verdict: Verdict, is_here: Bool) -> Standing {
   :on_slip(_)                                   | _ => :chosen
   :runner_up or :same_author(_)                 | true => :ready
   :runner_up or :same_author(_) or :too_slow(_) | _ => :to_request
-  :not_on_shelf or :no_large_print              | _ => :away
+  :not_on_shelf or :no_large_print or :missing  | _ => :away
   else => :ruled_out
 }
 
@@ -29,11 +29,10 @@ pub data Shelved { book: Book, shelf_mark: Text, standing: Standing, number: Int
 pub fn shelve(findings: Findings) -> List<Shelved> {
   var shelved = findings.leads.map(lead => {
     (book, holding) = (lead.book, findings.needs.best_copy(lead.book))
-    is_here = holding is some(best) and findings.needs.is_at_hand(best)
     Shelved {
       book,
       shelf_mark: holding.map(it => book.shelf_mark(it)) else book.call_number,
-      standing: standing_of(findings.verdict(book), is_here),
+      standing: standing_of(findings.verdict(book), findings.needs.has_copy_here(book)),
       number: findings.slip.number_of(book.id),
     }
   })

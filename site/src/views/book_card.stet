@@ -35,7 +35,9 @@ pub view BookCard(book: Book) {
     for row in @evidence key row.named.id { <EvidenceRow book={book} row={row} scale={@scale}/> }
     <dl class="copies">
       for branch in Branch.all {
-        <div><dt>{branch.label}</dt><dd>{explanations.copies_at(book, branch)}</dd></div>
+        <div>
+          <dt>{branch.label}</dt><dd>{explanations.copies_at(book, branch, desk.needs)}</dd>
+        </div>
       }
     </dl>
   </article>
