@@ -98,7 +98,7 @@ fn volumes_at(tab: BrowserTab, selector: Str) -> List<Volume> {
 
 fn keeps_the_rules(tab: BrowserTab) -> Bool {
   slip = slip_titles(tab)
-  mentioned = tab.texts(css(".named b, .remarks .line:not(.hand-picked) button"))
+  mentioned = tab.texts(css(".named b, .remarks .line:not(.hand-picked, .missing) button"))
   authors = slip.flat_map(title => titled(title).authors)
   slip.size <= 5
     and not slip.any(title => mentioned.has(title))

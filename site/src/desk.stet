@@ -1,7 +1,8 @@
 // The state of the desk. Nothing that a patron says is saved, or put in the address.
 import storage
 import ./rules/book { Book, Branch }
-import ./rules/needs { Needs }
+import ./rules/needs { MissingCopy, Needs }
+import ./rules/slip { Pick }
 import ./rules/visit { Remark, Slot, Visit }
 import ./sample/borrowers { sample_library }
 import ./sample/patrons { Example }
@@ -12,8 +13,17 @@ pub var visit = Example.club.visit()
 
 // The branch belongs to the desk and not to a patron, so it's the one thing that's saved.
 live saved_branch = storage.slot("branch", "central")
+
+// These belong to the desk too, and last until the page is reloaded.
+var missing: List<MissingCopy> = []
+
 var wishes = Needs {}
-pub live needs = Needs { ..@wishes, branch: Branch.from_name(@saved_branch.value) else :central }
+
+pub live needs = Needs {
+  ..@wishes,
+  branch: Branch.from_name(@saved_branch.value) else :central,
+  missing: @missing,
+}
 
 // Counts the patrons, so that a view can drop what was half typed for the last one.
 pub var turn = 0
@@ -68,6 +78,11 @@ pub fn move_to(branch: Branch) {
 
 pub fn release(book: Book) { @visit.release(book) }
 
+pub fn clear_mark(mark: MissingCopy) {
+  @missing.retain(other => other != mark)
+  @visit.keep([])
+}
+
 pub fn begin(next: Visit) {
   @visit = next
   @wishes = Needs {}
@@ -78,6 +93,12 @@ pub fn begin(next: Visit) {
 // These are about one suggestion, and leave the others where they are.
 
 pub fn strike(book: Book, remark: Remark) { @visit.strike(book, remark, @findings.slip) }
+
+pub fn mark_missing(pick: Pick) {
+  before = @findings.slip
+  @missing.push(MissingCopy { book: pick.lead.book.id, holding: pick.holding })
+  @visit.strike_copy(pick.lead.book, @needs, before)
+}
 
 pub fn put_on_slip(book: Book) { @visit.put_on_slip(book, @findings) }
 

@@ -1,5 +1,5 @@
 // The words with which the page explains itself to the librarian.
-import ./rules/book { Book, Branch }
+import ./rules/book { Book, Branch, Holding }
 import ./rules/finder { Verdict }
 import ./rules/histories { Connection }
 import ./rules/needs { Needs }
@@ -49,6 +49,10 @@ pub fn copies_at(book: Book, branch: Branch, needs: Needs) -> Text {
   })
 
   states.join(" · ")
+}
+
+pub fn which_copy(holding: Holding) -> Text {
+  "{holding.branch.label}, {if holding.is_large_print { "large print" } else { "regular print" }}"
 }
 
 // The lift is rounded down, so that a connection which just misses the mark never seems to meet it.

@@ -54,8 +54,8 @@ pub type Visit {
     @hand_picked == (old @hand_picked).filter(book => not @mentions(book.id))
   }
 
-  // Kept books are only ahead of them from Read it or Pass until the next change.
-  claim every pub method except [strike] {
+  // Kept books are only ahead of them from Read it, Pass or Not there until the next change.
+  claim every pub method except [strike, strike_copy] {
     if @has_just_struck { identical(self, old self) }
   }
 
@@ -243,7 +243,18 @@ fn Visit.forget(edit self, book: Book) {
 // She has read a book that's on `slip`, or passes on it, and the others stay.
 pub fn Visit.strike(edit self, book: Book, remark: Remark, slip: Slip) {
   @note(book, remark)
-  @kept = slip.order_chosen.filter(id => id != book.id)
+  @keep_after_striking(slip.order_chosen.filter(id => id != book.id))
+}
+
+// The copy that `slip` gave for this book isn't there, as `needs` now knows. The others stay, and
+// the book keeps its place if it has another copy here, or is hand-picked.
+pub fn Visit.strike_copy(edit self, book: Book, needs: Needs, slip: Slip) {
+  stays = needs.has_copy_here(book) or @hand_picked.has(book)
+  @keep_after_striking(slip.order_chosen.filter(id => stays or id != book.id))
+}
+
+fn Visit.keep_after_striking(edit self, take books: List<BookId>) {
+  @kept = books
   @is_kept_by_striking = true
   @has_just_struck = true
 }
@@ -333,7 +344,7 @@ pub spec fn Visit.releases_only(self, book: Book, before: Visit) -> Bool {
   @hand_picked == before.hand_picked.filter(other => other.id != book.id)
 }
 
-// It's newer than the hand-picked book at `at`, or Read it or Pass has just kept it.
+// It's newer than the hand-picked book at `at`, or Read it, Pass or Not there has just kept it.
 pub spec fn Visit.goes_first(self, id: BookId, at: Int) -> Bool {
   (any newer in 0..@hand_picked.size { newer < at and @hand_picked[newer].id == id })
     or (@has_just_struck and @kept.has(id))

@@ -1,7 +1,9 @@
 // What else the patron has said: the earlier volumes that she has read, the books that she struck
-// from the slip, those that have left their slots, and those that were picked by hand.
+// from the slip, those that have left their slots, and those that were picked by hand. The
+// desk's missing copies come last.
 import icons { Icon }
 import ../desk
+import ../explanations
 import ../rules/book { Book }
 import ../rules/visit { Remark }
 
@@ -34,6 +36,21 @@ pub view Remarks() {
         }
       </div>
     }
+    if not desk.needs.missing.is_empty() {
+      <div class="line missing">
+        <span class="muted">"Missing copies"</span>
+        for mark in desk.needs.missing key mark {
+          book = desk.library.books[mark.book]
+          which = explanations.which_copy(mark.holding)
+          <Chip
+            book={book}
+            mark={which}
+            label="Clear the mark on {book.title}, {which}"
+            on.press={desk.clear_mark(mark)}
+          />
+        }
+      </div>
+    }
   </div>
 }
 
@@ -62,10 +79,10 @@ view EarlierVolumes(favorite: Book) {
   </div>
 }
 
-view Chip(book: Book, mark: Text? = none, on.press) {
+view Chip(book: Book, mark: Text? = none, label: Text? = none, on.press) {
   <button
     class="small"
-    aria-label="Take back {book.title}"
+    aria-label={label else "Take back {book.title}"}
     aria-description={mark}
     on.click={on.press()}
   >

@@ -43,6 +43,16 @@ view Suggestion(pick: Pick, number: Int) {
       <span class="pick-number">"{number}"</span>
       <b class="shelf-mark">{pick.shelf_mark()}</b>
       <span class="strike">
+        // The book may stay where it is with another copy, which a double click mustn't mark too.
+        if not pick.is_request() {
+          <button
+            class="plain"
+            aria-label="Not there: {book.title}"
+            on.click={if event.click_count <= 1 { desk.mark_missing(pick) }}
+          >
+            "Not there"
+          </button>
+        }
         <button
           class="plain"
           aria-label="Read it: {book.title}"
