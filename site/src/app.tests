@@ -73,6 +73,12 @@ test "the page fits a phone, a tablet and a laptop, even with a large print slip
   tab = open_empty_desk()
   tab.click("A night-bus commuter")
   tab.click("Large print")
+  tab.type("This branch", "Harbor Street Library")
+  for title in ["A Woman of No Importance", "Tinker Tailor Soldier Spy"] {
+    tab.click("Not there: {title}")
+  }
+
+  expect tab.is_visible("On the shelf today") and tab.is_visible("Missing copies")
   for width in [340, 390, 768, 1024, 1440] {
     tab.resize(width, 800)
     for part in ["html", ".slip", ".ask", "#card", ".chart"] {

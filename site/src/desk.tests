@@ -2,14 +2,17 @@
 // to those notes and to the slow model, and never to what it says itself that she named.
 import random { Rng }
 import test_tabs { BrowserTab, css }
+import ./rules/book { Holding }
 import ./rules/model {
-  Model, ReadAlike, expect_fair_slip, is_here, owed_a_place, share_an_author, usable_of,
+  Model, ReadAlike, copies_for, expect_fair_slip, is_here, owed_a_place, share_an_author, usable_of,
 }
-import ./rules/needs { Length, Reach }
+import ./rules/needs { Length, MissingCopy, Reach }
 import ./rules/patron { Patron }
 import ./sample/borrowers { made_up_histories }
 import ./sample/catalog { books, titled }
-import ./steps { count_figures_under, name_book, open_empty_desk, press_in_catalog, slip_titles }
+import ./steps {
+  count_figures_under, name_book, open_empty_desk, press_in_catalog, slip_outline, slip_titles,
+}
 
 with test_tabs
 
@@ -21,11 +24,11 @@ type Notes {
   needs: Needs = Needs {},
   // Newest first.
   hand_picked: List<Book> = [],
-  // By Read it or Pass.
+  // By Read it, Pass or Not there.
   kept: List<Book> = [],
   // What was on the slip when a book was last put there, unless there has been a Pass or the like.
   beside: List<Book> = [],
-  // The last change was Read it or Pass.
+  // The last change was Read it, Pass or Not there.
   has_just_struck: Bool = false,
 }
 
@@ -113,6 +116,8 @@ type Step =
   | look_up
   | read_it
   | pass
+  | not_there
+  | clear_mark
   | take_back
   | tick
   | narrow
@@ -153,6 +158,26 @@ fn take_step(step: Step, tab: BrowserTab, edit notes: Notes, model: Model, edit 
       notes.said[book.id] = :remarked(if step == :pass { :passed } else { :has_read })
       notes.keep(before.filter(other => other != book))
       expect notes.kept.all(other => slip_titles(tab).has(other.title))
+    }
+    :not_there => {
+      book = one_of(before.filter(it => is_here(it, notes.needs)), edit rng) else return
+      is_large_print = tab.texts(css(".shelf-mark"))[
+        before.find(book) else panic("it's on the slip")
+      ].starts_with("LP ")
+      tab.click("Not there: {book.title}")
+      holding = Holding { branch: notes.needs.branch, is_large_print, is_on_shelf: true }
+      notes.needs.missing.push(MissingCopy { book: book.id, holding })
+      stays = is_here(book, notes.needs)
+        or (notes.hand_picked.has(book) and notes.usable(model).any(it => it.book == book))
+      notes.keep(before.filter(other => stays or other != book))
+      expect notes.kept.all(other => slip_titles(tab).has(other.title))
+    }
+    :clear_mark => {
+      if notes.needs.missing.is_empty() { return }
+      at = rng.below(notes.needs.missing.size)
+      tab.click(css(".missing button:nth-of-type({at + 1})"))
+      _ = notes.needs.missing.remove(at)
+      notes.keep([])
     }
     :take_back => {
       remarked = Remark.all.flat_map(remark => notes.books_said(:remarked(remark)))
@@ -212,7 +237,7 @@ fn take_step(step: Step, tab: BrowserTab, edit notes: Notes, model: Model, edit 
     }
     :next_patron => {
       tab.click("Next patron")
-      notes = Notes { needs: Needs { branch: notes.needs.branch } }
+      notes = Notes { needs: Needs { branch: notes.needs.branch, missing: notes.needs.missing } }
     }
   }
 }
@@ -223,7 +248,7 @@ fn play(step: Step, tab: BrowserTab, edit notes: Notes, model: Model, edit rng: 
   take_step(step, tab, edit notes, model, edit rng)
   if notes == before { return false }
   notes.hand_picked = notes.hand_picked.filter(book => not notes.said.has(book.id))
-  notes.has_just_struck = step is :read_it | :pass
+  notes.has_just_struck = step is :read_it | :pass | :not_there
   true
 }
 
@@ -264,6 +289,41 @@ fn expect_her_words(tab: BrowserTab, notes: Notes) {
   })
 }
 
+// Each suggestion sends her to the soonest copy that isn't missing, and is in the right part.
+fn expect_directions(tab: BrowserTab, wanted: Needs) {
+  (slip, marks) = (books_at(tab, ".slip h3"), tab.texts(css(".shelf-mark")))
+  (here, notices) = (slip.count(book => is_here(book, wanted)), tab.texts(css(".where")))
+  expect marks[..here].is_sorted()
+    and marks[here..].is_sorted()
+    and notices.size == slip.size - here
+  expect tab.count(css("[aria-label^='Not there']")) == here
+  var outline = List<Text>()
+  for at, book in slip {
+    if at == 0 and 0 < here < slip.size { outline.push("On the shelf today") }
+    if at == here { outline.push("Ask at the desk") }
+    outline.push(book.title)
+
+    copies = copies_for(book, wanted)
+    expect copies.any(it => {
+      is_meant = if at < here {
+        it.is_on_shelf and it.branch == wanted.branch
+      } else if copies.any(other => other.is_on_shelf) {
+        it.is_on_shelf and notices[at - here] == "At {it.branch.label}: ask us to fetch it"
+      } else {
+        notices[at - here] == "On loan from {it.branch.label}: place a hold"
+      }
+
+      is_meant and it.is_large_print == marks[at].starts_with("LP ")
+    })
+  }
+
+  expect slip_outline(tab) == outline
+  expect tab.texts(css(".missing button")) == wanted.missing.map(mark => {
+    print = if mark.holding.is_large_print { "large" } else { "regular" }
+    "{books[mark.book].title} {mark.holding.branch.label}, {print} print"
+  })
+}
+
 fn expect_slip_and_shelf(tab: BrowserTab, notes: Notes, model: Model) {
   found = model.read_alikes(notes.patron())
   (slip, reasons) = (books_at(tab, ".slip h3"), books_at(tab, ".because b"))
@@ -279,6 +339,7 @@ fn expect_slip_and_shelf(tab: BrowserTab, notes: Notes, model: Model) {
   line = if notes.has_just_struck { notes.kept + notes.hand_picked } else { notes.hand_picked }
   for book in owed_a_place(line, found, notes.needs) { expect slip_titles(tab).has(book.title) }
 
+  expect_directions(tab, notes.needs)
   shelf = books_at(tab, ".spine .title")
   expect shelf.size == min(found.size, 30) and shelf.all(book => found.any(it => it.book == book))
 }
@@ -348,6 +409,29 @@ test "however many books are hand-picked, each is on the slip whenever it's owed
     for step in [Step.fill, :fill] + steps {
       _ = play(step, tab, edit notes, model, edit rng)
       expect_her_words(tab, notes)
+      expect_slip_and_shelf(tab, notes, model)
+    }
+  }
+}
+
+test "on a thin shelf, requests wait their turn whatever is struck, marked or taken back" {
+  set_time_limit(5m)
+  var rng = random.new(each(0..4)), notes = Notes {}
+  (tab, model) = (open_empty_desk(), Model(books, made_up_histories()))
+  for _ in 0..2 {
+    for step in [Step.next_patron, :fill, :fill] {
+      _ = play(step, tab, edit notes, model, edit rng)
+    }
+
+    notes.needs.needs_large_print = true
+    notes.needs.length = Length.all[rng.between(1, 2)]
+    for control in ["Large print", notes.needs.length.label] { tab.click(control) }
+
+    var steps = [Step.not_there, :pass, :take_back].flat_map(step => List.filled(4, step))
+    steps += [Step.read_it, :put_on_slip, :put_on_slip, :release, :clear_mark]
+    rng.shuffle(edit steps)
+    for step in steps {
+      _ = play(step, tab, edit notes, model, edit rng)
       expect_slip_and_shelf(tab, notes, model)
     }
   }
