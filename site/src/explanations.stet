@@ -19,11 +19,15 @@ pub fn verdict(given: Verdict, needs: Needs) -> Text {
     }
     :not_on_shelf => "A read-alike, but not on the shelf at {needs.branch.label}."
     :missing => "A read-alike, but each copy that would do is marked missing."
-    :same_author(rival) => "A read-alike, but its author is already on the slip with {rival.title}."
+    :same_author(rival) => author_is_taken(rival)
     :too_slow(none) => "A read-alike, but left off for books that they can have sooner."
-    :too_slow(some(rival)) => "{verdict(:same_author(rival), needs)} They can have that one sooner."
+    :too_slow(some(rival)) => "{author_is_taken(rival)} They can have that one sooner."
     :runner_up => "A good runner-up."
   }
+}
+
+fn author_is_taken(rival: Book) -> Text {
+  "A read-alike, but its author is already on the slip with {rival.title}."
 }
 
 pub fn facts(book: Book) -> Text {

@@ -1,13 +1,13 @@
 // The whole search, from what the patron said to the slip that she's handed. The claims on `search`
 // are the brief's rules.
-import ./book { Book, BookId, Holding }
+import ./book { Book, BookId, Branch, Holding }
 import ./leads { Lead, Library, is_sound, leads_hide_thin_connections }
 import ./needs { Length, Needs, Reach, Wait }
 import ./patron { Bar, Patron, is_new_to, is_right_volume_for }
 import ./read_alikes { is_read_alike, is_ruled_out }
 import ./slip {
-  Pick, Slip, are_mixed, exclude_each_other, has_its_turn, has_none_kept, here_step, is_one_sided,
-  is_partly_kept, is_served_or_blocked,
+  Line, Pick, Slip, are_mixed, exclude_each_other, has_its_turn, has_none_ahead, here_step,
+  is_one_sided, is_partly_ahead, is_served_or_blocked,
 }
 
 pub data Findings { patron: Patron, needs: Needs, leads: List<Lead>, slip: Slip }
@@ -50,8 +50,8 @@ pub fn search(
     }
   }
 
-  // She's never sent to an empty shelf, to print that she can't read, or to a book of the wrong
-  // size.
+  // She's never sent to an empty shelf, to a copy that's marked missing, to print that she can't
+  // read, or to a book of the wrong size.
   claim every pick in picks { is_practical(pick.lead.book, pick.holding, needs) }
 
   // The book that she gave up on rules out just the leads that are tied to it at least as firmly as
@@ -67,25 +67,45 @@ pub fn search(
     }
   }
 
-  // The books in `kept` get their places first, in that order, if they would do.
-  claim every lead in result.leads {
-    if would_do(lead, needs) { has_its_turn(lead.book, picks, kept) }
+  // A book is only a request if it has no copy here that would do, and only a hold if it has none
+  // on any shelf.
+  claim every pick in picks {
+    pick.wait == wait_at(pick.holding, needs.branch) and pick.wait == soonest(pick.lead.book, needs)
   }
 
-  // A slip with no kept book is all from one favorite only if no two leads from different favorites
-  // could share it.
-  claim if has_none_kept(picks, kept) and is_one_sided(picks) {
+  // The books in `kept` get their places first, in that order, if they would do. The rest go by
+  // step, and those in `staying` first within theirs.
+  spec line = Line { kept, staying }
+  claim every pick in picks { pick.step == step_of(pick.lead.book, patron, needs) }
+  claim every lead in result.leads {
+    if would_do(lead, needs) {
+      has_its_turn(lead.book, step_of(lead.book, patron, needs), picks, line)
+    }
+  }
+
+  // A slip with no book ahead of a step is all from one favorite only if no two of that step's
+  // leads from different favorites could share it.
+  claim if is_one_sided(picks) {
     every first in result.leads {
       every second in result.leads {
-        if would_do(first, needs) and would_do(second, needs) { not are_mixed(first, second) }
+        step = step_of(first.book, patron, needs)
+        if would_do(first, needs)
+            and would_do(second, needs)
+            and has_none_ahead(picks, step, line) {
+          step_of(second.book, patron, needs) != step or not are_mixed(first, second)
+        }
       }
     }
   }
 
-  // When a place is refilled, only the books that stay can stand in the other favorite's way.
-  claim if is_partly_kept(picks, kept) and is_one_sided(picks) {
+  // When a place is refilled, or left to a later step, only the books that are ahead can stand in
+  // the other favorite's way.
+  claim if is_one_sided(picks) {
     every lead in result.leads {
-      if would_do(lead, needs) { is_served_or_blocked(lead, picks, kept) }
+      step = step_of(lead.book, patron, needs)
+      if would_do(lead, needs) and is_partly_ahead(picks, step, line) {
+        is_served_or_blocked(lead, step, picks, line)
+      }
     }
   }
 
@@ -134,6 +154,15 @@ fn Findings.candidates(self) -> List<Pick> {
 }
 
 fn as_pick(lead: Lead, patron: Patron, needs: Needs) -> Pick? {
+  claim (result is not none) == would_do(lead, needs)
+  claim if result is some(pick) {
+    pick.lead == lead
+      and is_practical(lead.book, pick.holding, needs)
+      and pick.wait == wait_at(pick.holding, needs.branch)
+      and pick.wait == soonest(lead.book, needs)
+      and pick.step == step_of(lead.book, patron, needs)
+  }
+
   if lead.is_doubtful or not needs.allows_length(lead.book) { return none }
   holding = try needs.best_copy(lead.book)
   wait = needs.wait_for(holding)
@@ -158,6 +187,41 @@ spec fn is_practical(book: Book, holding: Holding, needs: Needs) -> Bool {
     and is_of_length(book, needs.length)
     and (if needs.needs_large_print { holding.is_large_print })
     and (if needs.reach == :here_only { holding.is_on_shelf and holding.branch == needs.branch })
+}
+
+pub spec fn wait_at(holding: Holding, branch: Branch) -> Wait {
+  if not holding.is_on_shelf { :hold } else if holding.branch == branch { :here } else { :fetch }
+}
+
+pub spec fn can_have(book: Book, wait: Wait, needs: Needs) -> Bool {
+  any holding in book.holdings {
+    is_practical(book, holding, needs) and wait_at(holding, needs.branch) == wait
+  }
+}
+
+spec fn soonest(book: Book, needs: Needs) -> Wait {
+  if can_have(book, :here, needs) {
+    :here
+  } else if can_have(book, :fetch, needs) {
+    :fetch
+  } else {
+    :hold
+  }
+}
+
+// A suggestion is always the first volume that she hasn't read, so only its series matters.
+pub spec fn is_next_volume(book: Book, patron: Patron) -> Bool {
+  volume = book.volume else return false
+  any favorite in patron.loved { favorite.volume?.series == volume.series }
+}
+
+spec fn step_of(book: Book, patron: Patron, needs: Needs) -> Int {
+  if needs.reach != :here_first or is_next_volume(book, patron) { return 2 }
+  match soonest(book, needs) {
+    :here => 2
+    :fetch => 3
+    :hold => 4
+  }
 }
 
 // These are the numbers on the buttons, and aren't taken from the table that the code reads.

@@ -52,6 +52,11 @@ pub fn Needs.allows_copy(self, book: Book, holding: Holding) -> Bool {
 pub fn Needs.best_copy(self, book: Book) -> Holding? {
   claim (result is none) == not book.holdings.any(holding => @allows_copy(book, holding))
   claim if result is some(best) { book.holdings.has(best) and @allows_copy(book, best) }
+  claim if result is some(best) {
+    every holding in book.holdings {
+      if @allows_copy(book, holding) { Int(@wait_for(best)) <= Int(@wait_for(holding)) }
+    }
+  }
 
   usable = book.holdings.filter(holding => @allows_copy(book, holding))
   usable.min_by(holding => (Int(@wait_for(holding)), holding.is_large_print))

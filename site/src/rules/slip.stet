@@ -3,6 +3,8 @@ import ./book { Book, BookId, Holding }
 import ./leads { Lead }
 import ./needs { Wait }
 
+part proofs/turns
+
 pub const slip_size = 5
 
 // The places go in steps. Step 1 is for the hand-picked books, so the others start at this one.
@@ -25,6 +27,10 @@ pub type Slip { pub readonly picks: List<Pick>, pub readonly order_chosen: List<
     }
   }
 
+  claim every i in 0..@picks.size {
+    every j in 0..i { @picks[j].wait == :here or @picks[i].wait != :here }
+  }
+
 // Fills the slip one place at a time. The books in `kept` get theirs first, in that order, and
 // the rest a step at a time. Those in `staying` only go first within their step.
 pub fn Slip.choose(candidates: [Pick], kept: [BookId], staying: [BookId] = []) -> Slip {
@@ -35,52 +41,70 @@ pub fn Slip.choose(candidates: [Pick], kept: [BookId], staying: [BookId] = []) -
     every candidate in candidates { result.rival_of(candidate.lead.book) is not none }
   }
 
-  claim every candidate in candidates { has_its_turn(candidate.lead.book, result.picks, kept) }
-
-  // With no kept book, it's all from one favorite only if no two books from different favorites
-  // could share it.
-  claim if has_none_kept(result.picks, kept) and is_one_sided(result.picks) {
-    not has_mixed_pair(candidates)
+  spec line = Line { kept, staying }
+  claim every candidate in candidates {
+    has_its_turn(candidate.lead.book, candidate.step, result.picks, line)
   }
 
-  // Once books are being kept, only they can stand in another favorite's way.
-  claim if is_one_sided(result.picks) and is_partly_kept(result.picks, kept) {
-    every candidate in candidates { is_served_or_blocked(candidate.lead, result.picks, kept) }
+  // With no book ahead of a step, it's all from one favorite only if no two of that step's books
+  // from different favorites could share it.
+  claim if is_one_sided(result.picks) {
+    every candidate in candidates {
+      if has_none_ahead(result.picks, candidate.step, line) { not can_mix(candidate, candidates) }
+    }
+  }
+
+  // Once there are books ahead of a step, only they can stand in another favorite's way.
+  claim if is_one_sided(result.picks) {
+    every candidate in candidates {
+      if is_partly_ahead(result.picks, candidate.step, line) {
+        is_served_or_blocked(candidate.lead, candidate.step, result.picks, line)
+      }
+    }
   }
 
   var slip = Slip { picks: [], order_chosen: [] }
   while slip.picks.size < slip_size {
     invariant every pick in slip.picks { candidates.has(pick) }
-    invariant every candidate in candidates {
-      book = candidate.lead.book
-      is_placed_or_beaten(book, slip.picks, kept)
-        or every pick in slip.picks { is_no_later_in_line(pick.lead.book, book, kept) }
-    }
+    invariant every candidate in candidates { slip.is_fair_to(candidate, candidates, line) }
 
-    invariant if has_none_kept(candidates, kept)
-        and is_one_sided(slip.picks)
-        and has_mixed_pair(candidates) {
-      slip.picks.size <= 1 and every pick in slip.picks {
-        any other in candidates { are_mixed(pick.lead, other.lead) }
-      }
-    }
-
-    invariant if is_one_sided(slip.picks)
-        and (any pick in slip.picks { not kept.has(pick.lead.book.id) }) {
-      (every candidate in candidates { not kept.has(candidate.lead.book.id) })
-        or every candidate in candidates { is_served_or_blocked(candidate.lead, slip.picks, kept) }
-    }
-
-    open = candidates.filter(candidate => slip.rival_of(candidate.lead.book) is none)
-    best = open.max_by(candidate => slip.priority(candidate, candidates, kept, staying)) else break
+    best = slip.next_pick(candidates, kept, staying) else break
+    spec before = slip
     slip.add(best)
+    prove every candidate in candidates { slip.is_fair_to(candidate, candidates, line) } by {
+      adding_is_fair(before, best, slip, candidate, candidates, line)
+    }
+  }
+
+  prove every candidate in candidates {
+    has_its_turn(candidate.lead.book, candidate.step, slip.picks, line)
+  }
+
+  prove every candidate in candidates {
+    if has_none_ahead(slip.picks, candidate.step, line) {
+      has_none_ahead(candidates, candidate.step, line)
+    }
+  } by {
+    none_is_ahead(slip.picks, candidate.step, candidates, line)
   }
 
   slip
 }
 
+fn Slip.next_pick(self, candidates: [Pick], kept: [BookId], staying: [BookId]) -> Pick? {
+  claim (result is none) == every other in candidates { @rival_of(other.lead.book) is not none }
+  claim if result is some(best) { candidates.has(best) and @is_open_to(best) }
+  claim if result is some(best) {
+    every other in candidates { @prefers(best, other, candidates, Line { kept, staying }) }
+  }
+
+  open = candidates.filter(candidate => @rival_of(candidate.lead.book) is none)
+  open.max_by(candidate => @priority(candidate, candidates, kept, staying))
+}
+
 fn Slip.add(edit self, pick: Pick) {
   proved require @picks.size < slip_size and @rival_of(pick.lead.book) is none
+  claim @adds_just(pick, old self)
 
   place = (pick.is_request(), pick.shelf_mark())
   next = @picks.find_where(other => (other.is_request(), other.shelf_mark()) > place)
@@ -100,14 +124,9 @@ fn Slip.priority(
   spec id = candidate.lead.book.id
   claim (result.0 > -kept.size) == kept.has(id) and result.0 >= -kept.size
   claim result.0 == -(kept.find(id) else kept.size) and result.1 == -candidate.step
-  claim result.3
-    == if @picks.is_empty() {
-      any other in candidates {
-        other.step == candidate.step and are_mixed(candidate.lead, other.lead)
-      }
-    } else {
-      every pick in @picks { not share_favorite(pick.lead, candidate.lead) }
-    }
+  claim (result.2 > -staying.size) == staying.has(id) and result.2 >= -staying.size
+  claim result.2 == -(staying.find(id) else staying.size)
+  claim result.3 == @helps_balance(candidate, candidates)
 
   lead = candidate.lead
   place_in_line = kept.find(lead.book.id) else kept.size
@@ -175,10 +194,18 @@ pub fn Slip.staying_beside(self, by_hand: Slip) -> List<Pick> {
   claim result.size
     == min(5 - by_hand.picks.size, @picks.count(pick => by_hand.rival_of(pick.lead.book) is none))
 
-  // A favorite is left with nothing only by the author rule, or if each book that stays is another
-  // favorite's only one.
+  // The author rule aside, no book goes while a fetch or a hold of a later step stays.
   claim every pick in @picks {
     by_hand.rival_of(pick.lead.book) is not none
+      or result.has(pick)
+      or every other in result { other.step <= max(pick.step, 2) }
+  }
+
+  // A favorite is left with nothing only by the author rule, or if it just had fetches and holds,
+  // or if each book that stays is another favorite's only one.
+  claim every pick in @picks {
+    by_hand.rival_of(pick.lead.book) is not none
+      or pick.step > 2
       or count_sharing_favorite(pick, by_hand.picks, result) > 0
       or every other in result { count_sharing_favorite(other, by_hand.picks, result) == 1 }
   }
@@ -190,6 +217,19 @@ pub fn Slip.staying_beside(self, by_hand: Slip) -> List<Pick> {
   }
 
   while by_hand.picks.size + staying.size > slip_size {
+    invariant every pick in @picks {
+      by_hand.rival_of(pick.lead.book) is not none
+        or staying.has(pick)
+        or every other in staying { other.step <= max(pick.step, 2) }
+    }
+
+    invariant every pick in @picks {
+      by_hand.rival_of(pick.lead.book) is not none
+        or pick.step > 2
+        or count_sharing_favorite(pick, by_hand.picks, staying) > 0
+        or every other in staying { count_sharing_favorite(other, by_hand.picks, staying) == 1 }
+    }
+
     latest = staying.map(pick => pick.step).max() else here_step
     if staying.find_last_where(pick => here_step < pick.step == latest) is some(request) {
       _ = staying.remove(request)
@@ -251,10 +291,8 @@ pub spec fn are_mixed(first: Lead, second: Lead) -> Bool {
   not share_favorite(first, second) and not exclude_each_other(first.book, second.book)
 }
 
-spec fn has_mixed_pair(candidates: [Pick]) -> Bool {
-  any first in candidates {
-    any second in candidates { are_mixed(first.lead, second.lead) }
-  }
+spec fn can_mix(pick: Pick, candidates: [Pick]) -> Bool {
+  any other in candidates { other.step == pick.step and are_mixed(pick.lead, other.lead) }
 }
 
 pub spec fn is_one_sided(picks: [Pick]) -> Bool {
@@ -269,37 +307,49 @@ spec fn count_sharing_favorite(pick: Pick, first: [Pick], second: [Pick]) -> Int
     + second.count(other => share_favorite(other.lead, pick.lead))
 }
 
-pub spec fn has_none_kept(picks: [Pick], kept: [BookId]) -> Bool {
-  every pick in picks { not kept.has(pick.lead.book.id) }
+pub spec data Line { kept: [BookId], staying: [BookId] }
+
+// The kept books come first, and then each step, with the books that are staying at its head.
+pub spec fn Line.place_of(self, book: Book, step: Int) -> (Int, Int, Int) {
+  (@kept.find(book.id) else @kept.size, step, @staying.find(book.id) else @staying.size)
 }
 
-// Books that aren't in `line` come after all that are.
-pub spec fn is_no_later_in_line(first: Book, second: Book, line: [BookId]) -> Bool {
-  (line.find(first.id) else line.size) <= (line.find(second.id) else line.size)
+pub spec fn Line.has_no_later(self, pick: Pick, book: Book, step: Int) -> Bool {
+  @place_of(pick.lead.book, pick.step) <= @place_of(book, step)
 }
 
-spec fn is_placed_or_beaten(book: Book, picks: [Pick], line: [BookId]) -> Bool {
+// It gets its place before the books of this step begin to compete.
+pub spec fn Line.has_ahead(self, pick: Pick, step: Int) -> Bool {
+  id = pick.lead.book.id
+  @kept.has(id) or pick.step < step or (pick.step == step and @staying.has(id))
+}
+
+pub spec fn has_none_ahead(picks: [Pick], step: Int, line: Line) -> Bool {
+  every pick in picks { not line.has_ahead(pick, step) }
+}
+
+spec fn is_placed_or_beaten(book: Book, step: Int, picks: [Pick], line: Line) -> Bool {
   any pick in picks {
-    exclude_each_other(pick.lead.book, book) and is_no_later_in_line(pick.lead.book, book, line)
+    exclude_each_other(pick.lead.book, book) and line.has_no_later(pick, book, step)
   }
 }
 
 // It's on the slip, unless books that are no later in line have its author's place, or all five.
-pub spec fn has_its_turn(book: Book, picks: [Pick], line: [BookId]) -> Bool {
-  is_placed_or_beaten(book, picks, line)
-    or (picks.size == 5 and every pick in picks { is_no_later_in_line(pick.lead.book, book, line) })
+pub spec fn has_its_turn(book: Book, step: Int, picks: [Pick], line: Line) -> Bool {
+  is_placed_or_beaten(book, step, picks, line)
+    or (picks.size == 5 and every pick in picks { line.has_no_later(pick, book, step) })
 }
 
-// Its favorite has a suggestion, or a book that's being kept has its author's place.
-pub spec fn is_served_or_blocked(lead: Lead, picks: [Pick], kept: [BookId]) -> Bool {
+// Its favorite has a suggestion, or a book that's ahead of its step has its author's place.
+pub spec fn is_served_or_blocked(lead: Lead, step: Int, picks: [Pick], line: Line) -> Bool {
   any pick in picks {
     share_favorite(pick.lead, lead)
-      or (kept.has(pick.lead.book.id) and exclude_each_other(pick.lead.book, lead.book))
+      or (line.has_ahead(pick, step) and exclude_each_other(pick.lead.book, lead.book))
   }
 }
 
-// Some of the slip's places are held by books that are being kept, but not all five.
-pub spec fn is_partly_kept(picks: [Pick], kept: [BookId]) -> Bool {
-  (any pick in picks { kept.has(pick.lead.book.id) })
-    and (picks.size < 5 or any pick in picks { not kept.has(pick.lead.book.id) })
+// Some of the slip's places are held by books that are ahead of this step, but not all five.
+pub spec fn is_partly_ahead(picks: [Pick], step: Int, line: Line) -> Bool {
+  (any pick in picks { line.has_ahead(pick, step) })
+    and (picks.size < 5 or any pick in picks { not line.has_ahead(pick, step) })
 }

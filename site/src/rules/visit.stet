@@ -1,6 +1,6 @@
 // One patron's turn at the desk: what has been said so far, and how each remark changes that.
 import ./book { Book, BookId }
-import ./finder { Findings, search, would_do }
+import ./finder { Findings, can_have, is_next_volume, search, wait_at, would_do }
 import ./leads { Library }
 import ./needs { Needs }
 import ./patron { Patron, is_finished, is_new_to }
@@ -57,6 +57,12 @@ pub type Visit {
   // Kept books are only ahead of them from Read it, Pass or Not there until the next change.
   claim every pub method except [strike, strike_copy] {
     if @has_just_struck { identical(self, old self) }
+  }
+
+  // No other change lets a book be kept ahead of an earlier step.
+  claim if @has_just_struck { @is_kept_by_striking }
+  claim every pub method except [strike, strike_copy] {
+    if @is_kept_by_striking { old @is_kept_by_striking and @kept == old @kept }
   }
 
   // Only taking back a remark makes the desk forget that she mentioned a book.
@@ -117,6 +123,8 @@ fn Visit.line(self) -> List<BookId> {
     }
   }
 
+  claim every id in result { @holds_place_for(id) }
+
   by_hand = @hand_picked.map(book => book.id)
   if @has_just_struck { return @kept + by_hand }
   if @is_kept_by_striking { by_hand + @kept } else { by_hand }
@@ -147,6 +155,16 @@ pub fn Visit.findings(self, library: Library, needs: Needs) -> Findings {
       if lead.book.id == @hand_picked[at].id and would_do(lead, needs) {
         result.slip.has(lead.book) or @must_wait(lead.book, at, result.slip.picks)
       }
+    }
+  }
+
+  // Under Here first, a book that's here and fits is never left off for an ordinary request.
+  claim every lead in result.leads {
+    picks = result.slip.picks
+    if needs.reach == :here_first and would_do(lead, needs) and can_have(lead.book, :here, needs) {
+      (any pick in picks {
+        exclude_each_other(pick.lead.book, lead.book) and @excuses(pick, needs)
+      }) or (picks.size == 5 and every pick in picks { @excuses(pick, needs) })
     }
   }
 
@@ -242,6 +260,8 @@ fn Visit.forget(edit self, book: Book) {
 
 // She has read a book that's on `slip`, or passes on it, and the others stay.
 pub fn Visit.strike(edit self, book: Book, remark: Remark, slip: Slip) {
+  claim @kept == slip.order_chosen.filter(id => id != book.id)
+
   @note(book, remark)
   @keep_after_striking(slip.order_chosen.filter(id => id != book.id))
 }
@@ -249,6 +269,10 @@ pub fn Visit.strike(edit self, book: Book, remark: Remark, slip: Slip) {
 // The copy that `slip` gave for this book isn't there, as `needs` now knows. The others stay, and
 // the book keeps its place if it has another copy here, or is hand-picked.
 pub fn Visit.strike_copy(edit self, book: Book, needs: Needs, slip: Slip) {
+  claim @named == old @named and @remarks == old @remarks
+  claim every id in @kept { slip.order_chosen.has(id) }
+  claim every id in slip.order_chosen { id == book.id or @kept.has(id) }
+
   stays = needs.has_copy_here(book) or @hand_picked.has(book)
   @keep_after_striking(slip.order_chosen.filter(id => stays or id != book.id))
 }
@@ -348,6 +372,18 @@ pub spec fn Visit.releases_only(self, book: Book, before: Visit) -> Bool {
 pub spec fn Visit.goes_first(self, id: BookId, at: Int) -> Bool {
   (any newer in 0..@hand_picked.size { newer < at and @hand_picked[newer].id == id })
     or (@has_just_struck and @kept.has(id))
+}
+
+// It's hand-picked, or was kept by Read it, Pass or Not there.
+pub spec fn Visit.holds_place_for(self, id: BookId) -> Bool {
+  (any book in @hand_picked { book.id == id }) or (@is_kept_by_striking and @kept.has(id))
+}
+
+// It may have a place that a book that's here goes without.
+pub spec fn Visit.excuses(self, pick: Pick, needs: Needs) -> Bool {
+  wait_at(pick.holding, needs.branch) == :here
+    or is_next_volume(pick.lead.book, @patron())
+    or @holds_place_for(pick.lead.book.id)
 }
 
 // Books that go first have the place of its author, or all five.
