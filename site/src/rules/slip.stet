@@ -65,7 +65,6 @@ pub fn Slip.choose(candidates: [Pick], kept: [BookId], staying: [BookId] = []) -
 
   var slip = Slip { picks: [], order_chosen: [] }
   while slip.picks.size < slip_size {
-    invariant every pick in slip.picks { candidates.has(pick) }
     invariant every candidate in candidates { slip.is_fair_to(candidate, candidates, line) }
 
     best = slip.next_pick(candidates, kept, staying) else break

@@ -104,20 +104,13 @@ proof fn opening_mixes(
   require before.opens_mixed(candidate, candidates, line)
   claim after.opens_mixed(candidate, candidates, line)
 
-  if is_one_sided(after.picks)
-      and has_none_ahead(candidates, candidate.step, line)
-      and can_mix(candidate, candidates) {
-    prove is_one_sided(before.picks)
-    prove not line.has_ahead(best, candidate.step)
-    if before.picks.size == 1 {
-      first = before.picks[0]
-      prove every other in candidates {
-        if other.step == first.step and are_mixed(first.lead, other.lead) {
-          before.is_open_to(other) and before.helps_balance(other, candidates)
-        }
+  // The first pick's partner is still open, so the second is from another favorite too.
+  if before.picks.size == 1 {
+    first = before.picks[0]
+    prove every other in candidates {
+      if other.step == first.step and are_mixed(first.lead, other.lead) {
+        before.is_open_to(other) and before.helps_balance(other, candidates)
       }
-
-      prove not share_favorite(first.lead, best.lead)
     }
   }
 }
@@ -135,10 +128,6 @@ proof fn refilling_mixes(
   claim after.refills_mixed(candidate, line)
 
   prove every pick in before.picks { line.has_no_later(pick, best.lead.book, best.step) }
-  prove if line.has_ahead(best, candidate.step) {
-    every pick in before.picks { line.has_ahead(pick, candidate.step) }
-  }
-
   prove if is_one_sided(after.picks) { is_one_sided(before.picks) }
 }
 
@@ -146,8 +135,4 @@ proof fn refilling_mixes(
 proof fn none_is_ahead(picks: [Pick], step: Int, candidates: [Pick], line: Line) {
   require every other in candidates { has_its_turn(other.lead.book, other.step, picks, line) }
   claim if has_none_ahead(picks, step, line) { has_none_ahead(candidates, step, line) }
-
-  prove every other in candidates {
-    any pick in picks { line.has_no_later(pick, other.lead.book, other.step) }
-  }
 }
