@@ -65,8 +65,8 @@ The brief and the tickets leave some things open, and this is how they were deci
 - **A series is what the catalog numbers.** A book that it lists alone, such as *The Code of the
   Woosters*, may be offered to anyone.
 - **Only what she says counts as read.** Loving book 3 doesn't imply book 1, so she's offered book 1
-  until she says otherwise. If the right volume doesn't fit, or she passes on it, the series isn't
-  offered. Nor is a series of which she gave up on any volume.
+  until she says otherwise. If the right volume doesn't fit, or she passes on it, the series
+  isn't offered. Nor is a series of which she gave up on any volume.
 - **The latest word on a book stands,** until it's taken back. A book that makes way for another is
   still one that she named. A favorite moves to **Already read**. One that she gave up on moves to
   **Also gave up on**, where it still closes its series, but no longer counts against other books.
@@ -123,9 +123,10 @@ The brief and the tickets leave some things open, and this is how they were deci
 
 ## What's proved
 
-These hold for any catalog, histories, patron, filters and hand-picked books, whenever the search
-returns. Most are claims on `search`, in site/src/rules/finder.stet. What they mean by a read-alike
-is in read_alikes.stet, and rests on counts of the histories and not on the code that they judge.
+These hold for any catalog, histories, patron, filters, missing copies and hand-picked books,
+whenever the search returns, and for both parts of the slip together. Most are claims on `search`,
+in site/src/rules/finder.stet. What they mean by a read-alike is in read_alikes.stet, and rests on
+counts of the histories and not on the code that they judge.
 
 **Privacy**
 
@@ -151,26 +152,40 @@ is in read_alikes.stet, and rests on counts of the histories and not on the code
   firmly as to each favorite, and is then never suggested.
 - The book that's picked for the chart's caption, as "no read-alike", is none of the read-alikes.
   That the chart passes them all in is only tested.
-- Each suggestion is of the length asked for, and a single copy of it meets both the large print and
-  the on-the-shelf filters.
-- The slip is short only if each read-alike left over is ruled out in that way, fails a filter, or
-  shares an author with a book on it.
+- Each suggestion is of the length asked for. Its copy isn't marked missing, is in large print if
+  she needs that, and under Here only is on this shelf. That Not there marks the right copy, and
+  that the marks reach the search, is only tested.
+- The slip is short only if each read-alike left over is ruled out in that way, fails a filter, has
+  only missing copies that would do, or shares an author with a book on it.
 - A slip with no kept or hand-picked book on it draws on both favorites if each is credited with a
   book that would do, and those two could share a slip. With one to four such books, a favorite goes
   without only if each of its books that would do shares an author with one of them.
+  Under Here first that's proved a step at a time: it's about the books of one step, and those of
+  earlier steps count as kept.
+
+**Requests** (finder.stet, visit.stet and slip.stet)
+
+- A suggestion is a request only if no copy here would do, and a hold only if none on any shelf
+  would. Requests come after the books that are here. The headings, and the order of shelf mark
+  within each part, are only tested.
+- Under Here first, a book that's here and fits is on the slip, unless its author's place or all
+  five went to books that are here, hand-picked, next volumes, or kept by Read it, Pass or Not
+  there. With the same exceptions, no next volume is left off for a request, and no fetch for a
+  hold. That a change of filter or the like ends the keeping is only tested.
 
 **Hand-picked books** (visit.stet and slip.stet)
 
-- One that fits is on the slip, unless newer ones have its author's place or all five. From Read it
-  or Pass until the next change, the books that are being kept can stand in its way too. That those
-  are just the other four is only tested.
+- One that fits is on the slip, unless newer ones have its author's place or all five. From Read
+  it, Pass or Not there until the next change, the books that are being kept can stand in its way
+  too. That those are just the ones that stayed on the slip is only tested.
 - During a visit, a book stops being hand-picked only when she names it, when it's released, or
   when it's on the slip and another is put there that shares its author or finds all five places
   hand-picked. Naming or releasing it always ends that, and leaves the others in order. That it's
   the oldest of the five that goes, and that the rest then stay in order, is only tested.
-- In making room beside the hand-picked books, no more go than have to. A favorite is left with
-  nothing only by the author rule, or if each ordinary book that stays is another favorite's only
-  one. That the next slip is made of those that stay is only tested.
+- In making room beside the hand-picked books, no more go than have to. The author rule aside, none
+  goes while one of a later step stays. A favorite is left with nothing only by the author rule, or
+  if its books were all of steps 3 and 4, or if each ordinary book that stays is another favorite's
+  only one. That the next slip is made of those that stay is only tested.
 
 **From the desk to the search** (visit.stet)
 
@@ -190,18 +205,17 @@ only to build the library, which keeps them private.
   model on that and on the rules above, for generated patrons in the sample library and in small
   crowded ones.
 - **The scores and the order:** how far the book she gave up on pushes others down, the variety of
-  genres, which of the books that would do are chosen, and their order on the slip. These have only
-  fixed examples.
-- **The controls,** which favorite makes way for a third, and that striking one suggestion keeps the
-  other four. desk.tests plays random visits while keeping its own notes of what was said and picked
-  by hand. After each step it compares the slip, the shelf, the card's rows and the number of dots
-  with the model.
+  genres, and which of a step's books are chosen. These have only fixed examples.
+- **The controls,** which favorite makes way for a third, that striking one suggestion keeps the
+  other four, and whether a book stays after Not there. desk.tests plays random visits while keeping
+  its own notes of what was said, picked by hand and marked missing. After each step it compares the
+  slip with its parts and copies, the shelf, the card's rows and the number of dots with the model.
 - **Which book gives way** to one that's put on the slip, and that the slip is chosen afresh when
-  taking back a remark brings one back. giving_way.tests compares the first with the rule above, in
-  small libraries with joint books.
+  taking back a remark brings back a hand-picked book, or one that belongs ahead of a request.
+  giving_way.tests compares the first with the rule above, in small libraries with joint books.
 - **All that the page draws,** including that no row or dot is missing, and the card's reason for
   leaving a book off. Page tests read these back, and compare the figures with their own counts of
-  the histories. A run of random clicks in Chromium checks the three rules by what the page shows.
+  the histories. A run of random clicks in Chromium checks rules 1 to 3 by what the page shows.
 - **Finding a book** from what's typed, in a slot or in the catalog, and that the copied slip says
   what the drawn one does.
 - **That the catalog is read correctly,** with its series and pen names. The proofs believe what it
