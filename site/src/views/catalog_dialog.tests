@@ -46,6 +46,7 @@ test "any book's card says why it isn't on the slip" {
     ("Educated", "Not a read-alike of any favorite so far."),
   )
   tab = open_tab("/")
+  tab.click("Here only")
   tab.click("Catalog")
   search_for(tab, title)
   tab.click("Card for {title}")
