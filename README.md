@@ -35,10 +35,16 @@ It's written in Stet, whose pages are experimental. It has only been tried in Ch
    Those are listed under **Hand-picked**, with a mark on any that's not on the slip now. Press one
    there to make it an ordinary read-alike again, and have the slip chosen afresh around the others.
 5. **Print slip**, or **Copy** it as text. A slip with a request has two parts, "On the shelf today"
-   and then "Ask at the desk", each in order of shelf mark.
+   and then "Ask at the desk", each in order of shelf mark. After its numbered books come up to two
+   *spares*, also in that order, under "Or try, on the shelf today".
 
 A *request* is a suggestion whose copy isn't on this branch's shelf: a *fetch* from another
 branch's, or else a *hold*. A *next volume* is the first unread volume of a favorite's series.
+
+The spares are the read-alikes with the best scores of those that are "also here", whatever their
+genre or favorite. They're never kept, and are worked out again after every change. The limit of
+five, the count beside Print slip, the words about a short slip and the two other headings go by the
+numbered books alone.
 
 ## Its rules
 
@@ -49,6 +55,11 @@ branch's, or else a *hold*. A *next volume* is the first unread volume of a favo
    hand-picked, a next volume, or kept by Read it, Pass or Not there.
 5. No slip sends her to a copy that's marked missing, and a request always has a copy in the print
    that she needs.
+6. Spares never change which books are numbered, or their order.
+7. A spare has a copy on this branch's shelf that isn't marked missing, in the length and print that
+   she asked for.
+
+Rules 1 to 3 hold for the whole slip, spares included.
 
 Picking by hand gets no book past these or a filter, whatever is said afterwards. A hand-picked book
 that still fits leaves the slip only when the librarian takes it off, or for a newer one.
@@ -115,6 +126,13 @@ The brief and the tickets leave some things open, and this is how they were deci
 - **A card says that its book was left off for ones that she can have sooner** if, hand-picked books
   aside, all that stand in its way are of an earlier step, and one of them really is sooner. A fetch
   that lost to another fetch is just a runner-up.
+- **A spare shares no author** with a numbered book or with the other spare, as rule 3 demands, even
+  though such a book is "also here". The best book that's left comes first, even if it's a joint one
+  that leaves no second. Of two with the same score, the earlier in the catalog is preferred. So a
+  short slip has no spares: any book that could be one has a number.
+- **Elsewhere, "on the slip" means numbered.** A spare doesn't keep another of its author's books
+  from being a runner-up. A hand-picked book that's waiting for a place may be a spare, by its score
+  alone, and is still marked "not on the slip now".
 - **Co-authors and pen names** count as the same author. A joint book needn't give way to fill the
   slip, so there can be four suggestions where five were possible.
 - **The slip may be short.** It says so, and isn't padded with weaker matches.
