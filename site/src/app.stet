@@ -33,7 +33,7 @@ view Page() {
   <header class="masthead">
     <hgroup>
       <h1><Icon name={icons.library_big}/>"Read-Alikes on the Shelf"</h1>
-      <p>"Two books they loved, one they gave up on, and five to take home today."</p>
+      <p>"Two books they loved, one they gave up on, and five to read next."</p>
     </hgroup>
     <div class="row">
       <select aria-label="This branch" value={desk.needs.branch} on.change={desk.move_to(value)}>

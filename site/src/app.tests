@@ -17,6 +17,11 @@ test "the page opens with an example patron's slip" {
   expect not tab.is_visible(css(".example"))
 }
 
+test "the masthead doesn't promise that all five can go home today" {
+  expect open_tab("/").texts(css(".masthead p"))
+    == ["Two books they loved, one they gave up on, and five to read next."]
+}
+
 test "three books can be named from the keyboard alone, and one favorite is enough to start" {
   tab = open_empty_desk()
   expect tab.is_visible("Five suggestions will be printed here.") and slip_titles(tab) == []
