@@ -10,7 +10,8 @@ import ./slip {
   is_one_sided, is_partly_ahead, is_served_or_blocked,
 }
 
-pub data Findings { patron: Patron, needs: Needs, leads: List<Lead>, slip: Slip }
+// `slip` has just the numbered books, so nothing that keeps or counts those can see a spare.
+pub data Findings { patron: Patron, needs: Needs, leads: List<Lead>, slip: Slip, spares: List<Pick> }
 
 pub fn search(
   library: Library,
@@ -113,12 +114,13 @@ pub fn search(
   claim result.patron == patron and result.needs == needs
 
   leads = library.leads_for(patron)
-  slip = Slip.choose(leads.filter_map(lead => as_pick(lead, patron, needs)), kept, staying: staying)
-  Findings { patron, needs, leads, slip }
+  candidates = leads.filter_map(lead => as_pick(lead, patron, needs))
+  slip = Slip.choose(candidates, kept, staying: staying)
+  Findings { patron, needs, leads, slip, spares: slip.spares_from(candidates) }
 }
 
-// A thin connection has no effect on anything that the search finds: the slip, the leads or their
-// order.
+// A thin connection has no effect on anything that the search finds: the slip, its spares, the leads
+// or their order.
 pub proof fn search_hides_thin_connections(
   one: Library,
   other: Library,

@@ -18,6 +18,7 @@ pub data ReadAlike {
   book: Book,
   favorite: Book,
   via: Book,
+  score: Int,
   is_ruled_out: Bool,
   is_next_volume: Bool,
 }
@@ -43,6 +44,11 @@ fn Model.goes_with(self, named: Book, other: Book) -> Bool {
 fn Model.firmness(self, named: Book, other: Book) -> F64 {
   F64((@both(named, other) + 6) * @people)
     / F64(@readers[named.id].size * @readers[other.id].size + 6 * @people)
+}
+
+// A tie's firmness, in thousandths of a doubling.
+fn Model.points(self, named: Book, other: Book) -> Int {
+  (1000.0 * @firmness(named, other).log2()).round().to_int() else panic("a firmness is positive")
 }
 
 fn Model.with_its_series(self, book: Book) -> List<Book> {
@@ -72,11 +78,19 @@ pub fn Model.read_alikes(self, patron: Patron) -> List<ReadAlike> {
     against =
       patron.gave_up.map(named => @tie(named, counted).map(via => @firmness(named, via)) else 0.0)
 
-    // The credit goes by thousandths of a doubling, and to the first favorite if those are equal.
-    (favorite, via) =
-      try ties.max_by(((named, via)) => (1000.0 * @firmness(named, via).log2()).round())
+    // The credit goes by points, and to the first favorite if those are equal.
+    (favorite, via) = try ties.max_by(((named, via)) => @points(named, via))
+    doubt = patron.gave_up.map(named => @tie(named, counted).map(it => @points(named, it)) else 0)
+    score = ties.sum(((named, it)) => @points(named, it)) - (doubt else 0) / 2
     is_next_volume = patron.loved.any(loved => @with_its_series(loved).has(book))
-    ReadAlike { book, favorite, via, is_ruled_out: (against else 0.0) >= firmest, is_next_volume }
+    ReadAlike {
+      book,
+      favorite,
+      via,
+      score,
+      is_ruled_out: (against else 0.0) >= firmest,
+      is_next_volume,
+    }
   })
 }
 
@@ -173,6 +187,26 @@ pub fn expect_fair_slip(
   }
 }
 
+// The spares that belong after these numbered books, each with its shelf mark and its favorite.
+pub fn spares_after(
+  numbered: [Book],
+  found: [ReadAlike],
+  needs: Needs,
+) -> List<(Text, Book, Book)> {
+  var named = numbered.list(), spares = List<(Text, Book, Book)>()
+  for next in usable_of(found, needs).sorted_by(it => -it.score) {
+    book = next.book
+    here = copies_for(book, needs).filter(it => it.is_on_shelf and it.branch == needs.branch)
+    if here.is_empty() or named.any(other => share_an_author(book, other)) { continue }
+    prefix = if here.all(it => it.is_large_print) { "LP " } else { "" }
+    spares.push(("{prefix}{book.call_number}", book, next.favorite))
+    named.push(book)
+  }
+
+  spares.truncate(2)
+  spares.sorted_by(spare => spare.0[..])
+}
+
 fn expect_agreement(findings: Findings, expected: [ReadAlike], needs: Needs, kept: [Book]) {
   expect findings.leads.sorted_by(lead => lead.book.id).map(lead => {
     (lead.book.id, lead.reason.named.id, lead.reason.via.id, lead.is_doubtful)
@@ -184,6 +218,9 @@ fn expect_agreement(findings: Findings, expected: [ReadAlike], needs: Needs, kep
     expect copies_for(pick.lead.book, needs).has(pick.holding)
     expect pick.is_request() != is_here(pick.lead.book, needs)
   }
+
+  expect findings.spares.map(pick => (pick.shelf_mark(), pick.lead.book, pick.lead.reason.named))
+    == spares_after(slip.map(((book, _)) => book), expected, needs)
 }
 
 type Position = Int where 0 <= it <= 290

@@ -1,4 +1,4 @@
-// Chooses five varied suggestions from those that would do.
+// Chooses five varied suggestions from those that would do, and a spare or two.
 import ./book { Book, BookId, Holding }
 import ./leads { Lead }
 import ./needs { Wait }
@@ -149,6 +149,16 @@ fn has_partner(pick: Pick, candidates: [Pick]) -> Bool {
       and other.lead.reason.named.id != pick.lead.reason.named.id
       and not do_clash(pick.lead.book, other.lead.book)
   })
+}
+
+// The best two books that are here and could be added to this slip, in order of shelf mark. Variety
+// plays no part, but the rule about authors does.
+pub fn Slip.spares_from(self, candidates: [Pick]) -> List<Pick> {
+  open = candidates.filter(pick => not pick.is_request() and @rival_of(pick.lead.book) is none)
+  best = open.max_by(pick => pick.lead.score) else return []
+  others = open.filter(pick => not do_clash(pick.lead.book, best.lead.book))
+  second = others.max_by(pick => pick.lead.score) else return [best]
+  if second.shelf_mark() < best.shelf_mark() { [second, best] } else { [best, second] }
 }
 
 // The book on the slip that keeps this one off it.
