@@ -97,7 +97,7 @@ fn books_at(tab: BrowserTab, selector: Str) -> List<Book> {
 
 // Mostly a book that's already in play or another volume of its series, since those test the rules.
 fn some_book(tab: BrowserTab, notes: Notes, edit rng: Rng) -> Book {
-  in_play = books_at(tab, ".slip h3") + notes.said.keys().map(id => books[id])
+  in_play = books_at(tab, ".parts h3") + notes.said.keys().map(id => books[id])
   choices = match rng.below(5) {
     0 => books
     1 => books.filter(book => book.place_in_series() > 1)
@@ -127,7 +127,7 @@ type Step =
 
 // A step that the page doesn't offer just now is skipped.
 fn take_step(step: Step, tab: BrowserTab, edit notes: Notes, model: Model, edit rng: Rng) {
-  before = books_at(tab, ".slip h3")
+  before = books_at(tab, ".parts h3")
   match step {
     :fill => {
       slot = Slot.all.first_where(it => notes.book_in(it) is none) else return
@@ -161,7 +161,7 @@ fn take_step(step: Step, tab: BrowserTab, edit notes: Notes, model: Model, edit 
     }
     :not_there => {
       book = one_of(before.filter(it => is_here(it, notes.needs)), edit rng) else return
-      is_large_print = tab.texts(css(".shelf-mark"))[
+      is_large_print = tab.texts(css(".parts .shelf-mark"))[
         before.find(book) else panic("it's on the slip")
       ].starts_with("LP ")
       tab.click("Not there: {book.title}")
@@ -185,7 +185,7 @@ fn take_step(step: Step, tab: BrowserTab, edit notes: Notes, model: Model, edit 
       fitted = notes.usable(model)
       tab.click("Take back {book.title}")
       _ = notes.said.swap_remove(book.id)
-      came_back = books_at(tab, ".slip h3").filter(other => not before.has(other))
+      came_back = books_at(tab, ".parts h3").filter(other => not before.has(other))
       ordinary = fitted.filter(it => before.has(it.book) and not notes.hand_picked.has(it.book))
       is_ahead = notes.usable(model).any(it => {
         not fitted.any(other => other.book == it.book)
@@ -291,7 +291,7 @@ fn expect_her_words(tab: BrowserTab, notes: Notes) {
 
 // Each suggestion sends her to the soonest copy that isn't missing, and is in the right part.
 fn expect_directions(tab: BrowserTab, wanted: Needs) {
-  (slip, marks) = (books_at(tab, ".slip h3"), tab.texts(css(".shelf-mark")))
+  (slip, marks) = (books_at(tab, ".parts h3"), tab.texts(css(".parts .shelf-mark")))
   (here, notices) = (slip.count(book => is_here(book, wanted)), tab.texts(css(".where")))
   expect marks[..here].is_sorted()
     and marks[here..].is_sorted()
@@ -326,7 +326,7 @@ fn expect_directions(tab: BrowserTab, wanted: Needs) {
 
 fn expect_slip_and_shelf(tab: BrowserTab, notes: Notes, model: Model) {
   found = model.read_alikes(notes.patron())
-  (slip, reasons) = (books_at(tab, ".slip h3"), books_at(tab, ".because b"))
+  (slip, reasons) = (books_at(tab, ".parts h3"), books_at(tab, ".parts .because b"))
   expect not slip.any(book => notes.said.has(book.id))
   expect_fair_slip(
     List.filled_by(slip.size, i => (slip[i], reasons[i])),

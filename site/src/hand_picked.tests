@@ -106,7 +106,8 @@ test "a hand-picked book outlasts a tick, and each favorite still has a suggesti
   put_on_slip(tab, "Conclave")
   tab.click("Slow Horses?")
   expect slip_titles(tab).has("Conclave") and not slip_titles(tab).has("Slow Horses")
-  expect Set.of(tab.texts(css(".because b"))).keys().sorted() == ["Dead Lions", "Project Hail Mary"]
+  expect Set.of(tab.texts(css(".parts .because b"))).keys().sorted()
+    == ["Dead Lions", "Project Hail Mary"]
 }
 
 test "one that comes back when a remark is taken back costs no favorite its only suggestion" {
@@ -119,14 +120,14 @@ test "one that comes back when a remark is taken back costs no favorite its only
   for title in ["Kaikeyi", "Piranesi", "The Penelopiad"] { put_on_slip(tab, title) }
   tab.click("Pass: The Man Who Died Twice")
   expect not slip_titles(tab).has("The Bear and the Nightingale")
-  expect tab.count(css(".because"), showing: "Murder Club") == 1
+  expect tab.count(css(".parts .because"), showing: "Murder Club") == 1
 
   tab.click("Take back The Girl in the Tower")
   for title in ["The Bear and the Nightingale", "Kaikeyi", "Piranesi", "The Penelopiad"] {
     expect slip_titles(tab).has(title)
   }
 
-  expect tab.count(css(".because"), showing: "Murder Club") == 1
+  expect tab.count(css(".parts .because"), showing: "Murder Club") == 1
 }
 
 // Puts a book on the slip, and returns those that gave way.
@@ -151,7 +152,7 @@ test "the last chosen gives way, a favorite's only suggestion later, and then th
   expect displaced_by(tab, "Ariadne") == ["A Thousand Ships"]
   expect displaced_by(tab, "The Penelopiad") == ["Spinning Silver"]
   expect displaced_by(tab, "Till We Have Faces") == ["Excellent Women"]
-  expect tab.texts(css(".because b")) == List.filled(5, "Circe")
+  expect tab.texts(css(".parts .because b")) == List.filled(5, "Circe")
   expect displaced_by(tab, "The Witch's Heart") == ["Kaikeyi"]
   expect listed(tab)
     == ["Piranesi", "Ariadne", "The Penelopiad", "Till We Have Faces", "The Witch's Heart"]

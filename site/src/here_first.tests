@@ -37,7 +37,7 @@ test "fetches fill a slip that this shelf would leave short" {
     == ["Harbor Street", "Harbor Street", "Orchard Hill", "Harbor Street"].map(
       it => "At {it}: ask us to fetch it"
     )
-  expect tab.texts(css(".shelf-mark")).count(mark => mark.starts_with("LP ")) == 5
+  expect tab.texts(css(".parts .shelf-mark")).count(mark => mark.starts_with("LP ")) == 5
 
   tab.click("Copy")
   blocks = (tab.copied() else "").split_text("\n\n").list()
@@ -89,7 +89,7 @@ test "a fetch gives way to a hand-picked book first, even as a favorite's only s
     "Slow Horses",
     "Tinker Tailor Soldier Spy",
   ]
-  expect tab.texts(css(".because b")) == List.filled(5, "Dead Lions")
+  expect tab.texts(css(".parts .because b")) == List.filled(5, "Dead Lions")
 
   tab.click("300 to 449")
   here: List<Text> = [
@@ -101,7 +101,8 @@ test "a fetch gives way to a hand-picked book first, even as a favorite's only s
   headed = ["On the shelf today"] + here + ["Ask at the desk"]
   expect slip_outline(tab) == headed + ["The Left Hand of Darkness"]
   expect tab.texts(css(".where")) == ["At Central: ask us to fetch it"]
-  expect tab.texts(css(".because b")) == List<Text>.filled(4, "Dead Lions") + ["Project Hail Mary"]
+  expect tab.texts(css(".parts .because b"))
+    == List<Text>.filled(4, "Dead Lions") + ["Project Hail Mary"]
 
   put_on_slip(tab, "The Day of the Jackal")
   expect slip_outline(tab) == headed + ["The Day of the Jackal"]

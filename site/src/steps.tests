@@ -36,10 +36,13 @@ pub fn put_on_slip(tab: BrowserTab, title: Str) {
   tab.click("Put it on the slip")
 }
 
-pub fn slip_titles(tab: BrowserTab) -> List<Text> { tab.texts(css(".slip h3")) }
+// The numbered books.
+pub fn slip_titles(tab: BrowserTab) -> List<Text> { tab.texts(css(".parts h3")) }
 
-// The slip's headings and titles, from top to bottom.
-pub fn slip_outline(tab: BrowserTab) -> List<Text> { tab.texts(css(".slip :is(.part, h3)")) }
+pub fn spare_titles(tab: BrowserTab) -> List<Text> { tab.texts(css(".spares h3")) }
+
+// The numbered books' headings and titles, from top to bottom.
+pub fn slip_outline(tab: BrowserTab) -> List<Text> { tab.texts(css(".parts :is(.part, h3)")) }
 
 // The titles that are pulled out on the drawn shelf, in the order of their numbers.
 pub fn pulled_out(tab: BrowserTab) -> List<Text> {

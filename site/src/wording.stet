@@ -3,6 +3,8 @@ import ./rules/book { Book, Branch, Holding }
 import ./rules/finder { Findings }
 import ./rules/slip { Pick, Slip, slip_size }
 
+pub const spares_heading = "Or try, on the shelf today"
+
 pub data Part { key has_requests: Bool, heading: Text?, first_number: Int, picks: List<Pick> }
 
 // A slip with no request is one part, with no heading.
@@ -58,6 +60,8 @@ pub fn slip_text(findings: Findings) -> Text {
     }
   }
 
+  if not findings.spares.is_empty() { blocks.push(spares_heading) }
+  for spare in findings.spares { blocks.push(pick_text(spare, here)) }
   if findings.slip.picks.size < slip_size { blocks.push(shortfall(findings.slip.picks.size)) }
   blocks.join("\n\n")
 }

@@ -11,7 +11,13 @@ import ./slip {
 }
 
 // `slip` has just the numbered books, so nothing that keeps or counts those can see a spare.
-pub data Findings { patron: Patron, needs: Needs, leads: List<Lead>, slip: Slip, spares: List<Pick> }
+pub data Findings {
+  patron: Patron,
+  needs: Needs,
+  leads: List<Lead>,
+  slip: Slip,
+  spares: List<Pick>,
+}
 
 pub fn search(
   library: Library,
@@ -119,8 +125,8 @@ pub fn search(
   Findings { patron, needs, leads, slip, spares: slip.spares_from(candidates) }
 }
 
-// A thin connection has no effect on anything that the search finds: the slip, its spares, the leads
-// or their order.
+// A thin connection has no effect on anything that the search finds: the slip, its spares, the
+// leads or their order.
 pub proof fn search_hides_thin_connections(
   one: Library,
   other: Library,

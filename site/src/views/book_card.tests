@@ -60,7 +60,7 @@ test "the card lists each branch's own copies" {
 test "a count that belongs to a later volume says so" {
   tab = open_empty_desk()
   name_book(tab, loved, "piranesi")
-  tab.click(css(".slip li:last-child h3 button"))
+  tab.click(css(".parts li:last-child h3 button"))
   expect not tab.is_visible(css(".via"))
   tab.click("Angels & Demons")
   expect tab.texts(css(".via")) == ["Counted for The Da Vinci Code, in the same series."]

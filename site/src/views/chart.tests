@@ -36,7 +36,7 @@ test "each favorite's chart numbers the suggestions that it led to" {
   tab = open_tab("/")
   for favorite in ["Circe", "The Thursday Murder Club"] {
     tab.click(role(:tab, favorite))
-    reasons = tab.texts(css(".because b"))
+    reasons = tab.texts(css(".parts .because b"))
     numbers = [1, 2, 3, 4, 5].filter(number => reasons[number - 1] == favorite)
     expect tab.texts(css(".dot.numbered")).sorted() == numbers.map(number => "{number}")
   }
@@ -78,7 +78,7 @@ test "the lines are drawn at the prediction, and at one and a half times it" {
 test "the caption doesn't say that a book on the slip is no read-alike" {
   tab = open_empty_desk()
   name_book(tab, loved, "piranesi")
-  expect tab.texts(css(".slip h3")).has("Angels & Demons")
+  expect tab.texts(css(".parts h3")).has("Angels & Demons")
   expect tab.count(css(".caption cite")) == 1
   expect tab.texts(css(".caption cite")) != ["Angels & Demons"]
 }

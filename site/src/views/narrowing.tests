@@ -29,7 +29,7 @@ test "every shelf mark leads to a copy that's on the shelf at the chosen branch"
   tab.click("Here only")
   tab.type("This branch", "{branch.label} Library")
   expect tab.texts(css(".slip .branch")) == ["{branch.label} Library"]
-  marks = tab.texts(css(".slip .shelf-mark"))
+  marks = tab.texts(css(".parts .shelf-mark"))
   expect marks.size == 5 and marks.is_sorted()
   for at, book in slip_books(tab) {
     expect marks[at]
@@ -44,7 +44,8 @@ test "large print gives large print copies, on a slip that's in large print too"
   tab.click("Large print")
   expect tab.is_visible(css(".slip.large")) and slip_books(tab).size == 5
   expect slip_books(tab).all(book => is_in(book, :central, true))
-  expect tab.texts(css(".slip .shelf-mark")) == slip_books(tab).map(book => "LP {book.call_number}")
+  expect tab.texts(css(".parts .shelf-mark"))
+    == slip_books(tab).map(book => "LP {book.call_number}")
 }
 
 test "a book that isn't here today says so, and only that book" {

@@ -8,7 +8,7 @@ test "the copied slip says what the drawn one does" {
   tab.click("Copy")
   expect tab.is_visible("Copied, ready to paste into a message.")
   parts = (tab.copied() else "").split_text("\n\n").list().map(part => "{part}")
-  expect parts.size == 6 and parts[0] == "Your next reads, from Central Library"
+  expect parts.size == 9 and parts[0] == "Your next reads, from Central Library"
   expect parts[3] == """
     3. The Man Who Died Twice, by Richard Osman
        LP MYS OSM · On the shelf
@@ -61,6 +61,7 @@ test "a copied slip of any length has each title, mark and notice that the drawn
     }
 
     expect copied.contains("this time") == (slip_titles(tab).size < 5)
+    expect copied.contains("Or try") == tab.is_visible(css(".spares"))
     expect copied.contains("Ask at the desk") == tab.is_visible(css(".where"))
     tab.click("Pass: {slip_titles(tab)[0]}")
   }
@@ -83,7 +84,7 @@ test "a slip with a request has the same two parts when it's drawn, copied and p
   expect blocks[1..].map(block => "{block.cut(',').0}") == [
     "On the shelf today", "1. A Thousand Ships", "2. The Code of the Woosters",
     "3. The Man Who Died Twice", "4. Spinning Silver", "Ask at the desk",
-    "5. Killers of a Certain Age",
+    "5. Killers of a Certain Age", "Or try", "The Bear and the Nightingale", "The Witch's Heart",
   ]
 
   tab.set_printing(true)

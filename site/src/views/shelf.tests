@@ -62,5 +62,5 @@ test "a favorite with too few borrowers is said to be unusable, and the other ca
   name_book(tab, also_loved, "persuasion")
   expect tab.texts(css(".shelf .withheld"))
     == ["Lolly Willowes has no connection with 10 or more borrowers, so it can't be used."]
-  expect tab.texts(css(".because")) == List.filled(5, "Because you loved Persuasion")
+  expect tab.texts(css(".parts .because")) == List.filled(5, "Because you loved Persuasion")
 }

@@ -28,7 +28,7 @@ footer { padding-top: 1em; color: #6b6354; font-size: 0.92em; }
   break-after: avoid;
 }
 
-ol { margin: 0; padding: 0; list-style: none; }
+ol, ul { margin: 0; padding: 0; list-style: none; }
 li, .shortfall { margin: 0; padding: 0.65em 0; border-bottom: 1px dashed #b9af9a; }
 li { animation: feed 0.45s ease-out; break-inside: avoid; }
 .advice { display: block; color: #6b6354; font-family: var(--font-sans); }
@@ -39,6 +39,7 @@ li { animation: feed 0.45s ease-out; break-inside: avoid; }
 h3 { margin: 0.2em 0 0.05em; font-size: 1.45em; line-height: 1.15; }
 h3 button { font: inherit; text-align: left; }
 h3 button:hover { text-decoration: underline; }
+.spares h3 { font-size: 1.25em; }
 .byline { color: #6b6354; }
 .pitch { margin: 0.2em 0 0.3em; font: italic 1.16em/1.25 var(--font-heading); }
 

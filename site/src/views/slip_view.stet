@@ -23,6 +23,14 @@ pub view SlipView() {
         </ol>
       }
     </div>
+    if not desk.findings.spares.is_empty() {
+      <div class="spares">
+        <h2 class="part">{wording.spares_heading}</h2>
+        <ul>
+          for pick in desk.findings.spares key pick.lead.book.id { <Spare pick={pick}/> }
+        </ul>
+      </div>
+    }
     if not desk.has_favorite {
       <p class="shortfall blank">"Five suggestions will be printed here."</p>
     } else if @picks.size < slip_size {
@@ -68,18 +76,33 @@ view Suggestion(pick: Pick, number: Int) {
     <h3><button class="plain" on.click={open_card(book)}>{book.title}</button></h3>
     <p class="byline">"{book.byline} · {book.pages.with_commas()} pages"</p>
     <p class="pitch">{book.pitch}</p>
-    if wording.series_advice(book) is some(advice) {
-      <p class="note series"><Icon name={icons.list_ordered}/>{advice}</p>
-    }
-    if pick.is_request() {
-      <p class="note where">
-        <Icon name={icons.clock}/>
-        {wording.whereabouts(pick.holding, desk.needs.branch)}
-      </p>
-    }
-    <p class="note because">
-      <Icon name={icons.heart}/>
-      <span>"Because you loved " <b>{pick.lead.reason.named.title}</b></span>
-    </p>
+    <Notes pick={pick}/>
   </li>
+}
+
+view Spare(pick: Pick) {
+  book = pick.lead.book
+
+  <li>
+    <b class="shelf-mark">{pick.shelf_mark()}</b>
+    <h3><button class="plain" on.click={open_card(book)}>{book.title}</button></h3>
+    <p class="byline">{book.byline}</p>
+    <Notes pick={pick}/>
+  </li>
+}
+
+view Notes(pick: Pick) {
+  if wording.series_advice(pick.lead.book) is some(advice) {
+    <p class="note series"><Icon name={icons.list_ordered}/>{advice}</p>
+  }
+  if pick.is_request() {
+    <p class="note where">
+      <Icon name={icons.clock}/>
+      {wording.whereabouts(pick.holding, desk.needs.branch)}
+    </p>
+  }
+  <p class="note because">
+    <Icon name={icons.heart}/>
+    <span>"Because you loved " <b>{pick.lead.reason.named.title}</b></span>
+  </p>
 }
