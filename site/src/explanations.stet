@@ -7,6 +7,7 @@ import ./rules/needs { Needs }
 pub fn verdict(given: Verdict, needs: Needs) -> Text {
   match given {
     :on_slip(number) => "Number {number} on the slip."
+    :spare => "A spare on the slip."
     :barred(:named) => "Left off, because they've mentioned it."
     :barred(:abandoned_series) => "Left off, because they gave up on this series."
     :barred(:later_volume) => "Left off, because they have an earlier volume to read first."

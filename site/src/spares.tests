@@ -1,5 +1,5 @@
 import test_tabs { BrowserTab, css, open_tab }
-import ./steps { serve, slip_outline, slip_titles, spare_titles }
+import ./steps { put_on_slip, serve, slip_outline, slip_titles, spare_titles }
 
 with test_tabs
 
@@ -84,6 +84,31 @@ test "under Any branch, the spares are still from this shelf" {
   expect slip_titles(tab)[4] == "Killers of a Certain Age"
   expect tab.texts(css(".where")) == ["At Orchard Hill: ask us to fetch it"]
   expect spare_titles(tab) == ["The Bear and the Nightingale", "The Witch's Heart"]
+}
+
+test "a spare is also here, and its card offers to put it on the slip" {
+  tab = open_tab("/")
+  tab.click("Ariadne")
+  expect tab.texts(css("#card h2")) == ["Ariadne"] and tab.is_visible("A spare on the slip.")
+  expect tab.is_visible("Ariadne, also here")
+
+  tab.click("Put it on the slip")
+  expect tab.is_visible("Number 5 on the slip.")
+  expect slip_titles(tab) == opening_five[..3].list() + ["Spinning Silver", "Ariadne"]
+  expect tab.texts(css(".hand-picked button")) == ["Ariadne"]
+  expect spare_titles(tab) == ["The Bear and the Nightingale", "The Witch's Heart"]
+}
+
+test "a hand-picked book that's waiting for a number is a spare only by its score" {
+  tab = open_tab("/")
+  for waiting in ["The Witch's Heart", "Spinning Silver"] {
+    put_on_slip(tab, waiting)
+    tab.click("Under 300")
+    for _ in 0..5 { put_on_slip(tab, tab.texts(css(".spine.ready .title"))[0]) }
+    tab.click("Any")
+    expect tab.texts(css(".hand-picked button")).has("{waiting} not on the slip now")
+    expect spare_titles(tab) == ["The Man Who Died Twice", "Spinning Silver"]
+  }
 }
 
 test "the spares are worked out again after each change, and pass over a missing copy" {

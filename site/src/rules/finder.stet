@@ -157,6 +157,10 @@ pub fn Findings.outranks_request_in(self, before: Findings, hand_picked: [Book])
   brought_back.any(pick => ordinary.any(other => pick.step < other.step))
 }
 
+pub fn Findings.has_spare(self, book: Book) -> Bool {
+  @spares.any(pick => pick.lead.book.id == book.id)
+}
+
 fn Findings.candidates(self) -> List<Pick> {
   @leads.filter_map(lead => as_pick(lead, @patron, @needs))
 }
@@ -245,6 +249,7 @@ spec fn is_of_length(book: Book, length: Length) -> Bool {
 // Why a book is or isn't on the slip.
 pub type Verdict =
   | on_slip(number: Int)
+  | spare
   | barred(Bar)
   | no_lead
   | doubtful
@@ -259,6 +264,7 @@ pub type Verdict =
 
 pub fn Findings.verdict(self, book: Book, hand_picked: [Book] = []) -> Verdict {
   if @slip.number_of(book.id) is some(number) { return :on_slip(number) }
+  if @has_spare(book) { return :spare }
   if @patron.bar_to(book) is some(bar) { return :barred(bar) }
   lead = @leads.first_where(it => it.book.id == book.id) else return :no_lead
   if lead.is_doubtful { return :doubtful }

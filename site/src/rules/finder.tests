@@ -37,12 +37,12 @@ test "a book that the filters drop doesn't use up its author's place" {
 test "every book that's left off the slip has its reason" {
   books = [
     novel(1), written_by(2, ["Author 1"]), Book { ..novel(3), pages: 900 }, novel(4), novel(5),
-    novel(6), novel(7), novel(8),
+    novel(6), novel(7), novel(8), written_by(9, ["Author 8"]), novel(10), novel(11),
   ]
   findings = search(library_of(books), Patron { loved: [favorite] }, Needs { length: :medium }, [])
   expect books.map(book => findings.verdict(book)) == [
     Verdict.on_slip(1), :same_author(books[0]), :wrong_length, :on_slip(2), :on_slip(3),
-    :on_slip(4), :on_slip(5), :runner_up,
+    :on_slip(4), :on_slip(5), :spare, :runner_up, :spare, :runner_up,
   ]
   expect findings.verdict(favorite) == :barred(:named)
   expect findings.verdict(novel(50)) == :no_lead

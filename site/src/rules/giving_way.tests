@@ -73,7 +73,7 @@ test "the book that gives way is the one that the rule names" (seed: u32) {
       findings = visit.findings(library, needs)
       (slip, by_hand) = (in_order_chosen(findings), copy visit.hand_picked)
       reserve = catalog.filter(
-        book => findings.verdict(book) is :runner_up | :same_author(_) | :too_slow(_)
+        book => findings.verdict(book) is :spare | :runner_up | :same_author(_) | :too_slow(_)
       )
       if reserve.is_empty() or rng.below(6) == 0 {
         needs = if rng.below(2) == 0 { some_needs(catalog, edit rng) } else { Needs { reach } }

@@ -248,7 +248,7 @@ test "the leads are just those that the brief describes, and the slip keeps its 
   findings = search(library, patron, needs, [])
   expect_agreement(findings, Model(books, made_up_histories()).read_alikes(patron), needs, [])
   expect findings.slip.picks.size == 5
-    or not books.any(book => findings.verdict(book) is :runner_up | :too_slow(none))
+    or not books.any(book => findings.verdict(book) is :spare | :runner_up | :too_slow(none))
 }
 
 test "they agree in small libraries too, where authors, series and thin connections crowd together" (

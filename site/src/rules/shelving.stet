@@ -16,6 +16,7 @@ pub table Standing | label: Str {
 
 pub table standing_of(verdict: Verdict, is_here: Bool) -> Standing {
   :on_slip(_)                                   | _ => :chosen
+  :spare                                        | _ => :ready
   :runner_up or :same_author(_)                 | true => :ready
   :runner_up or :same_author(_) or :too_slow(_) | _ => :to_request
   :not_on_shelf or :no_large_print or :missing  | _ => :away

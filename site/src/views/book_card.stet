@@ -26,7 +26,7 @@ pub view BookCard(book: Book) {
     </header>
     <div class="verdict" class.chosen={@verdict is :on_slip(_)}>
       <p>{explanations.verdict(@verdict, desk.needs)}</p>
-      if @verdict is :runner_up | :same_author(_) | :too_slow(_) {
+      if @verdict is :spare | :runner_up | :same_author(_) | :too_slow(_) {
         <button class="primary small" on.click={desk.put_on_slip(book)}>
           "Put it on the slip"
         </button>
