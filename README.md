@@ -130,6 +130,7 @@ The brief and the tickets leave some things open, and this is how they were deci
   though such a book is "also here". The best book that's left comes first, even if it's a joint one
   that leaves no second. Of two with the same score, the earlier in the catalog is preferred. So a
   short slip has no spares: any book that could be one has a number.
+- **A spare always has a spine on the drawn shelf.** If that's full, a stronger book makes room.
 - **Elsewhere, "on the slip" means numbered.** A spare doesn't keep another of its author's books
   from being a runner-up. A hand-picked book that's waiting for a place may be a spare, by its score
   alone, and is still marked "not on the slip now".

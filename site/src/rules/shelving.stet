@@ -26,7 +26,7 @@ pub table standing_of(verdict: Verdict, is_here: Bool) -> Standing {
 pub data Shelved { book: Book, shelf_mark: Text, standing: Standing, number: Int? }
 
 // The leads in order of shelf mark. If there are too many, those that are ruled out go first, and
-// then the weakest.
+// then the weakest of those that are neither numbered nor spares.
 pub fn shelve(findings: Findings) -> List<Shelved> {
   var shelved = findings.leads.map(lead => {
     (book, holding) = (lead.book, findings.needs.best_copy(lead.book))
@@ -39,6 +39,10 @@ pub fn shelve(findings: Findings) -> List<Shelved> {
   })
 
   shelved.sort_by(it => (it.standing != :chosen, it.standing == :ruled_out))
-  shelved.truncate(most_books)
+  while shelved.size > most_books {
+    last = shelved.find_last_where(it => not findings.has_spare(it.book))
+    _ = shelved.remove(last else panic("at most two are spares"))
+  }
+
   shelved.sorted_by(it => (it.shelf_mark[..], it.number else 0))
 }
