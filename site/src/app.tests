@@ -4,7 +4,7 @@ import ./sample/borrowers { made_up_histories }
 import ./sample/catalog { titled }
 import ./steps {
   also_loved, count_figures_under, gave_up, loved, name_book, open_empty_desk, pulled_out,
-  slip_titles,
+  slip_titles, spare_titles,
 }
 
 with test_tabs
@@ -108,11 +108,12 @@ fn volumes_at(tab: BrowserTab, selector: Str) -> List<Volume> {
 }
 
 fn keeps_the_rules(tab: BrowserTab) -> Bool {
-  slip = slip_titles(tab)
+  (slip, spares) = (slip_titles(tab), spare_titles(tab))
   mentioned = tab.texts(css(".named b, .remarks .line:not(.hand-picked, .missing) button"))
-  authors = slip.flat_map(title => titled(title).authors)
+  authors = (slip + spares).flat_map(title => titled(title).authors)
   slip.size <= 5
-    and not slip.any(title => mentioned.has(title))
+    and spares.size <= 2
+    and not (slip + spares).any(title => mentioned.has(title))
     and tab.texts(css(".hand-picked button:not(:has(small))")).all(title => slip.has(title))
     and Set.of(authors).size == authors.size
     and pulled_out(tab) == slip

@@ -4,7 +4,8 @@ import random { Rng }
 import test_tabs { BrowserTab, css }
 import ./rules/book { Holding }
 import ./rules/model {
-  Model, ReadAlike, copies_for, expect_fair_slip, is_here, owed_a_place, share_an_author, usable_of,
+  Model, ReadAlike, copies_for, expect_fair_slip, is_here, owed_a_place, share_an_author,
+  spares_after, usable_of,
 }
 import ./rules/needs { Length, MissingCopy, Reach }
 import ./rules/patron { Patron }
@@ -12,6 +13,7 @@ import ./sample/borrowers { made_up_histories }
 import ./sample/catalog { books, titled }
 import ./steps {
   count_figures_under, name_book, open_empty_desk, press_in_catalog, slip_outline, slip_titles,
+  spare_titles,
 }
 
 with test_tabs
@@ -97,7 +99,7 @@ fn books_at(tab: BrowserTab, selector: Str) -> List<Book> {
 
 // Mostly a book that's already in play or another volume of its series, since those test the rules.
 fn some_book(tab: BrowserTab, notes: Notes, edit rng: Rng) -> Book {
-  in_play = books_at(tab, ".parts h3") + notes.said.keys().map(id => books[id])
+  in_play = books_at(tab, ".slip h3") + notes.said.keys().map(id => books[id])
   choices = match rng.below(5) {
     0 => books
     1 => books.filter(book => book.place_in_series() > 1)
@@ -324,6 +326,13 @@ fn expect_directions(tab: BrowserTab, wanted: Needs) {
   })
 }
 
+fn expect_spares(tab: BrowserTab, expected: [(Text, Book, Book)]) {
+  expect tab.texts(css(".spares :is(.shelf-mark, h3, .because b)"))
+    == expected.flat_map(((mark, book, favorite)) => [mark, book.title, favorite.title])
+  expect tab.is_visible("Or try, on the shelf today") != expected.is_empty()
+  expect spare_titles(tab).all(title => tab.is_visible("{title}, also here"))
+}
+
 fn expect_slip_and_shelf(tab: BrowserTab, notes: Notes, model: Model) {
   found = model.read_alikes(notes.patron())
   (slip, reasons) = (books_at(tab, ".parts h3"), books_at(tab, ".parts .because b"))
@@ -340,6 +349,7 @@ fn expect_slip_and_shelf(tab: BrowserTab, notes: Notes, model: Model) {
   for book in owed_a_place(line, found, notes.needs) { expect slip_titles(tab).has(book.title) }
 
   expect_directions(tab, notes.needs)
+  expect_spares(tab, spares_after(slip, found, notes.needs))
   shelf = books_at(tab, ".spine .title")
   expect shelf.size == min(found.size, 30) and shelf.all(book => found.any(it => it.book == book))
 }
