@@ -7,7 +7,7 @@ import ./patron { Bar, Patron, is_new_to, is_right_volume_for }
 import ./read_alikes { is_read_alike, is_ruled_out }
 import ./slip {
   Line, Pick, Slip, are_mixed, exclude_each_other, has_its_turn, has_none_ahead, here_step,
-  is_one_sided, is_partly_ahead, is_served_or_blocked,
+  is_one_sided, is_partly_ahead, is_served_or_blocked, is_spare_or_outscored,
 }
 
 // `slip` has just the numbered books, so nothing that keeps or counts those can see a spare.
@@ -113,6 +113,42 @@ pub fn search(
       if would_do(lead, needs) and is_partly_ahead(picks, step, line) {
         is_served_or_blocked(lead, step, picks, line)
       }
+    }
+  }
+
+  // The numbered books and their order are chosen with no regard to spares.
+  claim result.slip == Slip.choose(result.candidates(), kept, staying: staying)
+
+  // There are at most two spares, and none while a numbered place is empty.
+  spec spares = result.spares
+  claim spares.size <= 2 and (picks.size == 5 or spares.is_empty())
+
+  // She can take a spare off this shelf, whichever branches the numbered books may come from.
+  claim every spare in spares {
+    is_practical(spare.lead.book, spare.holding, needs)
+      and wait_at(spare.holding, needs.branch) == :here
+  }
+
+  // A spare is no way around the brief's rules.
+  claim every spare in spares {
+    (book, reason) = (spare.lead.book, spare.lead.reason)
+    result.leads.has(spare.lead)
+      and not spare.lead.is_doubtful
+      and library.histories.are_connected(reason.named.id, reason.via.id)
+      and is_right_volume_for(patron, book)
+      and is_new_to(patron, book)
+      and every pick in picks { not exclude_each_other(pick.lead.book, book) }
+  }
+
+  claim if spares.size == 2 {
+    not exclude_each_other(spares[0].lead.book, spares[1].lead.book)
+  }
+
+  // Of the books that are here, and whose authors have no number, the spares score best.
+  claim every lead in result.leads {
+    if would_do(lead, needs) and can_have(lead.book, :here, needs) {
+      (any pick in picks { exclude_each_other(pick.lead.book, lead.book) })
+        or is_spare_or_outscored(lead, spares)
     }
   }
 

@@ -154,6 +154,18 @@ fn has_partner(pick: Pick, candidates: [Pick]) -> Bool {
 // The best two books that are here and could be added to this slip, in order of shelf mark. Variety
 // plays no part, but the rule about authors does.
 pub fn Slip.spares_from(self, candidates: [Pick]) -> List<Pick> {
+  claim result.size <= 2 and every spare in result { candidates.has(spare) and spare.wait == :here }
+  claim every spare in result { @is_open_to(spare) }
+  claim if result.size == 2 {
+    not exclude_each_other(result[0].lead.book, result[1].lead.book)
+  }
+
+  claim every candidate in candidates {
+    if candidate.wait == :here and @is_open_to(candidate) {
+      is_spare_or_outscored(candidate.lead, result)
+    }
+  }
+
   open = candidates.filter(pick => not pick.is_request() and @rival_of(pick.lead.book) is none)
   best = open.max_by(pick => pick.lead.score) else return []
   others = open.filter(pick => not do_clash(pick.lead.book, best.lead.book))
@@ -361,4 +373,11 @@ pub spec fn is_served_or_blocked(lead: Lead, step: Int, picks: [Pick], line: Lin
 pub spec fn is_partly_ahead(picks: [Pick], step: Int, line: Line) -> Bool {
   (any pick in picks { line.has_ahead(pick, step) })
     and (picks.size < 5 or any pick in picks { not line.has_ahead(pick, step) })
+}
+
+// It's a spare, unless spares that score at least as well have its author's place, or both places.
+pub spec fn is_spare_or_outscored(lead: Lead, spares: [Pick]) -> Bool {
+  (any spare in spares {
+    exclude_each_other(spare.lead.book, lead.book) and spare.lead.score >= lead.score
+  }) or (spares.size == 2 and every spare in spares { spare.lead.score >= lead.score })
 }

@@ -133,13 +133,14 @@ fn Visit.line(self) -> List<BookId> {
 // The slip for this visit. These claims are the search's, in terms of what was said at the desk.
 pub fn Visit.findings(self, library: Library, needs: Needs) -> Findings {
   claim result == search(library, @patron(), needs, @line(), staying: @kept)
-  claim every pick in result.slip.picks {
+  spec offered = result.slip.picks + result.spares
+  claim every pick in offered {
     not @mentions(pick.lead.book.id) and @is_favorite(pick.lead.reason.named)
   }
 
   // A series is offered only at the first volume that she hasn't said she has read, and not at all
   // if she gave up on any.
-  claim every pick in result.slip.picks {
+  claim every pick in offered {
     if pick.lead.book.volume is some(volume) {
       not @has_finished(volume.series, volume.number)
         and (every earlier in 1..volume.number { @has_finished(volume.series, earlier) })
@@ -170,7 +171,7 @@ pub fn Visit.findings(self, library: Library, needs: Needs) -> Findings {
 
   patron = @patron()
   found = search(library, patron, needs, @line(), staying: @kept)
-  prove every pick in found.slip.picks { not @mentions(pick.lead.book.id) } by {
+  prove every pick in found.slip.picks + found.spares { not @mentions(pick.lead.book.id) } by {
     mentioned_is_not_new(self, patron, pick.lead.book)
   }
 
