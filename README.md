@@ -143,8 +143,9 @@ The brief and the tickets leave some things open, and this is how they were deci
 ## What's proved
 
 These hold for any catalog, histories, patron, filters, missing copies and hand-picked books,
-whenever the search returns, and for both parts of the slip together. Most are claims on `search`,
-in site/src/rules/finder.stet. What they mean by a read-alike is in read_alikes.stet, and rests on
+whenever the search returns, and for both parts of the slip together. A suggestion is a numbered
+book, and spares have their own heading below. Most are claims on `search`, in
+site/src/rules/finder.stet. What they mean by a read-alike is in read_alikes.stet, and rests on
 counts of the histories and not on the code that they judge.
 
 **Privacy**
@@ -154,8 +155,8 @@ counts of the histories and not on the code that they judge.
   for the chart rests on such a connection. A row is withheld only if its pair has fewer.
 - A thin connection has no effect. Take two libraries with the same catalog, the same number of
   borrowers in all and of each book, and the same connections of 10 or more. They give the same
-  slip, the same read-alikes in the same order, the same rows and the same dots. This proof assumes
-  Stet's model of Maps, in which no code can see a hash table.
+  slip and spares, the same read-alikes in the same order, the same rows and the same dots. This
+  proof assumes Stet's model of Maps, in which no code can see a hash table.
 
 **The slip**
 
@@ -192,6 +193,19 @@ counts of the histories and not on the code that they judge.
   there. With the same exceptions, no next volume is left off for a request, and no fetch for a
   hold. That a change of filter or the like ends the keeping is only tested.
 
+**Spares** (finder.stet and visit.stet)
+
+- The search chooses and orders the numbered books with no regard to spares. That the desk never
+  asks it to keep a spare is only tested.
+- A spare's copy is on this branch's shelf, isn't marked missing, and is of the length and print
+  that she asked for.
+- A spare is a read-alike that isn't ruled out, and rests on a connection of 10 or more. It's no
+  book that she named, is the right volume of its series, and shares no author with a numbered book
+  or the other spare.
+- There are at most two, and none on a short slip. Any other read-alike that's here and fits shares
+  an author with a numbered book, or has lost its author's place, or both places, to spares that
+  score at least as well. Which wins a tie, and the order of shelf mark, are only tested.
+
 **Hand-picked books** (visit.stet and slip.stet)
 
 - One that fits is on the slip, unless newer ones have its author's place or all five. From Read
@@ -224,17 +238,20 @@ only to build the library, which keeps them private.
   model on that and on the rules above, for generated patrons in the sample library and in small
   crowded ones.
 - **The scores and the order:** how far the book she gave up on pushes others down, the variety of
-  genres, and which of a step's books are chosen. These have only fixed examples.
+  genres, and which of a step's books are chosen. The model works out its own scores to check the
+  spares. Otherwise these have only fixed examples.
 - **The controls,** which favorite makes way for a third, that striking one suggestion keeps the
   other four, and whether a book stays after Not there. desk.tests plays random visits while keeping
   its own notes of what was said, picked by hand and marked missing. After each step it compares the
-  slip with its parts and copies, the shelf, the card's rows and the number of dots with the model.
+  slip with its parts, copies and spares, the shelf, the card's rows and the number of dots with the
+  model.
 - **Which book gives way** to one that's put on the slip, and that the slip is chosen afresh when
   taking back a remark brings back a hand-picked book, or one that belongs ahead of a request.
   giving_way.tests compares the first with the rule above, in small libraries with joint books.
-- **All that the page draws,** including that no row or dot is missing, and the card's reason for
-  leaving a book off. Page tests read these back, and compare the figures with their own counts of
-  the histories. A run of random clicks in Chromium checks rules 1 to 3 by what the page shows.
+- **All that the page draws,** including that no row, dot or spare's spine is missing, and the
+  card's reason for leaving a book off. Page tests read these back, and compare the figures with
+  their own counts of the histories. A run of random clicks in Chromium checks rules 1 to 3 by what
+  the page shows.
 - **Finding a book** from what's typed, in a slot or in the catalog, and that the copied slip says
   what the drawn one does.
 - **That the catalog is read correctly,** with its series and pen names. The proofs believe what it
