@@ -175,6 +175,13 @@ pub fn Visit.findings(self, library: Library, needs: Needs) -> Findings {
     mentioned_is_not_new(self, patron, pick.lead.book)
   }
 
+  // Only a book with a place in line, or one of the earliest step, can be ahead of one that's here.
+  prove every pick in found.slip.picks {
+    if @line().has(pick.lead.book.id) or (needs.reach == :here_first and pick.step <= 2) {
+      @excuses(pick, needs)
+    }
+  }
+
   prove every series: Text {
     every number: Int {
       @has_finished(series, number) == is_finished(patron, series, number)
