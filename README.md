@@ -143,10 +143,17 @@ The brief and the tickets leave some things open, and this is how they were deci
 ## What's proved
 
 These hold for any catalog, histories, patron, filters, missing copies and hand-picked books,
-whenever the search returns, and for both parts of the slip together. A suggestion is a numbered
-book, and spares have their own heading below. Most are claims on `search`, in
-site/src/rules/finder.stet. What they mean by a read-alike is in read_alikes.stet, and rests on
-counts of the histories and not on the code that they judge.
+whenever the search returns. A *suggestion* is a numbered book, in either part of the slip. A book
+*fits* if it's a read-alike that isn't ruled out, is of the length asked for, and has a copy that
+would do: one that meets the other filters and isn't marked missing.
+
+The proofs cover the search and the record of what she said, and stop short of the page. It's only
+tested that each control records the right thing, that the filters, the branch and the missing
+copies reach the search, and that the drawn, printed and copied slips show what it found, down to
+the shelf mark.
+
+Most are claims on `search`, in site/src/rules/finder.stet. What they mean by a read-alike is in
+read_alikes.stet, and rests on counts of the histories and not on the code that they judge.
 
 **Privacy**
 
@@ -168,20 +175,19 @@ counts of the histories and not on the code that they judge.
   allows, and that a favorite is connected to by at least 1.5 times the predicted borrowers. That
   may be by way of another volume that she hasn't named. Each is credited to such a favorite, and
   each suggestion is one of them.
-- A read-alike is ruled out by the book she gave up on exactly when it's tied to that at least as
-  firmly as to each favorite, and is then never suggested.
+- The book she gave up on rules a book out exactly when that's one of its own read-alikes, and is
+  tied to it at least as firmly as to each favorite. Such a book is never suggested.
 - The book that's picked for the chart's caption, as "no read-alike", is none of the read-alikes.
   That the chart passes them all in is only tested.
 - Each suggestion is of the length asked for. Its copy isn't marked missing, is in large print if
-  she needs that, and under Here only is on this shelf. That Not there marks the right copy, and
-  that the marks reach the search, is only tested.
-- The slip is short only if each read-alike left over is ruled out in that way, fails a filter, has
-  only missing copies that would do, or shares an author with a book on it.
-- A slip with no kept or hand-picked book on it draws on both favorites if each is credited with a
-  book that would do, and those two could share a slip. With one to four such books, a favorite goes
-  without only if each of its books that would do shares an author with one of them.
-  Under Here first that's proved a step at a time: it's about the books of one step, and those of
-  earlier steps count as kept.
+  she needs that, and under Here only is on this shelf.
+- The slip is short only if every other book that fits shares an author with one that's on it.
+- A slip with no kept or hand-picked book draws on both favorites, if each is credited with a book
+  that fits and those two share no author.
+- If one to four of the slip's books are kept or hand-picked, a favorite goes without only if each
+  of its books that fits shares an author with one of those.
+- Under Here first, those last two rules hold within each step, and the books of earlier steps count
+  as kept. So a favorite that has only requests may go without.
 
 **Requests** (finder.stet, visit.stet and slip.stet)
 
@@ -191,7 +197,10 @@ counts of the histories and not on the code that they judge.
 - Under Here first, a book that's here and fits is on the slip, unless its author's place or all
   five went to books that are here, hand-picked, next volumes, or kept by Read it, Pass or Not
   there. With the same exceptions, no next volume is left off for a request, and no fetch for a
-  hold. That a change of filter or the like ends the keeping is only tested.
+  hold.
+- It's only tested that the kept books are just those that stayed on the slip, and that a new
+  filter, branch or named book ends the keeping. A branch that's chosen in another tab doesn't end
+  it, which is a bug (see REVIEWS.md).
 
 **Spares** (finder.stet and visit.stet)
 
@@ -210,27 +219,30 @@ counts of the histories and not on the code that they judge.
 
 - One that fits is on the slip, unless newer ones have its author's place or all five. From Read
   it, Pass or Not there until the next change, the books that are being kept can stand in its way
-  too. That those are just the ones that stayed on the slip is only tested.
+  too.
 - During a visit, a book stops being hand-picked only when she names it, when it's released, or
   when it's on the slip and another is put there that shares its author or finds all five places
   hand-picked. Naming or releasing it always ends that, and leaves the others in order. That it's
   the oldest of the five that goes, and that the rest then stay in order, is only tested.
-- In making room beside the hand-picked books, no more go than have to. The author rule aside, none
-  goes while one of a later step stays. A favorite is left with nothing only by the author rule, or
-  if its books were all of steps 3 and 4, or if each ordinary book that stays is another favorite's
-  only one. That the next slip is made of those that stay is only tested.
+- To make room for a book that's put on the slip, an ordinary book goes if it shares an author with
+  a hand-picked one that has a place. Beyond those, no more go than have to, and later steps go
+  first. That the next slip is made of those that stay is only tested.
+- Making room leaves a favorite with nothing only by that rule about authors, or if its books were
+  all requests of steps 3 and 4, or if each ordinary book that stays is another favorite's only one.
 
 **From the desk to the search** (visit.stet)
 
-- Naming, loving, removing or striking a book records that, and doesn't change whether she has
-  read, passed on or given up on any other. A book is forgotten only if the remark that it's listed
-  under is taken back, and never straight from a slot.
+- Naming, loving, removing or ticking a book records that, and doesn't change whether she has read,
+  passed on or given up on any other. For Read it and Pass, the same is only tested.
+- During a visit, a book that's recorded is forgotten only if the remark that it's listed under is
+  taken back, and never straight from a slot.
 - The search is told all that's recorded and nothing else, so the rules about named books and series
-  hold for what's recorded. That each control records the right thing is only tested.
+  hold for what's recorded.
 
 The compiler also checks three limits on the whole page, in app.stet. It uses the network for
 nothing, it writes to local storage only when a branch is chosen, and it makes up the raw histories
-only to build the library, which keeps them private.
+only to build the library, where the rest of its code can't read them. That doesn't hide them from
+someone who has the page's files.
 
 ## What's only tested
 
