@@ -69,3 +69,77 @@ I ran the built site in Chromium, and read the rules, their claims and the views
    only limits what's used and drawn. That harms nobody while they're made up.
 8. **Should the page's description change as the masthead did?** site/index.html still promises
    "five more that are on the shelf", which is what a search engine or a shared link would show.
+
+## 2027-01-09, a second review, of 38c1ad0
+
+Three small bugs, none of them in the search, and no panic. The code hasn't changed since the review
+above, so its two bugs and its questions are still open.
+
+### What I tried
+
+I ran the built site in Chromium, and looked where the review above didn't.
+
+- Filling the slots by Tab, by a click elsewhere, by a double click and by a second or held Enter.
+  Reaching a card and putting its book on the slip from the keyboard.
+- The catalog's sorting, menus and search, with some 50 searches and in windows of 280 to 768 pixels
+  in height.
+- 612 patrons with three books and random filters, and 16,626 of their cards. I compared each card's
+  figures and copies with its verdict, its spine and the slip, and the chart's numbers with the
+  slip's. I also checked that every dot is in the frame, for each of the 291 books.
+- The ticket's seven cases, on the drawn slip. Passing on each of the five and taking that back, and
+  pressing Read it until nothing was left.
+- Dark mode, on screen and printed to PDF, high contrast, a phone 320 pixels wide, a processor six
+  times slower, and memory over 600 patrons.
+
+### Bugs
+
+**1. A title that's typed and left with Tab is ignored without a word, and the slip can offer it.**
+
+- *Input.* Press Next patron. Type "Circe" and press Enter. Type "Ariadne" and press Tab, then type
+  "Spinning Silver" and press Tab. Leaving the field with a click, as on Copy, does the same.
+- *Right answer.* The two books are recorded, or else the page says that they aren't. SPEC.md says
+  that the slip never includes a book she named. README.md tells the librarian only to "type part of
+  each title", and nothing on the page says that Enter is needed.
+- *What it did.* Also loved reads "Ariadne", and Gave up on reads "Spinning Silver". Beside them,
+  the drawn and copied slips have Spinning Silver as number 4 and Ariadne as number 5. The only hint
+  is that the two are still plain fields, with no cover. The proved rule isn't broken, since neither
+  book was recorded.
+
+**2. In a short window, the catalog shows no books.**
+
+- *Input.* Open the page on a phone that's held sideways, with 800 by 280 pixels for the page. Press
+  Catalog, and search for "piranesi".
+- *Right answer.* Piranesi's row, with Loved and Gave up, even if the dialog has to scroll. The
+  slots work at that size.
+- *What it did.* It says "1–1 of 1" under an empty space. The list is 8 pixels high, the dialog
+  doesn't scroll, and Loved can't be pressed. At 844 by 340, a third of one row shows. At 683 by
+  325, which is a small laptop zoomed to 200%, no book shows until the list is scrolled, and then
+  less than half of one.
+
+**3. One author's name is printed in the wrong order.**
+
+- *Input.* Name The Nightingale as the only favorite, at Central, and look at number 2.
+- *Right answer.* The Mountains Sing, by Nguyễn Phan Quế Mai. That's her name as the book gives it,
+  with the family name first, and README.md says that the books are real.
+- *What it did.* The drawn and copied slips say "Phan Quế Mai Nguyễn". The shelf mark is right.
+
+### For the owner to decide
+
+1. **Should the key that names a book also remove it?** When the last empty slot is filled, the
+   focus moves to that book's ×. On the opening example, remove Circe, type "Slow Horses", and press
+   Enter twice. The slot is empty again, and Slow Horses is under Also named. A space does the same,
+   even after a pick with the mouse. A held Enter is safe.
+2. **Should a card explain firmness?** Name The Honourable Schoolboy as loved and Slow Horses as
+   given up on, and open A Woman of No Importance. Its card says that it's "tied at least as firmly
+   to the book they gave up on", above 19.6× for the favorite and 7.4× for the other. That follows
+   README.md's rule, but the card never shows the figure that decided. Of the 972 cards that I saw
+   with this verdict, 211 seemed to contradict it in this way. The rule is hard on a favorite that
+   few people borrow: this patron loses four of her six read-alikes.
+3. **Should two presses of Enter on Not there mark two copies?** On the opening example, that marks
+   both the regular and the large print Spinning Silver, and the book leaves the slip. A double
+   click marks one.
+4. **Should the catalog open with the focus in Search?** It's on Done. Press Catalog and type "gone
+   girl": nothing is searched for, and the space closes the catalog.
+5. **Should a search forgive a little more?** "LeGuin", "Station 11", "Harry Potter 2" and "The Gone
+   Girl" find nothing in the catalog. Nor does "LP MYS OSM", a shelf mark that the opening slip
+   prints. Whoever fixes bug 2 of the review above could take these too.
