@@ -1,4 +1,6 @@
+import random
 import test_tabs { BrowserTab, css }
+import ../sample/catalog { books }
 import ../steps { also_loved, gave_up, loved, name_book, open_empty_desk, slip_titles }
 
 with test_tabs
@@ -40,4 +42,30 @@ test "the books below one that's already named can be picked by a click or by th
   }
 
   expect named_in(tab, :second) == "The Man Who Died Twice"
+}
+
+test "the same words never name a second book, whichever slots they're typed in" {
+  set_time_limit(2m)
+  var rng = random.new(each(0..3))
+  tab = open_empty_desk()
+  in_series = books.filter(book => book.volume is not none)
+  for _ in 0..6 {
+    book = in_series[rng.below(in_series.size)]
+    ways: List<Text> = [
+      book.title,
+      book.byline,
+      book.volume?.series else "",
+      book.title.first_bytes(3),
+    ]
+    typed = ways[rng.below(ways.size)]
+    var slots = copy Slot.all.list()
+    rng.shuffle(edit slots)
+    for slot in slots { name_book(tab, slot.question, typed) }
+    expect named_in(tab, slots[0]) is not none and tab.count(css(".named")) == 1
+    for slot in slots[1..] {
+      expect notice_in(tab, slot) == "They've named that one already."
+    }
+
+    tab.click("Next patron")
+  }
 }
