@@ -19,9 +19,8 @@ It's written in Stet, whose pages are experimental. It has only been tried in Ch
 ## Using it
 
 1. Press **Next patron**, and type part of each title or author, or pick from the **Catalog**. One
-   favorite is enough to start. The catalog finds all that a slot would, and also any book whose row
-   has the words, as in a call number or part of a name. If a favorite is from the middle of a
-   series, tick the earlier volumes that she has read.
+   favorite is enough to start. If a favorite is from the middle of a series, tick the earlier
+   volumes that she has read.
 2. Narrow by length and large print, which enlarges the slip too. **Here only** offers just what's
    on this branch's shelf, and **Any branch** pays no heed to where a book is. Each patron starts
    with **Here first**, which fills the slip from this shelf before it turns to requests.
@@ -45,6 +44,14 @@ The spares are the read-alikes with the best scores of those that are "also here
 genre or favorite. They're never kept, and are worked out again after every change. The limit of
 five, the count beside Print slip, the words about a short slip and the two other headings go by the
 numbered books alone.
+
+### Naming a book
+
+- Enter records the first book in the slot's list, or the one that the arrow keys have moved to.
+- If the first is already in a slot, Enter records nothing, and the slot says "They've named that
+  one already." The others can still be picked, by a click or by the arrow keys.
+- The catalog finds all that a slot would, and also any book whose row has the words, as in a call
+  number or part of a name.
 
 ## Its rules
 

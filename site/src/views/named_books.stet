@@ -53,6 +53,9 @@ view BookField(slot: Slot) {
   live options = look_up(desk.library.books, @typed).first_items(most_options).list()
   live already_named = @options.filter(book => desk.visit.slot_of(book) is not none)
 
+  // The list would pass over such a book, and have Enter take the next, such as its sequel.
+  live is_repeat = @options.first() is some(book) and @already_named.has(book)
+
   fn pick(book: Book) {
     desk.name(slot, book)
     focus_slot(desk.visit.first_empty_slot() else slot)
@@ -63,7 +66,7 @@ view BookField(slot: Slot) {
       id="slot-{slot.name}"
       aria-label={slot.question}
       placeholder="Title or author"
-      mode={:auto_highlight}
+      mode={if @is_repeat { :suggest } else { :auto_highlight }}
       no_options=""
       text={@typed}
       options={@options}
@@ -87,7 +90,7 @@ view BookField(slot: Slot) {
     <small role="status">
       if @options.is_empty() {
         if not @typed.is_blank() { "Nothing matches. Try fewer words." }
-      } else if @already_named.size == @options.size {
+      } else if @is_repeat {
         "They've named that one already."
       }
     </small>
