@@ -1,7 +1,10 @@
-import random
+import random { Rng }
 import test_tabs { BrowserTab, css, wait }
+import ../rules/lookup { look_up }
 import ../sample/catalog { books }
-import ../steps { also_loved, gave_up, loved, name_book, open_empty_desk, slip_titles }
+import ../steps {
+  also_loved, gave_up, loved, name_book, open_empty_desk, press_in_catalog, slip_titles,
+}
 
 with test_tabs
 
@@ -126,5 +129,64 @@ test "the same words never name a second book, whichever slots they're typed in"
     }
 
     tab.click("Next patron")
+  }
+}
+
+// The book at the top of the list for what the field shows, unless some slot shows that book.
+fn waiting_in(tab: BrowserTab, slot: Slot) -> Text? {
+  if named_in(tab, slot) is not none { return none }
+  first = try look_up(books, tab.value(slot.question)).first()
+  if tab.texts(css(".named b")).has(first.title) { none } else { first.title }
+}
+
+// They're few, so that one is often typed in a slot while it's named or removed in another.
+const few_titles: List<Text> = ["Circe", "Dune", "Dune Messiah", "Ariadne"]
+
+type Move = tab_out | enter | shift_tab | escape | click_away | stay | remove | catalog
+
+fn make_move(move: Move, tab: BrowserTab, edit rng: Rng) {
+  (slot, title) = (Slot.all[rng.below(3)], few_titles[rng.below(few_titles.size)])
+  if move == :catalog {
+    press_in_catalog(tab, if rng.below(2) == 0 { "Loved" } else { "Gave up on" }, title)
+    tab.click("Done")
+    return
+  }
+
+  if named_in(tab, slot) is some(named) { tab.click("Remove {named}") }
+  if move == :remove { return }
+
+  ways: List<Text> = [title, title, title.first_bytes(3), "{title} zzz", " "]
+  tab.type(slot.question, ways[rng.below(ways.size)])
+  waiting = waiting_in(tab, slot)
+  match move {
+    :tab_out => tab.press("tab")
+    :enter => tab.press("enter")
+    :shift_tab => tab.press("shift+tab")
+    :escape => tab.press("escape")
+    :click_away => tab.click(css(".masthead h1"))
+    else => {}
+  }
+
+  expect named_in(tab, slot) == if move is :tab_out | :enter { waiting } else { none }
+}
+
+test "however the slots are filled and left, Copy works just when none holds an unrecorded book" {
+  set_time_limit(5m)
+  var rng = random.new(each(0..4))
+  tab = open_empty_desk()
+  name_book(tab, loved, "Piranesi")
+  var moves = Move.all[..] + Move.all
+  rng.shuffle(edit moves)
+  for move in moves {
+    make_move(move, tab, edit rng)
+    waiting = Slot.all.filter(slot => waiting_in(tab, slot) is not none)
+    tab.set_clipboard("")
+    if tab.is_enabled("Copy") { tab.click("Copy") }
+    expect copied_titles(tab) == if waiting.is_empty() { slip_titles(tab) } else { [] }
+    if waiting.first() is some(slot) { expect tab.is_focused(slot.question) }
+
+    tab.click(css(".masthead h1"))
+    expect Slot.all.filter(slot => notice_in(tab, slot) == "Not recorded yet.") == waiting
+    wait(10s)
   }
 }
