@@ -48,8 +48,15 @@ numbered books alone.
 ### Naming a book
 
 - Enter records the first book in the slot's list, or the one that the arrow keys have moved to.
-- If the first is already in a slot, Enter records nothing, and the slot says "They've named that
-  one already." The others can still be picked, by a click or by the arrow keys.
+- Tab records the book that Enter would, and goes on to the next empty slot, coming round to the
+  first if need be. With no such book or no such slot, it moves on as usual.
+- If the first book in the list is already in a slot, neither key records anything, and the slot says
+  "They've named that one already." The others can still be picked, by a click or by the arrow keys.
+- Leaving the field any other way, even by Shift+Tab, records nothing. Nor does either key once
+  Escape has closed the list. The text stays, and the slot says "Not recorded yet." Until that's
+  recorded or cleared, **Print slip** and **Copy** refuse, say why, and put the cursor in the first
+  such slot, with its list open. Filling the slot from the catalog clears its text.
+- Text that matches nothing, or whose first book is already in a slot, blocks nothing.
 - The catalog finds all that a slot would, and also any book whose row has the words, as in a call
   number or part of a name.
 
@@ -65,6 +72,7 @@ numbered books alone.
 6. Spares never change which books are numbered, or their order.
 7. A spare has a copy on this branch's shelf that isn't marked missing, in the length and print that
    she asked for.
+8. Print slip and Copy never give a slip while a slot holds a book that's typed but not recorded.
 
 Rules 1 to 3 hold for the whole slip, spares included.
 
@@ -154,7 +162,7 @@ whenever the search returns. A *suggestion* is a numbered book, in either part o
 *fits* if it's a read-alike that isn't ruled out, is of the length asked for, and has a copy that
 would do: one that meets the other filters and isn't marked missing.
 
-The proofs cover the search and the record of what she said, and stop short of the page. It's only
+The proofs cover the search and the record of what she said, and all but one stop short of the page. It's only
 tested that each control records the right thing, that the filters, the branch and the missing
 copies reach the search, and that the drawn, printed and copied slips show what it found, down to
 the shelf mark.
@@ -246,6 +254,11 @@ read_alikes.stet, and rests on counts of the histories and not on the code that 
 - The search is told all that's recorded and nothing else, so the rules about named books and series
   hold for what's recorded.
 
+**Printing and copying** (app.stet)
+
+- The page never prints or copies anything unless it has just looked for a slot with an unrecorded
+  book, and found none. That it finds every such slot is only tested.
+
 The compiler also checks three limits on the whole page, in app.stet. It uses the network for
 nothing, it writes to local storage only when a branch is chosen, and it makes up the raw histories
 only to build the library, where the rest of its code can't read them. That doesn't hide them from
@@ -271,6 +284,8 @@ someone who has the page's files.
   card's reason for leaving a book off. Page tests read these back, and compare the figures with
   their own counts of the histories. A run of random clicks in Chromium checks rules 1 to 3 by what
   the page shows.
+- **The slots:** what Enter and Tab record, what a slot says, and where the cursor goes.
+  named_books.tests fills and leaves them at random, and tries Copy after each move.
 - **Finding a book** from what's typed, in a slot or in the catalog, and that the copied slip says
   what the drawn one does.
 - **That the catalog is read correctly,** with its series and pen names. The proofs believe what it
@@ -282,7 +297,8 @@ someone who has the page's files.
 In site/src, rules/ has the search, with no page in it. sample/ has the catalog and makes up the
 histories. desk.stet is the state, and views/ draws it.
 
-The page uses Stet's look, icons, combobox, dialog, tabs, toasts, tooltips and data table. Three
+The page uses Stet's look, icons, combobox, dialog, tabs, toasts, tooltips and data table. A slot has
+the combobox's list under a field of its own, since Tab has to know which book is highlighted. Three
 parts that might have fitted were left out:
 
 - MultiSelect, since each of the three books has a role of its own, and the chips for struck books

@@ -27,6 +27,10 @@ claim never uses network
 // Nothing is saved, except when the branch is chosen.
 claim never uses Storage.set except [desk.move_to]
 
+// No slip is printed or copied while a slot holds a book that's typed but not recorded.
+claim before Window.print() { desk.first_unrecorded_slot returned none }
+claim before Clipboard.write(_) { desk.first_unrecorded_slot returned none }
+
 view Page() {
   var is_browsing = false
 

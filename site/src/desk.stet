@@ -1,6 +1,7 @@
 // The state of the desk. Nothing that a patron says is saved, or put in the address.
 import storage
 import ./rules/book { Book, Branch }
+import ./rules/draft { Draft }
 import ./rules/needs { MissingCopy, Needs }
 import ./rules/slip { Pick }
 import ./rules/visit { Remark, Slot, Visit }
@@ -10,6 +11,9 @@ import ./sample/patrons { Example }
 pub live library = sample_library()
 
 pub var visit = Example.club.visit()
+
+// Only an empty slot has one.
+var drafts = Map<Slot, Draft>()
 
 // The branch belongs to the desk and not to a patron, so it's the one thing that's saved.
 live saved_branch = storage.slot("branch", "central")
@@ -25,7 +29,7 @@ pub live needs = Needs {
   missing: @missing,
 }
 
-// Counts the patrons, so that a view can drop what was half typed for the last one.
+// Counts the patrons, so that a view can start over for each.
 pub var turn = 0
 
 pub live findings = @visit.findings(@library, @needs)
@@ -37,6 +41,14 @@ var chosen: Book? = none
 pub live shown: Book? = @chosen else @findings.slip.picks.first()?.lead.book
 
 pub fn show(book: Book) { @chosen = book }
+
+pub fn draft_in(slot: Slot) -> Draft { @drafts.get(slot) else Draft([], "") }
+
+pub fn type_in(slot: Slot, text: Str) { @drafts[slot] = Draft(@library.books, text) }
+
+pub fn first_unrecorded_slot() -> Slot? {
+  Slot.all.first_where(slot => draft_in(slot).standing(@visit) == :unrecorded)
+}
 
 // These change the question, so each has the slip chosen afresh around the hand-picked books.
 
@@ -57,6 +69,7 @@ pub fn vacate(slot: Slot) {
 
 fn ask_afresh() {
   @visit.keep([])
+  @drafts.retain((slot, _) => @visit.book_in(slot) is none)
   @chosen = none
 }
 
@@ -85,6 +98,7 @@ pub fn clear_mark(mark: MissingCopy) {
 
 pub fn begin(next: Visit) {
   @visit = next
+  @drafts = Map()
   @wishes = Needs {}
   @chosen = none
   @turn += 1

@@ -86,6 +86,11 @@ pub fn Visit.slot_of(self, book: Book) -> Slot? {
 
 pub fn Visit.first_empty_slot(self) -> Slot? { Slot.all.first_where(slot => not @named.has(slot)) }
 
+// After the last slot comes the first.
+pub fn Visit.next_empty_slot(self, after: Slot) -> Slot? {
+  Slot.all.first_where(slot => Int(slot) > Int(after) and not @named.has(slot)) else @first_empty_slot()
+}
+
 pub fn Visit.books_with(self, remark: Remark) -> List<Book> {
   @remarks.filter(((_, said)) => said == remark).map(((book, _)) => book)
 }

@@ -22,7 +22,10 @@ h2 :global(svg) { width: 0.9rem; height: 0.9rem; }
 .named button { position: absolute; top: 0.3rem; right: 0.35rem; }
 .field { display: grid; align-content: center; padding-right: 0.4rem; }
 .field > small { color: var(--loved); }
-.field :global(input) { width: 100%; }
+.field input { width: 100%; }
+
+/* Its words come as the field is left, and mustn't move a button out from under the click. */
+.field > .unrecorded { min-height: 1lh; }
 
 .words { display: grid; flex: 1; min-width: 0; }
 .words b { font: 700 1.05rem/1.15 var(--font-heading); }

@@ -1,13 +1,10 @@
 // The two books that the patron loved, and the one that she gave up on.
 import icons { Icon }
-import widgets/combobox { Combobox }
+import widgets/combobox { Listbox }
 import ../desk
 import ../rules/book { Book }
-import ../rules/lookup { look_up }
 import ../rules/visit { Slot }
 import ./cover { Cover }
-
-const most_options = 8
 
 pub view NamedBooks() {
   <div class="slots">
@@ -48,32 +45,63 @@ view NamedBook(slot: Slot, book: Book) {
   </div>
 }
 
+// This is Combobox's list under a field of our own, since Tab has to know which book is
+// highlighted.
 view BookField(slot: Slot) {
-  var typed = ""
-  live options = look_up(desk.library.books, @typed).first_items(most_options).list()
-  live already_named = @options.filter(book => desk.visit.slot_of(book) is not none)
+  live draft = desk.draft_in(slot)
+  live standing = @draft.standing(desk.visit)
+  live already_named = @draft.options.filter(book => desk.visit.slot_of(book) is not none)
 
-  // The list would pass over such a book, and have Enter take the next, such as its sequel.
-  live is_repeat = @options.first() is some(book) and @already_named.has(book)
+  // Left to itself, the list would pass over a book that's already named and highlight the next.
+  live list = combobox.choices(
+    @draft.options,
+    disabled: @already_named,
+    mode: if @standing == :already_named { :suggest } else { :auto_highlight },
+    on.pick: pick(value),
+  )
 
   fn pick(book: Book) {
     desk.name(slot, book)
     focus_slot(desk.visit.first_empty_slot() else slot)
   }
 
+  fn press(key: KeyEvent) {
+    is_tab = key.key == "Tab" and not (key.shift or key.ctrl or key.alt or key.meta)
+    if is_tab and @list.is_showing and @list.active is some(at) {
+      desk.name(slot, @draft.options[at])
+      next = desk.visit.next_empty_slot(slot)
+      focus_slot(next else slot)
+
+      // With no empty slot left, the browser's own Tab goes on from this one.
+      if next is not none { key.prevent_default() }
+    } else {
+      _ = @list.press(key)
+    }
+  }
+
   <div class="field">
-    <Combobox
+    <input
       id="slot-{slot.name}"
-      aria-label={slot.question}
+      type="text"
+      role="combobox"
+      autocomplete="off"
       placeholder="Title or author"
-      mode={if @is_repeat { :suggest } else { :auto_highlight }}
-      no_options=""
-      text={@typed}
-      options={@options}
-      disabled={@already_named}
-      on.input={@typed = value}
-      on.pick={pick(value)}
-    >
+      aria-label={slot.question}
+      aria-autocomplete="list"
+      aria-expanded={@list.is_showing}
+      aria-controls={@list.id}
+      aria-activedescendant={@list.active_id}
+      value={@draft.text}
+      on.input={
+        desk.type_in(slot, value)
+        @list.start_over()
+      }
+      on.keydown={press(event)}
+      on.focus={if @standing == :unrecorded { @list.open() }}
+      on.click={@list.open()}
+      on.blur={@list.close()}
+    />
+    <Listbox list={@list}>
       view row(book) {
         <span class="option">
           <Cover book={book}/>
@@ -85,14 +113,10 @@ view BookField(slot: Slot) {
           </span>
         </span>
       }
-    </Combobox>
+    </Listbox>
     // The list's own notice would go at Enter, which is just when it's needed.
-    <small role="status">
-      if @options.is_empty() {
-        if not @typed.is_blank() { "Nothing matches. Try fewer words." }
-      } else if @is_repeat {
-        "They've named that one already."
-      }
+    <small role="status" class.unrecorded={@standing == :unrecorded}>
+      if not (@standing == :unrecorded and @list.is_showing) { {@standing.notice} }
     </small>
   </div>
 }

@@ -38,6 +38,22 @@ test "Tab records each book, and goes on to the next slot" {
   ]
 }
 
+test "Tab records the book that the arrows moved to, and finds an empty slot or else moves on" {
+  tab = open_empty_desk()
+  tab.type(also_loved, "Dune")
+  tab.press("down")
+  tab.press("tab")
+  expect named_in(tab, :second) == "Dune Messiah" and tab.is_focused(gave_up)
+  tab.type(gave_up, "Circe")
+  tab.press("tab")
+  expect tab.is_focused(loved)
+  name_book(tab, loved, "Piranesi")
+  tab.click("Remove Circe")
+  tab.type(gave_up, "Rebecca")
+  tab.press("tab")
+  expect named_in(tab, :dropped) == "Rebecca" and tab.is_focused("Dune?")
+}
+
 test "Copy and Print slip refuse until a book that's typed is recorded" {
   tab = open_empty_desk()
   name_book(tab, loved, "Circe")
@@ -57,6 +73,33 @@ test "Copy and Print slip refuse until a book that's typed is recorded" {
   tab.click("Copy")
   expect copied_titles(tab)
     == ["The Penelopiad", "A Thousand Ships", "Piranesi", "Till We Have Faces", "Spinning Silver"]
+}
+
+test "a refusal leaves the book ready for Enter, even if the slip is still empty" {
+  tab = open_empty_desk()
+  tab.type(also_loved, "Ariadne")
+  tab.click(each("Copy", "Print slip"))
+  expect tab.is_visible(refusal)
+  tab.press("enter")
+  expect named_in(tab, :second) == "Ariadne"
+}
+
+test "what was typed is dropped when the catalog fills its slot, and doesn't come back" {
+  tab = open_empty_desk()
+  tab.type(loved, "Ariadne")
+  press_in_catalog(tab, "Loved", "Circe")
+  tab.click("Done")
+  tab.click("Remove Circe")
+  expect tab.value(loved) == "" and notice_in(tab, :first) == ""
+}
+
+test "saying that a book isn't recorded doesn't move the buttons" {
+  tab = open_empty_desk()
+  tab.resize(each(390, 800), 900)
+  tab.type(loved, "Ariadne")
+  before = tab.bounding_box("Copy")
+  tab.press("shift+tab")
+  expect notice_in(tab, :first) == "Not recorded yet." and tab.bounding_box("Copy") == before
 }
 
 test "text that matches nothing is left by Tab, and blocks nothing" {
