@@ -46,3 +46,18 @@ test "every book is found by its title and author, however they're joined or the
     }
   }
 }
+
+test "initials match with or without their dots and spaces, and a surname run together" {
+  for typed in ["T.J. Klune", "T. J. Klune", "TJ Klune"] {
+    expect titles(typed) == ["The House in the Cerulean Sea"]
+  }
+
+  for typed in ["AJ Fikry", "The Storied Life of AJ Fikry"] {
+    expect titles(typed) == ["The Storied Life of A. J. Fikry"]
+  }
+
+  expect titles("le guin").size == 4
+  expect titles("leguin") == titles("le guin") and titles("LeGuin") == titles("le guin")
+  expect titles("lecarre") == ["Tinker Tailor Soldier Spy", "The Honourable Schoolboy"]
+  expect titles("dumaurier") == ["Rebecca"]
+}

@@ -2,7 +2,7 @@ import test_tabs { BrowserTab, css, open_tab }
 import text_search
 import ../rules/lookup { look_up }
 import ../sample/catalog { books }
-import ../steps { open_empty_desk, slip_titles }
+import ../steps { loved, open_empty_desk, slip_titles }
 
 with test_tabs
 
@@ -105,6 +105,36 @@ test "a book is found as it would be in a slot, and also by its call number or p
   expect found_for(tab, "FIC HAY") == ["A Thousand Ships"]
   expect found_for(tab, "shiguro")
     == ["Klara and the Sun", "Never Let Me Go", "The Remains of the Day"]
+}
+
+test "a slot and the catalog both find initials and surnames however they're spaced" {
+  set_time_limit(120s)
+  tab = open_empty_desk()
+  cases: List<(Text, List<Text>)> = [
+    ("T.J. Klune", ["The House in the Cerulean Sea"]),
+    ("T. J. Klune", ["The House in the Cerulean Sea"]),
+    ("TJ Klune", ["The House in the Cerulean Sea"]),
+    ("AJ Fikry", ["The Storied Life of A. J. Fikry"]),
+    ("The Storied Life of AJ Fikry", ["The Storied Life of A. J. Fikry"]),
+    (
+      "LeGuin",
+      [
+        "A Wizard of Earthsea",
+        "The Farthest Shore",
+        "The Left Hand of Darkness",
+        "The Tombs of Atuan",
+      ],
+    ),
+    ("lecarre", ["The Honourable Schoolboy", "Tinker Tailor Soldier Spy"]),
+    ("dumaurier", ["Rebecca"]),
+  ]
+  for (typed, wanted) in cases {
+    tab.type(loved, typed)
+    expect tab.texts(css(".option b")).sorted() == wanted
+  }
+
+  tab.click("Catalog")
+  for (typed, wanted) in cases { expect found_for(tab, typed) == wanted }
 }
 
 // Each word is somewhere in what the book's row shows, apart from its pages.
