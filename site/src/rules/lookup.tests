@@ -1,4 +1,4 @@
-import ../sample/catalog { books }
+import ../sample/catalog { books, entries }
 
 fn titles(typed: Str) -> List<Text> { look_up(books, typed).map(book => book.title) }
 
@@ -60,4 +60,40 @@ test "initials match with or without their dots and spaces, and a surname run to
   expect titles("leguin") == titles("le guin") and titles("LeGuin") == titles("le guin")
   expect titles("lecarre") == ["Tinker Tailor Soldier Spy", "The Honourable Schoolboy"]
   expect titles("dumaurier") == ["Rebecca"]
+}
+
+// Writes each run of initials again, with `between` among its letters and `after` at its end.
+fn respaced(text: Str, between: Str, after: Str) -> Text {
+  var written = "", letters = List<Text>()
+  for word in text.words() {
+    if word.size == 2 and word.bytes.all(letter => letter is 'A'..='Z' | '.') {
+      for letter in word.replace(".", "").chars { letters.push("{letter}") }
+    } else {
+      written.add("{letters.join(between)}{if letters.is_empty() { "" } else { after }}{word} ")
+      letters.clear()
+    }
+  }
+
+  written
+}
+
+test "every book is found however the initials in its title and its authors' names are written" {
+  set_time_limit(120s)
+  (between, after) = (each("", " ", ".", ". "), each("", " ", ".", ". "))
+  for book in books {
+    cover = "{book.title} {book.byline}"
+    if respaced(cover, "|", "|").has('|') {
+      expect titles(respaced(cover, between, after)).has(book.title)
+    }
+  }
+}
+
+test "every book is found by each surname that's two words, run together" {
+  for entry in entries {
+    for name in entry.authors.split_text(" & ") {
+      surname = name.cut(',').0
+      joined = surname.replace(" ", "").replace("-", "")
+      if joined != surname { expect titles(joined) == titles(surname) }
+    }
+  }
 }
