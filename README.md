@@ -57,6 +57,9 @@ numbered books alone.
   recorded or cleared, **Print slip** and **Copy** refuse, say why, and put the cursor in the first
   such slot, with its list open. Filling the slot from the catalog clears its text.
 - Text that matches nothing, or whose first book is already in a slot, blocks nothing.
+- Each typed word has to begin a word of the title, the author or the series. Initials match with or
+  without their dots and spaces, and a surname of two words also matches when it's run together.
+  Books that need such respacing are listed last.
 - The catalog finds all that a slot would, and also any book whose row has the words, as in a call
   number or part of a name.
 

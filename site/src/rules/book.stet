@@ -20,6 +20,8 @@ pub data Book {
   title: Text,
   // What the cover says, which may be a pen name or several names.
   byline: Text,
+  // Those of the byline, whose words alone don't say where a surname starts.
+  surnames: List<Text>,
   // The people behind the byline, each under one name throughout the catalog.
   authors: List<Text>,
   genre: Genre,

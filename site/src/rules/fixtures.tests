@@ -14,6 +14,7 @@ pub fn novel(id: BookId, genre: Genre = :literary) -> Book {
     id,
     title: "Book {id}",
     byline: "Author {id}",
+    surnames: ["{id}"],
     authors: ["Author {id}"],
     genre,
     pages: 300,

@@ -59,7 +59,7 @@ test "initials match with or without their dots and spaces, and a surname run to
   expect titles("le guin").size == 4
   expect titles("leguin") == titles("le guin") and titles("LeGuin") == titles("le guin")
   expect titles("lecarre") == ["Tinker Tailor Soldier Spy", "The Honourable Schoolboy"]
-  expect titles("dumaurier") == ["Rebecca"]
+  expect titles("dumaurier") == ["Rebecca"] and titles("HMart") == ["Crying in H Mart"]
 }
 
 // Writes each run of initials again, with `between` among its letters and `after` at its end.
@@ -95,5 +95,22 @@ test "every book is found by each surname that's two words, run together" {
       joined = surname.replace(" ", "").replace("-", "")
       if joined != surname { expect titles(joined) == titles(surname) }
     }
+  }
+}
+
+test "a first name's initial may be run together with the middle ones" {
+  expect titles("GRR Martin") == ["A Game of Thrones", "A Clash of Kings"]
+  expect titles("G.R.R. Martin") == titles("GRR Martin")
+    and titles("UK LeGuin") == titles("le guin")
+}
+
+test "a book that only matches when it's respaced never displaces one that matches as it is" {
+  expect titles("dum") == ["The Count of Monte Cristo", "Rebecca"]
+  expect titles("leg") == ["Legends & Lattes"] + titles("le guin")
+}
+
+test "other words aren't run together, and misspellings and extra words aren't forgiven" {
+  for typed in ["madelinemiller", "gonegirl", "athousand", "Station 11", "The Gone Girl", "Cerce"] {
+    expect titles(typed) == []
   }
 }

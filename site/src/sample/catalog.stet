@@ -39,11 +39,13 @@ fn read_entries() -> List<Entry> {
 }
 
 fn book_from(id: Int, entry: Entry) -> Book {
-  names = entry.authors.split_text(" & ").list().map(name => in_reading_order(name))
+  listed = entry.authors.split_text(" & ").list()
+  names = listed.map(name => in_reading_order(name))
   Book {
     id,
     title: entry.title,
     byline: names.join(" and "),
+    surnames: listed.map(name => "{name.cut(',').0}"),
     authors: names.map(name => person_behind(name)),
     genre: entry.genre,
     pages: entry.pages,
