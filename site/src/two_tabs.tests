@@ -1,6 +1,8 @@
 // The branch is shared by all of a browser's tabs, and each tab has a patron of its own.
-import test_tabs { css, open_tab }
-import ./steps { put_on_slip, slip_outline }
+import random
+import test_tabs { css, open_tab, wait }
+import ./rules/book { Branch }
+import ./steps { put_on_slip, slip_outline, slip_titles }
 
 with test_tabs
 
@@ -25,4 +27,34 @@ test "a hand-picked book outlasts a branch that's chosen in another tab" {
     "The Witch's Heart", "Ask at the desk", "The Man Who Died Twice", "Kaikeyi",
   ]
   expect tab.texts(css(".hand-picked button")) == ["Kaikeyi"]
+}
+
+test "the same patron, presses and branch give the same slip, whichever tab chose the branch" {
+  set_time_limit(5m)
+  var rng = random.new(each(0..3))
+  (alone, paired) = (open_tab("/", browser: "alone"), open_tab("/"))
+  other = open_tab("/")
+  for _ in 0..6 {
+    here = paired.texts(css(".parts li:not(:has(.where)) h3"))
+    (slip, spines) = (slip_titles(paired), paired.texts(css(".spine.ready .title")))
+    presses: List<Text> = match rng.below(4) {
+      0 => ["Pass: {slip[rng.below(slip.size)]}"]
+      1 => ["Read it: {slip[rng.below(slip.size)]}"]
+      2 => ["Not there: {here[rng.below(here.size)]}"]
+      else => ["{spines[rng.below(spines.size)]}, also here", "Put it on the slip"]
+    }
+
+    for control in presses {
+      for tab in [alone, paired] { tab.click(control) }
+    }
+
+    // It may be the same branch, or go to another and come back.
+    for _ in 0..rng.between(1, 2) {
+      branch = "{Branch.all[rng.below(3)].label} Library"
+      for tab in [alone, other] { tab.type("This branch", branch) }
+    }
+
+    wait(1s)
+    expect paired.texts(css(".slip, .remarks")) == alone.texts(css(".slip, .remarks"))
+  }
 }
