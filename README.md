@@ -76,6 +76,7 @@ numbered books alone.
 7. A spare has a copy on this branch's shelf that isn't marked missing, in the length and print that
    she asked for.
 8. Print slip and Copy never give a slip while a slot holds a book that's typed but not recorded.
+9. The same patron, presses and branch give the same slip, whichever tab chose the branch.
 
 Rules 1 to 3 hold for the whole slip, spares included.
 
@@ -217,8 +218,7 @@ read_alikes.stet, and rests on counts of the histories and not on the code that 
   there. With the same exceptions, no next volume is left off for a request, and no fetch for a
   hold.
 - It's only tested that the kept books are just those that stayed on the slip, and that a new
-  filter, branch or named book ends the keeping. A branch that's chosen in another tab doesn't end
-  it, which is a bug (see REVIEWS.md).
+  filter, branch or named book ends the keeping.
 
 **Spares** (finder.stet and visit.stet)
 
@@ -293,7 +293,8 @@ someone who has the page's files.
   what the drawn one does.
 - **That the catalog is read correctly,** with its series and pen names. The proofs believe what it
   says of authors and volumes.
-- **That the branch is all that's saved** when one is chosen.
+- **That the branch is all that's saved** when one is chosen, and that choosing it in another tab
+  gives the same slip. two_tabs.tests compares the two after random presses.
 
 ## Where things are
 

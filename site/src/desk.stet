@@ -15,8 +15,9 @@ pub var visit = Example.club.visit()
 // Only an empty slot has one.
 var drafts = Map<Slot, Draft>()
 
-// The branch belongs to the desk and not to a patron, so it's the one thing that's saved.
-live saved_branch = storage.slot("branch", "central")
+// The branch belongs to the desk and not to a patron, so it's the one thing that's saved. When
+// another tab changes it, the slip is chosen afresh, as in `move_to`.
+live saved_branch = storage.slot("branch", "central", on.outside_change: @visit.keep([]))
 
 // These belong to the desk too, and last until the page is reloaded.
 var missing: List<MissingCopy> = []
