@@ -180,3 +180,37 @@ test "a book that only a slot's search finds still goes by the genre filter, the
   tab.click(css("label", text: "Fantasy 44"))
   expect found_for(tab, "JK Rowling").size == 3 and found_for(tab, "murderbot") == []
 }
+
+const list_box = "dialog div:has(> table)"
+
+// Turns the wheel to bring the row to the middle, and says whether nothing then cuts it off.
+fn can_show_whole(tab: BrowserTab, row: Str) -> Bool {
+  frames = [css("dialog"), css(list_box)]
+  for _ in 0..3 {
+    (frame, box) = (tab.bounding_box(css("dialog")), tab.bounding_box(row))
+    tab.scroll_by(css("dialog"), 0.0, box.y + box.height / 2.0 - frame.y - frame.height / 2.0)
+  }
+
+  box = tab.bounding_box(row)
+  frames.map(frame => tab.bounding_box(frame)).all(frame => {
+    frame.y <= box.y + 1.0 and box.y + box.height <= frame.y + frame.height + 1.0
+  })
+}
+
+test "in a short window, a book's whole row can be seen, and it can be made a favorite" {
+  tab = open_tab("/")
+  (width, height) = each((800, 280), (844, 340), (683, 325))
+  tab.resize(width, height)
+  tab.click("Catalog")
+  search_for(tab, "piranesi")
+  expect can_show_whole(tab, css("tbody tr"))
+  tab.click("Loved Piranesi")
+  tab.click("Done")
+  expect tab.texts(css(".slot-second .named b")) == ["Piranesi"]
+}
+
+test "in a laptop's window, the list scrolls between the search and the paging" {
+  tab = open_tab("/")
+  tab.click("Catalog")
+  expect tab.bounding_box(css(list_box)).height == 528.0
+}
