@@ -214,3 +214,34 @@ test "in a laptop's window, the list scrolls between the search and the paging" 
   tab.click("Catalog")
   expect tab.bounding_box(css(list_box)).height == 528.0
 }
+
+test "in any window down to 280 pixels high, whole rows fit and each control can be reached" {
+  set_time_limit(3m)
+  tab = open_tab("/")
+  tab.click("Catalog")
+  width = each(340, 683, 800, 1280)
+  for height in [280, 400, 512, 513] {
+    tab.resize(width, height)
+    for row in ["first-child", "last-child"] { expect can_show_whole(tab, css("tbody tr:{row}")) }
+    tab.click("Next page")
+    expect tab.is_visible("26–50 of 291")
+
+    // No title is longer, so no row is taller.
+    search_for(tab, "guernsey")
+    expect can_show_whole(tab, css("tbody tr"))
+    for _ in 0..2 {
+      tab.click("Gave up on The Guernsey Literary and Potato Peel Pie Society")
+    }
+
+    tab.click("Reset")
+
+    tab.click("Filter by Genre")
+    tab.click(css("label", showing: "Thriller"))
+    tab.press("escape")
+    expect not tab.is_visible("1–25 of 291")
+    tab.click("Reset")
+  }
+
+  tab.click("Done")
+  expect not tab.is_visible(css("dialog"))
+}
