@@ -291,6 +291,7 @@ someone who has the page's files.
   named_books.tests fills and leaves them at random, and tries Copy after each move.
 - **Finding a book** from what's typed, in a slot or in the catalog, and that the copied slip says
   what the drawn one does.
+- **That the catalog's rows and controls can be reached** in windows down to 280 pixels high.
 - **That the catalog is read correctly,** with its series and pen names. The proofs believe what it
   says of authors and volumes.
 - **That the branch is all that's saved** when one is chosen, and that choosing it in another tab

@@ -3,6 +3,11 @@ header { display: flex; flex-wrap: nowrap; align-items: center; justify-content:
 h2 { font-size: 1.4rem; }
 header p { font-size: 0.85rem; }
 
+/* A short window has no room for a list that scrolls by itself, so there the whole dialog scrolls. */
+@media (height > 32rem) {
+  .books { height: min(34rem, 100dvh - 17rem); }
+}
+
 .book { display: flex; align-items: center; gap: 0.7rem; font-size: 0.55rem; text-align: left; }
 .book b { display: block; font: 700 1rem/1.2 var(--font-heading); }
 .book small { color: var(--muted-foreground); font-size: 0.8rem; font-weight: 400; }

@@ -71,7 +71,7 @@ pub view CatalogDialog(on.close) {
       </div>
       <button class="primary" on.click={on.close()}>"Done"</button>
     </header>
-    <DataTable table={@table} label="Books" style.height="min(34rem, 100dvh - 17rem)">
+    <DataTable table={@table} label="Books" class="books">
       view cell(row, field) {
         book = desk.library.books[row.id]
         match field {

@@ -183,18 +183,23 @@ test "a book that only a slot's search finds still goes by the genre filter, the
 
 const list_box = "dialog div:has(> table)"
 
+// How far the row is below the top of the part of the list that shows, and above its bottom.
+fn room_around(tab: BrowserTab, row: Str) -> (F64, F64) {
+  (box, list, dialog) =
+    (tab.bounding_box(row), tab.bounding_box(css(list_box)), tab.bounding_box(css("dialog")))
+  bottom = min(list.y + list.height, dialog.y + dialog.height)
+  (box.y - max(list.y, dialog.y), bottom - box.y - box.height)
+}
+
 // Turns the wheel to bring the row to the middle, and says whether nothing then cuts it off.
 fn can_show_whole(tab: BrowserTab, row: Str) -> Bool {
-  frames = [css("dialog"), css(list_box)]
   for _ in 0..3 {
-    (frame, box) = (tab.bounding_box(css("dialog")), tab.bounding_box(row))
-    tab.scroll_by(css("dialog"), 0.0, box.y + box.height / 2.0 - frame.y - frame.height / 2.0)
+    (above, below) = room_around(tab, row)
+    tab.scroll_by(css(list_box), 0.0, (above - below) / 2.0)
   }
 
-  box = tab.bounding_box(row)
-  frames.map(frame => tab.bounding_box(frame)).all(frame => {
-    frame.y <= box.y + 1.0 and box.y + box.height <= frame.y + frame.height + 1.0
-  })
+  (above, below) = room_around(tab, row)
+  above >= -1.0 and below >= -1.0
 }
 
 test "in a short window, a book's whole row can be seen, and it can be made a favorite" {
