@@ -22,6 +22,13 @@ test "the masthead doesn't promise that all five can go home today" {
     == ["Two books they loved, one they gave up on, and five to read next."]
 }
 
+// A tab can't see the page's head.
+const index_html: Str = embed "../index.html"
+
+test "the page's description promises what the masthead does" {
+  expect index_html.contains("one you gave up on, and get five to read next.")
+}
+
 test "three books can be named from the keyboard alone, and one favorite is enough to start" {
   tab = open_empty_desk()
   expect tab.is_visible("Five suggestions will be printed here.") and slip_titles(tab) == []
