@@ -50,8 +50,9 @@ numbered books alone.
 - Enter records the first book in the slot's list, or the one that the arrow keys have moved to.
 - Tab records the book that Enter would, and goes on to the next empty slot, coming round to the
   first if need be. With no such book or no such slot, it moves on as usual.
-- If the first book in the list is already in a slot, neither key records anything, and the slot says
-  "They've named that one already." The others can still be picked, by a click or by the arrow keys.
+- If the first book in the list is already in a slot, neither key records anything, and the slot
+  says "They've named that one already." The others can still be picked, by a click or by the arrow
+  keys.
 - Leaving the field any other way, even by Shift+Tab, records nothing. Nor does either key once
   Escape has closed the list. The text stays, and the slot says "Not recorded yet." Until that's
   recorded or cleared, **Print slip** and **Copy** refuse, say why, and put the cursor in the first
@@ -159,6 +160,24 @@ The brief and the tickets leave some things open, and this is how they were deci
 - **The threshold hides thin connections, and that's all.** The counts that are shown are exact, and
   the histories are in the page. Real histories would have to stay on a server.
 
+## Known limits
+
+- Misspellings, extra words ("The Gone Girl") and other ways of writing a title ("Station 11") may
+  find nothing. The catalog doesn't find a shelf mark that's typed with its "LP".
+- When Enter or a click fills the last empty slot, the focus goes to that book's ×, so a second
+  Enter or a space removes it.
+- The catalog opens with the focus on Done, so click Search before typing.
+- A double click on Loved or Gave up in the catalog counts as two presses. Two presses of Enter on
+  Not there can mark two copies.
+- A copy that's marked missing in one tab is still offered in another.
+- A spare that's hand-picked is marked "not on the slip now", though it's printed.
+- A numbered dot on the chart opens the volume that was counted, which may not be the numbered one.
+- A card doesn't show firmness, so its figures can seem to contradict "tied at least as firmly".
+- A printed slip may run to a second sheet. In large print, its authors and notes are under 13
+  point.
+- The browser's own Print command doesn't wait for a book that's typed but not recorded.
+- Nguyễn Phan Quế Mai's name is printed with the family name last.
+
 ## What's proved
 
 These hold for any catalog, histories, patron, filters, missing copies and hand-picked books,
@@ -166,10 +185,10 @@ whenever the search returns. A *suggestion* is a numbered book, in either part o
 *fits* if it's a read-alike that isn't ruled out, is of the length asked for, and has a copy that
 would do: one that meets the other filters and isn't marked missing.
 
-The proofs cover the search and the record of what she said, and all but one stop short of the page. It's only
-tested that each control records the right thing, that the filters, the branch and the missing
-copies reach the search, and that the drawn, printed and copied slips show what it found, down to
-the shelf mark.
+The proofs cover the search and the record of what she said, and, but for the rule on printing and
+copying, stop short of the page. It's only tested that each control records the right thing, that
+the filters, the branch and the missing copies reach the search, and that the drawn, printed and
+copied slips show what it found, down to the shelf mark.
 
 Most are claims on `search`, in site/src/rules/finder.stet. What they mean by a read-alike is in
 read_alikes.stet, and rests on counts of the histories and not on the code that they judge.
@@ -259,8 +278,8 @@ read_alikes.stet, and rests on counts of the histories and not on the code that 
 
 **Printing and copying** (app.stet)
 
-- The page never prints or copies anything unless it has just looked for a slot with an unrecorded
-  book, and found none. That it finds every such slot is only tested.
+- The page never prints or copies anything unless, since the press, it has looked for a slot with an
+  unrecorded book, and found none. That it finds every such slot is only tested.
 
 The compiler also checks three limits on the whole page, in app.stet. It uses the network for
 nothing, it writes to local storage only when a branch is chosen, and it makes up the raw histories
@@ -302,9 +321,9 @@ someone who has the page's files.
 In site/src, rules/ has the search, with no page in it. sample/ has the catalog and makes up the
 histories. desk.stet is the state, and views/ draws it.
 
-The page uses Stet's look, icons, combobox, dialog, tabs, toasts, tooltips and data table. A slot has
-the combobox's list under a field of its own, since Tab has to know which book is highlighted. Three
-parts that might have fitted were left out:
+The page uses Stet's look, icons, combobox, dialog, tabs, toasts, tooltips and data table. A slot
+has the combobox's list under a field of its own, since Tab has to know which book is highlighted.
+Three parts that might have fitted were left out:
 
 - MultiSelect, since each of the three books has a role of its own, and the chips for struck books
   are never typed in.

@@ -18,7 +18,7 @@ pub fn Draft.new(books: [Book], text: Str) -> Draft {
   Draft { text, options: look_up(books, text).first_items(most_options).list() }
 }
 
-// The text stands for the first book in its list. The next may be a sequel that she never mentioned.
+// The text stands for the first book in its list. The next may be a sequel she never mentioned.
 pub fn Draft.standing(self, visit: Visit) -> Standing {
   if @text.is_blank() { return :blank }
   book = @options.first() else return :no_match
