@@ -88,7 +88,8 @@ pub fn Visit.first_empty_slot(self) -> Slot? { Slot.all.first_where(slot => not 
 
 // After the last slot comes the first.
 pub fn Visit.next_empty_slot(self, after: Slot) -> Slot? {
-  Slot.all.first_where(slot => Int(slot) > Int(after) and not @named.has(slot)) else @first_empty_slot()
+  Slot.all.first_where(slot => Int(slot) > Int(after) and not @named.has(slot))
+    else @first_empty_slot()
 }
 
 pub fn Visit.books_with(self, remark: Remark) -> List<Book> {

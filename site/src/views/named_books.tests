@@ -233,3 +233,14 @@ test "however the slots are filled and left, Copy works just when none holds an 
     wait(10s)
   }
 }
+
+test "a sequel isn't recorded for having been pointed at, or highlighted on an earlier try" {
+  tab = open_empty_desk()
+  tab.type(gave_up, "Dune")
+  tab.press("down")
+  name_book(tab, loved, "Dune")
+  tab.click(gave_up)
+  tab.hover(css("[role=option]", showing: "Dune Messiah"))
+  tab.press(each("enter", "tab"))
+  expect named_in(tab, :dropped) is none
+}
