@@ -253,8 +253,22 @@ pub fn Slip.staying_beside(self, by_hand: Slip) -> List<Pick> {
 
     latest = staying.map(pick => pick.step).max() else here_step
     if staying.find_last_where(pick => here_step < pick.step == latest) is some(request) {
+      prove every pick in @picks {
+        by_hand.rival_of(pick.lead.book) is not none or pick.step > 2 or staying.has(pick)
+      }
+
       _ = staying.remove(request)
+      prove every pick in @picks {
+        by_hand.rival_of(pick.lead.book) is not none or pick.step > 2 or staying.has(pick)
+      }
+
+      prove every pick in staying { count_sharing_favorite(pick, by_hand.picks, staying) > 0 }
       continue
+    }
+
+    prove every pick in staying {
+      count_sharing_favorite(pick, by_hand.picks, staying)
+        == count_from_favorite(by_hand.picks, pick.lead) + count_from_favorite(staying, pick.lead)
     }
 
     spare = staying.find_last_where(pick => {
@@ -276,6 +290,16 @@ pub fn Slip.staying_beside(self, by_hand: Slip) -> List<Pick> {
         count_sharing_favorite(pick, by_hand.picks, before)
           == count_sharing_favorite(gone, by_hand.picks, before)
       }
+    }
+
+    prove every pick in @picks {
+      count_sharing_favorite(pick, by_hand.picks, staying)
+        == count_sharing_favorite(pick, by_hand.picks, before)
+          - if share_favorite(gone.lead, pick.lead) { 1 } else { 0 }
+    }
+
+    prove if spare is none {
+      every other in staying { count_sharing_favorite(other, by_hand.picks, staying) == 1 }
     }
   }
 
