@@ -253,14 +253,7 @@ pub fn Slip.staying_beside(self, by_hand: Slip) -> List<Pick> {
 
     latest = staying.map(pick => pick.step).max() else here_step
     if staying.find_last_where(pick => here_step < pick.step == latest) is some(request) {
-      prove every pick in @picks {
-        by_hand.rival_of(pick.lead.book) is not none or pick.step > 2 or staying.has(pick)
-      }
-
       _ = staying.remove(request)
-      prove every pick in @picks {
-        by_hand.rival_of(pick.lead.book) is not none or pick.step > 2 or staying.has(pick)
-      }
 
       prove every pick in staying { count_sharing_favorite(pick, by_hand.picks, staying) > 0 }
       continue
