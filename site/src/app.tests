@@ -3,8 +3,8 @@ import ./rules/book { Volume }
 import ./sample/borrowers { made_up_histories }
 import ./sample/catalog { titled }
 import ./steps {
-  also_loved, count_figures_under, gave_up, loved, name_book, open_empty_desk, pulled_out,
-  slip_titles, spare_titles,
+  also_loved, choose_branch, count_figures_under, gave_up, loved, name_book, open_empty_desk,
+  pulled_out, slip_titles, spare_titles,
 }
 
 with test_tabs
@@ -85,7 +85,7 @@ test "the page fits a phone, a tablet and a laptop, even with a large print slip
   tab = open_empty_desk()
   tab.click("A night-bus commuter")
   tab.click("Large print")
-  tab.type("This branch", "Harbor Street Library")
+  choose_branch(tab, "Harbor Street")
   for title in ["A Woman of No Importance", "Tinker Tailor Soldier Spy"] {
     tab.click("Not there: {title}")
   }

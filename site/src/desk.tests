@@ -12,8 +12,8 @@ import ./rules/patron { Patron }
 import ./sample/borrowers { made_up_histories }
 import ./sample/catalog { books, titled }
 import ./steps {
-  count_figures_under, name_book, open_empty_desk, press_in_catalog, slip_outline, slip_titles,
-  spare_titles,
+  choose_branch, count_figures_under, hand_picked_line, missing_line, name_book, open_empty_desk,
+  press_in_catalog, slip_outline, slip_titles, spare_titles,
 }
 
 with test_tabs
@@ -270,7 +270,7 @@ fn narrow_at_random(tab: BrowserTab, edit wanted: Needs, edit rng: Rng) {
     }
     else => {
       wanted.branch = Branch.all[(Int(wanted.branch) + rng.between(1, 2)) % 3]
-      tab.type("This branch", "{wanted.branch.label} Library")
+      choose_branch(tab, wanted.branch.label)
     }
   }
 }
@@ -286,7 +286,7 @@ fn expect_her_words(tab: BrowserTab, notes: Notes) {
   }
 
   slip = slip_titles(tab)
-  expect tab.texts(css(".hand-picked button")) == notes.hand_picked.reversed().map(book => {
+  expect hand_picked_line(tab) == notes.hand_picked.reversed().map(book => {
     if slip.has(book.title) { book.title } else { "{book.title} not on the slip now" }
   })
 }
@@ -320,7 +320,7 @@ fn expect_directions(tab: BrowserTab, wanted: Needs) {
   }
 
   expect slip_outline(tab) == outline
-  expect tab.texts(css(".missing button")) == wanted.missing.map(mark => {
+  expect missing_line(tab) == wanted.missing.map(mark => {
     print = if mark.holding.is_large_print { "large" } else { "regular" }
     "{books[mark.book].title} {mark.holding.branch.label}, {print} print"
   })
@@ -508,7 +508,7 @@ test "a slip that was arranged by hand outlasts every press that leaves the ques
       }
 
       tab.click(css(".chart [aria-selected=false]"))
-      tab.type("This branch", "Central Library")
+      choose_branch(tab, "Central")
       press_in_catalog(tab, "Card for", "Dune")
     },
   )

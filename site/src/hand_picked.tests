@@ -1,14 +1,10 @@
 import test_tabs { BrowserTab, css, open_tab }
-import ./steps { gave_up, name_book, open_empty_desk, press_in_catalog, put_on_slip, slip_titles }
+import ./steps {
+  changes_since, choose_branch, gave_up, hand_picked_line, name_book, open_empty_desk, opening_slip,
+  press_in_catalog, put_on_slip, slip_titles,
+}
 
 with test_tabs
-
-const opening_slip: List<Text> = [
-  "A Thousand Ships", "The Code of the Woosters", "The Man Who Died Twice",
-  "The Bear and the Nightingale", "Spinning Silver",
-]
-
-fn listed(tab: BrowserTab) -> List<Text> { tab.texts(css(".hand-picked button")) }
 
 test "a hand-picked book outlasts a change of filter, until it's pressed in its line" {
   tab = open_tab("/")
@@ -16,7 +12,7 @@ test "a hand-picked book outlasts a change of filter, until it's pressed in its 
   put_on_slip(tab, "Kaikeyi")
   for reach in ["Any branch", "Here only", "Here first"] {
     tab.click(reach)
-    expect slip_titles(tab).has("Kaikeyi") and listed(tab) == ["Kaikeyi"]
+    expect slip_titles(tab).has("Kaikeyi") and hand_picked_line(tab) == ["Kaikeyi"]
   }
 
   expect tab.is_visible("Hand-picked")
@@ -30,15 +26,15 @@ test "it's off the slip and marked while it doesn't fit, and comes back when it 
   for title in ["Kaikeyi", "Cold Comfort Farm"] { put_on_slip(tab, title) }
   tab.click("Under 300")
   expect slip_titles(tab).size == 5 and slip_titles(tab).has("Cold Comfort Farm")
-  expect listed(tab) == ["Kaikeyi not on the slip now", "Cold Comfort Farm"]
+  expect hand_picked_line(tab) == ["Kaikeyi not on the slip now", "Cold Comfort Farm"]
 
   tab.click("Any")
   expect slip_titles(tab).has("Kaikeyi") and slip_titles(tab).has("Cold Comfort Farm")
-  expect listed(tab) == ["Kaikeyi", "Cold Comfort Farm"]
+  expect hand_picked_line(tab) == ["Kaikeyi", "Cold Comfort Farm"]
 
-  tab.type("This branch", "Harbor Street Library")
+  choose_branch(tab, "Harbor Street")
   expect slip_titles(tab).has("Kaikeyi") and not slip_titles(tab).has("Cold Comfort Farm")
-  expect listed(tab) == ["Kaikeyi", "Cold Comfort Farm not on the slip now"]
+  expect hand_picked_line(tab) == ["Kaikeyi", "Cold Comfort Farm not on the slip now"]
 }
 
 test "it outlasts a change of named book, but not giving up on its series" {
@@ -48,7 +44,7 @@ test "it outlasts a change of named book, but not giving up on its series" {
   expect slip_titles(tab).has("Rivers of London")
   name_book(tab, gave_up, "moon over soho")
   expect slip_titles(tab).size == 5 and not slip_titles(tab).has("Rivers of London")
-  expect listed(tab) == ["Rivers of London not on the slip now"]
+  expect hand_picked_line(tab) == ["Rivers of London not on the slip now"]
 }
 
 test "it stops being hand-picked for good at a Pass, and at the next patron" {
@@ -56,10 +52,10 @@ test "it stops being hand-picked for good at a Pass, and at the next patron" {
   put_on_slip(tab, "Kaikeyi")
   before = slip_titles(tab)
   tab.click("Pass: Kaikeyi")
-  expect before.filter(title => not slip_titles(tab).has(title)) == ["Kaikeyi"]
-  expect tab.texts(css(".passed button")) == ["Kaikeyi"] and listed(tab) == []
+  expect changes_since(tab, before).left == ["Kaikeyi"]
+  expect tab.texts(css(".passed button")) == ["Kaikeyi"] and hand_picked_line(tab) == []
   tab.click("Take back Kaikeyi")
-  expect listed(tab) == []
+  expect hand_picked_line(tab) == []
 
   put_on_slip(tab, "Piranesi")
   tab.click("Next patron")
@@ -72,7 +68,7 @@ test "it stops being hand-picked when she names it in a slot" {
   put_on_slip(tab, "Kaikeyi")
   press_in_catalog(tab, each("Loved", "Gave up on"), "Kaikeyi")
   tab.click("Done")
-  expect listed(tab) == [] and not slip_titles(tab).has("Kaikeyi")
+  expect hand_picked_line(tab) == [] and not slip_titles(tab).has("Kaikeyi")
 }
 
 test "of two by one author the newer goes first, and the older has its place after a Pass" {
@@ -81,9 +77,10 @@ test "of two by one author the newer goes first, and the older has its place aft
   tab.click("Under 300")
   put_on_slip(tab, "The Ocean at the End of the Lane")
   tab.click("Any")
-  expect listed(tab) == ["Good Omens not on the slip now", "The Ocean at the End of the Lane"]
+  expect hand_picked_line(tab)
+    == ["Good Omens not on the slip now", "The Ocean at the End of the Lane"]
   tab.click("Pass: The Ocean at the End of the Lane")
-  expect listed(tab) == ["Good Omens"]
+  expect hand_picked_line(tab) == ["Good Omens"]
 }
 
 test "if six fit, the oldest waits" {
@@ -95,9 +92,9 @@ test "if six fit, the oldest waits" {
   ]
   for title in newer { put_on_slip(tab, title) }
   tab.click("Any")
-  expect listed(tab) == ["Kaikeyi not on the slip now"] + newer
+  expect hand_picked_line(tab) == ["Kaikeyi not on the slip now"] + newer
   tab.click("Read it: Good Omens")
-  expect listed(tab) == ["Kaikeyi"] + newer[1..]
+  expect hand_picked_line(tab) == ["Kaikeyi"] + newer[1..]
 }
 
 test "a hand-picked book outlasts a tick, and each favorite still has a suggestion" {
@@ -134,15 +131,13 @@ test "one that comes back when a remark is taken back costs no favorite its only
 fn displaced_by(tab: BrowserTab, title: Str) -> List<Text> {
   before = slip_titles(tab)
   put_on_slip(tab, title)
-  after = slip_titles(tab)
-  before.filter(other => not after.has(other))
+  changes_since(tab, before).left
 }
 
 test "the last chosen gives way, a favorite's only suggestion later, and then the oldest by hand" {
   tab = open_tab("/")
   for title in ["The Code of the Woosters", "The Man Who Died Twice"] { tab.click("Pass: {title}") }
-  expect slip_titles(tab).filter(title => not opening_slip.has(title))
-    == ["Excellent Women", "Case Histories"]
+  expect changes_since(tab, opening_slip).came == ["Excellent Women", "Case Histories"]
 
   expect displaced_by(tab, "Kaikeyi") == ["Case Histories"]
   expect displaced_by(tab, "Piranesi") == ["The Bear and the Nightingale"]
@@ -154,7 +149,7 @@ test "the last chosen gives way, a favorite's only suggestion later, and then th
   expect displaced_by(tab, "Till We Have Faces") == ["Excellent Women"]
   expect tab.texts(css(".parts .because b")) == List.filled(5, "Circe")
   expect displaced_by(tab, "The Witch's Heart") == ["Kaikeyi"]
-  expect listed(tab)
+  expect hand_picked_line(tab)
     == ["Piranesi", "Ariadne", "The Penelopiad", "Till We Have Faces", "The Witch's Heart"]
 }
 
@@ -171,8 +166,9 @@ test "a book by the same author gives way first, and one that it kept waiting ge
   tab.click("300 to 449")
   put_on_slip(tab, "Good Omens")
   tab.click("Any")
-  expect listed(tab) == ["The Ocean at the End of the Lane not on the slip now", "Good Omens"]
+  expect hand_picked_line(tab)
+    == ["The Ocean at the End of the Lane not on the slip now", "Good Omens"]
   gone = displaced_by(tab, "Guards! Guards!")
   expect gone.size == 2 and gone.has("Good Omens")
-  expect listed(tab) == ["The Ocean at the End of the Lane", "Guards! Guards!"]
+  expect hand_picked_line(tab) == ["The Ocean at the End of the Lane", "Guards! Guards!"]
 }

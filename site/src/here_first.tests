@@ -1,5 +1,8 @@
 import test_tabs { BrowserTab, css, open_tab }
-import ./steps { put_on_slip, serve, slip_outline, slip_titles }
+import ./steps {
+  choose_branch, copy_slip_blocks, hand_picked_line, opening_slip, put_on_slip, serve, slip_outline,
+  slip_titles,
+}
 
 with test_tabs
 
@@ -19,10 +22,7 @@ fn pressed(tab: BrowserTab) -> List<Text> { tab.texts(css(".switches [aria-press
 test "each patron starts with Here first" {
   tab = open_tab("/")
   expect pressed(tab) == ["Here first"]
-  expect slip_outline(tab) == [
-    "A Thousand Ships", "The Code of the Woosters", "The Man Who Died Twice",
-    "The Bear and the Nightingale", "Spinning Silver",
-  ]
+  expect slip_outline(tab) == opening_slip
 
   tab.click("Any branch")
   expect pressed(tab) == ["Any branch"]
@@ -39,8 +39,7 @@ test "fetches fill a slip that this shelf would leave short" {
     )
   expect tab.texts(css(".parts .shelf-mark")).count(mark => mark.starts_with("LP ")) == 5
 
-  tab.click("Copy")
-  blocks = (tab.copied() else "").split_text("\n\n").list()
+  blocks = copy_slip_blocks(tab)
   expect blocks.size == 8
   for at, words in walkers_slip { expect blocks[at + 1].contains(words) }
 
@@ -61,7 +60,7 @@ test "a hold comes only when the fetches run out, and an empty part isn't shown"
 
 test "a next volume competes as though it were here" {
   tab = open_tab("/")
-  tab.type("This branch", "Orchard Hill Library")
+  choose_branch(tab, "Orchard Hill")
   here: List<Text> = [
     "The Code of the Woosters",
     "Killers of a Certain Age",
@@ -80,7 +79,7 @@ test "a next volume competes as though it were here" {
 
 test "a fetch gives way to a hand-picked book first, even as a favorite's only suggestion" {
   tab = open_tab("/")
-  tab.type("This branch", "Harbor Street Library")
+  choose_branch(tab, "Harbor Street")
   serve(tab, ["A night-bus commuter", "Large print"])
   expect slip_outline(tab) == [
     "A Woman of No Importance",
@@ -108,7 +107,7 @@ test "a fetch gives way to a hand-picked book first, even as a favorite's only s
   expect slip_outline(tab) == headed + ["The Day of the Jackal"]
   tab.click("Here only")
   expect slip_outline(tab) == here
-  expect tab.texts(css(".hand-picked button")) == ["The Day of the Jackal not on the slip now"]
+  expect hand_picked_line(tab) == ["The Day of the Jackal not on the slip now"]
 }
 
 test "taking back a remark has the slip chosen afresh if a kept request would be in the way" {

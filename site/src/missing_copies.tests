@@ -1,9 +1,10 @@
 import test_tabs { BrowserTab, css, open_tab }
-import ./steps { press_in_catalog, put_on_slip, serve, slip_outline, slip_titles }
+import ./steps {
+  Changes, changes_since, choose_branch, copy_slip_text, hand_picked_line, missing_line,
+  opening_slip, press_in_catalog, put_on_slip, serve, slip_outline, slip_titles,
+}
 
 with test_tabs
-
-fn listed(tab: BrowserTab) -> List<Text> { tab.texts(css(".missing button")) }
 
 // A suggestion's number and shelf mark, and where it is if it's a request.
 fn directions(tab: BrowserTab, title: Str) -> List<Text> {
@@ -12,36 +13,30 @@ fn directions(tab: BrowserTab, title: Str) -> List<Text> {
   )
 }
 
-// The books that have left the slip since `before`, and those that have come.
-fn changes(tab: BrowserTab, before: [Text]) -> (List<Text>, List<Text>) {
-  now = slip_titles(tab)
-  (before.filter(title => not now.has(title)), now.filter(title => not before.has(title)))
-}
-
 test "a book stays while it has another copy here, and marks last until they're cleared or a reload" {
   tab = open_tab("/")
-  opening = slip_titles(tab)
   expect not tab.is_visible("Missing copies")
   tab.click("Not there: Spinning Silver")
-  expect changes(tab, opening) == ([], [])
+  expect changes_since(tab, opening_slip) == Changes {}
     and directions(tab, "Spinning Silver") == ["4", "LP SFF NOV"]
 
   tab.click("Not there: Spinning Silver")
-  expect changes(tab, opening) == (["Spinning Silver"], ["The Witch's Heart"])
+  expect changes_since(tab, opening_slip)
+    == Changes { left: ["Spinning Silver"], came: ["The Witch's Heart"] }
   both: List<Text> = [
     "Spinning Silver Central, regular print",
     "Spinning Silver Central, large print",
   ]
-  expect tab.is_visible("Missing copies") and listed(tab) == both
+  expect tab.is_visible("Missing copies") and missing_line(tab) == both
 
   slip = slip_titles(tab)
   serve(tab, ["A book club regular"])
-  expect slip_titles(tab) == slip and listed(tab) == both
+  expect slip_titles(tab) == slip and missing_line(tab) == both
 
   tab.click("Clear the mark on Spinning Silver, Central, large print")
-  expect changes(tab, opening) == ([], [])
+  expect changes_since(tab, opening_slip) == Changes {}
     and directions(tab, "Spinning Silver") == ["4", "LP SFF NOV"]
-  expect listed(tab) == both[..1]
+  expect missing_line(tab) == both[..1]
 
   expect tab.stored_keys(:local) == [] and tab.stored_keys(:session) == []
   tab.reload()
@@ -51,9 +46,8 @@ test "a book stays while it has another copy here, and marks last until they're 
 
 test "a book whose last copy here is missing may return as a request" {
   (tab, title) = (open_tab("/"), "The Man Who Died Twice")
-  opening = slip_titles(tab)
   tab.click("Not there: {title}")
-  expect changes(tab, opening) == ([], [])
+  expect changes_since(tab, opening_slip) == Changes {}
   expect directions(tab, title) == ["5", "MYS OSM", "At Harbor Street: ask us to fetch it"]
   expect not tab.is_visible("Not there: {title}") and not tab.is_visible("Passed on")
 
@@ -65,11 +59,11 @@ test "a book whose last copy here is missing may return as a request" {
 
 test "a missing copy isn't fetched for another branch until its mark is cleared" {
   tab = open_tab("/")
-  opening = slip_titles(tab)
   tab.click("Not there: A Thousand Ships")
-  expect changes(tab, opening) == (["A Thousand Ships"], ["Case Histories"])
+  expect changes_since(tab, opening_slip)
+    == Changes { left: ["A Thousand Ships"], came: ["Case Histories"] }
 
-  tab.type("This branch", "Harbor Street Library")
+  choose_branch(tab, "Harbor Street")
   tab.click("Any branch")
   slip = slip_titles(tab)
   expect slip == [
@@ -81,7 +75,8 @@ test "a missing copy isn't fetched for another branch until its mark is cleared"
   expect not tab.is_visible("Put it on the slip")
 
   tab.click("Clear the mark on A Thousand Ships, Central, regular print")
-  expect changes(tab, slip) == (["The Bear and the Nightingale"], ["A Thousand Ships"])
+  expect changes_since(tab, slip)
+    == Changes { left: ["The Bear and the Nightingale"], came: ["A Thousand Ships"] }
   expect directions(tab, "A Thousand Ships") == ["4", "FIC HAY", "At Central: ask us to fetch it"]
 }
 
@@ -92,25 +87,24 @@ test "a hand-picked book stays as a request, if that fits" {
   before = slip_titles(tab)
   while tab.is_visible("Not there: Kaikeyi") { tab.click("Not there: Kaikeyi") }
   if reach == "Here first" {
-    expect changes(tab, before) == ([], [])
+    expect changes_since(tab, before) == Changes {}
       and slip_outline(tab)[5..] == ["Ask at the desk", "Kaikeyi"]
   } else {
-    expect changes(tab, before).0 == ["Kaikeyi"] and slip_titles(tab).size == 5
-    expect tab.texts(css(".hand-picked button")) == ["Kaikeyi not on the slip now"]
+    expect changes_since(tab, before).left == ["Kaikeyi"] and slip_titles(tab).size == 5
+    expect hand_picked_line(tab) == ["Kaikeyi not on the slip now"]
   }
 }
 
 test "a double click marks one copy" {
   tab = open_tab("/")
   tab.double_click("Not there: {slip_titles(tab)[each(0..5)]}")
-  expect listed(tab).size == 1
+  expect missing_line(tab).size == 1
 }
 
 test "neither the missing copies nor Not there is printed or copied" {
   tab = open_tab("/")
   tab.click("Not there: A Thousand Ships")
-  tab.click("Copy")
-  copied = tab.copied() else panic("the slip was copied")
+  copied = copy_slip_text(tab)
   for words in ["Missing", "A Thousand Ships", "Not there"] { expect not copied.contains(words) }
   for is_printing in [false, true] {
     tab.set_printing(is_printing)

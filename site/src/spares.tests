@@ -1,14 +1,12 @@
 import test_tabs { BrowserTab, css, open_tab }
-import ./steps { put_on_slip, serve, slip_outline, slip_titles, spare_titles }
+import ./steps {
+  choose_branch, copy_slip_text, hand_picked_line, loved, opening_slip, put_on_slip, serve,
+  slip_outline, slip_titles, spare_titles,
+}
 
 with test_tabs
 
 const heading = "Or try, on the shelf today"
-
-const opening_five: List<Text> = [
-  "A Thousand Ships", "The Code of the Woosters", "The Man Who Died Twice",
-  "The Bear and the Nightingale", "Spinning Silver",
-]
 
 // The slip's headings and titles from top to bottom, spares included.
 fn whole_outline(tab: BrowserTab) -> List<Text> { tab.texts(css(".slip :is(.part, h3)")) }
@@ -18,7 +16,7 @@ fn spares(tab: BrowserTab) -> List<Text> { tab.texts(css(".spares li")) }
 
 test "two spares follow the five, whether the slip is drawn, copied or printed" {
   tab = open_tab("/")
-  outline = opening_five + [heading, "The Witch's Heart", "Ariadne"]
+  outline = opening_slip + [heading, "The Witch's Heart", "Ariadne"]
   drawn: List<Text> = [
     "SFF GOR The Witch's Heart Genevieve Gornichec Because you loved Circe",
     "SFF SAI Ariadne Jennifer Saint Because you loved Circe",
@@ -26,8 +24,7 @@ test "two spares follow the five, whether the slip is drawn, copied or printed" 
   expect whole_outline(tab) == outline and spares(tab) == drawn
   expect tab.is_visible("5 books on the slip")
 
-  tab.click("Copy")
-  expect (tab.copied() else "").ends_with("""
+  expect copy_slip_text(tab).ends_with("""
        Because you loved Circe
 
     Or try, on the shelf today
@@ -58,7 +55,7 @@ test "in large print, the spares are large print copies, and are enlarged" {
 
 test "the spares come after the requests, have their series notes, and fit a phone" {
   tab = open_tab("/")
-  tab.type("This branch", "Orchard Hill Library")
+  choose_branch(tab, "Orchard Hill")
   expect whole_outline(tab)[5..] == [
     "Ask at the desk",
     "The Man Who Died Twice",
@@ -94,8 +91,8 @@ test "a spare is also here, and its card offers to put it on the slip" {
 
   tab.click("Put it on the slip")
   expect tab.is_visible("Number 5 on the slip.")
-  expect slip_titles(tab) == opening_five[..3].list() + ["Spinning Silver", "Ariadne"]
-  expect tab.texts(css(".hand-picked button")) == ["Ariadne"]
+  expect slip_titles(tab) == opening_slip[..3].list() + ["Spinning Silver", "Ariadne"]
+  expect hand_picked_line(tab) == ["Ariadne"]
   expect spare_titles(tab) == ["The Bear and the Nightingale", "The Witch's Heart"]
 }
 
@@ -106,7 +103,7 @@ test "a hand-picked book that's waiting for a number is a spare only by its scor
     tab.click("Under 300")
     for _ in 0..5 { put_on_slip(tab, tab.texts(css(".spine.ready .title"))[0]) }
     tab.click("Any")
-    expect tab.texts(css(".hand-picked button")).has("{waiting} not on the slip now")
+    expect hand_picked_line(tab).has("{waiting} not on the slip now")
     expect spare_titles(tab) == ["The Man Who Died Twice", "Spinning Silver"]
   }
 }
@@ -123,19 +120,18 @@ test "the spares are worked out again after each change, and pass over a missing
   tab.click("Next patron")
   expect whole_outline(tab) == []
   tab.click("A book club regular")
-  expect whole_outline(tab) == opening_five + [heading, "Ariadne", "The Golem and the Jinni"]
+  expect whole_outline(tab) == opening_slip + [heading, "Ariadne", "The Golem and the Jinni"]
 }
 
 test "there may be one spare, or none and no heading" {
   tab = open_tab("/")
   serve(tab, ["A weekend walker", "Under 300"])
-  tab.type("This branch", "Orchard Hill Library")
+  choose_branch(tab, "Orchard Hill")
   expect tab.texts(css(".spares :is(.part, .shelf-mark, h3)"))
     == [heading, "362.17 GAW", "Being Mortal"]
 
-  tab.type("This branch", "Central Library")
+  choose_branch(tab, "Central")
   tab.click("Large print")
   expect tab.count(css(".spine.ready")) == 0 and whole_outline(tab) == slip_outline(tab)
-  tab.click("Copy")
-  expect not (tab.copied() else panic("the slip was copied")).contains(heading)
+  expect not copy_slip_text(tab).contains(heading)
 }

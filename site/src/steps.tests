@@ -7,6 +7,12 @@ pub const loved = "A book they loved"
 pub const also_loved = "Another they loved"
 pub const gave_up = "A book they gave up on"
 
+// The numbered books that the page opens with, at Central.
+pub const opening_slip: List<Text> = [
+  "A Thousand Ships", "The Code of the Woosters", "The Man Who Died Twice",
+  "The Bear and the Nightingale", "Spinning Silver",
+]
+
 pub fn open_empty_desk() -> BrowserTab {
   tab = open_tab("/")
   tab.click("Next patron")
@@ -19,14 +25,20 @@ pub fn serve(tab: BrowserTab, controls: List<Text>) {
   for control in controls { tab.click(control) }
 }
 
+pub fn choose_branch(tab: BrowserTab, label: Str) { tab.type("This branch", "{label} Library") }
+
 pub fn name_book(tab: BrowserTab, field: Str, typed: Str) {
   tab.type(field, typed)
   tab.press("enter")
 }
 
+pub fn search_catalog(tab: BrowserTab, words: Str) {
+  tab.type(css("dialog input[type=search]"), words)
+}
+
 pub fn press_in_catalog(tab: BrowserTab, button: Str, title: Str) {
   tab.click("Catalog")
-  tab.type(css("dialog input[type=search]"), title)
+  search_catalog(tab, title)
   tab.click("{button} {title}")
 }
 
@@ -36,6 +48,18 @@ pub fn put_on_slip(tab: BrowserTab, title: Str) {
   tab.click("Put it on the slip")
 }
 
+// Presses Copy, and returns what that copied.
+pub fn copy_slip_text(tab: BrowserTab) -> Text {
+  tab.click("Copy")
+  tab.copied() else panic("the slip was copied")
+}
+
+// The same, cut at its blank lines.
+pub fn copy_slip_blocks(tab: BrowserTab) -> List<Text> {
+  text = copy_slip_text(tab)
+  text.split_text("\n\n").list().map(block => "{block}")
+}
+
 // The numbered books.
 pub fn slip_titles(tab: BrowserTab) -> List<Text> { tab.texts(css(".parts h3")) }
 
@@ -43,6 +67,21 @@ pub fn spare_titles(tab: BrowserTab) -> List<Text> { tab.texts(css(".spares h3")
 
 // The numbered books' headings and titles, from top to bottom.
 pub fn slip_outline(tab: BrowserTab) -> List<Text> { tab.texts(css(".parts :is(.part, h3)")) }
+
+pub data Changes { left: List<Text> = [], came: List<Text> = [] }
+
+// How the numbered books differ from those in `before`.
+pub fn changes_since(tab: BrowserTab, before: [Text]) -> Changes {
+  now = slip_titles(tab)
+  Changes {
+    left: before.filter(title => not now.has(title)),
+    came: now.filter(title => not before.has(title)),
+  }
+}
+
+pub fn hand_picked_line(tab: BrowserTab) -> List<Text> { tab.texts(css(".hand-picked button")) }
+
+pub fn missing_line(tab: BrowserTab) -> List<Text> { tab.texts(css(".missing button")) }
 
 // The titles that are pulled out on the drawn shelf, in the order of their numbers.
 pub fn pulled_out(tab: BrowserTab) -> List<Text> {

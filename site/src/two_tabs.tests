@@ -2,14 +2,14 @@
 import random
 import test_tabs { css, open_tab, wait }
 import ./rules/book { Branch }
-import ./steps { put_on_slip, slip_outline, slip_titles }
+import ./steps { choose_branch, hand_picked_line, put_on_slip, slip_outline, slip_titles }
 
 with test_tabs
 
 test "a branch that's chosen in another tab has the slip chosen afresh" {
   tab = open_tab("/")
   tab.click("Pass: A Thousand Ships")
-  open_tab("/").type("This branch", "Orchard Hill Library")
+  choose_branch(open_tab("/"), "Orchard Hill")
   expect slip_outline(tab) == [
     "On the shelf today", "The Code of the Woosters", "Killers of a Certain Age",
     "The Witch's Heart", "Ariadne", "Ask at the desk", "The Man Who Died Twice",
@@ -21,12 +21,12 @@ test "a hand-picked book outlasts a branch that's chosen in another tab" {
   tab = open_tab("/")
   put_on_slip(tab, "Kaikeyi")
   tab.click("Read it: A Thousand Ships")
-  open_tab("/").type("This branch", "Orchard Hill Library")
+  choose_branch(open_tab("/"), "Orchard Hill")
   expect slip_outline(tab) == [
     "On the shelf today", "The Code of the Woosters", "Killers of a Certain Age",
     "The Witch's Heart", "Ask at the desk", "The Man Who Died Twice", "Kaikeyi",
   ]
-  expect tab.texts(css(".hand-picked button")) == ["Kaikeyi"]
+  expect hand_picked_line(tab) == ["Kaikeyi"]
 }
 
 test "the same patron, presses and branch give the same slip, whichever tab chose the branch" {
@@ -50,8 +50,8 @@ test "the same patron, presses and branch give the same slip, whichever tab chos
 
     // It may be the same branch, or go to another and come back.
     for _ in 0..rng.between(1, 2) {
-      branch = "{Branch.all[rng.below(3)].label} Library"
-      for tab in [alone, other] { tab.type("This branch", branch) }
+      branch = Branch.all[rng.below(3)].label
+      for tab in [alone, other] { choose_branch(tab, branch) }
     }
 
     wait(1s)

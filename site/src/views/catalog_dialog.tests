@@ -2,17 +2,15 @@ import test_tabs { BrowserTab, css, open_tab }
 import text_search
 import ../rules/lookup { look_up }
 import ../sample/catalog { books }
-import ../steps { loved, open_empty_desk, slip_titles }
+import ../steps { loved, open_empty_desk, search_catalog, slip_titles }
 
 with test_tabs
-
-fn search_for(tab: BrowserTab, words: Str) { tab.type(css("dialog input[type=search]"), words) }
 
 test "all three books can be named from the catalog" {
   tab = open_empty_desk()
   tab.click("Catalog")
   expect tab.is_visible("Loved: nothing yet · Gave up on: nothing yet")
-  search_for(tab, "ishiguro")
+  search_catalog(tab, "ishiguro")
   expect tab.texts(css(".book b"))
     == ["Klara and the Sun", "Never Let Me Go", "The Remains of the Day"]
   tab.click("Loved Never Let Me Go")
@@ -30,7 +28,7 @@ test "all three books can be named from the catalog" {
 test "a second press takes an opinion back, and the opposite one replaces it" {
   tab = open_tab("/")
   tab.click("Catalog")
-  search_for(tab, "circe")
+  search_catalog(tab, "circe")
   expect tab.attribute("Loved Circe", "aria-pressed") == "true"
   tab.click("Gave up on Circe")
   expect tab.is_visible("Loved: The Thursday Murder Club · Gave up on: Circe")
@@ -48,7 +46,7 @@ test "any book's card says why it isn't on the slip" {
   tab = open_tab("/")
   tab.click("Here only")
   tab.click("Catalog")
-  search_for(tab, title)
+  search_catalog(tab, title)
   tab.click("Card for {title}")
   expect not tab.is_visible(css("dialog"))
   expect tab.texts(css("#card h2")) == [title] and tab.texts(css(".verdict")) == [why]
@@ -58,7 +56,7 @@ test "a favorite that makes way for a third doesn't come back as a suggestion" {
   tab = open_empty_desk()
   tab.click("Catalog")
   for title in ["A Thousand Ships", "The Penelopiad", "The Silence of the Girls"] {
-    search_for(tab, title)
+    search_catalog(tab, title)
     tab.click("Loved {title}")
   }
 
@@ -74,7 +72,7 @@ test "a series stays closed when she names another book that she gave up on" {
   expect slip_titles(tab).has("The Bear and the Nightingale")
   tab.click("Catalog")
   for title in ["The Girl in the Tower", "Dune"] {
-    search_for(tab, title)
+    search_catalog(tab, title)
     tab.click("Gave up on {title}")
   }
 
@@ -86,7 +84,7 @@ test "a series stays closed when she names another book that she gave up on" {
 }
 
 fn found_for(tab: BrowserTab, words: Str) -> List<Text> {
-  search_for(tab, words)
+  search_catalog(tab, words)
   tab.texts(css(".book b"))
 }
 
@@ -171,7 +169,7 @@ test "whatever is typed, the catalog finds just what a slot would, and the rows 
 test "a book that only a slot's search finds still goes by the genre filter, the order and Reset" {
   tab = open_tab("/")
   tab.click("Catalog")
-  search_for(tab, "murderbot")
+  search_catalog(tab, "murderbot")
   tab.click("Title")
   expect tab.texts(css(".book b")) == ["Rogue Protocol", "Artificial Condition", "All Systems Red"]
   tab.click("Reset")
@@ -207,7 +205,7 @@ test "in a short window, a book's whole row can be seen, and it can be made a fa
   (width, height) = each((800, 280), (844, 340), (683, 325))
   tab.resize(width, height)
   tab.click("Catalog")
-  search_for(tab, "piranesi")
+  search_catalog(tab, "piranesi")
   expect can_show_whole(tab, css("tbody tr"))
   tab.click("Loved Piranesi")
   tab.click("Done")
@@ -232,7 +230,7 @@ test "in any window down to 280 pixels high, whole rows fit and each control can
     expect tab.is_visible("26–50 of 291")
 
     // No title is longer, so no row is taller.
-    search_for(tab, "guernsey")
+    search_catalog(tab, "guernsey")
     expect can_show_whole(tab, css("tbody tr"))
     for _ in 0..2 {
       tab.click("Gave up on The Guernsey Literary and Potato Peel Pie Society")

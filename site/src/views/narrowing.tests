@@ -1,7 +1,7 @@
 import test_tabs { BrowserTab, css, open_tab }
 import ../rules/book { Book, Branch }
 import ../sample/catalog { titled }
-import ../steps { loved, name_book, put_on_slip, slip_titles }
+import ../steps { changes_since, choose_branch, loved, name_book, put_on_slip, serve, slip_titles }
 
 with test_tabs
 
@@ -27,7 +27,7 @@ test "each length gives only books of that length" {
 test "every shelf mark leads to a copy that's on the shelf at the chosen branch" {
   (tab, branch) = (open_tab("/"), Branch.all[each(0..3)])
   tab.click("Here only")
-  tab.type("This branch", "{branch.label} Library")
+  choose_branch(tab, branch.label)
   expect tab.texts(css(".slip .branch")) == ["{branch.label} Library"]
   marks = tab.texts(css(".parts .shelf-mark"))
   expect marks.size == 5 and marks.is_sorted()
@@ -57,10 +57,7 @@ test "a book that isn't here today says so, and only that book" {
   expect tab.texts(css(".slip li:has(.where) h3")) == away.map(book => book.title)
   expect tab.texts(css(".where")) == ["On loan from Central: place a hold"]
 
-  for control in ["Next patron", "A night-bus commuter", "Large print", "Any branch"] {
-    tab.click(control)
-  }
-
+  serve(tab, ["A night-bus commuter", "Large print", "Any branch"])
   expect tab.texts(css(".slip ol:last-child li:first-child :is(h3, .where)"))
     == ["A Woman of No Importance", "At Harbor Street: ask us to fetch it"]
   expect is_in(titled("A Woman of No Importance"), :harbor, true)
@@ -68,7 +65,7 @@ test "a book that isn't here today says so, and only that book" {
 
 test "the next patron starts with no filters, at the same branch" {
   tab = open_tab("/")
-  tab.type("This branch", "Harbor Street Library")
+  choose_branch(tab, "Harbor Street")
   for control in ["Under 300", "Large print", "Any branch", "Next patron"] { tab.click(control) }
 
   expect tab.attribute("Any", "aria-pressed") == "true"
@@ -78,7 +75,7 @@ test "the next patron starts with no filters, at the same branch" {
 
 test "the branch is remembered, and nothing about the patron is" {
   tab = open_tab("/")
-  tab.type("This branch", "Orchard Hill Library")
+  choose_branch(tab, "Orchard Hill")
   tab.click("Next patron")
   name_book(tab, loved, "rebecca")
   expect tab.stored_keys(:local) == ["branch"] and tab.stored(:local, "branch") == `"orchard"`
@@ -100,7 +97,7 @@ test "changing a filter has the slip chosen afresh, around any book that was han
   put_on_slip(tab, "Cold Comfort Farm")
   tab.click("Any")
   expect slip_titles(tab).size == 5
-  expect slip_titles(tab).filter(title => not before.has(title)) == ["Cold Comfort Farm"]
+  expect changes_since(tab, before).came == ["Cold Comfort Farm"]
 }
 
 test "pressing the length that's already chosen keeps a book that was put on the slip by hand" {

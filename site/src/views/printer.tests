@@ -1,13 +1,15 @@
 import test_tabs { css, open_tab }
-import ../steps { loved, name_book, open_empty_desk, put_on_slip, slip_outline, slip_titles }
+import ../steps {
+  copy_slip_blocks, copy_slip_text, loved, name_book, open_empty_desk, put_on_slip, slip_outline,
+  slip_titles,
+}
 
 with test_tabs
 
 test "the copied slip says what the drawn one does" {
   tab = open_tab("/")
-  tab.click("Copy")
+  parts = copy_slip_blocks(tab)
   expect tab.is_visible("Copied, ready to paste into a message.")
-  parts = (tab.copied() else "").split_text("\n\n").list().map(part => "{part}")
   expect parts.size == 9 and parts[0] == "Your next reads, from Central Library"
   expect parts[3] == """
     3. The Man Who Died Twice, by Richard Osman
@@ -43,8 +45,7 @@ test "a short slip says so when it's copied" {
   tab = open_empty_desk()
   name_book(tab, loved, "summer book")
   while slip_titles(tab).size > 2 { tab.click("Pass: {slip_titles(tab)[0]}") }
-  tab.click("Copy")
-  expect (tab.copied() else "").ends_with("\n\nOnly 2 books fit this time.")
+  expect copy_slip_text(tab).ends_with("\n\nOnly 2 books fit this time.")
 }
 
 test "a copied slip of any length has each title, mark and notice that the drawn one has" {
@@ -52,8 +53,7 @@ test "a copied slip of any length has each title, mark and notice that the drawn
   name_book(tab, loved, "summer book")
   tab.click(each("Here only", "Here first", "Any branch"))
   while not slip_titles(tab).is_empty() {
-    tab.click("Copy")
-    copied = tab.copied() else ""
+    copied = copy_slip_text(tab)
     for words in tab.texts(
       css(".slip :is(.part, h3, .shelf-mark, .note, .shortfall > :first-child)")
     ) {
@@ -79,8 +79,7 @@ test "a slip with a request has the same two parts when it's drawn, copied and p
   expect tab.texts(css(".slip .pick-number")) == ["1", "2", "3", "4", "5"]
   expect tab.texts(css(".where")) == ["At Orchard Hill: ask us to fetch it"]
 
-  tab.click("Copy")
-  blocks = (tab.copied() else "").split_text("\n\n").list()
+  blocks = copy_slip_blocks(tab)
   expect blocks[1..].map(block => "{block.cut(',').0}") == [
     "On the shelf today", "1. A Thousand Ships", "2. The Code of the Woosters",
     "3. The Man Who Died Twice", "4. Spinning Silver", "Ask at the desk",
@@ -95,8 +94,7 @@ test "the line of hand-picked books isn't printed or copied" {
   tab = open_tab("/")
   put_on_slip(tab, "Kaikeyi")
   tab.click("Under 300")
-  tab.click("Copy")
-  copied = tab.copied() else panic("the slip was copied")
+  copied = copy_slip_text(tab)
   for words in ["Hand-picked", "Kaikeyi", "not on the slip"] { expect not copied.contains(words) }
   expect tab.is_visible("Hand-picked")
   tab.set_printing(true)

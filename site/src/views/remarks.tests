@@ -1,5 +1,7 @@
 import test_tabs { css, open_tab }
-import ../steps { also_loved, gave_up, loved, name_book, open_empty_desk, slip_titles }
+import ../steps {
+  also_loved, changes_since, gave_up, loved, name_book, open_empty_desk, slip_titles,
+}
 
 with test_tabs
 
@@ -9,8 +11,7 @@ test "striking a book replaces it and leaves the other four, and taking that bac
   (button, line) = each(("Read it", ".has_read"), ("Pass", ".passed"))
   for struck in before {
     tab.click("{button}: {struck}")
-    after = slip_titles(tab)
-    expect after.size == 5 and before.filter(title => not after.has(title)) == [struck]
+    expect slip_titles(tab).size == 5 and changes_since(tab, before).left == [struck]
     expect tab.texts(css("{line} button")) == [struck]
     tab.click("Take back {struck}")
     expect slip_titles(tab) == before
@@ -88,7 +89,7 @@ test "however many books she passes on, the other four stay each time" {
     before = slip_titles(tab)
     struck = before[round * 2 % 5]
     tab.click("Pass: {struck}")
-    expect before.filter(title => not slip_titles(tab).has(title)) == [struck]
+    expect changes_since(tab, before).left == [struck]
   }
 }
 

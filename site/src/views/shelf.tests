@@ -1,5 +1,5 @@
 import test_tabs { css, open_tab }
-import ../steps { also_loved, loved, name_book, open_empty_desk, slip_titles }
+import ../steps { also_loved, changes_since, loved, name_book, open_empty_desk, slip_titles }
 
 with test_tabs
 
@@ -41,8 +41,7 @@ test "a book that's also here can be put on the slip, in place of just one other
   before = slip_titles(tab)
   tab.click("Kaikeyi, also here")
   tab.click("Put it on the slip")
-  after = slip_titles(tab)
-  expect after.size == 5 and after.filter(title => not before.has(title)) == ["Kaikeyi"]
+  expect slip_titles(tab).size == 5 and changes_since(tab, before).came == ["Kaikeyi"]
 }
 
 test "putting an author's second book on the slip takes the first off" {
