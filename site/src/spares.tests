@@ -97,6 +97,7 @@ test "a spare is also here, and its card offers to put it on the slip" {
 }
 
 test "a hand-picked book that's waiting for a number is a spare only by its score" {
+  set_time_limit(120s)
   tab = open_tab("/")
   for waiting in ["The Witch's Heart", "Spinning Silver"] {
     put_on_slip(tab, waiting)

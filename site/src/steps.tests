@@ -1,5 +1,6 @@
 // What a librarian does at the desk, for the page's tests.
 import test_tabs { BrowserTab, css, open_tab }
+import ./rules/visit { Slot }
 import ./sample/borrowers { made_up_histories }
 import ./sample/catalog { titled }
 
@@ -82,6 +83,11 @@ pub fn changes_since(tab: BrowserTab, before: [Text]) -> Changes {
 pub fn hand_picked_line(tab: BrowserTab) -> List<Text> { tab.texts(css(".hand-picked button")) }
 
 pub fn missing_line(tab: BrowserTab) -> List<Text> { tab.texts(css(".missing button")) }
+
+// What an empty slot says under its field.
+pub fn notice_in(tab: BrowserTab, slot: Slot) -> Text {
+  tab.texts(css(".slot-{slot.name} [role=status]")).join("")
+}
 
 // The titles that are pulled out on the drawn shelf, in the order of their numbers.
 pub fn pulled_out(tab: BrowserTab) -> List<Text> {

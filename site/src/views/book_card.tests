@@ -1,6 +1,9 @@
-import test_tabs { css, open_tab }
+import test_tabs { BrowserTab, css, open_tab }
 import ../sample/catalog { titled }
-import ../steps { borrowers_of, loved, name_book, open_empty_desk, predicted, slip_titles }
+import ../steps {
+  borrowers_of, choose_branch, loved, name_book, open_empty_desk, predicted, press_in_catalog,
+  serve, slip_titles,
+}
 
 with test_tabs
 
@@ -66,4 +69,46 @@ test "a count that belongs to a later volume says so" {
   expect tab.texts(css(".via")) == ["Counted for The Da Vinci Code, in the same series."]
   expect tab.texts(css(".bar.actual"))
     == ["{borrowers_of(["Piranesi", "The Da Vinci Code"])} borrowed both"]
+}
+
+// The card's title and its verdict.
+fn card(tab: BrowserTab) -> List<Text> { tab.texts(css("#card h2, .verdict p")) }
+
+test "the card outlasts a filter and a branch, but not a change of named book" {
+  tab = open_tab("/")
+  for control in ["Spinning Silver", "Under 300"] { tab.click(control) }
+  choose_branch(tab, "Harbor Street")
+  expect card(tab) == ["Spinning Silver", "A read-alike, but not the length they asked for."]
+  tab.click("Remove Gone Girl")
+  expect card(tab) == ["The Silence of the Girls", "Number 1 on the slip."]
+}
+
+test "the card says whether large print was never bought, or just isn't here" {
+  tab = open_tab("/")
+  press_in_catalog(tab, "Card for", "Kaikeyi")
+  expect card(tab) == ["Kaikeyi", "A good runner-up."]
+  tab.click("Large print")
+  expect card(tab) == ["Kaikeyi", "A read-alike, but no branch has it in large print."]
+  tab.click("Here only")
+  press_in_catalog(tab, "Card for", "The Song of Achilles")
+  expect card(tab)
+    == ["The Song of Achilles", "A read-alike, but not on the large print shelf at Central."]
+}
+
+test "the card outlasts a tick, and a book that's no longer in Gave up on only closes its series" {
+  tab = open_tab("/")
+  serve(tab, ["A night-bus commuter"])
+  press_in_catalog(tab, "Card for", "The Martian")
+  expect card(tab) == [
+    "The Martian",
+    "Left off, because it's tied at least as firmly to the book they gave up on.",
+  ]
+  tab.click("Slow Horses?")
+  expect card(tab)[0] == "The Martian"
+
+  tab.click("Remove Dune")
+  press_in_catalog(tab, "Card for", "The Martian")
+  expect card(tab) == ["The Martian", "A good runner-up."]
+  press_in_catalog(tab, "Card for", "Dune Messiah")
+  expect card(tab) == ["Dune Messiah", "Left off, because they gave up on this series."]
 }

@@ -3,17 +3,13 @@ import test_tabs { BrowserTab, css, wait }
 import ../rules/lookup { look_up }
 import ../sample/catalog { books }
 import ../steps {
-  also_loved, gave_up, loved, name_book, open_empty_desk, press_in_catalog, slip_titles,
+  also_loved, gave_up, loved, name_book, notice_in, open_empty_desk, press_in_catalog, slip_titles,
 }
 
 with test_tabs
 
 fn named_in(tab: BrowserTab, slot: Slot) -> Text? {
   tab.texts(css(".slot-{slot.name} .named b")).first()
-}
-
-fn notice_in(tab: BrowserTab, slot: Slot) -> Text {
-  tab.texts(css(".slot-{slot.name} [role=status]")).join("")
 }
 
 const refusal = "A book under “Also loved” isn't recorded yet. Pick it or clear it first."
@@ -52,6 +48,32 @@ test "Tab records the book that the arrows moved to, and finds an empty slot or 
   tab.type(gave_up, "Rebecca")
   tab.press("tab")
   expect named_in(tab, :dropped) == "Rebecca" and tab.is_focused("Dune?")
+}
+
+test "Enter goes to the first empty slot, and Tab to the next" {
+  (tab, (key, field)) = (open_empty_desk(), each(("enter", loved), ("tab", gave_up)))
+  tab.type(also_loved, "Circe")
+  tab.press(key)
+  expect named_in(tab, :second) == "Circe" and tab.is_focused(field)
+}
+
+test "a slot lists up to eight books, best first, and marks one that's already named" {
+  tab = open_empty_desk()
+  tab.type(loved, "kl")
+  expect tab.texts(css(".option b")) == [
+    "Klara and the Sun", "The House in the Cerulean Sea", "A Wizard of Earthsea",
+    "The Left Hand of Darkness", "The Tombs of Atuan", "The Farthest Shore",
+  ]
+
+  tab.type(loved, "the")
+  options = tab.texts(css(".option b"))
+  expect options.size == 8
+  expect options[0] == "The Midnight Library" and options[7] == "The Handmaid's Tale"
+
+  name_book(tab, loved, "Dune")
+  tab.type(also_loved, "dune")
+  expect tab.texts(css(".option :is(b, small)"))
+    == ["Dune", "Already named", "Dune Messiah", "Frank Herbert"]
 }
 
 test "Copy and Print slip refuse until a book that's typed is recorded" {

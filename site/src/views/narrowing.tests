@@ -1,7 +1,10 @@
 import test_tabs { BrowserTab, css, open_tab }
 import ../rules/book { Book, Branch }
 import ../sample/catalog { titled }
-import ../steps { changes_since, choose_branch, loved, name_book, put_on_slip, serve, slip_titles }
+import ../steps {
+  changes_since, choose_branch, gave_up, loved, name_book, notice_in, open_empty_desk, put_on_slip,
+  serve, slip_titles,
+}
 
 with test_tabs
 
@@ -100,10 +103,40 @@ test "changing a filter has the slip chosen afresh, around any book that was han
   expect changes_since(tab, before).came == ["Cold Comfort Farm"]
 }
 
-test "pressing the length that's already chosen keeps a book that was put on the slip by hand" {
+test "pressing the length that's already chosen changes nothing, but clearing a mark does" {
   tab = open_tab("/")
-  tab.click("Kaikeyi, also here")
-  tab.click("Put it on the slip")
+  tab.click("Not there: A Thousand Ships")
+  serve(tab, ["A secret romantic"])
+  choose_branch(tab, "Orchard Hill")
+  tab.click("Pass: The Duke and I")
+  after_pass: List<Text> = [
+    "The Woman in White",
+    "Their Eyes Were Watching God",
+    "Mexican Gothic",
+    "Fingersmith",
+    "Jane Eyre",
+  ]
+  expect slip_titles(tab) == after_pass
   tab.click("Any")
-  expect slip_titles(tab).has("Kaikeyi")
+  expect slip_titles(tab) == after_pass
+
+  tab.click("Clear the mark on A Thousand Ships, Central, regular print")
+  expect slip_titles(tab) == [
+    "Their Eyes Were Watching God", "We Have Always Lived in the Castle", "Mexican Gothic",
+    "Fingersmith", "Jane Eyre",
+  ]
+}
+
+test "an example patron starts with no filters, and with nothing typed" {
+  tab = open_empty_desk()
+  tab.type(gave_up, "Rebecca")
+  tab.press("escape")
+  for control in ["Large print", "Under 300", "A secret romantic"] { tab.click(control) }
+  expect tab.texts(css(".narrowing [aria-pressed=true]")) == ["Any", "Here first"]
+  expect not tab.is_checked("Large print")
+  expect slip_titles(tab)
+    == ["Jane Eyre", "North and South", "Mexican Gothic", "Fingersmith", "The Duke and I"]
+
+  tab.click("Remove Outlander")
+  expect tab.value(gave_up) == "" and notice_in(tab, :dropped) == ""
 }

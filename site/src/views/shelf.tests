@@ -63,3 +63,13 @@ test "a favorite with too few borrowers is said to be unusable, and the other ca
     == ["Lolly Willowes has no connection with 10 or more borrowers, so it can't be used."]
   expect tab.texts(css(".parts .because")) == List.filled(5, "Because you loved Persuasion")
 }
+
+test "the heading counts the read-alikes, and with none the shelf and the slip say what to try" {
+  tab = open_tab("/")
+  expect tab.texts(css("#shelf-heading")) == ["30 of 46 read-alikes"]
+  tab.click("Next patron")
+  name_book(tab, loved, "Lolly Willowes")
+  expect tab.texts(css(".bare")) == ["The shelf is bare. Ask for another favorite."]
+  expect tab.texts(css(".shortfall span"))
+    == ["Nothing fits this time.", "Try fewer filters, or another favorite."]
+}
