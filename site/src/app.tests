@@ -3,8 +3,7 @@ import ./rules/book { Volume }
 import ./sample/borrowers { made_up_histories }
 import ./sample/catalog { titled }
 import ./steps {
-  also_loved, choose_branch, count_figures_under, gave_up, loved, name_book, open_empty_desk,
-  pulled_out, slip_titles, spare_titles,
+  choose_branch, count_figures_under, open_empty_desk, pulled_out, slip_titles, spare_titles,
 }
 
 with test_tabs
@@ -27,50 +26,6 @@ const index_html: Str = embed "../index.html"
 
 test "the page's description promises what the masthead does" {
   expect index_html.contains("one you gave up on, and get five to read next.")
-}
-
-test "three books can be named from the keyboard alone, and one favorite is enough to start" {
-  tab = open_empty_desk()
-  expect tab.is_visible("Five suggestions will be printed here.") and slip_titles(tab) == []
-  expect tab.is_focused(loved)
-  name_book(tab, loved, "pachinko")
-  expect slip_titles(tab).size == 5 and tab.is_focused(also_loved)
-  name_book(tab, also_loved, "gentleman moscow")
-  expect tab.is_focused(gave_up)
-  name_book(tab, gave_up, "wolf hall")
-  expect tab.texts(css(".named b")) == ["Pachinko", "A Gentleman in Moscow", "Wolf Hall"]
-}
-
-test "a book that was given up on gives no suggestions by itself" {
-  tab = open_empty_desk()
-  name_book(tab, gave_up, "circe")
-  expect tab.is_visible("Five suggestions will be printed here.")
-}
-
-test "a title that isn't held matches nothing, and a book can't be named twice" {
-  tab = open_empty_desk()
-  name_book(tab, loved, "finnegans wake")
-  expect tab.is_visible("Nothing matches. Try fewer words.")
-  name_book(tab, loved, "circe")
-  name_book(tab, gave_up, "circe")
-  expect tab.is_visible("They've named that one already.")
-  expect tab.texts(css(".named b")) == ["Circe"] and tab.texts(css(".slot-first b")) == ["Circe"]
-}
-
-test "removing a favorite removes what it led to, and leaves an empty field ready" {
-  tab = open_tab("/")
-  expect tab.count(css(".because"), showing: "Circe") > 0
-  tab.click("Remove Circe")
-  expect tab.count(css(".because"), showing: "Circe") == 0
-  expect tab.is_focused(loved) and tab.value(loved) == ""
-}
-
-test "the next patron sees nothing of the last, not even what was half typed" {
-  tab = open_empty_desk()
-  name_book(tab, loved, "rebecca")
-  tab.type(also_loved, "the woman in")
-  tab.click("Next patron")
-  expect tab.value(loved) == "" and tab.value(also_loved) == "" and slip_titles(tab) == []
 }
 
 test "each example patron gets a full slip" {

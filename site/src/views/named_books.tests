@@ -1,5 +1,5 @@
 import random { Rng }
-import test_tabs { BrowserTab, css, wait }
+import test_tabs { BrowserTab, css, open_tab, wait }
 import ../rules/lookup { look_up }
 import ../sample/catalog { books }
 import ../steps {
@@ -17,6 +17,50 @@ const refusal = "A book under “Also loved” isn't recorded yet. Pick it or cl
 fn copied_titles(tab: BrowserTab) -> List<Text> {
   numbered = (tab.copied() else "").lines().filter(line => line.size > 0 and line[0].is_digit())
   numbered.map(line => "{line[3..].cut_text(", by ").0}")
+}
+
+test "three books can be named from the keyboard alone, and one favorite is enough to start" {
+  tab = open_empty_desk()
+  expect tab.is_visible("Five suggestions will be printed here.") and slip_titles(tab) == []
+  expect tab.is_focused(loved)
+  name_book(tab, loved, "pachinko")
+  expect slip_titles(tab).size == 5 and tab.is_focused(also_loved)
+  name_book(tab, also_loved, "gentleman moscow")
+  expect tab.is_focused(gave_up)
+  name_book(tab, gave_up, "wolf hall")
+  expect tab.texts(css(".named b")) == ["Pachinko", "A Gentleman in Moscow", "Wolf Hall"]
+}
+
+test "a book that was given up on gives no suggestions by itself" {
+  tab = open_empty_desk()
+  name_book(tab, gave_up, "circe")
+  expect tab.is_visible("Five suggestions will be printed here.")
+}
+
+test "a title that isn't held matches nothing, and a book can't be named twice" {
+  tab = open_empty_desk()
+  name_book(tab, loved, "finnegans wake")
+  expect tab.is_visible("Nothing matches. Try fewer words.")
+  name_book(tab, loved, "circe")
+  name_book(tab, gave_up, "circe")
+  expect tab.is_visible("They've named that one already.")
+  expect tab.texts(css(".named b")) == ["Circe"] and tab.texts(css(".slot-first b")) == ["Circe"]
+}
+
+test "removing a favorite removes what it led to, and leaves an empty field ready" {
+  tab = open_tab("/")
+  expect tab.count(css(".because"), showing: "Circe") > 0
+  tab.click("Remove Circe")
+  expect tab.count(css(".because"), showing: "Circe") == 0
+  expect tab.is_focused(loved) and tab.value(loved) == ""
+}
+
+test "the next patron sees nothing of the last, not even what was half typed" {
+  tab = open_empty_desk()
+  name_book(tab, loved, "rebecca")
+  tab.type(also_loved, "the woman in")
+  tab.click("Next patron")
+  expect tab.value(loved) == "" and tab.value(also_loved) == "" and slip_titles(tab) == []
 }
 
 test "Tab records each book, and goes on to the next slot" {
