@@ -1,10 +1,9 @@
-import ./rules/fixtures { in_series, novel, on_central_shelf }
+import ./rules/fixtures { in_series, novel, on_central_shelf, on_loan }
 
 test "a copy is here, elsewhere or out" {
   expect whereabouts(on_central_shelf, :central) == "On the shelf"
   expect whereabouts(on_central_shelf, :harbor) == "At Central: ask us to fetch it"
-  expect whereabouts(Holding { ..on_central_shelf, is_on_shelf: false }, :central)
-    == "On loan from Central: place a hold"
+  expect whereabouts(on_loan, :central) == "On loan from Central: place a hold"
 }
 
 test "a series says whether she's starting it or going on with it" {

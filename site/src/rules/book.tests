@@ -1,4 +1,4 @@
-import ./fixtures { in_series, novel, on_central_shelf, written_by }
+import ./fixtures { in_series, large_here, novel, on_central_shelf, written_by }
 
 test "a joint book shares an author with each of its writers' own" {
   joint = written_by(1, ["Pratchett", "Gaiman"])
@@ -15,5 +15,5 @@ test "two books that stand alone aren't a series" {
 
 test "a large print copy has its own shelf mark" {
   expect novel(7).shelf_mark(on_central_shelf) == "FIC 7"
-  expect novel(7).shelf_mark(Holding { ..on_central_shelf, is_large_print: true }) == "LP FIC 7"
+  expect novel(7).shelf_mark(large_here) == "LP FIC 7"
 }

@@ -1,37 +1,25 @@
 import ./book { Holding }
-import ./fixtures { borrowing, in_series, novel, on_central_shelf, written_by }
+import ./fixtures {
+  at_harbor, borrowing, favorite, held_as, ids_on, in_series, large_here, library_of, novel,
+  on_central_shelf, on_loan, written_by,
+}
 import ./needs { MissingCopy }
 
-const favorite = novel(0)
-const on_loan = Holding { ..on_central_shelf, is_on_shelf: false }
-const at_harbor = Holding { ..on_central_shelf, branch: :harbor }
-const large_print = Holding { ..on_central_shelf, is_large_print: true }
-
-fn Slip.ids(self) -> List<BookId> { @picks.map(pick => pick.lead.book.id) }
-
-// Each book shares readers with the favorite, and the earlier in the list it is, the more.
-fn library_of(books: List<Book>) -> Library {
-  var groups: List<(Int, List<BookId>)> = [(2000, [])]
-  for at, book in books { groups.push((40 - 2 * at, [favorite.id, book.id])) }
-  Library { books: [favorite] + books, histories: borrowing(groups) }
-}
-
 test "a series whose first volume is out isn't offered at its second" {
-  (first, second) =
-    (Book { ..in_series(1, "Saga", 1), holdings: [on_loan] }, in_series(2, "Saga", 2))
+  (first, second) = (held_as(in_series(1, "Saga", 1), [on_loan]), in_series(2, "Saga", 2))
   (library, patron) = (library_of([first, second]), Patron { loved: [favorite] })
   findings = search(library, patron, Needs { reach: :here_only }, [second.id])
-  expect findings.slip.ids() == []
+  expect ids_on(findings.slip) == []
   expect findings.verdict(first) == :not_on_shelf
   expect findings.verdict(second) == :barred(:later_volume)
-  expect search(library, patron, Needs { reach: :any_branch }, []).slip.ids() == [1]
+  expect ids_on(search(library, patron, Needs { reach: :any_branch }, []).slip) == [1]
 }
 
 test "a book that the filters drop doesn't use up its author's place" {
   library = library_of([Book { ..written_by(1, ["Tey"]), pages: 900 }, written_by(2, ["Tey"])])
   patron = Patron { loved: [favorite] }
-  expect search(library, patron, Needs {}, []).slip.ids() == [1]
-  expect search(library, patron, Needs { length: :medium }, []).slip.ids() == [2]
+  expect ids_on(search(library, patron, Needs {}, []).slip) == [1]
+  expect ids_on(search(library, patron, Needs { length: :medium }, []).slip) == [2]
 }
 
 test "every book that's left off the slip has its reason" {
@@ -51,11 +39,8 @@ test "every book that's left off the slip has its reason" {
 test "large print that's out is told apart from large print that was never bought" {
   books = [
     novel(1),
-    Book {
-      ..novel(2),
-      holdings: [on_central_shelf, Holding { ..large_print, is_on_shelf: false }],
-    },
-    Book { ..novel(3), holdings: [on_central_shelf, large_print] },
+    held_as(novel(2), [on_central_shelf, Holding { ..large_here, is_on_shelf: false }]),
+    held_as(novel(3), [on_central_shelf, large_here]),
   ]
   needs = Needs { needs_large_print: true, reach: :here_only }
   findings = search(library_of(books), Patron { loved: [favorite] }, needs, [])
@@ -68,19 +53,17 @@ test "a book that's closer to the one she gave up on stays off, even if it was k
   books = [novel(0), novel(1), novel(2)]
   library = Library { books, histories: borrowing([(10, [0, 1]), (40, [2, 1]), (2000, [])]) }
   findings = search(library, Patron { loved: [books[0]], gave_up: books[2] }, Needs {}, [1])
-  expect findings.slip.ids() == [] and findings.verdict(books[1]) == :doubtful
+  expect ids_on(findings.slip) == [] and findings.verdict(books[1]) == :doubtful
 }
-
-fn Book.only_as(self, holding: Holding) -> Book { Book { ..self, holdings: [holding] } }
 
 test "Here first takes books that are here and next volumes, then fetches, then holds" {
   loved = Book { ..favorite, volume: in_series(0, "Saga", 1).volume }
   library = library_of([
-    novel(1).only_as(on_loan),
-    novel(2).only_as(on_loan),
-    novel(3).only_as(at_harbor),
-    in_series(4, "Cycle", 1).only_as(at_harbor),
-    in_series(5, "Saga", 2).only_as(on_loan),
+    held_as(novel(1), [on_loan]),
+    held_as(novel(2), [on_loan]),
+    held_as(novel(3), [at_harbor]),
+    held_as(in_series(4, "Cycle", 1), [at_harbor]),
+    held_as(in_series(5, "Saga", 2), [on_loan]),
     novel(6),
   ])
   patron = Patron { loved: [loved] }
@@ -93,10 +76,10 @@ test "Here first takes books that are here and next volumes, then fetches, then 
 test "a book is said to be left off for sooner ones only if they are what kept it off" {
   here = List.filled_by(4, at => novel(at + 1))
   away = [
-    novel(5).only_as(at_harbor),
-    novel(6).only_as(at_harbor),
-    novel(7).only_as(on_loan),
-    written_by(8, ["Author 1"]).only_as(at_harbor),
+    held_as(novel(5), [at_harbor]),
+    held_as(novel(6), [at_harbor]),
+    held_as(novel(7), [on_loan]),
+    held_as(written_by(8, ["Author 1"]), [at_harbor]),
   ]
   (library, patron) = (library_of(here + away), Patron { loved: [favorite] })
   findings = search(library, patron, Needs {}, [])
@@ -111,7 +94,7 @@ test "a book is said to be left off for sooner ones only if they are what kept i
 }
 
 test "a missing copy is given as the reason only if it would have done" {
-  books = [novel(1), novel(2).only_as(at_harbor)]
+  books = [novel(1), held_as(novel(2), [at_harbor])]
   missing = books.map(book => MissingCopy { book: book.id, holding: book.holdings[0] })
   findings = search(
     library_of(books),

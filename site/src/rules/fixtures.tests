@@ -3,10 +3,15 @@ import random { Rng }
 import ./book { Book, BookId, Branch, Holding, Volume }
 import ./genre { Genre }
 import ./histories { Histories }
+import ./leads { Library }
 import ./needs { Length, MissingCopy, Needs, Reach }
 import ./patron { Patron }
+import ./slip { Slip }
 
 pub const on_central_shelf = Holding { branch: :central, is_large_print: false, is_on_shelf: true }
+pub const on_loan = Holding { ..on_central_shelf, is_on_shelf: false }
+pub const at_harbor = Holding { ..on_central_shelf, branch: :harbor }
+pub const large_here = Holding { ..on_central_shelf, is_large_print: true }
 
 // A book of 300 pages that's on the shelf at Central, by an author who wrote nothing else.
 pub fn novel(id: BookId, genre: Genre = :literary) -> Book {
@@ -31,9 +36,26 @@ pub fn in_series(id: BookId, series: Str, number: Int) -> Book {
   Book { ..novel(id), volume: Volume { series, number } }
 }
 
+pub fn held_as(book: Book, holdings: List<Holding>) -> Book { Book { ..book, holdings } }
+
+// The numbered books, from first to last.
+pub fn ids_on(slip: Slip) -> List<BookId> { slip.picks.map(pick => pick.lead.book.id) }
+
 // Each group is a number of people, and the books that every one of them borrowed.
 pub fn borrowing(groups: List<(Int, List<BookId>)>) -> Histories {
   Histories(groups.flat_map(((people, books)) => List.filled(people, Set.of(books))))
+}
+
+pub const favorite = novel(0)
+
+// Each book is a read-alike of `favorite`, and the earlier it is in the list, the firmer its tie.
+pub fn library_of(books: List<Book>) -> Library {
+  var groups: List<(Int, List<BookId>)> = [(20_000, [])]
+  for at, book in books {
+    groups.push((20 + 2 * (books.size - at), [favorite.id, book.id]))
+  }
+
+  Library { books: [favorite] + books, histories: borrowing(groups) }
 }
 
 const crowded_size = 16

@@ -1,8 +1,10 @@
 // Picks books by hand in small crowded libraries, and holds what gives way to README.md's words.
 import random { Rng }
-import ./book { Book, Holding }
+import ./book { Book }
 import ./finder { Findings }
-import ./fixtures { borrowing, crowded_books, novel, on_central_shelf, some_needs, written_by }
+import ./fixtures {
+  at_harbor, borrowing, crowded_books, held_as, library_of, novel, some_needs, written_by,
+}
 import ./histories { Histories }
 import ./leads { Library }
 import ./model { Model, ReadAlike, expect_fair_slip, owed_a_place, share_an_author }
@@ -143,15 +145,12 @@ test "a Pass keeps the other four even against a hand-picked book, until the nex
 
 // Books 2 and 3 are here, but the joint book 1 keeps them off the slip. Books 4 to 7 are fetches.
 fn behind_a_joint_book() -> Library {
-  at_harbor = Holding { ..on_central_shelf, branch: :harbor }
   here: List<Book> = [
     written_by(1, ["First", "Second"]),
     written_by(2, ["First"]),
     written_by(3, ["Second"]),
   ]
-  books = here + List.filled_by(4, at => Book { ..novel(4 + at), holdings: [at_harbor] })
-  groups = books.map(book => (40 - book.id, [0, book.id].list()))
-  Library { books: [novel(0)] + books, histories: borrowing(groups + [(2000, [])]) }
+  library_of(here + List.filled_by(4, at => held_as(novel(4 + at), [at_harbor])))
 }
 
 test "a Pass keeps a request ahead of a book that's here, but making room doesn't" {

@@ -1,10 +1,6 @@
-import ./fixtures { novel, on_central_shelf }
+import ./fixtures { held_as, large_here, novel, on_central_shelf, on_loan }
 
-const large_here = Holding { branch: :central, is_large_print: true, is_on_shelf: true }
-const large_at_harbor = Holding { branch: :harbor, is_large_print: true, is_on_shelf: true }
-const on_loan = Holding { branch: :central, is_large_print: false, is_on_shelf: false }
-
-fn held_as(holdings: List<Holding>) -> Book { Book { ..novel(1), holdings } }
+const large_at_harbor = Holding { ..large_here, branch: :harbor }
 
 fn lengths_allowing(pages: Int) -> List<Length> {
   Length.all.filter(length => Needs { length }.allows_length(Book { ..novel(1), pages }))
@@ -17,7 +13,7 @@ test "each book has just one length, and both ends of a range are allowed" {
 }
 
 test "large print on this shelf has to be one and the same copy" {
-  book = held_as([on_central_shelf, large_at_harbor])
+  book = held_as(novel(1), [on_central_shelf, large_at_harbor])
   needs = Needs { needs_large_print: true, reach: :here_only }
   expect needs.best_copy(book) is none
   expect Needs { ..needs, branch: :harbor }.best_copy(book) == large_at_harbor
@@ -26,16 +22,16 @@ test "large print on this shelf has to be one and the same copy" {
 }
 
 test "large print is left for those who need it, unless it's the only copy in" {
-  expect Needs {}.best_copy(held_as([large_here, on_central_shelf])) == on_central_shelf
-  expect Needs {}.best_copy(held_as([on_loan, large_here])) == large_here
+  expect Needs {}.best_copy(held_as(novel(1), [large_here, on_central_shelf])) == on_central_shelf
+  expect Needs {}.best_copy(held_as(novel(1), [on_loan, large_here])) == large_here
 }
 
 test "someone who can wait still gets the copy that's soonest to hand" {
   patient = Needs { reach: each(Reach.here_first, :any_branch) }
-  expect patient.best_copy(held_as([on_loan, large_at_harbor, large_here])) == large_here
-  expect patient.best_copy(held_as([on_loan, large_at_harbor])) == large_at_harbor
-  expect patient.best_copy(held_as([on_loan])) == on_loan
-  expect patient.best_copy(held_as([])) is none
+  expect patient.best_copy(held_as(novel(1), [on_loan, large_at_harbor, large_here])) == large_here
+  expect patient.best_copy(held_as(novel(1), [on_loan, large_at_harbor])) == large_at_harbor
+  expect patient.best_copy(held_as(novel(1), [on_loan])) == on_loan
+  expect patient.best_copy(held_as(novel(1), [])) is none
 }
 
 test "a missing copy isn't offered at any branch, though the book's other copies are" {
@@ -46,6 +42,6 @@ test "a missing copy isn't offered at any branch, though the book's other copies
   }
 
   expect needs.best_copy(novel(1)) is none and needs.best_copy(novel(2)) == on_central_shelf
-  expect needs.best_copy(held_as([on_central_shelf, large_here])) == large_here
-  expect needs.best_copy(held_as([on_central_shelf, on_loan])) == on_loan
+  expect needs.best_copy(held_as(novel(1), [on_central_shelf, large_here])) == large_here
+  expect needs.best_copy(held_as(novel(1), [on_central_shelf, on_loan])) == on_loan
 }

@@ -1,7 +1,5 @@
-import ./fixtures { borrowing, novel, on_central_shelf, written_by }
+import ./fixtures { borrowing, ids_on, novel, on_central_shelf, written_by }
 import ./leads { Link }
-
-fn Slip.ids(self) -> List<BookId> { @picks.map(pick => pick.lead.book.id) }
 
 fn candidate(book: Book, score: Int, favorite: BookId = 100) -> Pick {
   connection = borrowing([(10, [favorite, book.id])]).connections(favorite).get(book.id)
@@ -18,7 +16,7 @@ fn seven() -> List<Pick> {
 
 test "the best five go on the slip, in order of shelf mark" {
   slip = Slip.choose(seven(), [])
-  expect slip.ids() == [3, 4, 5, 6, 7]
+  expect ids_on(slip) == [3, 4, 5, 6, 7]
   expect slip.order_chosen == [7, 6, 5, 4, 3]
   expect slip.number_of(3) == 1 and slip.number_of(7) == 5 and slip.number_of(1) is none
 }
@@ -26,53 +24,54 @@ test "the best five go on the slip, in order of shelf mark" {
 test "requests follow the books that are here, with fetches and holds in one order of shelf mark" {
   waits: List<Wait> = [:hold, :here, :fetch, :here, :hold]
   slip = Slip.choose(List.filled_by(5, i => Pick { ..seven()[i], wait: waits[i] }), [])
-  expect slip.ids() == [2, 4, 1, 3, 5] and slip.number_of(1) == 3
+  expect ids_on(slip) == [2, 4, 1, 3, 5] and slip.number_of(1) == 3
 }
 
 test "an author gets one place, even if that leaves the slip short" {
   (alone, joint) = (written_by(1, ["Gaiman"]), written_by(2, ["Pratchett", "Gaiman"]))
   slip = Slip.choose([candidate(alone, 900), candidate(joint, 800), candidate(novel(3), 5)], [])
-  expect slip.ids() == [1, 3]
+  expect ids_on(slip) == [1, 3]
   expect slip.rival_of(joint) == alone
 }
 
 test "another genre gets a place from a fifth of the same, unless it's far weaker" {
-  expect Slip.choose(seven() + [candidate(novel(8, genre: :crime), 700)], []).ids()
+  expect ids_on(Slip.choose(seven() + [candidate(novel(8, genre: :crime), 700)], []))
     == [4, 5, 6, 7, 8]
-  expect Slip.choose(seven() + [candidate(novel(8, genre: :crime), 300)], []).ids()
+  expect ids_on(Slip.choose(seven() + [candidate(novel(8, genre: :crime), 300)], []))
     == [3, 4, 5, 6, 7]
 }
 
 test "each favorite gets a suggestion, however weak" {
-  expect Slip.choose(seven() + [candidate(novel(8), 1, favorite: 200)], []).ids() == [4, 5, 6, 7, 8]
+  expect ids_on(Slip.choose(seven() + [candidate(novel(8), 1, favorite: 200)], []))
+    == [4, 5, 6, 7, 8]
 }
 
 test "kept books have their places first, and the last of them gives way" {
-  expect Slip.choose(seven(), [1, 2]).ids() == [1, 2, 5, 6, 7]
-  expect Slip.choose(seven(), [1, 7, 6, 5, 3, 4]).ids() == [1, 3, 5, 6, 7]
+  expect ids_on(Slip.choose(seven(), [1, 2])) == [1, 2, 5, 6, 7]
+  expect ids_on(Slip.choose(seven(), [1, 7, 6, 5, 3, 4])) == [1, 3, 5, 6, 7]
 }
 
 test "keeping a book that isn't a candidate does nothing" {
-  expect Slip.choose(seven(), [42]).ids() == [3, 4, 5, 6, 7]
-  expect Slip.choose([], [42]).ids() == []
+  expect ids_on(Slip.choose(seven(), [42])) == [3, 4, 5, 6, 7]
+  expect ids_on(Slip.choose([], [42])) == []
 }
 
 test "the best book gives way if its author wrote all that the other favorite has" {
   (best, only) = (written_by(8, ["Tey"]), written_by(9, ["Tey"]))
   both = [candidate(best, 5000), candidate(only, 1, favorite: 200)]
-  expect Slip.choose(seven() + both, []).ids() == [4, 5, 6, 7, 9]
+  expect ids_on(Slip.choose(seven() + both, [])) == [4, 5, 6, 7, 9]
 
   // It stays if only one favorite can have a suggestion anyway, or if it's being kept.
-  expect Slip.choose(both, []).ids() == [8]
-  expect Slip.choose(seven() + both, [8]).ids() == [4, 5, 6, 7, 8]
+  expect ids_on(Slip.choose(both, [])) == [8]
+  expect ids_on(Slip.choose(seven() + both, [8])) == [4, 5, 6, 7, 8]
 }
 
 fn Pick.as_fetch(self) -> Pick { Pick { ..self, wait: :fetch, step: 3 } }
 
 test "variety lifts no book over an earlier step, even if its favorite goes without" {
   only = candidate(novel(8, genre: :crime), 5000, favorite: 200).as_fetch()
-  expect Slip.choose(seven() + [only], []).ids() == [3, 4, 5, 6, 7]
-  expect Slip.choose(seven() + [only], [8]).ids() == [4, 5, 6, 7, 8]
+  expect ids_on(Slip.choose(seven() + [only], [])) == [3, 4, 5, 6, 7]
+  expect ids_on(Slip.choose(seven() + [only], [8])) == [4, 5, 6, 7, 8]
 }
 
 test "the best book gives way for the other favorite's sake only within its own step" {
