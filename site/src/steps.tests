@@ -1,5 +1,6 @@
 // What a librarian does at the desk, for the page's tests.
 import test_tabs { BrowserTab, css, open_tab }
+import ./rules/book { Book }
 import ./rules/visit { Slot }
 import ./sample/borrowers { made_up_histories }
 import ./sample/catalog { titled }
@@ -59,6 +60,10 @@ pub fn copy_slip_text(tab: BrowserTab) -> Text {
 pub fn copy_slip_blocks(tab: BrowserTab) -> List<Text> {
   text = copy_slip_text(tab)
   text.split_text("\n\n").list().map(block => "{block}")
+}
+
+pub fn books_at(tab: BrowserTab, selector: Str) -> List<Book> {
+  tab.texts(css(selector)).map(title => titled(title))
 }
 
 // The numbered books.
