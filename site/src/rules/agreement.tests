@@ -7,17 +7,18 @@ import ./finder { Findings, search }
 import ./fixtures { crowded_books, crowded_histories, some_needs, some_patron }
 import ./histories { Histories }
 import ./leads { Library }
+import ./line { Line }
 import ./model { Model, ReadAlike, copies_for, expect_fair_slip, is_here, spares_after }
 import ./needs { Needs }
 import ./patron { Patron }
 
-fn expect_agreement(findings: Findings, expected: [ReadAlike], needs: Needs, kept: [Book]) {
+fn expect_agreement(findings: Findings, expected: [ReadAlike], needs: Needs, front: [Book]) {
   expect findings.leads.sorted_by(lead => lead.book.id).map(lead => {
     (lead.book.id, lead.reason.named.id, lead.reason.via.id, lead.is_doubtful)
   }) == expected.map(it => (it.book.id, it.favorite.id, it.via.id, it.is_ruled_out))
 
   slip = findings.slip.picks.map(pick => (pick.lead.book, pick.lead.reason.named))
-  expect_fair_slip(slip, expected, needs, kept)
+  expect_fair_slip(slip, expected, needs, front)
   for pick in findings.slip.picks {
     expect copies_for(pick.lead.book, needs).has(pick.holding)
     expect pick.is_request() != is_here(pick.lead.book, needs)
@@ -49,7 +50,7 @@ test "the leads are just those that the brief describes, and the slip keeps its 
     if choice % 3 == 0 { patron.declined.push(book) } else { patron.also_read.push(book) }
   }
 
-  findings = search(library, patron, needs, [])
+  findings = search(library, patron, needs, Line {})
   expect_agreement(findings, Model(books, made_up_histories()).read_alikes(patron), needs, [])
   expect findings.slip.picks.size == 5
     or not books.any(book => findings.verdict(book) is :spare | :runner_up | :too_slow(none))
@@ -64,14 +65,14 @@ test "they agree in small libraries too, where authors, series and thin connecti
     (patron, needs) = (some_patron(catalog, edit rng), some_needs(catalog, edit rng))
     library = Library { books: catalog, histories: Histories(histories) }
     expected = Model(catalog, histories).read_alikes(patron)
-    expect_agreement(search(library, patron, needs, []), expected, needs, [])
+    expect_agreement(search(library, patron, needs, Line {}), expected, needs, [])
 
-    kept = catalog.filter(_ => rng.below(4) == 0)
+    front = catalog.filter(_ => rng.below(4) == 0)
     expect_agreement(
-      search(library, patron, needs, kept.map(book => book.id)),
+      search(library, patron, needs, Line { front: front.map(book => book.id) }),
       expected,
       needs,
-      kept,
+      front,
     )
   }
 }

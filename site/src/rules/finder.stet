@@ -2,12 +2,12 @@
 // are the brief's rules.
 import ./book { Book, BookId, Branch, Holding }
 import ./leads { Lead, Library, is_sound, leads_hide_thin_connections }
+import ./line { Line, has_its_turn, has_none_ahead, is_partly_ahead, is_served_or_blocked }
 import ./needs { Length, Needs, Reach, Wait }
 import ./patron { Bar, Patron, is_new_to, is_right_volume_for }
 import ./read_alikes { is_read_alike, is_ruled_out }
 import ./slip {
-  Line, Pick, Slip, are_mixed, exclude_each_other, has_its_turn, has_none_ahead, here_step,
-  is_one_sided, is_partly_ahead, is_served_or_blocked, is_spare_or_outscored,
+  Pick, Slip, are_mixed, exclude_each_other, here_step, is_one_sided, is_spare_or_outscored,
 }
 
 // `slip` has just the numbered books, so nothing that keeps or counts those can see a spare.
@@ -19,13 +19,7 @@ pub data Findings {
   spares: List<Pick>,
 }
 
-pub fn search(
-  library: Library,
-  patron: Patron,
-  needs: Needs,
-  kept: [BookId],
-  staying: [BookId] = [],
-) -> Findings {
+pub fn search(library: Library, patron: Patron, needs: Needs, line: Line) -> Findings {
   spec picks = result.slip.picks
 
   // No suggestion rests on fewer real borrowers than the privacy threshold.
@@ -80,9 +74,7 @@ pub fn search(
     pick.wait == wait_at(pick.holding, needs.branch) and pick.wait == soonest(pick.lead.book, needs)
   }
 
-  // The books in `kept` get their places first, in that order, if they would do. The rest go by
-  // step, and those in `staying` first within theirs.
-  spec line = Line { kept, staying }
+  // The books that would do get their places in the order of `line`.
   claim every pick in picks { pick.step == step_of(pick.lead.book, patron, needs) }
   claim every lead in result.leads {
     if would_do(lead, needs) {
@@ -117,7 +109,7 @@ pub fn search(
   }
 
   // The numbered books and their order are chosen with no regard to spares.
-  claim result.slip == Slip.choose(result.candidates(), kept, staying: staying)
+  claim result.slip == Slip.choose(result.candidates(), line)
 
   // There are at most two spares, and none while a numbered place is empty.
   spec spares = result.spares
@@ -157,7 +149,7 @@ pub fn search(
 
   leads = library.leads_for(patron)
   candidates = leads.filter_map(lead => as_pick(lead, patron, needs))
-  slip = Slip.choose(candidates, kept, staying: staying)
+  slip = Slip.choose(candidates, line)
   Findings { patron, needs, leads, slip, spares: slip.spares_from(candidates) }
 }
 
@@ -168,12 +160,11 @@ pub proof fn search_hides_thin_connections(
   other: Library,
   patron: Patron,
   needs: Needs,
-  kept: [BookId],
-  staying: [BookId],
+  line: Line,
 ) {
   require one.books == other.books, one.histories.differ_only_thinly(other.histories)
-  claim if search(one, patron, needs, kept, staying: staying) returns first
-      and search(other, patron, needs, kept, staying: staying) returns second {
+  claim if search(one, patron, needs, line) returns first
+      and search(other, patron, needs, line) returns second {
     identical(first, second)
   }
 
@@ -182,7 +173,7 @@ pub proof fn search_hides_thin_connections(
 
 // The slip that these books would make with no others, taking their places in this order.
 pub fn Findings.slip_of(self, books: [BookId]) -> Slip {
-  Slip.choose(@candidates().filter(pick => books.has(pick.lead.book.id)), books)
+  Slip.choose(@candidates().filter(pick => books.has(pick.lead.book.id)), Line { front: books })
 }
 
 // Some book fits that didn't `before`, and belongs ahead of a request that was on the slip then.

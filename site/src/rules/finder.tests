@@ -8,18 +8,18 @@ import ./needs { MissingCopy }
 test "a series whose first volume is out isn't offered at its second" {
   (first, second) = (held_as(in_series(1, "Saga", 1), [on_loan]), in_series(2, "Saga", 2))
   (library, patron) = (library_of([first, second]), Patron { loved: [favorite] })
-  findings = search(library, patron, Needs { reach: :here_only }, [second.id])
+  findings = search(library, patron, Needs { reach: :here_only }, Line { front: [second.id] })
   expect ids_on(findings.slip) == []
   expect findings.verdict(first) == :not_on_shelf
   expect findings.verdict(second) == :barred(:later_volume)
-  expect ids_on(search(library, patron, Needs { reach: :any_branch }, []).slip) == [1]
+  expect ids_on(search(library, patron, Needs { reach: :any_branch }, Line {}).slip) == [1]
 }
 
 test "a book that the filters drop doesn't use up its author's place" {
   library = library_of([Book { ..written_by(1, ["Tey"]), pages: 900 }, written_by(2, ["Tey"])])
   patron = Patron { loved: [favorite] }
-  expect ids_on(search(library, patron, Needs {}, []).slip) == [1]
-  expect ids_on(search(library, patron, Needs { length: :medium }, []).slip) == [2]
+  expect ids_on(search(library, patron, Needs {}, Line {}).slip) == [1]
+  expect ids_on(search(library, patron, Needs { length: :medium }, Line {}).slip) == [2]
 }
 
 test "every book that's left off the slip has its reason" {
@@ -27,7 +27,8 @@ test "every book that's left off the slip has its reason" {
     novel(1), written_by(2, ["Author 1"]), Book { ..novel(3), pages: 900 }, novel(4), novel(5),
     novel(6), novel(7), novel(8), written_by(9, ["Author 8"]), novel(10), novel(11),
   ]
-  findings = search(library_of(books), Patron { loved: [favorite] }, Needs { length: :medium }, [])
+  findings =
+    search(library_of(books), Patron { loved: [favorite] }, Needs { length: :medium }, Line {})
   expect books.map(book => findings.verdict(book)) == [
     Verdict.on_slip(1), :same_author(books[0]), :wrong_length, :on_slip(2), :on_slip(3),
     :on_slip(4), :on_slip(5), :spare, :runner_up, :spare, :runner_up,
@@ -43,16 +44,17 @@ test "large print that's out is told apart from large print that was never bough
     held_as(novel(3), [on_central_shelf, large_here]),
   ]
   needs = Needs { needs_large_print: true, reach: :here_only }
-  findings = search(library_of(books), Patron { loved: [favorite] }, needs, [])
+  findings = search(library_of(books), Patron { loved: [favorite] }, needs, Line {})
   expect books.map(book => findings.verdict(book))
     == [Verdict.no_large_print, :not_on_shelf, :on_slip(1)]
   expect findings.slip.picks[0].shelf_mark() == "LP FIC 3"
 }
 
-test "a book that's closer to the one she gave up on stays off, even if it was kept" {
+test "a book that's closer to the one she gave up on stays off, even at the front of the line" {
   books = [novel(0), novel(1), novel(2)]
   library = Library { books, histories: borrowing([(10, [0, 1]), (40, [2, 1]), (2000, [])]) }
-  findings = search(library, Patron { loved: [books[0]], gave_up: books[2] }, Needs {}, [1])
+  findings =
+    search(library, Patron { loved: [books[0]], gave_up: books[2] }, Needs {}, Line { front: [1] })
   expect ids_on(findings.slip) == [] and findings.verdict(books[1]) == :doubtful
 }
 
@@ -67,10 +69,10 @@ test "Here first takes books that are here and next volumes, then fetches, then 
     novel(6),
   ])
   patron = Patron { loved: [loved] }
-  expect search(library, patron, Needs {}, []).slip.order_chosen == [5, 6, 3, 4, 1]
-  expect search(library, patron, Needs { reach: :any_branch }, []).slip.order_chosen
+  expect search(library, patron, Needs {}, Line {}).slip.order_chosen == [5, 6, 3, 4, 1]
+  expect search(library, patron, Needs { reach: :any_branch }, Line {}).slip.order_chosen
     == [1, 2, 3, 4, 5]
-  expect search(library, patron, Needs { reach: :here_only }, []).slip.order_chosen == [6]
+  expect search(library, patron, Needs { reach: :here_only }, Line {}).slip.order_chosen == [6]
 }
 
 test "a book is said to be left off for sooner ones only if they are what kept it off" {
@@ -82,7 +84,7 @@ test "a book is said to be left off for sooner ones only if they are what kept i
     held_as(written_by(8, ["Author 1"]), [at_harbor]),
   ]
   (library, patron) = (library_of(here + away), Patron { loved: [favorite] })
-  findings = search(library, patron, Needs {}, [])
+  findings = search(library, patron, Needs {}, Line {})
   expect away.map(book => findings.verdict(book))
     == [Verdict.on_slip(5), :runner_up, :too_slow(none), :too_slow(here[0])]
 
@@ -90,7 +92,8 @@ test "a book is said to be left off for sooner ones only if they are what kept i
   expect findings.verdict(away[1], hand_picked: [away[0]]) == :too_slow(none)
   expect findings.verdict(away[3], hand_picked: [here[0]]) == :same_author(here[0])
   expect findings.verdict(away[2], hand_picked: here + [away[0]]) == :runner_up
-  expect search(library, patron, Needs { reach: :any_branch }, []).verdict(away[2]) == :runner_up
+  expect search(library, patron, Needs { reach: :any_branch }, Line {}).verdict(away[2])
+    == :runner_up
 }
 
 test "a missing copy is given as the reason only if it would have done" {
@@ -100,7 +103,7 @@ test "a missing copy is given as the reason only if it would have done" {
     library_of(books),
     Patron { loved: [favorite] },
     Needs { missing, reach: :here_only },
-    [],
+    Line {},
   )
   expect books.map(book => findings.verdict(book)) == [Verdict.missing, :not_on_shelf]
 }

@@ -138,14 +138,14 @@ pub fn owed_a_place(line: [Book], found: [ReadAlike], needs: Needs) -> List<Book
   placed
 }
 
-// `slip` has each suggestion and the favorite that it's credited to, and `kept` the books that were
-// to stay on it. Those in `beside` were only to stay beside a hand-picked book, and outrank no
+// `slip` has each suggestion and the favorite that it's credited to, and `front` the books that
+// were to go first. Those in `beside` were only to stay beside a hand-picked book, and outrank no
 // step.
 pub fn expect_fair_slip(
   slip: [(Book, Book)],
   found: [ReadAlike],
   needs: Needs,
-  kept: [Book],
+  front: [Book],
   beside: [Book] = [],
 ) {
   usable = usable_of(found, needs)
@@ -157,16 +157,16 @@ pub fn expect_fair_slip(
   left_over = usable.filter(it => not slip.any(((book, _)) => share_an_author(book, it.book)))
   expect slip.size == 5 or (slip.size < 5 and left_over.is_empty())
 
-  // No book is left off for one of a later step, unless that was to stay.
+  // No book is left off for one of a later step, unless that was to go first.
   placed = usable.filter(it => slip.has((it.book, it.favorite)))
   for left in usable {
-    ahead = placed.filter(it => kept.has(it.book) or it.step(needs) <= left.step(needs))
+    ahead = placed.filter(it => front.has(it.book) or it.step(needs) <= left.step(needs))
     expect ahead.size == 5 or ahead.any(it => share_an_author(it.book, left.book))
   }
 
   // Any two favorites could have had a suggestion each, if one was on offer beside those that
   // stayed, in the earliest step that had any.
-  staying = placed.filter(it => kept.has(it.book) or beside.has(it.book))
+  staying = placed.filter(it => front.has(it.book) or beside.has(it.book))
   open = usable.filter(it => not staying.any(other => share_an_author(it.book, other.book)))
   free = open.filter(it => open.all(other => it.step(needs) <= other.step(needs)))
   could_mix = staying.size < 5 and (staying + free).any(first => {

@@ -1,4 +1,5 @@
 import ../sample/borrowers { sample_library }
+import ./line { Line }
 
 test "a scale gives equal room to equal ratios" {
   scale = Scale { low: 10.0, high: 1000.0, start: 200.0, end: 0.0 }
@@ -9,7 +10,7 @@ test "every dot in the sample is in the frame, and above the upper line just if 
   set_time_limit(120s)
   library = sample_library()
   for favorite in library.books {
-    for dot in dots_for(favorite, library, Slip.choose([], [])) {
+    for dot in dots_for(favorite, library, Slip.choose([], Line {})) {
       expect across.start < dot.at.x < across.end and up.end < dot.at.y < up.start
       (left, right) = line_of_lift(dot.connection, 1.5)
       line_y = left.y + (right.y - left.y) * (dot.at.x - left.x) / (right.x - left.x)

@@ -5,6 +5,7 @@ import ./finder { search }
 import ./fixtures { crowded_books, crowded_histories, some_needs, some_patron }
 import ./histories { Histories }
 import ./leads { Library }
+import ./line { Line }
 import ./plot { dots_for }
 import ./shelving { shelve }
 
@@ -31,7 +32,7 @@ test "nothing changes if each thinly shared pair is borrowed by two people inste
     Library { books, histories: Histories(apart) },
   )
   (patron, needs) = (some_patron(books, edit rng), some_needs(books, edit rng))
-  (seen, twin) = (search(one, patron, needs, []), search(other, patron, needs, []))
+  (seen, twin) = (search(one, patron, needs, Line {}), search(other, patron, needs, Line {}))
   expect seen == twin and shelve(seen) == shelve(twin)
   expect one.histories.loan_count() == other.histories.loan_count()
   for book in books {

@@ -1,5 +1,6 @@
 import ./finder { search }
 import ./fixtures { favorite, held_as, library_of, novel, on_loan }
+import ./line { Line }
 import ./needs { Needs }
 import ./patron { Patron }
 
@@ -8,7 +9,7 @@ const ids: List<Int> = List.filled_by(40, i => 10 + i)
 
 test "a full shelf drops the weakest leads, but never one that's on the slip" {
   library = library_of(ids.reversed().map(id => novel(id)))
-  shelf = shelve(search(library, Patron { loved: [favorite] }, Needs {}, [10]))
+  shelf = shelve(search(library, Patron { loved: [favorite] }, Needs {}, Line { front: [10] }))
   expect shelf.map(it => it.book.id) == [10] + ids[11..]
   expect shelf.filter_map(it => it.number) == [1, 2, 3, 4, 5]
   expect shelf.filter(it => it.standing == :chosen).map(it => it.book.id) == [10, 46, 47, 48, 49]
@@ -16,7 +17,8 @@ test "a full shelf drops the weakest leads, but never one that's on the slip" {
 
 test "nor does it drop a spare, however many stronger leads are out" {
   books = ids.map(id => if id < 18 { novel(id) } else { held_as(novel(id), [on_loan]) })
-  shelf = shelve(search(library_of(books.reversed()), Patron { loved: [favorite] }, Needs {}, []))
+  shelf =
+    shelve(search(library_of(books.reversed()), Patron { loved: [favorite] }, Needs {}, Line {}))
   expect shelf.map(it => it.book.id) == ids[1..8].list() + ids[17..]
   expect shelf.filter(it => it.standing == :ready).map(it => it.book.id) == [11, 12]
 }

@@ -1,6 +1,9 @@
 // Chooses five varied suggestions from those that would do, and a spare or two.
 import ./book { Book, BookId, Holding }
 import ./leads { Lead }
+import ./line {
+  Line, has_its_turn, has_none_ahead, is_partly_ahead, is_placed_or_beaten, is_served_or_blocked,
+}
 import ./needs { Wait }
 
 part proofs/turns
@@ -31,9 +34,8 @@ pub type Slip { pub readonly picks: List<Pick>, pub readonly order_chosen: List<
     every j in 0..i { @picks[j].wait == :here or @picks[i].wait != :here }
   }
 
-// Fills the slip one place at a time. The books in `kept` get theirs first, in that order, and
-// the rest a step at a time. Those in `staying` only go first within their step.
-pub fn Slip.choose(candidates: [Pick], kept: [BookId], staying: [BookId] = []) -> Slip {
+// Fills the slip one place at a time, in the order of `line`.
+pub fn Slip.choose(candidates: [Pick], line: Line) -> Slip {
   claim every pick in result.picks { candidates.has(pick) }
 
   // A place is only left empty if nothing could fill it.
@@ -41,7 +43,6 @@ pub fn Slip.choose(candidates: [Pick], kept: [BookId], staying: [BookId] = []) -
     every candidate in candidates { result.rival_of(candidate.lead.book) is not none }
   }
 
-  spec line = Line { kept, staying }
   claim every candidate in candidates {
     has_its_turn(candidate.lead.book, candidate.step, result.picks, line)
   }
@@ -67,7 +68,7 @@ pub fn Slip.choose(candidates: [Pick], kept: [BookId], staying: [BookId] = []) -
   while slip.picks.size < slip_size {
     invariant every candidate in candidates { slip.is_fair_to(candidate, candidates, line) }
 
-    best = slip.next_pick(candidates, kept, staying) else break
+    best = slip.next_pick(candidates, line) else break
     spec before = slip
     slip.add(best)
     prove every candidate in candidates { slip.is_fair_to(candidate, candidates, line) } by {
@@ -90,15 +91,15 @@ pub fn Slip.choose(candidates: [Pick], kept: [BookId], staying: [BookId] = []) -
   slip
 }
 
-fn Slip.next_pick(self, candidates: [Pick], kept: [BookId], staying: [BookId]) -> Pick? {
+fn Slip.next_pick(self, candidates: [Pick], line: Line) -> Pick? {
   claim (result is none) == every other in candidates { @rival_of(other.lead.book) is not none }
   claim if result is some(best) { candidates.has(best) and @is_open_to(best) }
   claim if result is some(best) {
-    every other in candidates { @prefers(best, other, candidates, Line { kept, staying }) }
+    every other in candidates { @prefers(best, other, candidates, line) }
   }
 
   open = candidates.filter(candidate => @rival_of(candidate.lead.book) is none)
-  open.max_by(candidate => @priority(candidate, candidates, kept, staying))
+  open.max_by(candidate => @priority(candidate, candidates, line))
 }
 
 fn Slip.add(edit self, pick: Pick) {
@@ -117,19 +118,18 @@ fn Slip.priority(
   self,
   candidate: Pick,
   candidates: [Pick],
-  kept: [BookId],
-  staying: [BookId],
+  line: Line,
 ) -> (Int, Int, Int, Bool, Int) {
   spec id = candidate.lead.book.id
-  claim (result.0 > -kept.size) == kept.has(id) and result.0 >= -kept.size
-  claim result.0 == -(kept.find(id) else kept.size) and result.1 == -candidate.step
-  claim (result.2 > -staying.size) == staying.has(id) and result.2 >= -staying.size
-  claim result.2 == -(staying.find(id) else staying.size)
+  claim (result.0 > -line.front.size) == line.front.has(id) and result.0 >= -line.front.size
+  claim result.0 == -(line.front.find(id) else line.front.size) and result.1 == -candidate.step
+  claim (result.2 > -line.kept.size) == line.kept.has(id) and result.2 >= -line.kept.size
+  claim result.2 == -(line.kept.find(id) else line.kept.size)
   claim result.3 == @helps_balance(candidate, candidates)
 
   lead = candidate.lead
-  place_in_line = kept.find(lead.book.id) else kept.size
-  place_in_step = staying.find(lead.book.id) else staying.size
+  place_in_front = line.front.find(lead.book.id) else line.front.size
+  place_in_step = line.kept.find(lead.book.id) else line.kept.size
   same_genre = @picks.count(pick => pick.lead.book.genre == lead.book.genre)
   same_favorite = count_from_favorite(@picks, lead)
   varied_score = lead.score * 100 / (100 + 50 * same_genre + 20 * same_favorite)
@@ -139,7 +139,7 @@ fn Slip.priority(
     same_favorite == 0
   }
 
-  (-place_in_line, -candidate.step, -place_in_step, helps_balance, varied_score)
+  (-place_in_front, -candidate.step, -place_in_step, helps_balance, varied_score)
 }
 
 // A book of the same step, from another favorite, could go on the slip beside this one.
@@ -320,7 +320,7 @@ pub spec fn exclude_each_other(first: Book, second: Book) -> Bool {
   first.id == second.id or any author in first.authors { second.authors.has(author) }
 }
 
-spec fn share_favorite(first: Lead, second: Lead) -> Bool {
+pub spec fn share_favorite(first: Lead, second: Lead) -> Bool {
   first.reason.named.id == second.reason.named.id
 }
 
@@ -343,53 +343,6 @@ pub spec fn is_one_sided(picks: [Pick]) -> Bool {
 spec fn count_sharing_favorite(pick: Pick, first: [Pick], second: [Pick]) -> Int {
   first.count(other => share_favorite(other.lead, pick.lead))
     + second.count(other => share_favorite(other.lead, pick.lead))
-}
-
-pub spec data Line { kept: [BookId], staying: [BookId] }
-
-// The kept books come first, and then each step, with the books that are staying at its head.
-pub spec fn Line.place_of(self, book: Book, step: Int) -> (Int, Int, Int) {
-  (@kept.find(book.id) else @kept.size, step, @staying.find(book.id) else @staying.size)
-}
-
-pub spec fn Line.has_no_later(self, pick: Pick, book: Book, step: Int) -> Bool {
-  @place_of(pick.lead.book, pick.step) <= @place_of(book, step)
-}
-
-// It gets its place before the books of this step begin to compete.
-pub spec fn Line.has_ahead(self, pick: Pick, step: Int) -> Bool {
-  id = pick.lead.book.id
-  @kept.has(id) or pick.step < step or (pick.step == step and @staying.has(id))
-}
-
-pub spec fn has_none_ahead(picks: [Pick], step: Int, line: Line) -> Bool {
-  every pick in picks { not line.has_ahead(pick, step) }
-}
-
-spec fn is_placed_or_beaten(book: Book, step: Int, picks: [Pick], line: Line) -> Bool {
-  any pick in picks {
-    exclude_each_other(pick.lead.book, book) and line.has_no_later(pick, book, step)
-  }
-}
-
-// It's on the slip, unless books that are no later in line have its author's place, or all five.
-pub spec fn has_its_turn(book: Book, step: Int, picks: [Pick], line: Line) -> Bool {
-  is_placed_or_beaten(book, step, picks, line)
-    or (picks.size == 5 and every pick in picks { line.has_no_later(pick, book, step) })
-}
-
-// Its favorite has a suggestion, or a book that's ahead of its step has its author's place.
-pub spec fn is_served_or_blocked(lead: Lead, step: Int, picks: [Pick], line: Line) -> Bool {
-  any pick in picks {
-    share_favorite(pick.lead, lead)
-      or (line.has_ahead(pick, step) and exclude_each_other(pick.lead.book, lead.book))
-  }
-}
-
-// Some of the slip's places are held by books that are ahead of this step, but not all five.
-pub spec fn is_partly_ahead(picks: [Pick], step: Int, line: Line) -> Bool {
-  (any pick in picks { line.has_ahead(pick, step) })
-    and (picks.size < 5 or any pick in picks { not line.has_ahead(pick, step) })
 }
 
 // It's a spare, unless spares that score at least as well have its author's place, or both places.

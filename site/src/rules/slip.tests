@@ -15,7 +15,7 @@ fn seven() -> List<Pick> {
 }
 
 test "the best five go on the slip, in order of shelf mark" {
-  slip = Slip.choose(seven(), [])
+  slip = Slip.choose(seven(), Line {})
   expect ids_on(slip) == [3, 4, 5, 6, 7]
   expect slip.order_chosen == [7, 6, 5, 4, 3]
   expect slip.number_of(3) == 1 and slip.number_of(7) == 5 and slip.number_of(1) is none
@@ -23,55 +23,57 @@ test "the best five go on the slip, in order of shelf mark" {
 
 test "requests follow the books that are here, with fetches and holds in one order of shelf mark" {
   waits: List<Wait> = [:hold, :here, :fetch, :here, :hold]
-  slip = Slip.choose(List.filled_by(5, i => Pick { ..seven()[i], wait: waits[i] }), [])
+  slip = Slip.choose(List.filled_by(5, i => Pick { ..seven()[i], wait: waits[i] }), Line {})
   expect ids_on(slip) == [2, 4, 1, 3, 5] and slip.number_of(1) == 3
 }
 
 test "an author gets one place, even if that leaves the slip short" {
   (alone, joint) = (written_by(1, ["Gaiman"]), written_by(2, ["Pratchett", "Gaiman"]))
-  slip = Slip.choose([candidate(alone, 900), candidate(joint, 800), candidate(novel(3), 5)], [])
+  slip =
+    Slip.choose([candidate(alone, 900), candidate(joint, 800), candidate(novel(3), 5)], Line {})
   expect ids_on(slip) == [1, 3]
   expect slip.rival_of(joint) == alone
 }
 
 test "another genre gets a place from a fifth of the same, unless it's far weaker" {
-  expect ids_on(Slip.choose(seven() + [candidate(novel(8, genre: :crime), 700)], []))
+  expect ids_on(Slip.choose(seven() + [candidate(novel(8, genre: :crime), 700)], Line {}))
     == [4, 5, 6, 7, 8]
-  expect ids_on(Slip.choose(seven() + [candidate(novel(8, genre: :crime), 300)], []))
+  expect ids_on(Slip.choose(seven() + [candidate(novel(8, genre: :crime), 300)], Line {}))
     == [3, 4, 5, 6, 7]
 }
 
 test "each favorite gets a suggestion, however weak" {
-  expect ids_on(Slip.choose(seven() + [candidate(novel(8), 1, favorite: 200)], []))
+  expect ids_on(Slip.choose(seven() + [candidate(novel(8), 1, favorite: 200)], Line {}))
     == [4, 5, 6, 7, 8]
 }
 
-test "kept books have their places first, and the last of them gives way" {
-  expect ids_on(Slip.choose(seven(), [1, 2])) == [1, 2, 5, 6, 7]
-  expect ids_on(Slip.choose(seven(), [1, 7, 6, 5, 3, 4])) == [1, 3, 5, 6, 7]
+test "the books at the front of the line have their places first, and the last of them gives way" {
+  expect ids_on(Slip.choose(seven(), Line { front: [1, 2] })) == [1, 2, 5, 6, 7]
+  expect ids_on(Slip.choose(seven(), Line { front: [1, 7, 6, 5, 3, 4] })) == [1, 3, 5, 6, 7]
 }
 
-test "keeping a book that isn't a candidate does nothing" {
-  expect ids_on(Slip.choose(seven(), [42])) == [3, 4, 5, 6, 7]
-  expect ids_on(Slip.choose([], [42])) == []
+test "a book that isn't a candidate gets no place, even at the front of the line" {
+  expect ids_on(Slip.choose(seven(), Line { front: [42] })) == [3, 4, 5, 6, 7]
+  expect ids_on(Slip.choose([], Line { front: [42] })) == []
 }
 
 test "the best book gives way if its author wrote all that the other favorite has" {
   (best, only) = (written_by(8, ["Tey"]), written_by(9, ["Tey"]))
   both = [candidate(best, 5000), candidate(only, 1, favorite: 200)]
-  expect ids_on(Slip.choose(seven() + both, [])) == [4, 5, 6, 7, 9]
+  expect ids_on(Slip.choose(seven() + both, Line {})) == [4, 5, 6, 7, 9]
 
-  // It stays if only one favorite can have a suggestion anyway, or if it's being kept.
-  expect ids_on(Slip.choose(both, [])) == [8]
-  expect ids_on(Slip.choose(seven() + both, [8])) == [4, 5, 6, 7, 8]
+  // It stays if only one favorite can have a suggestion anyway, or if it's at the front of the
+  // line.
+  expect ids_on(Slip.choose(both, Line {})) == [8]
+  expect ids_on(Slip.choose(seven() + both, Line { front: [8] })) == [4, 5, 6, 7, 8]
 }
 
 fn Pick.as_fetch(self) -> Pick { Pick { ..self, wait: :fetch, step: 3 } }
 
 test "variety lifts no book over an earlier step, even if its favorite goes without" {
   only = candidate(novel(8, genre: :crime), 5000, favorite: 200).as_fetch()
-  expect ids_on(Slip.choose(seven() + [only], [])) == [3, 4, 5, 6, 7]
-  expect ids_on(Slip.choose(seven() + [only], [8])) == [4, 5, 6, 7, 8]
+  expect ids_on(Slip.choose(seven() + [only], Line {})) == [3, 4, 5, 6, 7]
+  expect ids_on(Slip.choose(seven() + [only], Line { front: [8] })) == [4, 5, 6, 7, 8]
 }
 
 test "the best book gives way for the other favorite's sake only within its own step" {
@@ -80,20 +82,20 @@ test "the best book gives way for the other favorite's sake only within its own 
     candidate(written_by(9, ["Tey"]), 1, favorite: 200),
     candidate(novel(10), 1, favorite: 200).as_fetch(),
   )
-  expect Slip.choose(seven() + [best, only, away], []).order_chosen == [7, 9, 6, 5, 4]
-  expect Slip.choose(seven() + [best, only.as_fetch()], []).order_chosen == [8, 7, 6, 5, 4]
+  expect Slip.choose(seven() + [best, only, away], Line {}).order_chosen == [7, 9, 6, 5, 4]
+  expect Slip.choose(seven() + [best, only.as_fetch()], Line {}).order_chosen == [8, 7, 6, 5, 4]
 }
 
 test "when two hand-picked books need a place, a favorite's only suggestion is spared both times" {
-  (only, by_hand) = (candidate(novel(8), 1, favorite: 200), Slip.choose(seven()[..2], []))
-  slip = Slip.choose(seven() + [only], [7, 6, 5, 8, 4])
+  (only, by_hand) = (candidate(novel(8), 1, favorite: 200), Slip.choose(seven()[..2], Line {}))
+  slip = Slip.choose(seven() + [only], Line { front: [7, 6, 5, 8, 4] })
   expect slip.staying_beside(by_hand).map(pick => pick.lead.book.id) == [7, 6, 8]
 }
 
 // The spares for a slip that has books 1 to 5, when these are on offer too.
 fn spares_among(others: List<Pick>) -> List<BookId> {
   five = seven()[..5].list()
-  Slip.choose(five, []).spares_from(five + others).map(pick => pick.lead.book.id)
+  Slip.choose(five, Line {}).spares_from(five + others).map(pick => pick.lead.book.id)
 }
 
 test "the spares are the best two of the rest, in order of shelf mark" {

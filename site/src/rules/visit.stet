@@ -2,6 +2,7 @@
 import ./book { Book, BookId }
 import ./finder { Findings, can_have, is_next_volume, search, wait_at, would_do }
 import ./leads { Library }
+import ./line { Line }
 import ./needs { Needs }
 import ./patron { Patron, is_finished, is_new_to }
 import ./slip { Pick, Slip, exclude_each_other }
@@ -119,26 +120,27 @@ pub fn Visit.patron(self) -> Patron {
   }
 }
 
-// The books that get their places on the slip first, in this order, if they fit.
-fn Visit.line(self) -> List<BookId> {
+fn Visit.line(self) -> Line {
+  spec front = result.front
   claim every at in 0..@hand_picked.size {
     every id: BookId {
-      if (result.find(id) else result.size) <= (result.find(@hand_picked[at].id) else result.size) {
+      if (front.find(id) else front.size) <= (front.find(@hand_picked[at].id) else front.size) {
         id == @hand_picked[at].id or @goes_first(id, at)
       }
     }
   }
 
-  claim every id in result { @holds_place_for(id) }
+  claim every id in front { @holds_place_for(id) }
+  claim result.kept == @kept
 
   by_hand = @hand_picked.map(book => book.id)
-  if @has_just_struck { return @kept + by_hand }
-  if @is_kept_by_striking { by_hand + @kept } else { by_hand }
+  if @has_just_struck { return Line { front: @kept + by_hand, kept: @kept } }
+  Line { front: if @is_kept_by_striking { by_hand + @kept } else { by_hand }, kept: @kept }
 }
 
 // The slip for this visit. These claims are the search's, in terms of what was said at the desk.
 pub fn Visit.findings(self, library: Library, needs: Needs) -> Findings {
-  claim result == search(library, @patron(), needs, @line(), staying: @kept)
+  claim result == search(library, @patron(), needs, @line())
   spec offered = result.slip.picks + result.spares
   claim every pick in offered {
     not @mentions(pick.lead.book.id) and @is_favorite(pick.lead.reason.named)
@@ -176,14 +178,15 @@ pub fn Visit.findings(self, library: Library, needs: Needs) -> Findings {
   }
 
   patron = @patron()
-  found = search(library, patron, needs, @line(), staying: @kept)
+  found = search(library, patron, needs, @line())
   prove every pick in found.slip.picks + found.spares { not @mentions(pick.lead.book.id) } by {
     mentioned_is_not_new(self, patron, pick.lead.book)
   }
 
-  // Only a book with a place in line, or one of the earliest step, can be ahead of one that's here.
+  // Only a book at the front of the line, or one of the earliest step, can be ahead of one that's
+  // here.
   prove every pick in found.slip.picks {
-    if @line().has(pick.lead.book.id) or (needs.reach == :here_first and pick.step <= 2) {
+    if @line().front.has(pick.lead.book.id) or (needs.reach == :here_first and pick.step <= 2) {
       @excuses(pick, needs)
     }
   }

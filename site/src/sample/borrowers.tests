@@ -1,5 +1,6 @@
 import ../rules/affinity { beats_popularity }
 import ../rules/finder { search }
+import ../rules/line { Line }
 import ../rules/needs { Needs }
 import ../rules/patron { Patron }
 import ./catalog { titled }
@@ -29,5 +30,5 @@ test "a bestseller shares many borrowers with an unrelated book, and still isn't
 
 test "a forgotten book has too few borrowers to lead anywhere" {
   patron = Patron { loved: [titled("Lolly Willowes")] }
-  expect search(sample_library(), patron, Needs {}, []).leads == []
+  expect search(sample_library(), patron, Needs {}, Line {}).leads == []
 }
