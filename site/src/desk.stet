@@ -17,7 +17,7 @@ var drafts = Map<Slot, Draft>()
 
 // The branch belongs to the desk and not to a patron, so it's the one thing that's saved. When
 // another tab changes it, the slip is chosen afresh, as in `move_to`.
-live saved_branch = storage.slot("branch", "central", on.outside_change: @visit.keep([]))
+live saved_branch = storage.slot("branch", "central", on.outside_change: @visit.choose_afresh())
 
 // These belong to the desk too, and last until the page is reloaded.
 var missing: List<MissingCopy> = []
@@ -55,46 +55,47 @@ pub fn first_unrecorded_slot() -> Slot? {
 
 pub fn name(slot: Slot, book: Book) {
   @visit.name(slot, book)
-  ask_afresh()
+  after_slot_change()
 }
 
 pub fn love(book: Book) {
   @visit.love(book)
-  ask_afresh()
+  after_slot_change()
 }
 
 pub fn vacate(slot: Slot) {
   @visit.vacate(slot)
-  ask_afresh()
+  after_slot_change()
 }
 
-fn ask_afresh() {
-  @visit.keep([])
+// What was typed in a slot that's now filled is dropped, and the card goes back to the first book.
+fn after_slot_change() {
+  @visit.choose_afresh()
   @drafts.retain((slot, _) => @visit.book_in(slot) is none)
   @chosen = none
 }
 
 pub fn set_has_read(book: Book, has_read: Bool) {
   if has_read { @visit.note(book, :has_read) } else { @visit.take_back(book, :has_read) }
-  @visit.keep([])
+  @visit.choose_afresh()
 }
 
 pub fn narrow(next: Needs) {
   if next == @needs { return }
   @wishes = next
-  @visit.keep([])
+  @visit.choose_afresh()
 }
 
 pub fn move_to(branch: Branch) {
   @saved_branch.set(branch.name)
-  @visit.keep([])
+  @visit.choose_afresh()
 }
 
 pub fn release(book: Book) { @visit.release(book) }
 
 pub fn clear_mark(mark: MissingCopy) {
   @missing.retain(other => other != mark)
-  @visit.keep([])
+  @visit.choose_afresh()
 }
 
 pub fn begin(next: Visit) {
@@ -126,6 +127,6 @@ pub fn take_back(book: Book, remark: Remark) {
   @visit.take_back(book, remark)
   if waiting.any(other => @findings.slip.has(other))
       or @findings.outranks_request_in(before, @visit.hand_picked) {
-    @visit.keep([])
+    @visit.choose_afresh()
   }
 }

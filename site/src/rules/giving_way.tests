@@ -79,8 +79,7 @@ test "the book that gives way is the one that the rule names" (seed: u32) {
       )
       if reserve.is_empty() or rng.below(6) == 0 {
         needs = if rng.below(2) == 0 { some_needs(catalog, edit rng) } else { Needs { reach } }
-
-        visit.keep([])
+        visit.choose_afresh()
         continue
       }
 

@@ -1,4 +1,5 @@
-// One patron's turn at the desk: what has been said so far, and how each remark changes that.
+// One patron's turn at the desk: what has been said so far, and how each remark changes that. Which
+// books hold their places on the slip meanwhile is in keeping.stet.
 import ./book { Book, BookId }
 import ./finder { Findings, can_have, is_next_volume, search, wait_at, would_do }
 import ./leads { Library }
@@ -6,6 +7,8 @@ import ./line { Line }
 import ./needs { Needs }
 import ./patron { Patron, is_finished, is_new_to }
 import ./slip { Pick, Slip, exclude_each_other }
+
+part keeping
 
 // The three books that the librarian asks for.
 pub table Slot | label: Str   | question: Str {
@@ -27,12 +30,9 @@ pub type Visit {
   remarks: List<(Book, Remark)> = [],
   // The books that were put on the slip by hand, newest first, whether or not they fit just now.
   pub readonly hand_picked: List<Book> = [],
-  // Suggestions that stay on the slip while another is being replaced.
+  // Suggestions that stay on the slip while another is being replaced, and what they go ahead of.
   pub readonly kept: List<BookId> = [],
-  // Striking a suggestion is what kept them, so they go ahead even of books from an earlier step.
-  is_kept_by_striking: Bool = false,
-  // The last change was to strike a suggestion, so the others go ahead even of hand-picked books.
-  has_just_struck: Bool = false,
+  kept_ahead_of: AheadOf = :own_step,
 }
   // A book is named in just one way at a time.
   claim every slot, book in @named {
@@ -57,13 +57,12 @@ pub type Visit {
 
   // Kept books are only ahead of them from Read it, Pass or Not there until the next change.
   claim every pub method except [strike, strike_copy] {
-    if @has_just_struck { identical(self, old self) }
+    if @kept_ahead_of == :hand_picked { identical(self, old self) }
   }
 
   // No other change lets a book be kept ahead of an earlier step.
-  claim if @has_just_struck { @is_kept_by_striking }
   claim every pub method except [strike, strike_copy] {
-    if @is_kept_by_striking { old @is_kept_by_striking and @kept == old @kept }
+    if @kept_ahead_of != :own_step { old @kept_ahead_of != :own_step and @kept == old @kept }
   }
 
   // Only taking back a remark makes the desk forget that she mentioned a book.
@@ -118,24 +117,6 @@ pub fn Visit.patron(self) -> Patron {
     also_gave_up: @books_with(:abandoned),
     declined: @books_with(:passed) + @books_with(:set_aside),
   }
-}
-
-fn Visit.line(self) -> Line {
-  spec front = result.front
-  claim every at in 0..@hand_picked.size {
-    every id: BookId {
-      if (front.find(id) else front.size) <= (front.find(@hand_picked[at].id) else front.size) {
-        id == @hand_picked[at].id or @goes_first(id, at)
-      }
-    }
-  }
-
-  claim every id in front { @holds_place_for(id) }
-  claim result.kept == @kept
-
-  by_hand = @hand_picked.map(book => book.id)
-  if @has_just_struck { return Line { front: @kept + by_hand, kept: @kept } }
-  Line { front: if @is_kept_by_striking { by_hand + @kept } else { by_hand }, kept: @kept }
 }
 
 // The slip for this visit. These claims are the search's, in terms of what was said at the desk.
@@ -272,74 +253,7 @@ fn Visit.forget(edit self, book: Book) {
   @named.retain((_, other) => other.id != book.id)
   @remarks.retain(((other, _)) => other.id != book.id)
   @hand_picked.retain(other => other.id != book.id)
-  @has_just_struck = false
-}
-
-// She has read a book that's on `slip`, or passes on it, and the others stay.
-pub fn Visit.strike(edit self, book: Book, remark: Remark, slip: Slip) {
-  claim @kept == slip.order_chosen.filter(id => id != book.id)
-
-  @note(book, remark)
-  @keep_after_striking(slip.order_chosen.filter(id => id != book.id))
-}
-
-// The copy that `slip` gave for this book isn't there, as `needs` now knows. The others stay, and
-// the book keeps its place if it has another copy here, or is hand-picked.
-pub fn Visit.strike_copy(edit self, book: Book, needs: Needs, slip: Slip) {
-  claim @named == old @named and @remarks == old @remarks
-  claim every id in @kept { slip.order_chosen.has(id) }
-  claim every id in slip.order_chosen { id == book.id or @kept.has(id) }
-
-  stays = needs.has_copy_here(book) or @hand_picked.has(book)
-  @keep_after_striking(slip.order_chosen.filter(id => stays or id != book.id))
-}
-
-fn Visit.keep_after_striking(edit self, take books: List<BookId>) {
-  @kept = books
-  @is_kept_by_striking = true
-  @has_just_struck = true
-}
-
-// A hand-picked book that gives way to this one is an ordinary read-alike again.
-pub fn Visit.put_on_slip(edit self, book: Book, findings: Findings) {
-  require not @patron().has_named(book)
-  claim @hand_picked.first() == book
-  claim every other in old @hand_picked {
-    other.id == book.id
-      or @hand_picked.has(other)
-      or (findings.slip.has(other)
-        and (exclude_each_other(other, book)
-          or (old @hand_picked).count(it => findings.slip.has(it)) == 5))
-  }
-
-  displaced = findings.slip.displaced_by(book, @hand_picked)
-  @hand_picked.retain(other => other.id != book.id and not displaced.has(other))
-  @hand_picked.insert(0, book)
-
-  // Besides the new book, these can include one that a displaced book was keeping off the slip.
-  by_hand = findings.slip_of(@hand_picked.map(other => other.id))
-  @keep(findings.slip.staying_beside(by_hand).map(pick => pick.lead.book.id))
-}
-
-// The book is an ordinary read-alike again, and the slip is chosen afresh around the others.
-pub fn Visit.release(edit self, book: Book) {
-  claim @releases_only(book, old self) and @kept == []
-
-  @hand_picked.retain(other => other.id != book.id)
-  @keep([])
-}
-
-pub fn Visit.keep(edit self, take books: List<BookId>) {
-  claim identical(self, Visit {
-    ..old self,
-    kept: books,
-    is_kept_by_striking: false,
-    has_just_struck: false,
-  })
-
-  @kept = books
-  @is_kept_by_striking = false
-  @has_just_struck = false
+  @kept_ahead_of = after_a_change(@kept_ahead_of)
 }
 
 // The rest of this file words what she has said for the claims.
@@ -383,31 +297,6 @@ pub spec fn Visit.keeps_slots_except(self, book: Book, before: Visit) -> Bool {
 
 pub spec fn Visit.releases_only(self, book: Book, before: Visit) -> Bool {
   @hand_picked == before.hand_picked.filter(other => other.id != book.id)
-}
-
-// It's newer than the hand-picked book at `at`, or Read it, Pass or Not there has just kept it.
-pub spec fn Visit.goes_first(self, id: BookId, at: Int) -> Bool {
-  (any newer in 0..@hand_picked.size { newer < at and @hand_picked[newer].id == id })
-    or (@has_just_struck and @kept.has(id))
-}
-
-// It's hand-picked, or was kept by Read it, Pass or Not there.
-pub spec fn Visit.holds_place_for(self, id: BookId) -> Bool {
-  (any book in @hand_picked { book.id == id }) or (@is_kept_by_striking and @kept.has(id))
-}
-
-// It may have a place that a book that's here goes without.
-pub spec fn Visit.excuses(self, pick: Pick, needs: Needs) -> Bool {
-  wait_at(pick.holding, needs.branch) == :here
-    or is_next_volume(pick.lead.book, @patron())
-    or @holds_place_for(pick.lead.book.id)
-}
-
-// Books that go first have the place of its author, or all five.
-pub spec fn Visit.must_wait(self, book: Book, at: Int, picks: [Pick]) -> Bool {
-  (any pick in picks {
-    @goes_first(pick.lead.book.id, at) and exclude_each_other(pick.lead.book, book)
-  }) or (picks.size == 5 and every pick in picks { @goes_first(pick.lead.book.id, at) })
 }
 
 pub spec fn Visit.is_told_by(self, patron: Patron) -> Bool {
