@@ -76,7 +76,7 @@ fn after_slot_change() {
 }
 
 pub fn set_has_read(book: Book, has_read: Bool) {
-  if has_read { @visit.note(book, :has_read) } else { @visit.take_back(book, :has_read) }
+  if has_read { @visit.note(book, :has_read) } else { @visit.erase(book, :has_read) }
   @visit.choose_afresh()
 }
 
@@ -118,15 +118,8 @@ pub fn mark_missing(pick: Pick) {
 
 pub fn put_on_slip(book: Book) { @visit.put_on_slip(book, @findings) }
 
-// If this brings a hand-picked book back, the slip is chosen afresh around it after all. Otherwise
-// it could push off a favorite's only suggestion. It's chosen afresh too for a book that belongs
-// ahead of a request, which could otherwise be kept in its way.
 pub fn take_back(book: Book, remark: Remark) {
   before = @findings
-  waiting = @visit.hand_picked.filter(other => not before.slip.has(other))
-  @visit.take_back(book, remark)
-  if waiting.any(other => @findings.slip.has(other))
-      or @findings.outranks_request_in(before, @visit.hand_picked) {
-    @visit.choose_afresh()
-  }
+  @visit.erase(book, remark)
+  @visit.settle_take_back(before, @findings)
 }

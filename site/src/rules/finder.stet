@@ -176,19 +176,12 @@ pub fn Findings.slip_of(self, books: [BookId]) -> Slip {
   Slip.choose(@candidates().filter(pick => books.has(pick.lead.book.id)), Line { front: books })
 }
 
-// Some book fits that didn't `before`, and belongs ahead of a request that was on the slip then.
-pub fn Findings.outranks_request_in(self, before: Findings, hand_picked: [Book]) -> Bool {
-  fitted = before.candidates().map(pick => pick.lead.book.id)
-  brought_back = @candidates().filter(pick => not fitted.has(pick.lead.book.id))
-  ordinary = before.slip.picks.filter(pick => not hand_picked.has(pick.lead.book))
-  brought_back.any(pick => ordinary.any(other => pick.step < other.step))
-}
-
 pub fn Findings.has_spare(self, book: Book) -> Bool {
   @spares.any(pick => pick.lead.book.id == book.id)
 }
 
-fn Findings.candidates(self) -> List<Pick> {
+// The books that fit, each with its copy.
+pub fn Findings.candidates(self) -> List<Pick> {
   @leads.filter_map(lead => as_pick(lead, @patron, @needs))
 }
 

@@ -138,7 +138,7 @@ test "a Pass keeps the other four even against a hand-picked book, until the nex
 
   visit.strike(short, :passed, findings.slip)
   expect visit.findings(library, Needs {}).slip.order_chosen == [3] and visit.hand_picked == [joint]
-  visit.take_back(short, :passed)
+  visit.erase(short, :passed)
   expect visit.findings(library, Needs {}).slip.order_chosen == [1]
 }
 
@@ -166,7 +166,7 @@ test "a Pass keeps a request ahead of a book that's here, but making room doesn'
   } else {
     visit.strike(library.books[1], :passed, findings.slip)
     expect visit.findings(library, Needs {}).slip.order_chosen == [4, 5, 6, 7, 2]
-    visit.take_back(novel(50), :passed)
+    visit.erase(novel(50), :passed)
     expect visit.findings(library, Needs {}).slip.order_chosen == [4, 5, 6, 7, 2]
   }
 }

@@ -101,6 +101,20 @@ pub fn Visit.release(edit self, book: Book) {
   @choose_afresh()
 }
 
+// The rule for taking back a remark, given what was found `before` and `after` it was erased. The
+// kept books stay, unless it brings back a hand-picked book, which could push off a favorite's only
+// suggestion, or a book of an earlier step than a request, which could be kept in its way.
+pub fn Visit.settle_take_back(edit self, before: Findings, after: Findings) {
+  if @hand_picked.any(book => after.slip.has(book) and not before.slip.has(book)) {
+    return @choose_afresh()
+  }
+
+  fitted = before.candidates().map(pick => pick.lead.book.id)
+  brought_back = after.candidates().filter(pick => not fitted.has(pick.lead.book.id))
+  ordinary = before.slip.picks.filter(pick => not @hand_picked.has(pick.lead.book))
+  if brought_back.any(pick => ordinary.any(other => pick.step < other.step)) { @choose_afresh() }
+}
+
 // The rest of this file words those places for the claims.
 
 // It's newer than the hand-picked book at `at`, or Read it, Pass or Not there has just kept it.

@@ -65,8 +65,8 @@ pub type Visit {
     if @kept_ahead_of != :own_step { old @kept_ahead_of != :own_step and @kept == old @kept }
   }
 
-  // Only taking back a remark makes the desk forget that she mentioned a book.
-  claim every pub method except [take_back] {
+  // Only erasing a remark makes the desk forget that she mentioned a book.
+  claim every pub method except [erase] {
     every id: BookId {
       if (old self).mentions(id) { @mentions(id) }
     }
@@ -234,9 +234,9 @@ pub fn Visit.note(edit self, book: Book, remark: Remark) {
   @remarks.push((book, remark))
 }
 
-// This strikes out just the one remark. A book that's in a slot, or that she has since said
-// something else of, stays as it is.
-pub fn Visit.take_back(edit self, book: Book, remark: Remark) {
+// The opposite of `note`, for just the one remark. A book that's in a slot, or that she has since
+// said something else of, stays as it is.
+pub fn Visit.erase(edit self, book: Book, remark: Remark) {
   claim if (old @remarks).has((book, remark)) {
     not @mentions(book.id) and @differs_only_on(book, old self) and @named == old @named
   } else {

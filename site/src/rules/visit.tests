@@ -11,7 +11,7 @@ test "the three slots become her favorites and the book that she gave up on" {
 
   visit.vacate(:first)
   expect visit.patron() == Patron { loved: [novel(2)], gave_up: novel(3), declined: [novel(1)] }
-  visit.take_back(novel(1), :set_aside)
+  visit.erase(novel(1), :set_aside)
   visit.vacate(:dropped)
   expect visit.patron() == Patron { loved: [novel(2)], also_gave_up: [novel(3)] }
 }
@@ -32,7 +32,7 @@ test "the latest remark on a book replaces the one before, and can be taken back
   expect visit.patron() == Patron { also_read: [novel(1)], declined: [novel(2)] }
 
   visit.name(:dropped, novel(1))
-  visit.take_back(novel(2), :passed)
+  visit.erase(novel(2), :passed)
   expect visit.patron() == Patron { gave_up: novel(1) }
 }
 
@@ -52,7 +52,7 @@ type Step =
   | love(SmallId)
   | vacate(Slot)
   | note(SmallId, Remark)
-  | take_back(SmallId, Remark)
+  | erase(SmallId, Remark)
 
 test "a book stays named, in just one way, until it's taken back" (steps: List<Step>) {
   var visit = Visit(), mentioned = Set<Int>()
@@ -62,9 +62,9 @@ test "a book stays named, in just one way, until it's taken back" (steps: List<S
       :love(id) => visit.love(novel(id))
       :note(id, remark) => visit.note(novel(id), remark)
       :vacate(slot) => visit.vacate(slot)
-      :take_back(id, remark) => {
+      :erase(id, remark) => {
         if visit.books_with(remark).has(novel(id)) { _ = mentioned.swap_remove(id) }
-        visit.take_back(novel(id), remark)
+        visit.erase(novel(id), remark)
       }
     }
 
