@@ -3,7 +3,7 @@ import storage
 import ./rules/book { Book, Branch }
 import ./rules/draft { Draft }
 import ./rules/needs { MissingCopy, Needs }
-import ./rules/slip { Pick }
+import ./rules/pick { Pick }
 import ./rules/visit { Remark, Slot, Visit }
 import ./sample/borrowers { sample_library }
 import ./sample/patrons { Example }

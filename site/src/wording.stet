@@ -1,7 +1,8 @@
 // The sentences that are printed on the slip.
 import ./rules/book { Book, Branch, Holding }
 import ./rules/finder { Findings }
-import ./rules/slip { Pick, Slip, slip_size }
+import ./rules/pick { Pick }
+import ./rules/slip { Slip, slip_size }
 
 pub const spares_heading = "Or try, on the shelf today"
 

@@ -1,14 +1,14 @@
 // The whole search, from what the patron said to the slip that she's handed. The claims on `search`
 // are the brief's rules.
-import ./book { Book, BookId, Branch, Holding }
+import ./book { Book, BookId }
+import ./fitting { can_have, is_practical, soonest, step_of, wait_at, would_do }
 import ./leads { Lead, Library, is_sound, leads_hide_thin_connections }
 import ./line { Line, has_its_turn, has_none_ahead, is_partly_ahead, is_served_or_blocked }
-import ./needs { Length, Needs, Reach, Wait }
+import ./needs { Needs }
 import ./patron { Bar, Patron, is_new_to, is_right_volume_for }
+import ./pick { Pick, as_pick, exclude_each_other }
 import ./read_alikes { is_read_alike, is_ruled_out }
-import ./slip {
-  Pick, Slip, are_mixed, exclude_each_other, here_step, is_one_sided, is_spare_or_outscored,
-}
+import ./slip { Slip, are_mixed, is_one_sided, is_spare_or_outscored }
 
 // `slip` has just the numbered books, so nothing that keeps or counts those can see a spare.
 pub data Findings {
@@ -75,7 +75,7 @@ pub fn search(library: Library, patron: Patron, needs: Needs, line: Line) -> Fin
   }
 
   // The books that would do get their places in the order of `line`.
-  claim every pick in picks { pick.step == step_of(pick.lead.book, patron, needs) }
+  claim every pick in picks { pick.step.number == step_of(pick.lead.book, patron, needs) }
   claim every lead in result.leads {
     if would_do(lead, needs) {
       has_its_turn(lead.book, step_of(lead.book, patron, needs), picks, line)
@@ -183,87 +183,6 @@ pub fn Findings.has_spare(self, book: Book) -> Bool {
 // The books that fit, each with its copy.
 pub fn Findings.candidates(self) -> List<Pick> {
   @leads.filter_map(lead => as_pick(lead, @patron, @needs))
-}
-
-fn as_pick(lead: Lead, patron: Patron, needs: Needs) -> Pick? {
-  claim (result is not none) == would_do(lead, needs)
-  claim if result is some(pick) {
-    pick.lead == lead
-      and is_practical(lead.book, pick.holding, needs)
-      and pick.wait == wait_at(pick.holding, needs.branch)
-      and pick.wait == soonest(lead.book, needs)
-      and pick.step == step_of(lead.book, patron, needs)
-  }
-
-  if lead.is_doubtful or not needs.allows_length(lead.book) { return none }
-  holding = try needs.best_copy(lead.book)
-  wait = needs.wait_for(holding)
-  Pick { lead, holding, wait, step: step_for(needs.reach, wait, patron.loves_series_of(lead.book)) }
-}
-
-// Only Here first makes a request wait its turn. Otherwise it competes as though it were here.
-table step_for(reach: Reach, wait: Wait, is_next_volume: Bool) -> Int {
-  :here_first | :fetch | false => 3
-  :here_first | :hold  | false => 4
-  else                         => here_step
-}
-
-pub spec fn would_do(lead: Lead, needs: Needs) -> Bool {
-  not lead.is_doubtful
-    and any holding in lead.book.holdings { is_practical(lead.book, holding, needs) }
-}
-
-spec fn is_practical(book: Book, holding: Holding, needs: Needs) -> Bool {
-  book.holdings.has(holding)
-    and (every mark in needs.missing { mark.book != book.id or mark.holding != holding })
-    and is_of_length(book, needs.length)
-    and (if needs.needs_large_print { holding.is_large_print })
-    and (if needs.reach == :here_only { holding.is_on_shelf and holding.branch == needs.branch })
-}
-
-pub spec fn wait_at(holding: Holding, branch: Branch) -> Wait {
-  if not holding.is_on_shelf { :hold } else if holding.branch == branch { :here } else { :fetch }
-}
-
-pub spec fn can_have(book: Book, wait: Wait, needs: Needs) -> Bool {
-  any holding in book.holdings {
-    is_practical(book, holding, needs) and wait_at(holding, needs.branch) == wait
-  }
-}
-
-spec fn soonest(book: Book, needs: Needs) -> Wait {
-  if can_have(book, :here, needs) {
-    :here
-  } else if can_have(book, :fetch, needs) {
-    :fetch
-  } else {
-    :hold
-  }
-}
-
-// A suggestion is always the first volume that she hasn't read, so only its series matters.
-pub spec fn is_next_volume(book: Book, patron: Patron) -> Bool {
-  volume = book.volume else return false
-  any favorite in patron.loved { favorite.volume?.series == volume.series }
-}
-
-spec fn step_of(book: Book, patron: Patron, needs: Needs) -> Int {
-  if needs.reach != :here_first or is_next_volume(book, patron) { return 2 }
-  match soonest(book, needs) {
-    :here => 2
-    :fetch => 3
-    :hold => 4
-  }
-}
-
-// These are the numbers on the buttons, and aren't taken from the table that the code reads.
-spec fn is_of_length(book: Book, length: Length) -> Bool {
-  match length {
-    :unlimited => book.pages >= 0
-    :short => 0 <= book.pages < 300
-    :medium => 300 <= book.pages < 450
-    :long => book.pages >= 450
-  }
 }
 
 // Why a book is or isn't on the slip.

@@ -50,8 +50,8 @@ fn after_joining(
   })
 
   (holds, fetches) = (
-    ordinary.filter(other => step_of(other, found, needs) == 4),
     ordinary.filter(other => step_of(other, found, needs) == 3),
+    ordinary.filter(other => step_of(other, found, needs) == 2),
   )
   going = holds.last()
     else fetches.last()

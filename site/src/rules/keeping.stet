@@ -112,7 +112,9 @@ pub fn Visit.settle_take_back(edit self, before: Findings, after: Findings) {
   fitted = before.candidates().map(pick => pick.lead.book.id)
   brought_back = after.candidates().filter(pick => not fitted.has(pick.lead.book.id))
   ordinary = before.slip.picks.filter(pick => not @hand_picked.has(pick.lead.book))
-  if brought_back.any(pick => ordinary.any(other => pick.step < other.step)) { @choose_afresh() }
+  if brought_back.any(pick => ordinary.any(other => pick.step.number < other.step.number)) {
+    @choose_afresh()
+  }
 }
 
 // The rest of this file words those places for the claims.

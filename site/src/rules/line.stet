@@ -1,7 +1,7 @@
 // The order in which books get their places on the slip.
 import ./book { Book, BookId }
-import ./slip { Pick, exclude_each_other, share_favorite }
 import ./leads { Lead }
+import ./pick { Pick, exclude_each_other, share_favorite }
 
 // The books at the `front` go first, in that order, and then the rest a step at a time. Within a
 // step, the `kept` books go first. A book that doesn't fit gets no place, wherever it stands.
@@ -14,13 +14,13 @@ pub spec fn Line.place_of(self, book: Book, step: Int) -> (Int, Int, Int) {
 }
 
 pub spec fn Line.has_no_later(self, pick: Pick, book: Book, step: Int) -> Bool {
-  @place_of(pick.lead.book, pick.step) <= @place_of(book, step)
+  @place_of(pick.lead.book, pick.step.number) <= @place_of(book, step)
 }
 
 // It gets its place before the books of this step begin to compete.
 pub spec fn Line.has_ahead(self, pick: Pick, step: Int) -> Bool {
   id = pick.lead.book.id
-  @front.has(id) or pick.step < step or (pick.step == step and @kept.has(id))
+  @front.has(id) or pick.step.number < step or (pick.step.number == step and @kept.has(id))
 }
 
 pub spec fn has_none_ahead(picks: [Pick], step: Int, line: Line) -> Bool {

@@ -100,8 +100,8 @@ pub fn is_here(book: Book, needs: Needs) -> Bool {
 
 // The step in which a book that isn't hand-picked gets its place.
 pub fn ReadAlike.step(self, needs: Needs) -> Int {
-  if needs.reach != :here_first or @is_next_volume or is_here(@book, needs) { return 2 }
-  if copies_for(@book, needs).any(it => it.is_on_shelf) { 3 } else { 4 }
+  if needs.reach != :here_first or @is_next_volume or is_here(@book, needs) { return 1 }
+  if copies_for(@book, needs).any(it => it.is_on_shelf) { 2 } else { 3 }
 }
 
 fn fits(book: Book, needs: Needs) -> Bool {

@@ -1,24 +1,14 @@
 // Chooses five varied suggestions from those that would do, and a spare or two.
-import ./book { Book, BookId, Holding }
+import ./book { Book, BookId }
 import ./leads { Lead }
 import ./line {
   Line, has_its_turn, has_none_ahead, is_partly_ahead, is_placed_or_beaten, is_served_or_blocked,
 }
-import ./needs { Wait }
+import ./pick { Pick, count_from_favorite, do_clash, exclude_each_other, share_favorite }
 
 part proofs/turns
 
 pub const slip_size = 5
-
-// The places go in steps. Step 1 is for the hand-picked books, so the others start at this one.
-pub const here_step = 2
-
-// A lead, the copy to send her to, and the step in which it competes for a place.
-pub data Pick { lead: Lead, holding: Holding, wait: Wait, step: Int }
-
-pub fn Pick.shelf_mark(self) -> Text { @lead.book.shelf_mark(@holding) }
-
-pub fn Pick.is_request(self) -> Bool { @wait != :here }
 
 // The picks that are here are in order of shelf mark, so that one walk collects them all. The
 // requests follow, in the same order.
@@ -44,22 +34,24 @@ pub fn Slip.choose(candidates: [Pick], line: Line) -> Slip {
   }
 
   claim every candidate in candidates {
-    has_its_turn(candidate.lead.book, candidate.step, result.picks, line)
+    has_its_turn(candidate.lead.book, candidate.step.number, result.picks, line)
   }
 
   // With no book ahead of a step, it's all from one favorite only if no two of that step's books
   // from different favorites could share it.
   claim if is_one_sided(result.picks) {
     every candidate in candidates {
-      if has_none_ahead(result.picks, candidate.step, line) { not can_mix(candidate, candidates) }
+      if has_none_ahead(result.picks, candidate.step.number, line) {
+        not can_mix(candidate, candidates)
+      }
     }
   }
 
   // Once there are books ahead of a step, only they can stand in another favorite's way.
   claim if is_one_sided(result.picks) {
     every candidate in candidates {
-      if is_partly_ahead(result.picks, candidate.step, line) {
-        is_served_or_blocked(candidate.lead, candidate.step, result.picks, line)
+      if is_partly_ahead(result.picks, candidate.step.number, line) {
+        is_served_or_blocked(candidate.lead, candidate.step.number, result.picks, line)
       }
     }
   }
@@ -77,15 +69,15 @@ pub fn Slip.choose(candidates: [Pick], line: Line) -> Slip {
   }
 
   prove every candidate in candidates {
-    has_its_turn(candidate.lead.book, candidate.step, slip.picks, line)
+    has_its_turn(candidate.lead.book, candidate.step.number, slip.picks, line)
   }
 
   prove every candidate in candidates {
-    if has_none_ahead(slip.picks, candidate.step, line) {
-      has_none_ahead(candidates, candidate.step, line)
+    if has_none_ahead(slip.picks, candidate.step.number, line) {
+      has_none_ahead(candidates, candidate.step.number, line)
     }
   } by {
-    none_is_ahead(slip.picks, candidate.step, candidates, line)
+    none_is_ahead(slip.picks, candidate.step.number, candidates, line)
   }
 
   slip
@@ -122,7 +114,8 @@ fn Slip.priority(
 ) -> (Int, Int, Int, Bool, Int) {
   spec id = candidate.lead.book.id
   claim (result.0 > -line.front.size) == line.front.has(id) and result.0 >= -line.front.size
-  claim result.0 == -(line.front.find(id) else line.front.size) and result.1 == -candidate.step
+  claim result.0 == -(line.front.find(id) else line.front.size)
+    and result.1 == -candidate.step.number
   claim (result.2 > -line.kept.size) == line.kept.has(id) and result.2 >= -line.kept.size
   claim result.2 == -(line.kept.find(id) else line.kept.size)
   claim result.3 == @helps_balance(candidate, candidates)
@@ -139,7 +132,7 @@ fn Slip.priority(
     same_favorite == 0
   }
 
-  (-place_in_front, -candidate.step, -place_in_step, helps_balance, varied_score)
+  (-place_in_front, -candidate.step.number, -place_in_step, helps_balance, varied_score)
 }
 
 // A book of the same step, from another favorite, could go on the slip beside this one.
@@ -186,7 +179,7 @@ pub fn Slip.is_sooner_than(self, left: Pick, hand_picked: [Book]) -> Bool {
     (rival is none or rival == pick.lead.book) and not hand_picked.has(pick.lead.book)
   })
 
-  in_the_way.all(pick => pick.step < left.step)
+  in_the_way.all(pick => pick.step.number < left.step.number)
     and in_the_way.any(pick => Int(pick.wait) < Int(left.wait))
 }
 
@@ -219,14 +212,14 @@ pub fn Slip.staying_beside(self, by_hand: Slip) -> List<Pick> {
   claim every pick in @picks {
     by_hand.rival_of(pick.lead.book) is not none
       or result.has(pick)
-      or every other in result { other.step <= max(pick.step, 2) }
+      or every other in result { other.step.number <= pick.step.number }
   }
 
   // A favorite is left with nothing only by the author rule, or if it just had fetches and holds,
   // or if each book that stays is another favorite's only one.
   claim every pick in @picks {
     by_hand.rival_of(pick.lead.book) is not none
-      or pick.step > 2
+      or pick.step.number > 1
       or count_sharing_favorite(pick, by_hand.picks, result) > 0
       or every other in result { count_sharing_favorite(other, by_hand.picks, result) == 1 }
   }
@@ -241,18 +234,19 @@ pub fn Slip.staying_beside(self, by_hand: Slip) -> List<Pick> {
     invariant every pick in @picks {
       by_hand.rival_of(pick.lead.book) is not none
         or staying.has(pick)
-        or every other in staying { other.step <= max(pick.step, 2) }
+        or every other in staying { other.step.number <= pick.step.number }
     }
 
     invariant every pick in @picks {
       by_hand.rival_of(pick.lead.book) is not none
-        or pick.step > 2
+        or pick.step.number > 1
         or count_sharing_favorite(pick, by_hand.picks, staying) > 0
         or every other in staying { count_sharing_favorite(other, by_hand.picks, staying) == 1 }
     }
 
-    latest = staying.map(pick => pick.step).max() else here_step
-    if staying.find_last_where(pick => here_step < pick.step == latest) is some(request) {
+    last_request = staying.find_last_where(pick => pick.step == :holds)
+      else staying.find_last_where(pick => pick.step == :fetches)
+    if last_request is some(request) {
       _ = staying.remove(request)
 
       prove every pick in staying { count_sharing_favorite(pick, by_hand.picks, staying) > 0 }
@@ -299,14 +293,6 @@ pub fn Slip.staying_beside(self, by_hand: Slip) -> List<Pick> {
   staying
 }
 
-fn count_from_favorite(picks: [Pick], lead: Lead) -> Int {
-  picks.count(pick => pick.lead.reason.named.id == lead.reason.named.id)
-}
-
-fn do_clash(first: Book, second: Book) -> Bool {
-  first.id == second.id or first.shares_author(second)
-}
-
 pub fn Slip.has(self, book: Book) -> Bool { @picks.any(pick => pick.lead.book.id == book.id) }
 
 // The number that's printed beside a book.
@@ -315,14 +301,6 @@ pub fn Slip.number_of(self, id: BookId) -> Int? {
 }
 
 // The rest of this file words the slip's rules for the claims, apart from the code above.
-
-pub spec fn exclude_each_other(first: Book, second: Book) -> Bool {
-  first.id == second.id or any author in first.authors { second.authors.has(author) }
-}
-
-pub spec fn share_favorite(first: Lead, second: Lead) -> Bool {
-  first.reason.named.id == second.reason.named.id
-}
 
 // They're from different favorites, and could be on one slip.
 pub spec fn are_mixed(first: Lead, second: Lead) -> Bool {

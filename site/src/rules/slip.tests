@@ -1,12 +1,13 @@
 import ./fixtures { borrowing, ids_on, novel, on_central_shelf, written_by }
 import ./leads { Link }
+import ./needs { Wait }
 
 fn candidate(book: Book, score: Int, favorite: BookId = 100) -> Pick {
   connection = borrowing([(10, [favorite, book.id])]).connections(favorite).get(book.id)
     else panic("ten people borrowed both")
   reason = Link { named: novel(favorite), via: book, connection }
   lead = Lead { book, reason, score, is_doubtful: false }
-  Pick { lead, holding: on_central_shelf, wait: :here, step: 2 }
+  Pick { lead, holding: on_central_shelf, wait: :here, step: :first }
 }
 
 // Books 1 to 7, which are all alike, and score more the higher they're numbered.
@@ -68,7 +69,7 @@ test "the best book gives way if its author wrote all that the other favorite ha
   expect ids_on(Slip.choose(seven() + both, Line { front: [8] })) == [4, 5, 6, 7, 8]
 }
 
-fn Pick.as_fetch(self) -> Pick { Pick { ..self, wait: :fetch, step: 3 } }
+fn Pick.as_fetch(self) -> Pick { Pick { ..self, wait: :fetch, step: :fetches } }
 
 test "variety lifts no book over an earlier step, even if its favorite goes without" {
   only = candidate(novel(8, genre: :crime), 5000, favorite: 200).as_fetch()

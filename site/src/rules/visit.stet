@@ -1,12 +1,14 @@
 // One patron's turn at the desk: what has been said so far, and how each remark changes that. Which
 // books hold their places on the slip meanwhile is in keeping.stet.
 import ./book { Book, BookId }
-import ./finder { Findings, can_have, is_next_volume, search, wait_at, would_do }
+import ./finder { Findings, search }
+import ./fitting { can_have, is_next_volume, wait_at, would_do }
 import ./leads { Library }
 import ./line { Line }
 import ./needs { Needs }
 import ./patron { Patron, is_finished, is_new_to }
-import ./slip { Pick, Slip, exclude_each_other }
+import ./pick { Pick, exclude_each_other }
+import ./slip { Slip }
 
 part keeping
 
@@ -167,7 +169,8 @@ pub fn Visit.findings(self, library: Library, needs: Needs) -> Findings {
   // Only a book at the front of the line, or one of the earliest step, can be ahead of one that's
   // here.
   prove every pick in found.slip.picks {
-    if @line().front.has(pick.lead.book.id) or (needs.reach == :here_first and pick.step <= 2) {
+    if @line().front.has(pick.lead.book.id)
+        or (needs.reach == :here_first and pick.step.number == 1) {
       @excuses(pick, needs)
     }
   }

@@ -1,7 +1,8 @@
 // The slip that the patron takes away.
 import icons { Icon }
 import ../desk
-import ../rules/slip { Pick, slip_size }
+import ../rules/pick { Pick }
+import ../rules/slip { slip_size }
 import ../wording
 import ./book_card { open_card }
 

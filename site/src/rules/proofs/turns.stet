@@ -13,8 +13,8 @@ spec fn Slip.helps_balance(self, candidate: Pick, candidates: [Pick]) -> Bool {
 // `best` is no later in line. If they compete in one step, it helps the balance if `other` would.
 spec fn Slip.prefers(self, best: Pick, other: Pick, candidates: [Pick], line: Line) -> Bool {
   if not @is_open_to(other) { return true }
-  line.has_no_later(best, other.lead.book, other.step)
-    and if not line.has_ahead(best, other.step) {
+  line.has_no_later(best, other.lead.book, other.step.number)
+    and if not line.has_ahead(best, other.step.number) {
       best.step == other.step
         and (@helps_balance(best, candidates) or not @helps_balance(other, candidates))
     }
@@ -35,14 +35,14 @@ spec fn Slip.is_fair_to(self, candidate: Pick, candidates: [Pick], line: Line) -
 }
 
 spec fn Slip.is_in_turn(self, candidate: Pick, line: Line) -> Bool {
-  (book, step) = (candidate.lead.book, candidate.step)
+  (book, step) = (candidate.lead.book, candidate.step.number)
   is_placed_or_beaten(book, step, @picks, line)
     or every pick in @picks { line.has_no_later(pick, book, step) }
 }
 
 spec fn Slip.opens_mixed(self, candidate: Pick, candidates: [Pick], line: Line) -> Bool {
   if is_one_sided(@picks)
-      and has_none_ahead(candidates, candidate.step, line)
+      and has_none_ahead(candidates, candidate.step.number, line)
       and can_mix(candidate, candidates) {
     @picks.size <= 1
       and every pick in @picks { pick.step == candidate.step and can_mix(pick, candidates) }
@@ -51,9 +51,9 @@ spec fn Slip.opens_mixed(self, candidate: Pick, candidates: [Pick], line: Line) 
 
 spec fn Slip.refills_mixed(self, candidate: Pick, line: Line) -> Bool {
   if is_one_sided(@picks)
-      and (any pick in @picks { line.has_ahead(pick, candidate.step) })
-      and (any pick in @picks { not line.has_ahead(pick, candidate.step) }) {
-    is_served_or_blocked(candidate.lead, candidate.step, @picks, line)
+      and (any pick in @picks { line.has_ahead(pick, candidate.step.number) })
+      and (any pick in @picks { not line.has_ahead(pick, candidate.step.number) }) {
+    is_served_or_blocked(candidate.lead, candidate.step.number, @picks, line)
   }
 }
 
@@ -127,12 +127,15 @@ proof fn refilling_mixes(
   require before.prefers(best, candidate, candidates, line), before.refills_mixed(candidate, line)
   claim after.refills_mixed(candidate, line)
 
-  prove every pick in before.picks { line.has_no_later(pick, best.lead.book, best.step) }
+  prove every pick in before.picks { line.has_no_later(pick, best.lead.book, best.step.number) }
   prove if is_one_sided(after.picks) { is_one_sided(before.picks) }
 }
 
 // A candidate that was ahead of the step would have put some book that's ahead of it on the slip.
 proof fn none_is_ahead(picks: [Pick], step: Int, candidates: [Pick], line: Line) {
-  require every other in candidates { has_its_turn(other.lead.book, other.step, picks, line) }
+  require every other in candidates {
+    has_its_turn(other.lead.book, other.step.number, picks, line)
+  }
+
   claim if has_none_ahead(picks, step, line) { has_none_ahead(candidates, step, line) }
 }
