@@ -8,7 +8,8 @@ import ./needs { Needs }
 import ./patron { Bar, Patron, is_new_to, is_right_volume_for }
 import ./pick { Pick, as_pick, exclude_each_other }
 import ./read_alikes { is_read_alike, is_ruled_out }
-import ./slip { Slip, are_mixed, is_one_sided, is_spare_or_outscored }
+import ./slip { Slip, are_mixed, is_one_sided }
+import ./spares { is_spare_or_outscored, spares_for }
 
 // `slip` has just the numbered books, so nothing that keeps or counts those can see a spare.
 pub data Findings {
@@ -150,7 +151,7 @@ pub fn search(library: Library, patron: Patron, needs: Needs, line: Line) -> Fin
   leads = library.leads_for(patron)
   candidates = leads.filter_map(lead => as_pick(lead, patron, needs))
   slip = Slip.choose(candidates, line)
-  Findings { patron, needs, leads, slip, spares: slip.spares_from(candidates) }
+  Findings { patron, needs, leads, slip, spares: spares_for(slip, candidates) }
 }
 
 // A thin connection has no effect on anything that the search finds: the slip, its spares, the

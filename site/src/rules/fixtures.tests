@@ -3,9 +3,10 @@ import random { Rng }
 import ./book { Book, BookId, Branch, Holding, Volume }
 import ./genre { Genre }
 import ./histories { Histories }
-import ./leads { Library }
+import ./leads { Lead, Library, Link }
 import ./needs { Length, MissingCopy, Needs, Reach }
 import ./patron { Patron }
+import ./pick { Pick }
 import ./slip { Slip }
 
 pub const on_central_shelf = Holding { branch: :central, is_large_print: false, is_on_shelf: true }
@@ -40,6 +41,20 @@ pub fn held_as(book: Book, holdings: List<Holding>) -> Book { Book { ..book, hol
 
 // The numbered books, from first to last.
 pub fn ids_on(slip: Slip) -> List<BookId> { slip.picks.map(pick => pick.lead.book.id) }
+
+// A book that's here, and that ten people borrowed with the favorite whose id is `loved`.
+pub fn candidate(book: Book, score: Int, loved: BookId = 100) -> Pick {
+  connection = borrowing([(10, [loved, book.id])]).connections(loved).get(book.id)
+    else panic("ten people borrowed both")
+  reason = Link { named: novel(loved), via: book, connection }
+  lead = Lead { book, reason, score, is_doubtful: false }
+  Pick { lead, holding: on_central_shelf, wait: :here, step: :first }
+}
+
+// Books 1 to 7, which are all alike, and score more the higher they're numbered.
+pub fn seven() -> List<Pick> {
+  List.filled_by(7, i => candidate(novel(i + 1), 1000 + 10 * i))
+}
 
 // Each group is a number of people, and the books that every one of them borrowed.
 pub fn borrowing(groups: List<(Int, List<BookId>)>) -> Histories {

@@ -1,4 +1,4 @@
-// Chooses five varied suggestions from those that would do, and a spare or two.
+// Chooses five varied suggestions from those that would do.
 import ./book { Book, BookId }
 import ./leads { Lead }
 import ./line {
@@ -144,28 +144,6 @@ fn has_partner(pick: Pick, candidates: [Pick]) -> Bool {
   })
 }
 
-// The best two books that are here and could be added to this slip, in order of shelf mark. Variety
-// plays no part, but the rule about authors does.
-pub fn Slip.spares_from(self, candidates: [Pick]) -> List<Pick> {
-  claim result.size <= 2 and every spare in result { candidates.has(spare) and spare.wait == :here }
-  claim every spare in result { @is_open_to(spare) }
-  claim if result.size == 2 {
-    not exclude_each_other(result[0].lead.book, result[1].lead.book)
-  }
-
-  claim every candidate in candidates {
-    if candidate.wait == :here and @is_open_to(candidate) {
-      is_spare_or_outscored(candidate.lead, result)
-    }
-  }
-
-  open = candidates.filter(pick => not pick.is_request() and @rival_of(pick.lead.book) is none)
-  best = open.max_by(pick => pick.lead.score) else return []
-  others = open.filter(pick => not do_clash(pick.lead.book, best.lead.book))
-  second = others.max_by(pick => pick.lead.score) else return [best]
-  if second.shelf_mark() < best.shelf_mark() { [second, best] } else { [best, second] }
-}
-
 // The book on the slip that keeps this one off it.
 pub fn Slip.rival_of(self, book: Book) -> Book? {
   @picks.first_where(pick => do_clash(pick.lead.book, book))?.lead.book
@@ -302,6 +280,10 @@ pub fn Slip.number_of(self, id: BookId) -> Int? {
 
 // The rest of this file words the slip's rules for the claims, apart from the code above.
 
+pub spec fn Slip.is_open_to(self, candidate: Pick) -> Bool {
+  every pick in @picks { not exclude_each_other(pick.lead.book, candidate.lead.book) }
+}
+
 // They're from different favorites, and could be on one slip.
 pub spec fn are_mixed(first: Lead, second: Lead) -> Bool {
   not share_favorite(first, second) and not exclude_each_other(first.book, second.book)
@@ -321,11 +303,4 @@ pub spec fn is_one_sided(picks: [Pick]) -> Bool {
 spec fn count_sharing_favorite(pick: Pick, first: [Pick], second: [Pick]) -> Int {
   first.count(other => share_favorite(other.lead, pick.lead))
     + second.count(other => share_favorite(other.lead, pick.lead))
-}
-
-// It's a spare, unless spares that score at least as well have its author's place, or both places.
-pub spec fn is_spare_or_outscored(lead: Lead, spares: [Pick]) -> Bool {
-  (any spare in spares {
-    exclude_each_other(spare.lead.book, lead.book) and spare.lead.score >= lead.score
-  }) or (spares.size == 2 and every spare in spares { spare.lead.score >= lead.score })
 }

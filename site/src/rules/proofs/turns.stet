@@ -1,10 +1,6 @@
 // Shows that each place that `Slip.choose` fills keeps the slip in turn, and varied.
 part of slip
 
-spec fn Slip.is_open_to(self, candidate: Pick) -> Bool {
-  every pick in @picks { not exclude_each_other(pick.lead.book, candidate.lead.book) }
-}
-
 spec fn Slip.helps_balance(self, candidate: Pick, candidates: [Pick]) -> Bool {
   if @picks.is_empty() { return can_mix(candidate, candidates) }
   every pick in @picks { not share_favorite(pick.lead, candidate.lead) }
