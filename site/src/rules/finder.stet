@@ -1,6 +1,6 @@
 // The whole search, from what the patron said to the slip that she's handed. The claims on `search`
 // are the brief's rules.
-import ./book { Book, BookId }
+import ./book { Book }
 import ./fitting { can_have, is_practical, soonest, step_of, wait_at, would_do }
 import ./leads { Lead, Library, is_sound, leads_hide_thin_connections }
 import ./line { Line, has_its_turn, has_none_ahead, is_partly_ahead, is_served_or_blocked }
@@ -170,11 +170,6 @@ pub proof fn search_hides_thin_connections(
   }
 
   leads_hide_thin_connections(one, other, patron)
-}
-
-// The slip that these books would make with no others, taking their places in this order.
-pub fn Findings.slip_of(self, books: [BookId]) -> Slip {
-  Slip.choose(@candidates().filter(pick => books.has(pick.lead.book.id)), Line { front: books })
 }
 
 pub fn Findings.has_spare(self, book: Book) -> Bool {

@@ -84,13 +84,13 @@ pub fn Visit.put_on_slip(edit self, book: Book, findings: Findings) {
           or (old @hand_picked).count(it => findings.slip.has(it)) == 5))
   }
 
-  displaced = findings.slip.displaced_by(book, @hand_picked)
+  displaced = displaced_by(book, findings.slip, @hand_picked)
   @hand_picked.retain(other => other.id != book.id and not displaced.has(other))
   @hand_picked.insert(0, book)
 
   // Besides the new book, these can include one that a displaced book was keeping off the slip.
-  by_hand = findings.slip_of(@hand_picked.map(other => other.id))
-  @keep(findings.slip.staying_beside(by_hand).map(pick => pick.lead.book.id), :own_step)
+  by_hand = slip_of_only(@hand_picked, findings)
+  @keep(kept_beside(by_hand, findings.slip).map(pick => pick.lead.book.id), :own_step)
 }
 
 // The book is an ordinary read-alike again, and the slip is chosen afresh around the others.

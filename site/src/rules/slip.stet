@@ -161,116 +161,6 @@ pub fn Slip.is_sooner_than(self, left: Pick, hand_picked: [Book]) -> Bool {
     and in_the_way.any(pick => Int(pick.wait) < Int(left.wait))
 }
 
-// The hand-picked books that give way when `book` is put on the slip. `hand_picked` is newest
-// first.
-pub fn Slip.displaced_by(self, book: Book, hand_picked: [Book]) -> List<Book> {
-  claim every other in result { @has(other) }
-  claim every other in result {
-    exclude_each_other(other, book) or hand_picked.count(it => @has(it)) == 5
-  }
-
-  placed = hand_picked.filter(other => @has(other))
-  if placed.size == slip_size and @rival_of(book) is none { return [placed[slip_size - 1]] }
-  placed.filter(other => do_clash(other, book))
-}
-
-// The suggestions that can stay beside the hand-picked books in `by_hand`, in the order that they
-// were chosen. The last hold or else fetch of a later step gives way first. Otherwise the last of
-// them does, unless it's a favorite's only one and another could go.
-pub fn Slip.staying_beside(self, by_hand: Slip) -> List<Pick> {
-  claim every pick in result {
-    @picks.has(pick) and by_hand.rival_of(pick.lead.book) is none
-  }
-
-  // No more books go than have to.
-  claim result.size
-    == min(5 - by_hand.picks.size, @picks.count(pick => by_hand.rival_of(pick.lead.book) is none))
-
-  // The author rule aside, no book goes while a fetch or a hold of a later step stays.
-  claim every pick in @picks {
-    by_hand.rival_of(pick.lead.book) is not none
-      or result.has(pick)
-      or every other in result { other.step.number <= pick.step.number }
-  }
-
-  // A favorite is left with nothing only by the author rule, or if it just had fetches and holds,
-  // or if each book that stays is another favorite's only one.
-  claim every pick in @picks {
-    by_hand.rival_of(pick.lead.book) is not none
-      or pick.step.number > 1
-      or count_sharing_favorite(pick, by_hand.picks, result) > 0
-      or every other in result { count_sharing_favorite(other, by_hand.picks, result) == 1 }
-  }
-
-  var staying = @picks.filter(pick => by_hand.rival_of(pick.lead.book) is none)
-  staying.sort_by(pick => @order_chosen.find(pick.lead.book.id) else panic("each pick was chosen"))
-  prove every pick in @picks {
-    by_hand.rival_of(pick.lead.book) is not none or staying.has(pick)
-  }
-
-  while by_hand.picks.size + staying.size > slip_size {
-    invariant every pick in @picks {
-      by_hand.rival_of(pick.lead.book) is not none
-        or staying.has(pick)
-        or every other in staying { other.step.number <= pick.step.number }
-    }
-
-    invariant every pick in @picks {
-      by_hand.rival_of(pick.lead.book) is not none
-        or pick.step.number > 1
-        or count_sharing_favorite(pick, by_hand.picks, staying) > 0
-        or every other in staying { count_sharing_favorite(other, by_hand.picks, staying) == 1 }
-    }
-
-    last_request = staying.find_last_where(pick => pick.step == :holds)
-      else staying.find_last_where(pick => pick.step == :fetches)
-    if last_request is some(request) {
-      _ = staying.remove(request)
-
-      prove every pick in staying { count_sharing_favorite(pick, by_hand.picks, staying) > 0 }
-      continue
-    }
-
-    prove every pick in staying {
-      count_sharing_favorite(pick, by_hand.picks, staying)
-        == count_from_favorite(by_hand.picks, pick.lead) + count_from_favorite(staying, pick.lead)
-    }
-
-    spare = staying.find_last_where(pick => {
-      count_from_favorite(by_hand.picks, pick.lead) + count_from_favorite(staying, pick.lead) > 1
-    })
-
-    spec before = staying
-    gone = staying.remove(spare else staying.size - 1)
-
-    // Either the one that went leaves its favorite another, or none of them could have.
-    prove if spare is none {
-      every pick in before { count_sharing_favorite(pick, by_hand.picks, before) <= 1 }
-    } else {
-      count_sharing_favorite(gone, by_hand.picks, before) > 1
-    }
-
-    prove every pick in @picks {
-      if share_favorite(gone.lead, pick.lead) {
-        count_sharing_favorite(pick, by_hand.picks, before)
-          == count_sharing_favorite(gone, by_hand.picks, before)
-      }
-    }
-
-    prove every pick in @picks {
-      count_sharing_favorite(pick, by_hand.picks, staying)
-        == count_sharing_favorite(pick, by_hand.picks, before)
-          - if share_favorite(gone.lead, pick.lead) { 1 } else { 0 }
-    }
-
-    prove if spare is none {
-      every other in staying { count_sharing_favorite(other, by_hand.picks, staying) == 1 }
-    }
-  }
-
-  staying
-}
-
 pub fn Slip.has(self, book: Book) -> Bool { @picks.any(pick => pick.lead.book.id == book.id) }
 
 // The number that's printed beside a book.
@@ -297,10 +187,4 @@ pub spec fn is_one_sided(picks: [Pick]) -> Bool {
   every first in picks {
     every second in picks { share_favorite(first.lead, second.lead) }
   }
-}
-
-// How many books in the two lists are from this one's favorite.
-spec fn count_sharing_favorite(pick: Pick, first: [Pick], second: [Pick]) -> Int {
-  first.count(other => share_favorite(other.lead, pick.lead))
-    + second.count(other => share_favorite(other.lead, pick.lead))
 }

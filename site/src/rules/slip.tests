@@ -72,9 +72,3 @@ test "the best book gives way for the other favorite's sake only within its own 
   expect Slip.choose(seven() + [best, only, away], Line {}).order_chosen == [7, 9, 6, 5, 4]
   expect Slip.choose(seven() + [best, only.as_fetch()], Line {}).order_chosen == [8, 7, 6, 5, 4]
 }
-
-test "when two hand-picked books need a place, a favorite's only suggestion is spared both times" {
-  (only, by_hand) = (candidate(novel(8), 1, loved: 200), Slip.choose(seven()[..2], Line {}))
-  slip = Slip.choose(seven() + [only], Line { front: [7, 6, 5, 8, 4] })
-  expect slip.staying_beside(by_hand).map(pick => pick.lead.book.id) == [7, 6, 8]
-}

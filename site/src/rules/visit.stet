@@ -5,6 +5,7 @@ import ./finder { Findings, search }
 import ./fitting { can_have, is_next_volume, wait_at, would_do }
 import ./leads { Library }
 import ./line { Line }
+import ./making_room { displaced_by, kept_beside, slip_of_only }
 import ./needs { Needs }
 import ./patron { Patron, is_finished, is_new_to }
 import ./pick { Pick, exclude_each_other }

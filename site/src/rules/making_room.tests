@@ -1,9 +1,8 @@
 // Picks books by hand in small crowded libraries, and holds what gives way to README.md's words.
 import random { Rng }
-import ./book { Book }
-import ./finder { Findings }
 import ./fixtures {
-  at_harbor, borrowing, crowded_books, held_as, library_of, novel, some_needs, written_by,
+  at_harbor, borrowing, candidate, crowded_books, held_as, library_of, novel, seven, some_needs,
+  written_by,
 }
 import ./histories { Histories }
 import ./leads { Library }
@@ -169,4 +168,10 @@ test "a Pass keeps a request ahead of a book that's here, but making room doesn'
     visit.erase(novel(50), :passed)
     expect visit.findings(library, Needs {}).slip.order_chosen == [4, 5, 6, 7, 2]
   }
+}
+
+test "when two hand-picked books need a place, a favorite's only suggestion is spared both times" {
+  (only, by_hand) = (candidate(novel(8), 1, loved: 200), Slip.choose(seven()[..2], Line {}))
+  slip = Slip.choose(seven() + [only], Line { front: [7, 6, 5, 8, 4] })
+  expect kept_beside(by_hand, slip).map(pick => pick.lead.book.id) == [7, 6, 8]
 }
