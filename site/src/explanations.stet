@@ -1,8 +1,8 @@
 // The words with which the page explains itself to the librarian.
 import ./rules/book { Book, Branch, Holding }
-import ./rules/finder { Verdict }
 import ./rules/histories { Connection }
 import ./rules/needs { Needs }
+import ./rules/verdict { Verdict }
 
 pub fn verdict(given: Verdict, needs: Needs) -> Text {
   match given {

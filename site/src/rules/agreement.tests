@@ -11,6 +11,7 @@ import ./line { Line }
 import ./model { Model, ReadAlike, copies_for, expect_fair_slip, is_here, spares_after }
 import ./needs { Needs }
 import ./patron { Patron }
+import ./verdict { verdict_on }
 
 fn expect_agreement(findings: Findings, expected: [ReadAlike], needs: Needs, front: [Book]) {
   expect findings.leads.sorted_by(lead => lead.book.id).map(lead => {
@@ -53,7 +54,7 @@ test "the leads are just those that the brief describes, and the slip keeps its 
   findings = search(library, patron, needs, Line {})
   expect_agreement(findings, Model(books, made_up_histories()).read_alikes(patron), needs, [])
   expect findings.slip.picks.size == 5
-    or not books.any(book => findings.verdict(book) is :spare | :runner_up | :too_slow(none))
+    or not books.any(book => verdict_on(book, findings) is :spare | :runner_up | :too_slow(none))
 }
 
 test "they agree in small libraries too, where authors, series and thin connections crowd together" (

@@ -5,7 +5,7 @@ import ./fitting { can_have, is_practical, soonest, step_of, wait_at, would_do }
 import ./leads { Lead, Library, is_sound, leads_hide_thin_connections }
 import ./line { Line, has_its_turn, has_none_ahead, is_partly_ahead, is_served_or_blocked }
 import ./needs { Needs }
-import ./patron { Bar, Patron, is_new_to, is_right_volume_for }
+import ./patron { Patron, is_new_to, is_right_volume_for }
 import ./pick { Pick, as_pick, exclude_each_other }
 import ./read_alikes { is_read_alike, is_ruled_out }
 import ./slip { Slip, are_mixed, is_one_sided }
@@ -179,38 +179,4 @@ pub fn Findings.has_spare(self, book: Book) -> Bool {
 // The books that fit, each with its copy.
 pub fn Findings.candidates(self) -> List<Pick> {
   @leads.filter_map(lead => as_pick(lead, @patron, @needs))
-}
-
-// Why a book is or isn't on the slip.
-pub type Verdict =
-  | on_slip(number: Int)
-  | spare
-  | barred(Bar)
-  | no_lead
-  | doubtful
-  | wrong_length
-  | no_large_print
-  | not_on_shelf
-  | missing
-  | same_author(rival: Book)
-  // It's left off for books that she can have sooner, or for the one that has its author's place.
-  | too_slow(rival: Book?)
-  | runner_up
-
-pub fn Findings.verdict(self, book: Book, hand_picked: [Book] = []) -> Verdict {
-  if @slip.number_of(book.id) is some(number) { return :on_slip(number) }
-  if @has_spare(book) { return :spare }
-  if @patron.bar_to(book) is some(bar) { return :barred(bar) }
-  lead = @leads.first_where(it => it.book.id == book.id) else return :no_lead
-  if lead.is_doubtful { return :doubtful }
-  if not @needs.allows_length(book) { return :wrong_length }
-  if @needs.needs_large_print and not book.holdings.any(it => it.is_large_print) {
-    return :no_large_print
-  }
-
-  if Needs { ..@needs, missing: [] }.best_copy(book) is none { return :not_on_shelf }
-  pick = as_pick(lead, @patron, @needs) else return :missing
-  if @slip.is_sooner_than(pick, hand_picked) { return :too_slow(@slip.rival_of(book)) }
-  if @slip.rival_of(book) is some(rival) { return :same_author(rival) }
-  :runner_up
 }

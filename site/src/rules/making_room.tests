@@ -8,6 +8,7 @@ import ./histories { Histories }
 import ./leads { Library }
 import ./model { Model, ReadAlike, expect_fair_slip, owed_a_place, share_an_author }
 import ./needs { Needs, Reach }
+import ./verdict { verdict_on }
 import ./visit { Remark, Visit }
 
 // Each of books 0 to 13 goes with book 14 or, less often, with book 15.
@@ -74,7 +75,7 @@ test "the book that gives way is the one that the rule names" (seed: u32) {
       findings = visit.findings(library, needs)
       (slip, by_hand) = (in_order_chosen(findings), copy visit.hand_picked)
       reserve = catalog.filter(
-        book => findings.verdict(book) is :spare | :runner_up | :same_author(_) | :too_slow(_)
+        book => verdict_on(book, findings) is :spare | :runner_up | :same_author(_) | :too_slow(_)
       )
       if reserve.is_empty() or rng.below(6) == 0 {
         needs = if rng.below(2) == 0 { some_needs(catalog, edit rng) } else { Needs { reach } }

@@ -1,6 +1,7 @@
 // Arranges the leads as they'd stand on one shelf.
 import ./book { Book }
-import ./finder { Findings, Verdict }
+import ./finder { Findings }
+import ./verdict { Verdict, verdict_on }
 
 // More than this wouldn't fit with their titles still legible.
 const most_books = 30
@@ -33,7 +34,7 @@ pub fn shelve(findings: Findings) -> List<Shelved> {
     Shelved {
       book,
       shelf_mark: holding.map(it => book.shelf_mark(it)) else book.call_number,
-      standing: standing_of(findings.verdict(book), findings.needs.has_copy_here(book)),
+      standing: standing_of(verdict_on(book, findings), findings.needs.has_copy_here(book)),
       number: findings.slip.number_of(book.id),
     }
   })

@@ -1,5 +1,11 @@
+import random
 import ./finder { search }
-import ./fixtures { favorite, held_as, library_of, novel, on_loan }
+import ./fixtures {
+  crowded_books, crowded_histories, favorite, held_as, library_of, novel, on_loan, some_needs,
+  some_patron,
+}
+import ./histories { Histories }
+import ./leads { Library }
 import ./line { Line }
 import ./needs { Needs }
 import ./patron { Patron }
@@ -21,4 +27,17 @@ test "nor does it drop a spare, however many stronger leads are out" {
     shelve(search(library_of(books.reversed()), Patron { loved: [favorite] }, Needs {}, Line {}))
   expect shelf.map(it => it.book.id) == ids[1..8].list() + ids[17..]
   expect shelf.filter(it => it.standing == :ready).map(it => it.book.id) == [11, 12]
+}
+
+test "a book stands the same on the shelf whichever books are hand-picked" (seed: u32) {
+  var rng = random.new(seed)
+  (books, histories) = (crowded_books(edit rng), crowded_histories(edit rng))
+  (patron, needs) = (some_patron(books, edit rng), some_needs(books, edit rng))
+  hand_picked = books.filter(_ => rng.below(2) == 0)
+  line = Line { front: hand_picked.map(book => book.id) }
+  findings = search(Library { books, histories: Histories(histories) }, patron, needs, line)
+  for it in shelve(findings) {
+    on_card = verdict_on(it.book, findings, hand_picked: hand_picked)
+    expect it.standing == standing_of(on_card, needs.has_copy_here(it.book))
+  }
 }

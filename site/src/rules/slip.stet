@@ -149,18 +149,6 @@ pub fn Slip.rival_of(self, book: Book) -> Book? {
   @picks.first_where(pick => do_clash(pick.lead.book, book))?.lead.book
 }
 
-// Hand-picked books aside, all that keeps `left` off is from an earlier step. That may be a next
-// volume that's just as far away, so one of them also has to come sooner.
-pub fn Slip.is_sooner_than(self, left: Pick, hand_picked: [Book]) -> Bool {
-  rival = @rival_of(left.lead.book)
-  in_the_way = @picks.filter(pick => {
-    (rival is none or rival == pick.lead.book) and not hand_picked.has(pick.lead.book)
-  })
-
-  in_the_way.all(pick => pick.step.number < left.step.number)
-    and in_the_way.any(pick => Int(pick.wait) < Int(left.wait))
-}
-
 pub fn Slip.has(self, book: Book) -> Bool { @picks.any(pick => pick.lead.book.id == book.id) }
 
 // The number that's printed beside a book.

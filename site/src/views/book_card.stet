@@ -5,11 +5,12 @@ import ../rules/affinity
 import ../rules/book { Book, Branch }
 import ../rules/histories { privacy_threshold }
 import ../rules/leads { Evidence, Link }
+import ../rules/verdict { verdict_on }
 import ../explanations
 import ./cover { Cover }
 
 pub view BookCard(book: Book) {
-  live verdict = desk.findings.verdict(book, hand_picked: desk.visit.hand_picked)
+  live verdict = verdict_on(book, desk.findings, hand_picked: desk.visit.hand_picked)
   live evidence = desk.library.evidence_on(book, desk.findings.patron)
 
   // All the bars share one scale, so that they can be compared.
