@@ -3,58 +3,71 @@ import text_search
 import unicode
 import ./book { Book }
 
-// Every typed word but "by" has to begin some word of the book's. Titles that start that way come
-// first, and books that only match when they're respaced come last.
+// Every typed word but "by" has to begin some word of the book's. Its plain words are tried first,
+// and then its respaced ones too. Which it needed decides its place, so that a respacing never
+// changes the book that Enter takes: all the plain matches are listed before any respaced one.
 pub fn look_up(books: [Book], typed: Str) -> List<Book> {
   wanted = words_of(typed).filter(word => word != "by")
   if wanted.is_empty() { return [] }
 
   var plain = List<Book>(), respaced = List<Book>()
   for book in books {
-    // This is so that JK finds J. K. Rowling.
-    unspaced = book.byline.replace(". ", "")
-    known = words_of("{book.title} {book.byline} {unspaced} {book.volume?.series else ""}")
+    known = plain_words(book)
     if begin_words(wanted, known) {
       plain.push(book)
-    } else if begin_words(wanted, known + respacings(book)) {
+    } else if begin_words(wanted, known + respaced_words(book)) {
       respaced.push(book)
     }
   }
 
-  [plain, respaced].flat_map(found => {
-    found.sorted_by(book => (not starts_like(book.title, wanted), book.place_in_series()))
-  })
+  best_first(plain, wanted) + best_first(respaced, wanted)
+}
+
+// Titles that start with what was typed come first, and a series is in order.
+fn best_first(found: [Book], wanted: [Text]) -> List<Book> {
+  found.sorted_by(book => (not starts_like(book.title, wanted), book.place_in_series()))
 }
 
 fn begin_words(wanted: [Text], known: [Text]) -> Bool {
   wanted.all(start => known.any(word => word.starts_with(start)))
 }
 
-// The other words that its initials and its authors' surnames may be typed as.
-fn respacings(book: Book) -> List<Text> {
+// The words of its title, byline and series. The byline also counts with its dots closed up, as in
+// JKRowling. `respaced_words` has most of those forms too, but can't stand in for this: they'd move
+// down the list, and it doesn't have StJohn for "St. John".
+fn plain_words(book: Book) -> List<Text> {
+  closed_up = book.byline.replace(". ", "")
+  words_of("{book.title} {book.byline} {closed_up} {book.volume?.series else ""}")
+}
+
+// All the ways to run its initials together, dotted or not, and its surnames of two words.
+fn respaced_words(book: Book) -> List<Text> {
   joined = book.surnames.filter(name => name.has(' ') or name.has('-'))
   (initials_in(book.title) + initials_in(book.byline) + joined).map(form => words_of(form).join(""))
 }
 
-// Each initial, run together with what follows. "TJ Klune" gives JKlune and TJKlune. A name that
+// Each initial, run together with what follows. "TJ Klune" gives TJKlune and JKlune. A name that
 // comes before initials may be cut to one too, as in GRRMartin.
 fn initials_in(text: Str) -> List<Text> {
-  var forms = List<Text>(), rest = "", is_before_initials = false
-  for word in reverse text.words().list() {
+  words = text.words().list()
+  var forms = List<Text>()
+  for at, word in words {
+    following = words[at + 1..]
     if is_initials(word) {
-      for letter in reverse word.replace(".", "").bytes {
-        rest = "{Char(letter)}{rest}"
-        forms.push(rest)
-      }
-    } else {
-      if is_before_initials and word[0] is 'A'..='Z' { forms.push("{Char(word[0])}{rest}") }
-      rest = word
+      letters = word.replace(".", "")
+      for start in 0..letters.size { forms.push("{letters[start..]}{run_together(following)}") }
+    } else if word[0] is 'A'..='Z' and following.first() is some(next) and is_initials(next) {
+      forms.push("{Char(word[0])}{run_together(following)}")
     }
-
-    is_before_initials = is_initials(word)
   }
 
   forms
+}
+
+// Joins any initials at the start of `words` and the word that comes after them.
+fn run_together(words: [Str]) -> Text {
+  initials = words.find_where(word => not is_initials(word)) else words.size
+  words.first_items(initials + 1).join("")
 }
 
 // With no dot, A and I are ordinary words.

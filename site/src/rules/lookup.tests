@@ -109,6 +109,14 @@ test "a book that only matches when it's respaced never displaces one that match
   expect titles("leg") == ["Legends & Lattes"] + titles("le guin")
 }
 
+test "a byline with its dots closed up is a plain match, and isn't listed last" {
+  found = titles("sa")
+  expect found.find("Leviathan Wakes") is some(corey)
+    and found.find("Whose Body?") is some(sayers)
+    and corey < sayers
+  expect titles("stjohn") == titles("mandel") and titles("mandel").has("Station Eleven")
+}
+
 test "other words aren't run together, and misspellings and extra words aren't forgiven" {
   for typed in ["madelinemiller", "gonegirl", "athousand", "Station 11", "The Gone Girl", "Cerce"] {
     expect titles(typed) == []
