@@ -43,12 +43,12 @@ pub live shown: Book? = @chosen else @findings.slip.picks.first()?.lead.book
 
 pub fn show(book: Book) { @chosen = book }
 
-pub fn draft_in(slot: Slot) -> Draft { @drafts.get(slot) else Draft([], "") }
+pub fn draft_in(slot: Slot) -> Draft { @drafts.get(slot) else Draft.blank() }
 
 pub fn type_in(slot: Slot, text: Str) { @drafts[slot] = Draft(@library.books, text) }
 
 pub fn first_unrecorded_slot() -> Slot? {
-  Slot.all.first_where(slot => draft_in(slot).standing(@visit) == :unrecorded)
+  Slot.all.first_where(slot => draft_in(slot).status(@visit) == :unrecorded)
 }
 
 // These change the question, so each has the slip chosen afresh around the hand-picked books.

@@ -49,31 +49,31 @@ view NamedBook(slot: Slot, book: Book) {
 // highlighted.
 view BookField(slot: Slot) {
   live draft = desk.draft_in(slot)
-  live standing = @draft.standing(desk.visit)
+  live status = @draft.status(desk.visit)
   live already_named = @draft.options.filter(book => desk.visit.slot_of(book) is not none)
 
   // Left to itself, the list would pass over a book that's already named and highlight the next.
   live list = combobox.choices(
     @draft.options,
     disabled: @already_named,
-    mode: if @standing == :already_named { :suggest } else { :auto_highlight },
-    on.pick: pick(value),
+    mode: if @status == :already_named { :suggest } else { :auto_highlight },
+    on.pick: record(value),
   )
 
-  fn pick(book: Book) {
+  // Tab takes the cursor on to the next empty slot, while Enter or a click takes it to the first.
+  fn record(book: Book, by_tab: Bool = false) {
     desk.name(slot, book)
-    focus_slot(desk.visit.first_empty_slot() else slot)
+    empty = if by_tab { desk.visit.next_empty_slot(slot) } else { desk.visit.first_empty_slot() }
+    focus_slot(empty else slot)
   }
 
   fn press(key: KeyEvent) {
     is_tab = key.key == "Tab" and not (key.shift or key.ctrl or key.alt or key.meta)
     if is_tab and @list.is_showing and @list.active is some(at) {
-      desk.name(slot, @draft.options[at])
-      next = desk.visit.next_empty_slot(slot)
-      focus_slot(next else slot)
+      record(@draft.options[at], by_tab: true)
 
       // With no empty slot left, the browser's own Tab goes on from this one.
-      if next is not none { key.prevent_default() }
+      if desk.visit.first_empty_slot() is not none { key.prevent_default() }
     } else {
       _ = @list.press(key)
     }
@@ -97,7 +97,7 @@ view BookField(slot: Slot) {
         @list.start_over()
       }
       on.keydown={press(event)}
-      on.focus={if @standing == :unrecorded { @list.open() }}
+      on.focus={if @status == :unrecorded { @list.open() }}
       on.click={@list.open()}
       on.blur={@list.close()}
     />
@@ -115,8 +115,8 @@ view BookField(slot: Slot) {
       }
     </Listbox>
     // The list's own notice would go at Enter, which is just when it's needed.
-    <small role="status" class.unrecorded={@standing == :unrecorded}>
-      if not (@standing == :unrecorded and @list.is_showing) { {@standing.notice} }
+    <small role="status" class.unrecorded={@status == :unrecorded}>
+      if not (@status == :unrecorded and @list.is_showing) { {@status.notice} }
     </small>
   </div>
 }
