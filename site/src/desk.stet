@@ -2,7 +2,7 @@
 import storage
 import ./rules/book { Book, Branch }
 import ./rules/draft { Draft }
-import ./rules/needs { MissingCopy, Needs }
+import ./rules/needs { Filters, MissingCopy }
 import ./rules/pick { Pick }
 import ./rules/visit { Remark, Slot, Visit }
 import ./sample/borrowers { sample_library }
@@ -22,13 +22,9 @@ live saved_branch = storage.slot("branch", "central", on.outside_change: @visit.
 // These belong to the desk too, and last until the page is reloaded.
 var missing: List<MissingCopy> = []
 
-var wishes = Needs {}
+pub var filters = Filters {}
 
-pub live needs = Needs {
-  ..@wishes,
-  branch: Branch.from_name(@saved_branch.value) else :central,
-  missing: @missing,
-}
+pub live needs = @filters.at_desk(Branch.from_name(@saved_branch.value) else :central, @missing)
 
 // Counts the patrons, so that a view can start over for each.
 pub var turn = 0
@@ -80,9 +76,9 @@ pub fn set_has_read(book: Book, has_read: Bool) {
   @visit.choose_afresh()
 }
 
-pub fn narrow(next: Needs) {
-  if next == @needs { return }
-  @wishes = next
+pub fn narrow(next: Filters) {
+  if next == @filters { return }
+  @filters = next
   @visit.choose_afresh()
 }
 
@@ -101,7 +97,7 @@ pub fn clear_mark(mark: MissingCopy) {
 pub fn begin(next: Visit) {
   @visit = next
   @drafts = Map()
-  @wishes = Needs {}
+  @filters = Filters {}
   @chosen = none
   @turn += 1
 }

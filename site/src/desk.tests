@@ -3,7 +3,7 @@
 import test_tabs { BrowserTab, css }
 import ./librarian { Librarian, Notes, Said, Step }
 import ./rules/model { Model, copies_for, expect_fair_slip, is_here, owed_a_place, spares_after }
-import ./rules/needs { Length }
+import ./rules/needs { Length, Needs }
 import ./rules/patron { Patron }
 import ./sample/catalog { books, titled }
 import ./steps {

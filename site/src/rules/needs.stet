@@ -20,12 +20,20 @@ pub type Wait = here | fetch | hold
 // A copy that the record has on the shelf, but that the librarian couldn't find.
 pub data MissingCopy { book: BookId, holding: Holding }
 
+// What the librarian sets for one patron, and what each patron starts with.
+pub data Filters { length: Length = :unlimited, needs_large_print: Bool = false, reach: Reach = :here_first }
+
+// The filters, together with what belongs to the desk.
 pub data Needs {
   branch: Branch = :central,
   length: Length = :unlimited,
   needs_large_print: Bool = false,
   reach: Reach = :here_first,
   missing: List<MissingCopy> = [],
+}
+
+pub fn Filters.at_desk(self, branch: Branch, missing: List<MissingCopy>) -> Needs {
+  Needs { branch, length: @length, needs_large_print: @needs_large_print, reach: @reach, missing }
 }
 
 pub fn Needs.allows_length(self, book: Book) -> Bool {

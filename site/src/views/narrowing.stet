@@ -1,6 +1,6 @@
 // The librarian's ways to narrow the search.
 import ../desk
-import ../rules/needs { Length, Needs, Reach }
+import ../rules/needs { Filters, Length, Reach }
 
 pub view Narrowing() {
   <div class="narrowing">
@@ -9,8 +9,8 @@ pub view Narrowing() {
       <div class="segmented" role="group" aria-labelledby="length-label">
         for length in Length.all {
           <button
-            aria-pressed={length == desk.needs.length}
-            on.click={desk.narrow(Needs { ..desk.needs, length })}
+            aria-pressed={length == desk.filters.length}
+            on.click={desk.narrow(Filters { ..desk.filters, length })}
           >
             {length.label}
           </button>
@@ -22,16 +22,16 @@ pub view Narrowing() {
         <input
           type="checkbox"
           role="switch"
-          checked={desk.needs.needs_large_print}
-          on.change={desk.narrow(Needs { ..desk.needs, needs_large_print: checked })}
+          checked={desk.filters.needs_large_print}
+          on.change={desk.narrow(Filters { ..desk.filters, needs_large_print: checked })}
         />
         "Large print"
       </label>
       <div class="segmented" role="group" aria-label="Where the books may be">
         for reach in Reach.all {
           <button
-            aria-pressed={reach == desk.needs.reach}
-            on.click={desk.narrow(Needs { ..desk.needs, reach })}
+            aria-pressed={reach == desk.filters.reach}
+            on.click={desk.narrow(Filters { ..desk.filters, reach })}
           >
             {reach.label}
           </button>
