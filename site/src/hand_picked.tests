@@ -153,7 +153,7 @@ test "the last chosen gives way, a favorite's only suggestion later, and then th
     == ["Piranesi", "Ariadne", "The Penelopiad", "Till We Have Faces", "The Witch's Heart"]
 }
 
-test "the new book counts as its favorite's suggestion, so the one before needn't be spared" {
+test "the new book counts as its favorite's suggestion, so the one before may give way" {
   tab = open_tab("/")
   for title in ["The Code of the Woosters", "The Man Who Died Twice"] { tab.click("Pass: {title}") }
   put_on_slip(tab, "Kaikeyi")

@@ -42,7 +42,9 @@ fn after_joining(
   if others.size < 5 { return others }
 
   ordinary = others.filter(other => not by_hand.has(other))
-  spare = ordinary.filter(candidate => {
+
+  // Their favorites would still have a suggestion without them.
+  with_another = ordinary.filter(candidate => {
     favorite = found.first_where(it => it.book == candidate)?.favorite
     found.any(
       it => it.favorite == favorite and it.book != candidate and (others + [book]).has(it.book)
@@ -55,7 +57,7 @@ fn after_joining(
   )
   going = holds.last()
     else fetches.last()
-    else spare.last()
+    else with_another.last()
     else ordinary.last()
     else by_hand.last_where(other => others.has(other))
   others.filter(other => other != going)
@@ -74,10 +76,10 @@ test "the book that gives way is the one that the rule names" (seed: u32) {
     for _ in 0..12 {
       findings = visit.findings(library, needs)
       (slip, by_hand) = (in_order_chosen(findings), copy visit.hand_picked)
-      reserve = catalog.filter(
+      left_off = catalog.filter(
         book => verdict_on(book, findings) is :spare | :runner_up | :same_author(_) | :too_slow(_)
       )
-      if reserve.is_empty() or rng.below(6) == 0 {
+      if left_off.is_empty() or rng.below(6) == 0 {
         needs = if rng.below(2) == 0 { some_needs(catalog, edit rng) } else { Needs { reach } }
         visit.choose_afresh()
         continue
@@ -91,7 +93,7 @@ test "the book that gives way is the one that the rule names" (seed: u32) {
         continue
       }
 
-      (book, found) = (reserve[rng.below(reserve.size)], model.read_alikes(visit.patron()))
+      (book, found) = (left_off[rng.below(left_off.size)], model.read_alikes(visit.patron()))
       visit.put_on_slip(book, findings)
       staying = after_joining(book, slip, by_hand, found, needs)
       expect visit.hand_picked
@@ -171,7 +173,7 @@ test "a Pass keeps a request ahead of a book that's here, but making room doesn'
   }
 }
 
-test "when two hand-picked books need a place, a favorite's only suggestion is spared both times" {
+test "when two hand-picked books need a place, a favorite's only suggestion stays both times" {
   (only, by_hand) = (candidate(novel(8), 1, loved: 200), Slip.choose(seven()[..2], Line {}))
   slip = Slip.choose(seven() + [only], Line { front: [7, 6, 5, 8, 4] })
   expect kept_beside(by_hand, slip).map(pick => pick.lead.book.id) == [7, 6, 8]
