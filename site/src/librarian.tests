@@ -9,7 +9,9 @@ import ./rules/patron { Patron }
 import ./rules/visit { Remark, Slot }
 import ./sample/borrowers { made_up_histories }
 import ./sample/catalog { books }
-import ./steps { books_at, choose_branch, name_book, open_empty_desk, press_in_catalog, slip_titles }
+import ./steps {
+  books_at, choose_branch, name_book, open_empty_desk, press_in_catalog, slip_titles,
+}
 
 pub type Said = asked(Slot) | remarked(Remark)
 

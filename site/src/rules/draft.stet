@@ -8,10 +8,10 @@ const most_options = 8
 pub type Draft { pub readonly text: Text, pub readonly options: List<Book> }
 
 pub table DraftStatus | notice: Str {
-  blank            | ""
-  no_match         | "Nothing matches. Try fewer words."
-  already_named    | "They've named that one already."
-  unrecorded       | "Not recorded yet."
+  blank               | ""
+  no_match            | "Nothing matches. Try fewer words."
+  already_named       | "They've named that one already."
+  unrecorded          | "Not recorded yet."
 }
 
 pub fn Draft.blank() -> Draft { Draft { text: "", options: [] } }

@@ -21,7 +21,11 @@ pub type Wait = here | fetch | hold
 pub data MissingCopy { book: BookId, holding: Holding }
 
 // What the librarian sets for one patron, and what each patron starts with.
-pub data Filters { length: Length = :unlimited, needs_large_print: Bool = false, reach: Reach = :here_first }
+pub data Filters {
+  length: Length = :unlimited,
+  needs_large_print: Bool = false,
+  reach: Reach = :here_first,
+}
 
 // The filters, together with what belongs to the desk.
 pub data Needs {

@@ -2,7 +2,7 @@
 // books hold their places on the slip meanwhile is in keeping.stet.
 import ./book { Book, BookId }
 import ./finder { Findings, search }
-import ./fitting { can_have, is_next_volume, wait_at, would_do }
+import ./fitting { can_have, is_next_volume, step_of, wait_at, would_do }
 import ./leads { Library }
 import ./line { Line }
 import ./making_room { displaced_by, kept_beside, slip_of_only }
@@ -173,6 +173,15 @@ pub fn Visit.findings(self, library: Library, needs: Needs) -> Findings {
     if @line().front.has(pick.lead.book.id)
         or (needs.reach == :here_first and pick.step.number == 1) {
       @excuses(pick, needs)
+    }
+  }
+
+  // A book that's here is of the first step, so those are the only ones no later in line than it.
+  prove every lead in found.leads {
+    if needs.reach == :here_first and can_have(lead.book, :here, needs) {
+      step_of(lead.book, patron, needs) == 1 and every pick in found.slip.picks {
+        if @line().has_no_later(pick, lead.book, 1) { @excuses(pick, needs) }
+      }
     }
   }
 
