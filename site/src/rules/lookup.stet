@@ -52,12 +52,11 @@ fn initials_in(text: Str) -> List<Text> {
   words = text.words().list()
   var forms = List<Text>()
   for at, word in words {
-    following = words[at + 1..]
     if is_initials(word) {
-      letters = word.replace(".", "")
-      for start in 0..letters.size { forms.push("{letters[start..]}{run_together(following)}") }
-    } else if word[0] is 'A'..='Z' and following.first() is some(next) and is_initials(next) {
-      forms.push("{Char(word[0])}{run_together(following)}")
+      (letters, rest) = (word.replace(".", ""), run_together(words[at + 1..]))
+      for start in 0..letters.size { forms.push("{letters[start..]}{rest}") }
+    } else if words.get(at + 1) is some(next) and is_initials(next) and word[0] is 'A'..='Z' {
+      forms.push("{Char(word[0])}{run_together(words[at + 1..])}")
     }
   }
 
