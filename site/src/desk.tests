@@ -8,7 +8,7 @@ import ./rules/patron { Patron }
 import ./sample/catalog { books, titled }
 import ./steps {
   books_at, choose_branch, count_figures_under, hand_picked_line, missing_line, name_book,
-  open_empty_desk, press_in_catalog, slip_outline, slip_titles, spare_titles,
+  open_empty_desk, press_in_catalog, slip_books, slip_outline, slip_titles, spare_titles,
 }
 
 with test_tabs
@@ -31,7 +31,7 @@ fn expect_her_words(tab: BrowserTab, notes: Notes) {
 
 // Each suggestion sends her to the soonest copy that isn't missing, and is in the right part.
 fn expect_directions(tab: BrowserTab, wanted: Needs) {
-  (slip, marks) = (books_at(tab, ".parts h3"), tab.texts(css(".parts .shelf-mark")))
+  (slip, marks) = (slip_books(tab), tab.texts(css(".parts .shelf-mark")))
   (here, notices) = (slip.count(book => is_here(book, wanted)), tab.texts(css(".where")))
   expect marks[..here].is_sorted()
     and marks[here..].is_sorted()
@@ -73,7 +73,7 @@ fn expect_spares(tab: BrowserTab, expected: [(Text, Book, Book)]) {
 
 fn expect_slip_and_shelf(tab: BrowserTab, notes: Notes, model: Model) {
   found = model.read_alikes(notes.patron())
-  (slip, reasons) = (books_at(tab, ".parts h3"), books_at(tab, ".parts .because b"))
+  (slip, reasons) = (slip_books(tab), books_at(tab, ".parts .because b"))
   expect not slip.any(book => notes.said.has(book.id))
   expect_fair_slip(
     List.filled_by(slip.size, i => (slip[i], reasons[i])),

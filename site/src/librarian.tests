@@ -10,7 +10,7 @@ import ./rules/visit { Remark, Slot }
 import ./sample/borrowers { made_up_histories }
 import ./sample/catalog { books }
 import ./steps {
-  books_at, choose_branch, name_book, open_empty_desk, press_in_catalog, slip_titles,
+  books_at, choose_branch, name_book, open_empty_desk, press_in_catalog, slip_books, slip_titles,
 }
 
 pub type Said = asked(Slot) | remarked(Remark)
@@ -140,8 +140,6 @@ pub fn Librarian.play(edit self, step: Step) -> Bool {
   true
 }
 
-fn Librarian.numbered(self) -> List<Book> { books_at(@tab, ".parts h3") }
-
 fn one_of(choices: [Book], edit rng: Rng) -> Book? {
   if choices.is_empty() { none } else { choices[rng.below(choices.size)] }
 }
@@ -198,7 +196,7 @@ fn Librarian.open_some_card(edit self) {
 }
 
 fn Librarian.strike(edit self, button: Str, remark: Remark) {
-  before = @numbered()
+  before = slip_books(@tab)
   book = one_of(before, edit @rng) else return
   @tab.click("{button}: {book.title}")
   @notes.said[book.id] = :remarked(remark)
@@ -207,7 +205,7 @@ fn Librarian.strike(edit self, button: Str, remark: Remark) {
 }
 
 fn Librarian.mark_missing(edit self) {
-  before = @numbered()
+  before = slip_books(@tab)
   book = one_of(before.filter(it => is_here(it, @notes.needs)), edit @rng) else return
   at = before.find(book) else panic("it's on the slip")
   is_large_print = @tab.texts(css(".parts .shelf-mark"))[at].starts_with("LP ")
@@ -231,10 +229,10 @@ fn Librarian.clear_mark(edit self) {
 fn Librarian.take_back(edit self) {
   remarked = Remark.all.flat_map(remark => @notes.books_said(:remarked(remark)))
   book = one_of(remarked, edit @rng) else return
-  (before, fitted) = (@numbered(), @notes.usable(@model))
+  (before, fitted) = (slip_books(@tab), @notes.usable(@model))
   @tab.click("Take back {book.title}")
   _ = @notes.said.swap_remove(book.id)
-  came_back = @numbered().filter(other => not before.has(other))
+  came_back = slip_books(@tab).filter(other => not before.has(other))
   ordinary = fitted.filter(it => before.has(it.book) and not @notes.hand_picked.has(it.book))
   is_ahead = @notes.usable(@model).any(it => {
     not fitted.any(other => other.book == it.book)
@@ -291,7 +289,7 @@ fn Librarian.narrow(edit self) {
 }
 
 fn Librarian.put_on_slip(edit self) {
-  before = @numbered()
+  before = slip_books(@tab)
   book = one_of(books_at(@tab, ".spine:is(.ready, .to_request) .title"), edit @rng) else return
   standing = if is_here(book, @notes.needs) { "also here" } else { "to request" }
   @tab.click("{book.title}, {standing}")

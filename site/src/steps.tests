@@ -69,6 +69,8 @@ pub fn books_at(tab: BrowserTab, selector: Str) -> List<Book> {
 // The numbered books.
 pub fn slip_titles(tab: BrowserTab) -> List<Text> { tab.texts(css(".parts h3")) }
 
+pub fn slip_books(tab: BrowserTab) -> List<Book> { books_at(tab, ".parts h3") }
+
 pub fn spare_titles(tab: BrowserTab) -> List<Text> { tab.texts(css(".spares h3")) }
 
 // The numbered books' headings and titles, from top to bottom.

@@ -1,6 +1,8 @@
 import test_tabs { css, open_tab, role }
 import ../sample/catalog { books }
-import ../steps { borrowers_of, count_figures_under, loved, name_book, open_empty_desk, predicted }
+import ../steps {
+  borrowers_of, count_figures_under, loved, name_book, open_empty_desk, predicted, slip_titles,
+}
 
 with test_tabs
 
@@ -78,7 +80,7 @@ test "the lines are drawn at the prediction, and at one and a half times it" {
 test "the caption doesn't say that a book on the slip is no read-alike" {
   tab = open_empty_desk()
   name_book(tab, loved, "piranesi")
-  expect tab.texts(css(".parts h3")).has("Angels & Demons")
+  expect slip_titles(tab).has("Angels & Demons")
   expect tab.count(css(".caption cite")) == 1
   expect tab.texts(css(".caption cite")) != ["Angels & Demons"]
 }

@@ -2,13 +2,11 @@ import test_tabs { BrowserTab, css, open_tab }
 import ../rules/book { Book, Branch }
 import ../sample/catalog { titled }
 import ../steps {
-  books_at, changes_since, choose_branch, gave_up, loved, name_book, notice_in, open_empty_desk,
-  put_on_slip, serve, slip_titles,
+  changes_since, choose_branch, gave_up, loved, name_book, notice_in, open_empty_desk, put_on_slip,
+  serve, slip_books, slip_titles,
 }
 
 with test_tabs
-
-fn slip_books(tab: BrowserTab) -> List<Book> { books_at(tab, ".parts h3") }
 
 fn is_in(book: Book, branch: Branch, is_large_print: Bool) -> Bool {
   book.holdings.any(it => {
